@@ -1,0 +1,62 @@
+// The bed as a grid of square cells, seen from above with the headboard at the top.
+
+pub const columns = 11
+pub const rows = 9
+
+// A position, which may be off the bed, or the offset from one position to another.
+pub data Cell { x: Int, y: Int }
+
+pub const sides = [
+  Cell { x: 0, y: -1 },
+  Cell { x: 1, y: 0 },
+  Cell { x: 0, y: 1 },
+  Cell { x: -1, y: 0 },
+]
+
+// Every cell of the bed, a row at a time.
+pub const bed_cells: List<Cell> =
+  Area { corner: Cell { x: 0, y: 0 }, width: columns, height: rows }.cells()
+
+pub fn Cell.is_on_bed(self) -> Bool { 0 <= @x < columns and 0 <= @y < rows }
+
+pub fn Cell.plus(self, offset: Cell) -> Cell { Cell { x: @x + offset.x, y: @y + offset.y } }
+
+pub fn Cell.minus(self, other: Cell) -> Cell { Cell { x: @x - other.x, y: @y - other.y } }
+
+// How many steps it takes to get to `other`, where a step may be diagonal.
+pub fn Cell.steps_to(self, other: Cell) -> Int { max((@x - other.x).abs(), (@y - other.y).abs()) }
+
+// A rectangle of cells. `corner` is its top left.
+pub data Area { corner: Cell, width: Int, height: Int }
+
+// The smallest area that holds all of `cells`.
+pub fn Area.around(cells: [Cell]) -> Area {
+  require not cells.is_empty()
+
+  var low = cells[0], high = cells[0]
+  for cell in cells {
+    low = Cell { x: min(low.x, cell.x), y: min(low.y, cell.y) }
+    high = Cell { x: max(high.x, cell.x), y: max(high.y, cell.y) }
+  }
+
+  Area { corner: low, width: high.x - low.x + 1, height: high.y - low.y + 1 }
+}
+
+pub fn Area.has(self, cell: Cell) -> Bool {
+  0 <= cell.x - @corner.x < @width and 0 <= cell.y - @corner.y < @height
+}
+
+pub fn Area.cells(self) -> List<Cell> {
+  var cells = List<Cell>()
+  for y in 0..@height {
+    for x in 0..@width { cells.push(@corner.plus(Cell { x, y })) }
+  }
+
+  cells
+}
+
+test "an area around some cells holds them, and no more than it has to" {
+  area = Area.around([Cell { x: 4, y: 1 }, Cell { x: 2, y: 2 }])
+  expect area == Area { corner: Cell { x: 2, y: 1 }, width: 3, height: 2 }
+  expect bed_cells.filter(cell => area.has(cell)) == area.cells()
+}

@@ -1,0 +1,39 @@
+import ./grid
+
+const origin = Cell { x: 0, y: 0 }
+
+test "every pose covers its sleeper's number of cells, whichever way it faces" {
+  posture = Posture { pose: each(Pose.all), facing: each(Facing.all), head: origin }
+  expect Set.of(posture.cells()).size == posture.pose.sleeper.cell_count
+}
+
+test "every body has one head, and is all in one piece" {
+  posture = Posture { pose: each(Pose.all), facing: each(Facing.all), head: origin }
+  parts = posture.parts()
+  expect parts.filter(part => part.flesh is :head).map(part => part.cell) == [origin]
+
+  var joined = Set.of([origin])
+  for _ in parts {
+    for part in parts {
+      is_joined = match part.flesh {
+        :limb(joint) => joined.has(part.cell.plus(joint))
+        :head | :trunk => grid.sides.any(side => joined.has(part.cell.plus(side)))
+      }
+
+      if is_joined { joined.add(part.cell) }
+    }
+  }
+
+  expect joined.size == parts.size
+}
+
+test "a dog on its back blocks half as much again as a curled one" {
+  expect Posture { pose: :doughnut, head: origin }.span().cells().size == 12
+  expect Posture { pose: :cockroach, head: origin }.span().cells().size == 18
+}
+
+test "a mirrored sleeper reaches the other way" {
+  expect Posture { pose: :yearner, head: origin }.cells().has(Cell { x: 2, y: 1 })
+  expect Posture { pose: :yearner, facing: :mirrored, head: origin }.cells()
+    .has(Cell { x: -2, y: 1 })
+}
