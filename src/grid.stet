@@ -2,6 +2,7 @@
 
 pub const columns = 11
 pub const rows = 9
+pub const bed = Area { corner: Cell { x: 0, y: 0 }, width: columns, height: rows }
 
 // A position, which may be off the bed, or the offset from one position to another.
 pub data Cell { x: Int, y: Int }
@@ -14,8 +15,7 @@ pub const sides = [
 ]
 
 // Every cell of the bed, a row at a time.
-pub const bed_cells: List<Cell> =
-  Area { corner: Cell { x: 0, y: 0 }, width: columns, height: rows }.cells()
+pub const bed_cells: List<Cell> = bed.cells()
 
 pub fn Cell.is_on_bed(self) -> Bool { 0 <= @x < columns and 0 <= @y < rows }
 
@@ -43,13 +43,23 @@ pub fn Area.around(cells: [Cell]) -> Area {
 }
 
 pub fn Area.has(self, cell: Cell) -> Bool {
-  0 <= cell.x - @corner.x < @width and 0 <= cell.y - @corner.y < @height
+  @corner.x <= cell.x < @corner.x + @width and @corner.y <= cell.y < @corner.y + @height
 }
 
 pub fn Area.cells(self) -> List<Cell> {
+  claim every cell: Cell { result.has(cell) == @has(cell) }
+
   var cells = List<Cell>()
   for y in 0..@height {
-    for x in 0..@width { cells.push(@corner.plus(Cell { x, y })) }
+    invariant every cell: Cell { cells.has(cell) == (@has(cell) and cell.y - @corner.y < y) }
+
+    for x in 0..@width {
+      invariant every cell: Cell {
+        cells.has(cell) == (@has(cell) and (cell.y - @corner.y, cell.x - @corner.x) < (y, x))
+      }
+
+      cells.push(@corner.plus(Cell { x, y }))
+    }
   }
 
   cells

@@ -96,7 +96,7 @@ fn Facing.turn(self, offset: Cell) -> Cell {
 }
 
 // A pose at a place.
-pub data Posture { pose: Pose, facing: Facing = :as_drawn, head: Cell }
+pub data Posture { pose: Pose, facing: Facing = :as_drawn, head: Cell } where head.is_on_bed()
 
 // People keep their heads toward the headboard. The dog lies any way round.
 pub fn Posture.suits(self, sleeper: Sleeper) -> Bool {
