@@ -1,0 +1,169 @@
+// The blankets, the pillows and the hot water bottle, and what restless sleepers do to them.
+import ./bodies { Bodies }
+import ./grid { Area, Cell }
+import ./poses { Posture, Sleeper }
+
+pub table Kind | width: Int | height: Int {
+  blanket      | 5          | 6
+  pillow       | 3          | 1
+  bottle       | 1          | 1
+}
+
+pub table Thing | kind: Kind | title: Str {
+  red_blanket   | :blanket   | "red blanket"
+  blue_blanket  | :blanket   | "blue blanket"
+  bottle        | :bottle    | "hot water bottle"
+  white_pillow  | :pillow    | "white pillow"
+  cream_pillow  | :pillow    | "cream pillow"
+  green_pillow  | :pillow    | "green pillow"
+}
+
+// A thing's middle is always on the bed, but the rest of it may hang over the edge.
+pub data Placement { middle: Cell, is_turned: Bool = false } where middle.is_on_bed()
+
+pub fn Placement.area(self, kind: Kind) -> Area {
+  (width, height) = if @is_turned { (kind.height, kind.width) } else { (kind.width, kind.height) }
+  Area { corner: @middle.minus(Cell { x: width / 2, y: height / 2 }), width, height }
+}
+
+// Moves by `offset`, unless that would take the middle off the bed.
+pub fn Placement.nudged(self, offset: Cell) -> Placement {
+  middle = @middle.plus(offset)
+  if middle.is_on_bed() { Placement { ..self, middle } } else { self }
+}
+
+// How many times a sleeper can roll over under a tucked blanket before it's loose.
+pub const full_tuck = 4
+pub const full_bottle = 60
+const bottle_cooling = 2
+
+// A sleeper moves a blanket only with at least this many cells under it.
+const cells_to_pull = 3
+
+type Tuck = Int where 0 <= it <= full_tuck
+type BottleHeat = Int where 0 <= it <= full_bottle
+
+// A thing with no placement is on the floor.
+pub type Bedding {
+  placements: [Placement?; 6],
+  tucks: [Tuck; 6] = [0; 6],
+  pub readonly bottle_heat: BottleHeat = full_bottle,
+}
+
+// Each person has a pillow and a loose blanket, and the rest is on the floor.
+table bedtime_placement(thing: Thing) -> Placement? {
+  :red_blanket             => Placement { middle: Cell { x: 2, y: 4 } }
+  :blue_blanket            => Placement { middle: Cell { x: 8, y: 4 } }
+  :white_pillow            => Placement { middle: Cell { x: 2, y: 0 } }
+  :cream_pillow            => Placement { middle: Cell { x: 8, y: 0 } }
+  :bottle or :green_pillow => none
+}
+
+pub fn Bedding.at_bedtime() -> Bedding {
+  var bedding = Bedding { placements: [none; 6] }
+  for thing in Thing.all { bedding.placements[Int(thing)] = bedtime_placement(thing) }
+  bedding
+}
+
+pub fn Bedding.placement(self, thing: Thing) -> Placement? { @placements[Int(thing)] }
+
+pub fn Bedding.area(self, thing: Thing) -> Area? { (try @placement(thing)).area(thing.kind) }
+
+pub fn Bedding.tuck(self, blanket: Thing) -> Int { @tucks[Int(blanket)] }
+
+pub fn Bedding.covers(self, thing: Thing, cell: Cell) -> Bool {
+  @area(thing) is some(area) and area.has(cell)
+}
+
+pub fn Bedding.count_at(self, kind: Kind, cell: Cell) -> Int {
+  Thing.all.count(thing => thing.kind == kind and @covers(thing, cell))
+}
+
+pub type Refusal = body_in_the_way(Sleeper) | thing_in_the_way(Thing) | dog_on_bottle
+
+// A blanket can go anywhere. The rest need clear mattress, though a pillow can go under a head.
+pub fn Bedding.refusal(self, thing: Thing, to: Placement, bodies: Bodies) -> Refusal? {
+  if thing.kind is :blanket { return none }
+  if thing is :bottle and @is_dog_on_bottle(bodies) { return :dog_on_bottle }
+
+  for cell in to.area(thing.kind).cells() {
+    if bodies.occupant(cell) is some(who) {
+      is_under_head = thing.kind is :pillow and bodies.posture(who)?.head == cell
+      if not is_under_head { return :body_in_the_way(who) }
+    }
+
+    for other in Thing.all {
+      if other != thing and other.kind is not :blanket and @covers(other, cell) {
+        return :thing_in_the_way(other)
+      }
+    }
+  }
+
+  none
+}
+
+fn Bedding.is_dog_on_bottle(self, bodies: Bodies) -> Bool {
+  @placement(:bottle) is some(bottle) and bodies.covers(:dog, bottle.middle)
+}
+
+// Puts a thing down, and tucks it in if it's a blanket.
+pub fn Bedding.place(edit self, thing: Thing, to: Placement, bodies: Bodies) {
+  if @refusal(thing, to, bodies) is some(reason) { fail reason }
+  @placements[Int(thing)] = to
+  if thing.kind is :blanket { @tucks[Int(thing)] = full_tuck }
+}
+
+pub fn Bedding.refill_bottle(edit self, bodies: Bodies) {
+  if @is_dog_on_bottle(bodies) { fail Refusal.dog_on_bottle }
+  @bottle_heat = full_bottle
+}
+
+pub fn Bedding.cool_bottle(edit self) { @bottle_heat = max(@bottle_heat - bottle_cooling, 0) }
+
+pub type Upset = loosened(Thing) | dragged(Thing) | kicked_off(Thing)
+
+// Upsets whatever is in the way of a sleeper who has just rolled into `posture`.
+pub fn Bedding.disturb(edit self, posture: Posture) -> List<Upset> {
+  var upsets = List<Upset>()
+  for thing in Thing.all {
+    upset = match thing.kind {
+      :blanket => @pull(thing, posture)
+      :pillow => @kick(thing, posture)
+      :bottle => if posture.pose.sleeper is :dog { none } else { @kick(thing, posture) }
+    }
+
+    if upset is some(happened) { upsets.push(happened) }
+  }
+
+  upsets
+}
+
+// The dog hauls a loose blanket toward itself, and a person shrugs it toward the nearer edge.
+fn Bedding.pull(edit self, blanket: Thing, posture: Posture) -> Upset? {
+  from = try @placement(blanket)
+  if posture.cells().count(cell => @covers(blanket, cell)) < cells_to_pull { return none }
+
+  edit tuck = @tucks[Int(blanket)]
+  if tuck > 0 {
+    tuck -= 1
+    return if tuck == 0 { :loosened(blanket) } else { none }
+  }
+
+  pull = if posture.pose.sleeper is :dog {
+    posture.head.minus(from.middle)
+  } else {
+    Cell { x: from.middle.x - grid.columns / 2, y: 0 }
+  }
+
+  to = from.nudged(Cell { x: pull.x.sign(), y: pull.y.sign() })
+  @placements[Int(blanket)] = to
+  if to == from { none } else { :dragged(blanket) }
+}
+
+// A pillow stays put while a head is on it, whatever the arms are doing.
+fn Bedding.kick(edit self, thing: Thing, posture: Posture) -> Upset? {
+  if thing.kind is :pillow and @covers(thing, posture.head) { return none }
+  if not posture.cells().any(cell => @covers(thing, cell)) { return none }
+  @placements[Int(thing)] = none
+  :kicked_off(thing)
+}

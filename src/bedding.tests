@@ -1,0 +1,60 @@
+const sleepers = Bodies.at_bedtime()
+const ada_rolled = Posture { pose: :prawn, head: Cell { x: 2, y: 0 } }
+
+fn at(x: Int, y: Int) -> Placement { Placement { middle: Cell { x, y } } }
+
+test "a pillow goes on clear mattress or under a head, and nowhere else" {
+  var bedding = Bedding.at_bedtime()
+  expect bedding.place(:green_pillow, at(2, 2), sleepers) fails :body_in_the_way(:ada)
+  expect bedding.place(:green_pillow, at(4, 0), sleepers) fails :thing_in_the_way(:white_pillow)
+  expect bedding == Bedding.at_bedtime()
+  bedding.place(:white_pillow, at(3, 0), sleepers)
+  bedding.place(:green_pillow, Placement { ..at(5, 2), is_turned: true }, sleepers)
+  expect bedding.area(:green_pillow) == Area { corner: Cell { x: 5, y: 1 }, width: 1, height: 3 }
+}
+
+test "a tucked blanket holds for four rolls, and then slides toward the edge" {
+  var bedding = Bedding.at_bedtime()
+  bedding.place(:red_blanket, at(2, 4), sleepers)
+  for _ in 0..3 { expect bedding.disturb(ada_rolled).is_empty() }
+  expect bedding.disturb(ada_rolled) == [:loosened(:red_blanket)]
+  expect bedding.placement(:red_blanket) == at(2, 4)
+  expect bedding.disturb(ada_rolled) == [:dragged(:red_blanket)]
+  expect bedding.placement(:red_blanket) == at(1, 4)
+}
+
+test "the dog hauls a loose blanket toward itself" {
+  var bedding = Bedding.at_bedtime()
+  expect bedding.disturb(Posture { pose: :doughnut, head: Cell { x: 3, y: 6 } })
+    == [:dragged(:red_blanket)]
+  expect bedding.placement(:red_blanket) == at(3, 5)
+}
+
+test "a pillow that's rolled on goes to the floor, unless it's under that sleeper's head" {
+  var bedding = Bedding.at_bedtime()
+  bedding.place(:green_pillow, at(4, 3), sleepers)
+  upsets = bedding.disturb(ada_rolled)
+  expect upsets.has(:kicked_off(:green_pillow)) and bedding.placement(:green_pillow) is none
+  expect bedding.placement(:white_pillow) == at(2, 0)
+}
+
+test "the bottle can't be moved or refilled while the dog is lying on it" {
+  var bedding = Bedding.at_bedtime(), moved = Bodies.at_bedtime()
+  bedding.place(:bottle, at(7, 7), moved)
+  posture = moved.moves(:dog).first_where(move => move.cells().has(Cell { x: 7, y: 7 }))
+    else panic("the bottle is within reach")
+  moved.lay(:dog, posture)
+  expect not bedding.disturb(posture).has(:kicked_off(:bottle))
+  expect bedding.place(:bottle, at(0, 0), moved) fails :dog_on_bottle
+  expect bedding.refill_bottle(moved) fails :dog_on_bottle
+}
+
+test "the bottle goes cold in thirty turns, until it's refilled" {
+  var bedding = Bedding.at_bedtime()
+  for _ in 0..29 { bedding.cool_bottle() }
+  expect bedding.bottle_heat > 0
+  for _ in 0..2 { bedding.cool_bottle() }
+  expect bedding.bottle_heat == 0
+  bedding.refill_bottle(sleepers)
+  expect bedding.bottle_heat == full_bottle
+}
