@@ -2,6 +2,7 @@
 
 pub const columns = 11
 pub const rows = 9
+pub const cell_count = columns * rows
 pub const bed = Area { corner: Cell { x: 0, y: 0 }, width: columns, height: rows }
 
 // A position, which may be off the bed, or the offset from one position to another.
@@ -18,6 +19,13 @@ pub const sides = [
 pub const bed_cells: List<Cell> = bed.cells()
 
 pub fn Cell.is_on_bed(self) -> Bool { 0 <= @x < columns and 0 <= @y < rows }
+
+// The cell's position in `bed_cells`, and in any array that has a value for each cell.
+pub fn Cell.index(self) -> Int {
+  require @is_on_bed()
+
+  @y * columns + @x
+}
 
 pub fn Cell.plus(self, offset: Cell) -> Cell { Cell { x: @x + offset.x, y: @y + offset.y } }
 
@@ -69,4 +77,8 @@ test "an area around some cells holds them, and no more than it has to" {
   area = Area.around([Cell { x: 4, y: 1 }, Cell { x: 2, y: 2 }])
   expect area == Area { corner: Cell { x: 2, y: 1 }, width: 3, height: 2 }
   expect bed_cells.filter(cell => area.has(cell)) == area.cells()
+}
+
+test "each cell has its own index" {
+  for index, cell in bed_cells { expect cell.index() == index }
 }
