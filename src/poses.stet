@@ -11,12 +11,12 @@ pub table Sleeper | title: Str | cell_count: Int {
 pub table Pose | sleeper: Sleeper | title: Str             | snugness: Int {
   log          | :ada             | "the log"              | 0
   yearner      | :ada             | "the yearner"          | 0
-  prawn        | :ada             | "the prawn"            | 8
+  prawn        | :ada             | "the prawn"            | 12
   flamingo     | :ada             | "the flamingo"         | -4
   hurdler      | :ada             | "the hurdler"          | -6
   soldier      | :ben             | "the soldier"          | 0
   sleepwalker  | :ben             | "the sleepwalker"      | 0
-  boulder      | :ben             | "the boulder"          | 8
+  boulder      | :ben             | "the boulder"          | 12
   skydiver     | :ben             | "the skydiver"         | -4
   starfish     | :ben             | "the starfish"         | -8
   doughnut     | :dog             | "the doughnut"         | 8

@@ -26,10 +26,7 @@ pub type Mattress { heat: [Heat; grid.cell_count] }
 // The sleepers have been reading in bed, so their places are already warm.
 pub fn Mattress.under(bodies: Bodies) -> Mattress {
   var mattress = Mattress { heat: [0; grid.cell_count] }
-  for cell in grid.bed_cells {
-    if bodies.occupant(cell) is some(who) { mattress.heat[cell.index()] = body_heat(who) }
-  }
-
+  for cell in grid.bed_cells { mattress.heat[cell.index()] = steady_heat(cell, bodies) }
   mattress
 }
 
@@ -40,11 +37,23 @@ table body_heat(who: Sleeper) -> Heat {
   :dog => 12
 }
 
+// The heat that a cell would reach if nobody moved. A body half warms the cells beside it.
+fn steady_heat(cell: Cell, bodies: Bodies) -> Heat {
+  if bodies.occupant(cell) is some(who) { return body_heat(who) }
+
+  var heat: Heat = 0
+  for side in grid.sides {
+    if bodies.occupant(cell.plus(side)) is some(who) { heat = max(heat, body_heat(who) / 2) }
+  }
+
+  heat
+}
+
 // Lets one turn pass. A cell warms quickly under a body, and cools slowly under a blanket.
 pub fn Mattress.settle(edit self, bodies: Bodies, bedding: Bedding) {
   for cell in grid.bed_cells {
     edit heat = @heat[cell.index()]
-    target = if bodies.occupant(cell) is some(who) { body_heat(who) } else { 0 }
+    target = steady_heat(cell, bodies)
     cooling = if bedding.count_at(:blanket, cell) > 0 { 3 } else { 5 }
     heat = if heat < target { min(heat + 10, target) } else { max(heat - cooling, target) }
   }

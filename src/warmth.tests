@@ -29,3 +29,8 @@ test "the bottle warms two cells around it" {
   expect [0, 1, 2, 3].map(x => mattress.warmth(Cell { x, y: 8 }, covers, :frosty))
     == [72, 52, 32, 12]
 }
+
+test "a body half warms the cells beside it" {
+  mattress = Mattress.under(Bodies.at_bedtime())
+  expect [7, 6, 5].map(x => mattress.heat[Cell { x, y: 1 }.index()]) == [40, 20, 0]
+}

@@ -1,0 +1,131 @@
+// How each posture would feel to a sleeper, and which move feels best.
+import ./bedding { Bedding }
+import ./bodies { Bodies }
+import ./grid { Cell }
+import ./poses { Posture, Sleeper }
+import ./warmth { Mattress, Weather }
+
+const cold_below = 60
+const cosy_from = 70
+const hot_above = 95
+const cramped_from = 4
+
+// The dog spreads over a cell that's warmer than this, and draws in from one that's colder.
+const worth_sprawling_on = 40
+
+// One cell, as a sleeper finds it. `neighbor` is anyone else who is lying there.
+data Spot { warmth: Int, has_pillow: Bool, has_bottle: Bool, neighbor: Sleeper? }
+
+// All that one sleeper can tell about the bed at one moment.
+pub type Senses {
+  who: Sleeper,
+  spots: List<Spot>,
+  posture: Posture?,
+  stiffness: Int,  // how much they'd like a change from that posture
+  warmest: Cell,   // the warmest cell that nobody else is on
+}
+
+pub data Surroundings { bodies: Bodies, bedding: Bedding, mattress: Mattress, weather: Weather }
+
+pub fn Senses.new(who: Sleeper, stiffness: Int, around: Surroundings) -> Senses {
+  spots = grid.bed_cells.map(cell => Spot {
+    warmth: around.mattress.warmth(cell, around.bedding, around.weather),
+    has_pillow: around.bedding.count_at(:pillow, cell) > 0,
+    has_bottle: around.bedding.covers(:bottle, cell),
+    neighbor: if around.bodies.covers(who, cell) { none } else { around.bodies.occupant(cell) },
+  })
+
+  free = grid.bed_cells.filter(cell => spots[cell.index()].neighbor is none)
+  warmest = free.max_by(cell => spots[cell.index()].warmth) else panic("two bodies can't fill it")
+  Senses { who, spots, posture: around.bodies.posture(who), stiffness, warmest }
+}
+
+fn Senses.at(self, cell: Cell) -> Spot { @spots[cell.index()] }
+
+// `crowding` counts the places where a body touches another, and a dog's elbow counts twice.
+pub data Feeling { warmth: Int, crowding: Int, has_pillow: Bool }
+
+pub fn Feeling.is_cold(self) -> Bool { @warmth < cold_below }
+
+pub fn Feeling.is_hot(self) -> Bool { @warmth > hot_above }
+
+pub fn Feeling.is_cramped(self) -> Bool { @crowding >= cramped_from }
+
+// How far the warmth is from cosy, where too cold is twice as bad as too hot.
+pub fn Feeling.warmth_discomfort(self) -> Int {
+  2 * max(cosy_from - @warmth, 0) + max(@warmth - hot_above, 0)
+}
+
+// The dog is never crowded. It thinks of that as company.
+pub fn Senses.feeling(self, posture: Posture) -> Feeling {
+  cells = posture.cells()
+  Feeling {
+    warmth: cells.sum(cell => @at(cell).warmth) / cells.size + posture.pose.snugness,
+    crowding: if @who is :dog { 0 } else { @contacts(cells) },
+    has_pillow: @at(posture.head).has_pillow,
+  }
+}
+
+fn Senses.contacts(self, cells: [Cell]) -> Int {
+  var total = 0
+  for cell in cells {
+    for side in grid.sides {
+      beside = cell.plus(side)
+      if beside.is_on_bed() and @at(beside).neighbor is some(other) {
+        total += if other is :dog { 2 } else { 1 }
+      }
+    }
+  }
+
+  total
+}
+
+// Higher is better. The number only means something beside the same sleeper's other postures.
+pub fn Senses.comfort(self, posture: Posture) -> Int {
+  is_same_pose = @posture is some(now) and now.pose == posture.pose and now.facing == posture.facing
+  liking = if @who is :dog { @dog_comfort(posture) } else { @human_comfort(posture) }
+  liking - (if is_same_pose { @stiffness } else { 0 })
+}
+
+fn Senses.human_comfort(self, posture: Posture) -> Int {
+  feeling = @feeling(posture)
+  lumps = posture.cells().count(cell => {
+    @at(cell).has_bottle or (@at(cell).has_pillow and cell != posture.head)
+  })
+
+  pillow = if feeling.has_pillow { 20 } else { 0 }
+  pillow - feeling.warmth_discomfort() - 5 * feeling.crowding - 10 * lumps - 4 * posture.head.y
+}
+
+// The dog counts the gaps between its legs at half the worth of the cells that it covers, so it
+// sprawls where it's warm and curls up where it isn't. It leans on people, follows its nose to the
+// warmest place, and hates climbing on pillows.
+fn Senses.dog_comfort(self, posture: Posture) -> Int {
+  cells = posture.cells()
+  blocked = posture.span().cells().filter(cell => @at(cell).neighbor is none)
+  basking = (cells + blocked).sum(cell => @at(cell).warmth - worth_sprawling_on) / 16
+  climbing = blocked.count(cell => @at(cell).has_pillow and cell != posture.head)
+  basking
+    + posture.pose.snugness
+    + @contacts(cells)
+    - 3 * posture.head.steps_to(@warmest)
+    - 20 * climbing
+}
+
+// The most comfortable posture within one move. It's none if someone who is up can't get back in.
+pub fn Senses.best_move(self, bodies: Bodies, who: Sleeper) -> Posture? {
+  claim match result {
+    some(best) => bodies.is_one_move(who, best) and every other: Posture {
+      if bodies.is_one_move(who, other) { @comfort(other) <= @comfort(best) }
+    }
+    none => every other: Posture { not bodies.is_one_move(who, other) }
+  }
+
+  // Nobody stirs for a posture that's no better than the one they're in.
+  claim if bodies.posture(who) is some(now) {
+    result is some(best) and (best == now or @comfort(best) > @comfort(now))
+  }
+
+  best = try bodies.moves(who).max_by(posture => @comfort(posture))
+  if bodies.posture(who) is some(now) and @comfort(now) >= @comfort(best) { now } else { best }
+}

@@ -1,0 +1,83 @@
+import ./bedding { Placement }
+
+fn bedtime(weather: Weather) -> Surroundings {
+  sleepers = Bodies.at_bedtime()
+  Surroundings {
+    bodies: sleepers,
+    bedding: Bedding.at_bedtime(),
+    mattress: Mattress.under(sleepers),
+    weather,
+  }
+}
+
+fn Surroundings.lay(edit self, posture: Posture) {
+  if not @bodies.has_room(posture.pose.sleeper, posture) { panic("the test left no room") }
+  @bodies.lay(posture.pose.sleeper, posture)
+}
+
+fn Surroundings.best(self, who: Sleeper, stiffness: Int = 0) -> Posture {
+  Senses.new(who, stiffness, self).best_move(@bodies, who) else panic("there's room")
+}
+
+fn Surroundings.feeling(self, posture: Posture) -> Feeling {
+  Senses.new(posture.pose.sleeper, 0, self).feeling(posture)
+}
+
+test "someone who is cosy stays as they are, until they get stiff" {
+  around = bedtime(:chilly)
+  expect around.best(:ada) == bodies.bedtime_posture(:ada)
+  expect around.best(:ada, stiffness: 12) != bodies.bedtime_posture(:ada)
+}
+
+test "someone with no blanket is cold, and curls up" {
+  var around = bedtime(:frosty)
+  around.bedding.place(:red_blanket, Placement { middle: Cell { x: 8, y: 4 } }, around.bodies)
+  expect around.feeling(bodies.bedtime_posture(:ada)).is_cold()
+  expect around.best(:ada).pose is :prawn
+}
+
+test "someone with a dog along their back is cramped, and edges away" {
+  var around = bedtime(:mild)
+  around.lay(Posture { pose: :excluder, facing: :transposed, head: Cell { x: 4, y: 1 } })
+  expect around.feeling(bodies.bedtime_posture(:ada)).is_cramped()
+  expect not around.feeling(around.best(:ada)).is_cramped()
+}
+
+test "the dog is in a warm place within three moves of its being left" {
+  var around = bedtime(:chilly)
+  left = bodies.bedtime_posture(:ben).cells()
+  around.bodies.get_up(:ben)
+  for _ in 0..3 { around.lay(around.best(:dog)) }
+  expect left.count(cell => around.bodies.covers(:dog, cell)) >= 4
+}
+
+test "the dog sprawls on a warm bed, and curls up on a cold one" {
+  var around = bedtime(:frosty)
+  around.bodies.get_up(:ada)
+  around.bodies.get_up(:ben)
+  var warm = copy around
+  for _ in 0..4 { warm.lay(warm.best(:dog)) }
+  expect warm.best(:dog).span().cells().size == 18
+
+  around.mattress = Mattress.under(around.bodies)
+  for blanket in [bedding.Thing.red_blanket, :blue_blanket] {
+    around.bedding.place(blanket, Placement { middle: Cell { x: 0, y: 0 } }, around.bodies)
+  }
+
+  expect around.best(:dog).pose is :doughnut
+}
+
+test "a pillow keeps the dog off a cell that it would have taken" {
+  var around = bedtime(:chilly)
+  around.bodies.get_up(:ben)
+  wanted = around.best(:dog)
+      .cells()
+      .first_where(
+        cell => around.bodies.occupant(cell) is none
+          and around.bedding.refusal(:green_pillow, Placement { middle: cell }, around.bodies)
+            is none
+      )
+    else panic("the dog moves")
+  around.bedding.place(:green_pillow, Placement { middle: wanted }, around.bodies)
+  expect not around.best(:dog).cells().has(wanted)
+}
