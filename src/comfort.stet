@@ -9,9 +9,7 @@ const cold_below = 60
 const cosy_from = 70
 const hot_above = 95
 const cramped_from = 4
-
-// The dog spreads over a cell that's warmer than this, and draws in from one that's colder.
-const worth_sprawling_on = 40
+const dog_sprawls_from = 50
 
 // One cell, as a sleeper finds it. `neighbor` is anyone else who is lying there.
 data Spot { warmth: Int, has_pillow: Bool, has_bottle: Bool, neighbor: Sleeper? }
@@ -97,19 +95,16 @@ fn Senses.human_comfort(self, posture: Posture) -> Int {
   pillow - feeling.warmth_discomfort() - 5 * feeling.crowding - 10 * lumps - 4 * posture.head.y
 }
 
-// The dog counts the gaps between its legs at half the worth of the cells that it covers, so it
-// sprawls where it's warm and curls up where it isn't. It leans on people, follows its nose to the
-// warmest place, and hates climbing on pillows.
+// The dog likes every warm cell that it covers. Once it's warm, it also likes to block as much bed
+// as it can. It leans on people, follows its nose to the warmest place, and hates pillows
+// underfoot.
 fn Senses.dog_comfort(self, posture: Posture) -> Int {
   cells = posture.cells()
   blocked = posture.span().cells().filter(cell => @at(cell).neighbor is none)
-  basking = (cells + blocked).sum(cell => @at(cell).warmth - worth_sprawling_on) / 16
+  warmth = cells.sum(cell => @at(cell).warmth) / cells.size
+  shape = if warmth < dog_sprawls_from { posture.pose.snugness } else { 2 * blocked.size - 16 }
   climbing = blocked.count(cell => @at(cell).has_pillow and cell != posture.head)
-  basking
-    + posture.pose.snugness
-    + @contacts(cells)
-    - 3 * posture.head.steps_to(@warmest)
-    - 20 * climbing
+  warmth + shape + @contacts(cells) - 3 * posture.head.steps_to(@warmest) - 20 * climbing
 }
 
 // The most comfortable posture within one move. It's none if someone who is up can't get back in.

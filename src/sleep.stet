@@ -1,0 +1,72 @@
+// How deeply one sleeper sleeps, and what makes them stir.
+import ./comfort { Feeling }
+import ./poses { Sleeper }
+
+pub table Stage | title: Str {
+  awake         | "awake"
+  light         | "lightly asleep"
+  sound         | "sound asleep"
+  deep          | "deep asleep"
+}
+
+// Whether a sleeper looks for a better pose.
+pub table is_restless(stage: Stage, is_cold: Bool, is_cramped: Bool) -> Bool {
+  :deep  | _     | _     => false
+  :sound | false | false => false
+  _      | _     | _     => true
+}
+
+pub type Depth = Int where 0 <= it <= 100
+
+pub table stage_at(depth: Depth) -> Stage {
+  0..=19  => :awake
+  20..=49 => :light
+  50..=74 => :sound
+  else    => :deep
+}
+
+const max_sinking = 18
+const max_surfacing = 22
+const max_stiffness = 24
+
+pub type Sleep {
+  pub readonly depth: Depth = 0,
+  pub readonly stiffness: Size = 0,  // how much they'd like a change of pose
+}
+
+// The dog is asleep before the light is out.
+pub fn Sleep.new(who: Sleeper) -> Sleep {
+  Sleep { depth: if who is :dog { 80 } else { 0 } }
+}
+
+pub fn Sleep.stage(self) -> Stage { stage_at(@depth) }
+
+// The depth that an undisturbed sleeper heads for in each turn of a cycle. A person's cycle takes
+// about an hour and a half, and the dog's is shorter.
+table cycle(who: Sleeper) -> List<Int> {
+  :ada => [45, 65, 85, 95, 90, 75, 60, 45, 40]
+  :ben => [55, 80, 100, 100, 100, 85, 70, 55, 45, 45]
+  :dog => [90, 90, 85, 60, 40, 35, 60]
+}
+
+pub fn natural_depth(who: Sleeper, turn: Size) -> Int {
+  depths = cycle(who)
+  depths[turn % depths.size] - turn / 6  // Sleep gets lighter toward morning.
+}
+
+// How much lighter this feeling makes someone's sleep.
+pub fn unrest(who: Sleeper, feeling: Feeling) -> Int {
+  if who is :dog {
+    return if feeling.is_cold() { 10 } else { 0 }
+  }
+
+  feeling.warmth_discomfort() + 3 * feeling.crowding + (if feeling.has_pillow { 0 } else { 20 })
+}
+
+// Lets one turn pass, in which sleep moves part of the way to `target`.
+pub fn Sleep.drift(edit self, target: Int) {
+  @depth = target.clamp(@depth - max_surfacing, @depth + max_sinking).clamp(0, 100)
+  @stiffness = min(@stiffness + 3, max_stiffness)
+}
+
+pub fn Sleep.roll_over(edit self) { @stiffness = 0 }

@@ -1,0 +1,21 @@
+test "sleep deepens and lightens a little at a time" {
+  var sleep = Sleep.new(:ada), stages = List<Stage>()
+  for target in [100, 100, 100, 100, 100, -50, -50, -50, -50] {
+    sleep.drift(target)
+    stages.push(sleep.stage())
+  }
+
+  expect stages == [:awake, :light, :sound, :sound, :deep, :sound, :light, :light, :awake]
+}
+
+test "cold, heat, a crowd and a missing pillow each make a person's sleep lighter" {
+  cosy = Feeling { warmth: 80, crowding: 0, has_pillow: true }
+  expect unrest(:ada, cosy) == 0
+  worse = each(
+    Feeling { ..cosy, warmth: 50 },
+    Feeling { ..cosy, warmth: 110 },
+    Feeling { ..cosy, crowding: 5 },
+    Feeling { ..cosy, has_pillow: false },
+  )
+  expect unrest(:ada, worse) >= 15
+}
