@@ -66,7 +66,12 @@ pub fn Mattress.warmth(self, cell: Cell, bedding: Bedding, weather: Weather) -> 
     else => blanket_warmth + second_blanket_warmth
   }
 
-  weather.air + @heat[cell.index()] + blankets + bottle_glow(cell, bedding)
+  weather.air + blankets + @glow(cell, bedding)
+}
+
+// The warmth that comes from bodies and the bottle.
+pub fn Mattress.glow(self, cell: Cell, bedding: Bedding) -> Int {
+  @heat[cell.index()] + bottle_glow(cell, bedding)
 }
 
 fn bottle_glow(cell: Cell, bedding: Bedding) -> Int {

@@ -1,0 +1,193 @@
+// Paints the bed from above. A cell is four pixels square, and a character holds two pixels, one
+// above the other.
+import extra/tui { Frame, Style }
+import ./bedding { Thing }
+import ./grid { Area, Cell }
+import ./night { Night }
+import ./palette { Rgb }
+import ./poses { Part, Posture, Sleeper }
+import ./sleep
+
+// The characters that one cell takes.
+pub const cell_columns = 4
+pub const cell_rows = 2
+
+const scale = 4
+const width = grid.columns * scale
+const height = grid.rows * scale
+
+type Picture { pixels: List<Rgb> }
+
+// Pixels are addressed by Cells too. Whatever hangs off the bed isn't painted.
+fn Picture.tint(edit self, pixel: Cell, color: Rgb, share: palette.Percent = 100) {
+  if 0 <= pixel.x < width and 0 <= pixel.y < height {
+    edit there = @pixels[pixel.y * width + pixel.x]
+    there = there.mix(color, share)
+  }
+}
+
+fn pixels_of(area: Area) -> Area {
+  Area { corner: corner_pixel(area.corner), width: area.width * scale, height: area.height * scale }
+}
+
+fn corner_pixel(cell: Cell) -> Cell { Cell { x: cell.x * scale, y: cell.y * scale } }
+
+fn square(cell: Cell) -> Area { Area { corner: cell, width: 1, height: 1 } }
+
+// The directions in which `pixel` is at the edge of `area`. A corner has two.
+fn edges(area: Area, pixel: Cell) -> List<Cell> {
+  grid.sides.filter(side => not area.has(pixel.plus(side)))
+}
+
+// Draws the mattress and all that's on it. `outline` marks an area with a dashed line.
+pub fn draw(night: Night, outline: (Area, Rgb)? = none) -> Frame {
+  var picture = Picture { pixels: List.filled(width * height, palette.sheet) }
+  picture.paint_glow(night)
+  for thing in Thing.all.filter(each => each.kind is not :blanket) {
+    if night.bed.bedding.area(thing) is some(area) { picture.paint_cushion(thing, area) }
+  }
+
+  for thing in Thing.all.filter(each => each.kind is :blanket) {
+    if night.bed.bedding.area(thing) is some(area) { picture.paint_blanket(thing, area, 55) }
+  }
+
+  // Blankets are see-through, so bodies go on top of them, and then get a thinner coat.
+  for who in Sleeper.all {
+    if night.posture(who) is some(posture) { picture.paint_body(posture) }
+  }
+
+  for thing in Thing.all.filter(each => each.kind is :blanket) {
+    if night.bed.bedding.area(thing) is some(area) { picture.paint_blanket(thing, area, 20) }
+  }
+
+  if outline is some((area, color)) { picture.paint_outline(area, color) }
+  var frame = picture.frame()
+  for who in Sleeper.all { draw_eyes(edit frame, night, who) }
+  frame
+}
+
+fn Picture.paint_glow(edit self, night: Night) {
+  for cell in grid.bed_cells {
+    glow = min(night.bed.mattress.glow(cell, night.bed.bedding), 70)
+    for pixel in pixels_of(square(cell)).cells() { @tint(pixel, palette.ember, glow) }
+  }
+}
+
+// A pillow or the bottle, with rounded corners.
+fn Picture.paint_cushion(edit self, thing: Thing, area: Area) {
+  pixels = pixels_of(area)
+  color = palette.fabric(thing)
+  for pixel in pixels.cells() {
+    match edges(pixels, pixel).size {
+      0 => @tint(pixel, color)
+      1 => @tint(pixel, color.mix(palette.black, 18))
+      else => {}
+    }
+  }
+}
+
+// A plaid, with a stronger hem.
+fn Picture.paint_blanket(edit self, thing: Thing, area: Area, share: palette.Percent) {
+  pixels = pixels_of(area)
+  for pixel in pixels.cells() {
+    within = pixel.minus(pixels.corner)
+    stripes = [within.x, within.y].count(at => at / scale % 2 == 1)
+    is_hem = not edges(pixels, pixel).is_empty()
+    color = palette.fabric(thing)
+    @tint(
+      pixel,
+      if is_hem { color.mix(palette.white, 25) } else { color.mix(palette.black, 14 * stripes) },
+      share,
+    )
+  }
+}
+
+fn Picture.paint_outline(edit self, area: Area, color: Rgb) {
+  pixels = pixels_of(area)
+  for pixel in pixels.cells() {
+    is_dash = [pixel.x, pixel.y].all(at => at.floor_mod(scale) is 0 | 3)
+    if is_dash and not edges(pixels, pixel).is_empty() { @tint(pixel, color) }
+  }
+}
+
+fn Picture.paint_body(edit self, posture: Posture) {
+  parts = posture.parts()
+  who = posture.pose.sleeper
+  for part in parts {
+    match part.flesh {
+      :head => @paint_head(who, part.cell, parts)
+      :trunk => @paint_trunk(who, part.cell, parts)
+      :limb(joint) => @paint_limb(who, part.cell, joint, posture)
+    }
+  }
+}
+
+fn has_trunk(parts: [Part], cell: Cell) -> Bool { parts.has(Part { cell, flesh: :trunk }) }
+
+// A corner is rounded off where the trunk doesn't carry on past it.
+fn Picture.paint_trunk(edit self, who: Sleeper, cell: Cell, parts: [Part]) {
+  pixels = pixels_of(square(cell))
+  for pixel in pixels.cells() {
+    open_sides = edges(pixels, pixel).count(side => not has_trunk(parts, cell.plus(side)))
+    is_stripe = who is not :dog and pixel.y % 2 == 1  // They wear striped pyjamas.
+    color = palette.coat(who).mix(palette.white, if is_stripe { 25 } else { 0 })
+    if open_sides < 2 { @tint(pixel, color) }
+  }
+}
+
+// A limb is two pixels wide, and runs from the middle of its cell to the cell that it hangs from.
+fn Picture.paint_limb(edit self, who: Sleeper, cell: Cell, joint: Cell, posture: Posture) {
+  is_tip = not posture.parts().any(part => part.flesh is :limb(to) and part.cell.plus(to) == cell)
+  is_snout = who is :dog and cell.plus(joint) == posture.head and is_tip
+  tip_color = if is_snout { palette.black } else { palette.skin(who) }
+
+  var brush = Area { corner: corner_pixel(cell).plus(Cell { x: 1, y: 1 }), width: 2, height: 2 }
+  for stroke in 0..3 {
+    color = if is_tip and stroke == 0 { tip_color } else { palette.coat(who) }
+    for pixel in brush.cells() { @tint(pixel, color) }
+    brush.corner = brush.corner.plus(joint)
+  }
+}
+
+fn Picture.paint_head(edit self, who: Sleeper, cell: Cell, parts: [Part]) {
+  pixels = pixels_of(square(cell))
+  neck = grid.sides.first_where(side => has_trunk(parts, cell.plus(side)))
+  for pixel in pixels.cells() {
+    sides = edges(pixels, pixel)
+    color = if who is not :dog {
+      if pixel.y - pixels.corner.y < 2 { palette.hair(who) } else { palette.skin(who) }
+    } else if neck is some(side) and sides.has(side) {
+      palette.collar
+    } else {
+      palette.coat(who)
+    }
+
+    if sides.size < 2 { @tint(pixel, color) }
+  }
+}
+
+fn Picture.frame(self) -> Frame {
+  var frame = Frame.new((width, height / 2))
+  for row in 0..height / 2 {
+    for x in 0..width {
+      top = @pixels[2 * row * width + x]
+      bottom = @pixels[(2 * row + 1) * width + x]
+      frame.put(x, row, "▀", Style { color: top.color(), background: bottom.color() })
+    }
+  }
+
+  frame
+}
+
+fn draw_eyes(edit frame: Frame, night: Night, who: Sleeper) {
+  head = night.posture(who)?.head else return
+  face = if who is :dog { palette.coat(who) } else { palette.skin(who) }
+  style = Style { color: palette.black.color(), background: face.color(), bold: true }
+  frame.put(head.x * cell_columns + 1, head.y * cell_rows + 1, eyes(night.stage(who)), style)
+}
+
+table eyes(stage: sleep.Stage) -> Str {
+  :awake          => "oo"
+  :light          => "--"
+  :sound or :deep => "˘˘"
+}
