@@ -12,7 +12,7 @@ pub const turn_minutes = 10
 
 pub type Turn = Int where 0 <= it <= turn_count
 
-pub type Event = rolled(Sleeper, Pose) | upset(Sleeper, Upset)
+pub type Event = rolled(Sleeper, from: Pose, to: Pose) | upset(Sleeper, Upset)
 
 pub type Night {
   pub readonly turn: Turn = 0,
@@ -113,7 +113,7 @@ fn Night.stir(edit self, who: Sleeper) {
   if to == from { return }
   @bed.bodies.lay(who, to)
   @sleeps[Int(who)].roll_over()
-  @events.push((@turn, :rolled(who, to.pose)))
+  @events.push((@turn, :rolled(who, from.pose, to.pose)))
   for upset in @bed.bedding.disturb(to) { @events.push((@turn, :upset(who, upset))) }
 }
 

@@ -24,7 +24,7 @@ test "everyone sleeps deeply at some time, and everyone rolls over" {
 
   for who in Sleeper.all {
     expect slept.has(who)
-    expect night.events.any(((_, event)) => event is :rolled(roller, _) and roller == who)
+    expect night.events.any(((_, event)) => event is :rolled(roller, _, _) and roller == who)
   }
 }
 

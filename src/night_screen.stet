@@ -1,0 +1,83 @@
+// Draws the night: the bed, how everyone is sleeping, and what has just happened.
+import extra/tui { Frame, Run, Style }
+import ./app { App }
+import ./grid
+import ./night { Night }
+import ./palette
+import ./picture
+import ./poses { Sleeper }
+import ./sleep { Stage }
+import ./words
+
+const bed_columns = grid.columns * picture.cell_columns
+const bed_rows = grid.rows * picture.cell_rows
+const panel_column = bed_columns + 4
+const news_row = bed_rows + 3
+
+const dim = Style { dim: true }
+const warning = Style { color: :yellow, bold: true }
+
+pub fn draw(edit frame: Frame, state: App) {
+  draw_heading(edit frame, state)
+  draw_bedstead(edit frame)
+  frame.put_frame(1, 2, picture.draw(state.night))
+  for index, who in Sleeper.all { draw_sleeper(edit frame, 2 + 4 * index, state.night, who) }
+  for index, line in tui.wrap(news(state), frame.columns).first_items(2) {
+    frame.put_row(0, news_row + index, line)
+  }
+}
+
+fn draw_heading(edit frame: Frame, state: App) {
+  frame.put(0, 0, "The Greyhound Gets the Bed", Style { bold: true })
+  frame.append("  {state.night.bed.weather.title}", dim)
+
+  frame.put(panel_column, 0, words.clock(state.night.turn), Style { bold: true })
+  passed = state.night.turn / 3
+  frame.append(" {"━".repeat(passed)}☾", Style { color: :yellow })
+  frame.append("─".repeat(night.turn_count / 3 - passed), dim)
+  if state.is_playing { frame.append(" playing", dim) }
+}
+
+fn draw_bedstead(edit frame: Frame) {
+  wood = palette.wood.style()
+  frame.put(0, 1, "█".repeat(bed_columns + 2), wood)
+  for row in 2..2 + bed_rows { frame.put(0, row, "█{" ".repeat(bed_columns)}█", wood) }
+  frame.put(0, 2 + bed_rows, "▀".repeat(bed_columns + 2), wood)
+}
+
+table snore(stage: Stage) -> Str {
+  :awake => ""
+  :light => "z"
+  :sound => "zZ"
+  :deep  => "zZZ"
+}
+
+fn draw_sleeper(edit frame: Frame, row: Int, tonight: Night, who: Sleeper) {
+  stage = tonight.stage(who)
+  frame.put(panel_column, row, who.title.pad_end(8), Style {
+    ..palette.coat(who).style(),
+    bold: true,
+  })
+
+  frame.append("{stage.title} ", if stage is :awake { warning } else { Style {} })
+  frame.append(snore(stage), palette.coat(who).style())
+
+  posture = tonight.posture(who) else return
+  frame.put(panel_column + 2, row + 1, posture.pose.title, dim)
+
+  complaints = words.complaints(who, tonight.feeling(who) else panic("they're in bed"))
+  if complaints.is_empty() {
+    frame.put(panel_column + 2, row + 2, "comfortable", Style { color: :green })
+  } else {
+    frame.put(panel_column + 2, row + 2, complaints.join(", "), warning)
+  }
+}
+
+// What happened in the last turn. Plain rolling over goes last, as there may not be room for it.
+fn news(state: App) -> List<Run> {
+  latest = state.night.events.filter(((turn, _)) => turn + 1 == state.night.turn)
+  latest.sorted_by(((_, event)) => event is :rolled(_, _, _)).map(((_, event)) => Run {
+    text: "{words.event(event)} ",
+    style: if event is :rolled(_, _, _) { dim } else { warning },
+  })
+}

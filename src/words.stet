@@ -1,0 +1,42 @@
+// How the game words what happens.
+import ./bedding { Upset }
+import ./comfort { Feeling }
+import ./night { Event, Turn }
+import ./poses { Sleeper }
+
+const lights_out_minutes = 23 * 60
+
+pub fn clock(turn: Turn) -> Text {
+  minutes = lights_out_minutes + turn * night.turn_minutes
+  "{(minutes / 60 % 24).zero_pad(2)}:{(minutes % 60).zero_pad(2)}"
+}
+
+expect [clock(0), clock(7), clock(48)] == ["23:00", "00:10", "07:00"]
+
+pub fn complaints(who: Sleeper, feeling: Feeling) -> List<Text> {
+  var found = List<Text>()
+  if feeling.is_cold() { found.push("cold") }
+  if who is :dog { return found }
+  if feeling.is_hot() { found.push("hot") }
+  if feeling.is_cramped() { found.push("cramped") }
+  if not feeling.has_pillow { found.push("no pillow") }
+  found
+}
+
+pub fn event(happened: Event) -> Text {
+  match happened {
+    :rolled(who, from, to) if from == to => "{who.title} shuffles over."
+    :rolled(who, _, to) if who is :dog => "{who.title} tries {to.title}."
+    :rolled(who, _, to) => "{who.title} rolls into {to.title}."
+    :upset(who, what) => upset(who, what)
+  }
+}
+
+fn upset(who: Sleeper, what: Upset) -> Text {
+  match what {
+    :loosened(thing) => "{who.title} untucks the {thing.title}."
+    :dragged(thing) if who is :dog => "{who.title} hogs the {thing.title}."
+    :dragged(thing) => "{who.title} shrugs the {thing.title} aside."
+    :kicked_off(thing) => "{who.title} kicks the {thing.title} off the bed."
+  }
+}
