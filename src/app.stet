@@ -1,15 +1,89 @@
 // The state of a game, and what the player can do. This module knows nothing about the screen.
+import ./bedding { Placement, Refusal, Thing }
+import ./grid { Cell }
 import ./night { Night }
+
+// The thing that the player has picked, and where it would go. It stays where it is until it's
+// placed, so thinking takes no time.
+pub data Hand { thing: Thing, placement: Placement }
+
+pub type Notice = placed(Thing) | refilled | refused(Refusal) | nothing_picked
 
 pub type App {
   pub readonly night: Night,
+  pub readonly hand: Hand? = none,
+  pub readonly notice: Notice? = none,
   pub readonly is_playing: Bool = false,  // whether the clock runs by itself
 }
 
 pub fn App.new() -> App { App { night: Night.new(:mild) } }
 
+// Where a thing from the floor is first held.
+const middle_of_bed = Placement { middle: Cell { x: grid.columns / 2, y: grid.rows / 2 } }
+
+pub fn App.pick(edit self, thing: Thing) {
+  @hand = Hand { thing, placement: @night.bed.bedding.placement(thing) else middle_of_bed }
+  @notice = none
+}
+
+pub fn App.pick_next(edit self) {
+  next = if @hand is some(hand) { (Int(hand.thing) + 1) % Thing.all.size } else { 0 }
+  @pick(Thing.all[next])
+}
+
+pub fn App.let_go(edit self) { (@hand, @notice) = (none, none) }
+
+pub fn App.aim(edit self, offset: Cell) { @adjust(placement => placement.nudged(offset)) }
+
+pub fn App.turn(edit self) {
+  @adjust(placement => Placement { ..placement, is_turned: not placement.is_turned })
+}
+
+fn App.adjust(edit self, change: fn(Placement) -> Placement) {
+  if edit @hand is some(hand) {
+    hand.placement = change(hand.placement)
+    @notice = none
+  } else {
+    @notice = :nothing_picked
+  }
+}
+
+pub fn App.place(edit self) {
+  hand = @hand else {
+    @notice = :nothing_picked
+    return
+  }
+
+  @night.place(hand.thing, hand.placement) catch reason {
+    @notice = :refused(reason)
+    return
+  }
+
+  @hand = none
+  @finish_job(:placed(hand.thing))
+}
+
+pub fn App.refill_bottle(edit self) {
+  @night.refill_bottle() catch reason {
+    @notice = :refused(reason)
+    return
+  }
+
+  @finish_job(:refilled)
+}
+
+// A job is free before lights out, and takes a turn after that.
+fn App.finish_job(edit self, job: Notice) {
+  if @night.turn > 0 { @wait() }
+  @notice = job
+}
+
 pub fn App.wait(edit self) {
+  @notice = none
   if not @night.is_over() { @night.pass_turn() }
 }
 
 pub fn App.toggle_play(edit self) { @is_playing = not @is_playing }
+
+// The clock waits while the player decides where to put something.
+pub fn App.is_clock_running(self) -> Bool { @is_playing and @hand is none }

@@ -1,9 +1,10 @@
 // Draws the night: the bed, how everyone is sleeping, and what has just happened.
 import extra/tui { Frame, Run, Style }
 import ./app { App }
-import ./grid
+import ./bedding { Bedding, Thing }
+import ./grid { Area }
 import ./night { Night }
-import ./palette
+import ./palette { Rgb }
 import ./picture
 import ./poses { Sleeper }
 import ./sleep { Stage }
@@ -20,8 +21,9 @@ const warning = Style { color: :yellow, bold: true }
 pub fn draw(edit frame: Frame, state: App) {
   draw_heading(edit frame, state)
   draw_bedstead(edit frame)
-  frame.put_frame(1, 2, picture.draw(state.night))
+  frame.put_frame(1, 2, picture.draw(state.night, outline(state)))
   for index, who in Sleeper.all { draw_sleeper(edit frame, 2 + 4 * index, state.night, who) }
+  for index, thing in Thing.all { draw_thing(edit frame, 14 + index, state, thing) }
   for index, line in tui.wrap(news(state), frame.columns).first_items(2) {
     frame.put_row(0, news_row + index, line)
   }
@@ -35,7 +37,9 @@ fn draw_heading(edit frame: Frame, state: App) {
   passed = state.night.turn / 3
   frame.append(" {"━".repeat(passed)}☾", Style { color: :yellow })
   frame.append("─".repeat(night.turn_count / 3 - passed), dim)
-  if state.is_playing { frame.append(" playing", dim) }
+  if state.is_playing {
+    frame.append(if state.is_clock_running() { " playing" } else { " paused" }, dim)
+  }
 }
 
 fn draw_bedstead(edit frame: Frame) {
@@ -43,6 +47,14 @@ fn draw_bedstead(edit frame: Frame) {
   frame.put(0, 1, "█".repeat(bed_columns + 2), wood)
   for row in 2..2 + bed_rows { frame.put(0, row, "█{" ".repeat(bed_columns)}█", wood) }
   frame.put(0, 2 + bed_rows, "▀".repeat(bed_columns + 2), wood)
+}
+
+// Marks where the picked thing would go, in red if it can't.
+fn outline(state: App) -> (Area, Rgb)? {
+  hand = try state.hand
+  bed = state.night.bed
+  fits = bed.bedding.refusal(hand.thing, hand.placement, bed.bodies) is none
+  (hand.placement.area(hand.thing.kind), if fits { palette.fits } else { palette.blocked })
 }
 
 table snore(stage: Stage) -> Str {
@@ -73,10 +85,46 @@ fn draw_sleeper(edit frame: Frame, row: Int, tonight: Night, who: Sleeper) {
   }
 }
 
-// What happened in the last turn. Plain rolling over goes last, as there may not be room for it.
+fn draw_thing(edit frame: Frame, row: Int, state: App, thing: Thing) {
+  is_picked = state.hand?.thing == thing
+  frame.put(panel_column, row, "{Int(thing) + 1} ", Style { bold: true })
+  frame.append("■ ", palette.fabric(thing).style())
+  frame.append(thing.title, Style { reverse: is_picked })
+  frame.put_row(panel_column + 21, row, [condition(state.night.bed.bedding, thing)])
+}
+
+fn condition(covers: Bedding, thing: Thing) -> Run {
+  if covers.placement(thing) is none { return Run { text: "on floor", style: warning } }
+  match thing.kind {
+    :blanket if covers.tuck(thing) == 0 => Run { text: "loose", style: warning }
+    :blanket => gauge("tucked", covers.tuck(thing), bedding.full_tuck)
+    :bottle if covers.bottle_heat == 0 => Run { text: "gone cold", style: warning }
+    :bottle => gauge("warm", covers.bottle_heat, bedding.full_bottle)
+    :pillow => Run { text: "on bed", style: dim }
+  }
+}
+
+fn gauge(title: Str, amount: Int, full: Int) -> Run {
+  dots = (4 * amount).ceil_div(full)
+  Run { text: "{title.pad_end(7)}{"●".repeat(dots)}{"·".repeat(4 - dots)}", style: dim }
+}
+
+// What the player has just done, and what happened in the last turn. Plain rolling over goes last,
+// as there may not be room for it.
 fn news(state: App) -> List<Run> {
+  var runs = List<Run>()
+  if state.notice is some(notice) {
+    runs.push(Run { text: "{words.notice(notice)} ", style: Style { bold: true } })
+  }
+
+  if state.night.turn == 0 {
+    runs.push(Run {
+      text: "Bedtime. Arrange the bed for free, and press space for lights out. After that, each job takes ten minutes.",
+    })
+  }
+
   latest = state.night.events.filter(((turn, _)) => turn + 1 == state.night.turn)
-  latest.sorted_by(((_, event)) => event is :rolled(_, _, _)).map(((_, event)) => Run {
+  runs + latest.sorted_by(((_, event)) => event is :rolled(_, _, _)).map(((_, event)) => Run {
     text: "{words.event(event)} ",
     style: if event is :rolled(_, _, _) { dim } else { warning },
   })

@@ -32,6 +32,8 @@ pub const sheet = hex(0x2c3148)
 pub const ember = hex(0xc8642d)
 pub const wood = hex(0x6b4528)
 pub const collar = hex(0xe03030)
+pub const fits = hex(0xa0ff80)
+pub const blocked = hex(0xff3030)
 
 pub table coat(who: Sleeper) -> Rgb {
   :ada => hex(0xb48cf0)

@@ -1,7 +1,9 @@
 // Which screen is shown, and what each key does.
 import extra/term_ui as ui
-import extra/tui { Frame, Style }
+import extra/tui { Frame, Key, Style }
 import ./app { App }
+import ./bedding { Thing }
+import ./grid { Cell }
 import ./night_screen
 
 const columns = 80
@@ -10,7 +12,27 @@ const rows = 24
 // How long ten minutes take while the clock runs by itself.
 const beat = 900ms
 
-const night_keys = [("space", "wait"), ("p", "play"), ("q", "quit")]
+const night_keys = [
+  ("1-6", "pick"),
+  ("f", "refill"),
+  ("space", "wait"),
+  ("p", "play"),
+  ("q", "quit"),
+]
+
+const hand_keys = [
+  ("arrows", "aim"),
+  ("r", "turn"),
+  ("enter", "put down or tuck in"),
+  ("esc", "let go"),
+]
+
+const directions: [(Key, Char, Cell); 4] = [
+  (:left, 'h', Cell { x: -1, y: 0 }),
+  (:down, 'j', Cell { x: 0, y: 1 }),
+  (:up, 'k', Cell { x: 0, y: -1 }),
+  (:right, 'l', Cell { x: 1, y: 0 }),
+]
 
 // This runs again after every key or timer, so change the state only inside a handler.
 pub fn show(edit state: App) {
@@ -32,15 +54,33 @@ pub fn show(edit state: App) {
 }
 
 fn handle_night_keys(edit state: App) {
+  for thing in Thing.all {
+    if ui.is_pressed(:char(Char('1' + u8(Int(thing))))) { state.pick(thing) }
+  }
+
+  for (arrow, letter, offset) in directions {
+    if ui.is_pressed(arrow) or ui.is_pressed(:char(letter)) { state.aim(offset) }
+  }
+
+  if ui.is_pressed(:tab) { state.pick_next() }
+  if ui.is_pressed(:char('r')) { state.turn() }
+  if ui.is_pressed(:enter) { state.place() }
+  if ui.is_pressed(:escape) { state.let_go() }
+  if ui.is_pressed(:char('f')) { state.refill_bottle() }
   if ui.is_pressed(:char(' ')) { state.wait() }
   if ui.is_pressed(:char('p')) { state.toggle_play() }
-  if state.is_playing and ui.every("beat", beat) { state.wait() }
+  if state.is_clock_running() and ui.every("beat", beat) { state.wait() }
 }
 
 fn page(state: App) -> Frame {
   var frame = Frame.new((columns, rows))
   night_screen.draw(edit frame, state)
-  draw_keys(edit frame, night_keys)
+  if state.hand is none {
+    draw_keys(edit frame, night_keys)
+  } else {
+    draw_keys(edit frame, hand_keys)
+  }
+
   frame
 }
 

@@ -1,5 +1,8 @@
 // A Session runs the view with no terminal.
 
+const down = "\x1b[B"
+const right = "\x1b[C"
+
 type Player { state: App, session: ui.Session }
 
 fn Player.new(size: (Int, Int) = (80, 24)) -> Player {
@@ -44,4 +47,44 @@ test "a small terminal is asked to grow, and no time passes unseen" {
     and player.state.night.turn == 0
   _ = player.press("q")
   expect player.session.has_quit()
+}
+
+test "jobs are free before lights out, and take ten minutes after" {
+  var player = Player.new()
+  screen = player.press("1{right}\r")
+  expect screen.contains("23:00") and screen.contains("You tuck in the red blanket.")
+  expect player.state.night.bed.bedding.placement(:red_blanket)?.middle == Cell { x: 3, y: 4 }
+  expect player.press(" 2\r").contains("23:20") and player.press("f").contains("23:30")
+}
+
+test "a refused job takes no time, and leaves the thing in my hand" {
+  var player = Player.new()
+  screen = player.press(" 3{down}{down}\r")
+  expect screen.contains("Noodle is in the way.") and screen.contains("23:10")
+  expect player.press("kk\r").contains("You put down the hot water bottle.")
+}
+
+test "a pillow can be turned to make a wall" {
+  var player = Player.new()
+  _ = player.press("6rk\r")
+  expect player.state.night.bed.bedding.area(:green_pillow)
+    == grid.Area { corner: Cell { x: 5, y: 2 }, width: 1, height: 3 }
+}
+
+test "letting go changes nothing" {
+  var player = Player.new()
+  _ = player.press("\t\thhr")
+  expect player.state.hand?.thing == :blue_blanket
+  _ = player.press("\x1b")
+  expect player.state == App.new()
+}
+
+test "aiming with an empty hand says what to do" {
+  expect screen_after(each(down, "r", "\r")).contains("First pick something")
+}
+
+test "the clock waits while I aim" {
+  var player = Player.new()
+  _ = player.press("p1")
+  expect player.watch(5s).contains("23:00")
 }

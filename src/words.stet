@@ -1,5 +1,6 @@
 // How the game words what happens.
-import ./bedding { Upset }
+import ./app { Notice }
+import ./bedding { Refusal, Upset }
 import ./comfort { Feeling }
 import ./night { Event, Turn }
 import ./poses { Sleeper }
@@ -38,5 +39,23 @@ fn upset(who: Sleeper, what: Upset) -> Text {
     :dragged(thing) if who is :dog => "{who.title} hogs the {thing.title}."
     :dragged(thing) => "{who.title} shrugs the {thing.title} aside."
     :kicked_off(thing) => "{who.title} kicks the {thing.title} off the bed."
+  }
+}
+
+pub fn notice(what: Notice) -> Text {
+  match what {
+    :placed(thing) if thing.kind is :blanket => "You tuck in the {thing.title}."
+    :placed(thing) => "You put down the {thing.title}."
+    :refilled => "You refill the hot water bottle."
+    :refused(reason) => refusal(reason)
+    :nothing_picked => "First pick something, with 1 to 6."
+  }
+}
+
+fn refusal(reason: Refusal) -> Text {
+  match reason {
+    :body_in_the_way(who) => "{who.title} is in the way."
+    :thing_in_the_way(thing) => "The {thing.title} is in the way."
+    :dog_on_bottle => "Noodle is lying on the bottle, and is not giving it back."
   }
 }
