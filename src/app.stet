@@ -2,6 +2,7 @@
 import ./bedding { Placement, Refusal, Thing }
 import ./grid { Cell }
 import ./night { Night }
+import ./plan { Plan }
 
 // The thing that the player has picked, and where it would go. It stays where it is until it's
 // placed, so thinking takes no time.
@@ -16,7 +17,7 @@ pub type App {
   pub readonly is_playing: Bool = false,  // whether the clock runs by itself
 }
 
-pub fn App.new() -> App { App { night: Night.new(:mild) } }
+pub fn App.new(seed: u32) -> App { App { night: Night.new(Plan.draw(seed, 0)) } }
 
 // Where a thing from the floor is first held.
 const middle_of_bed = Placement { middle: Cell { x: grid.columns / 2, y: grid.rows / 2 } }

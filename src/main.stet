@@ -10,7 +10,9 @@ import ./app { App }
 import ./view
 
 // Keep a sleeping couple comfortable while their greyhound takes over the bed.
-data Options is cli.Cli {}
+data Options is cli.Cli {
+  seed: u32?,  // the same seed gives the same nights
+}
 
 // How long the program has to finish after a signal such as SIGTERM.
 const time_to_stop = 5s
@@ -29,8 +31,8 @@ fn run_on_screen(edit app: App) -> ui.Ending {
 }
 
 fn main() -> u8 {
-  _ = cli.read<Options>("greyhound") catch e { return cli.report(e) }
-  var app = App.new()
+  options = cli.read<Options>("greyhound") catch e { return cli.report(e) }
+  var app = App.new(options.seed else u32(Random.below(1 << 32)))
   ending = run_on_screen(edit app) catch e {
     return io.report(1, "greyhound: can't use the terminal: {e}")
   }

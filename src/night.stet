@@ -2,9 +2,10 @@
 import ./bedding { Bedding, Placement, Thing, Upset }
 import ./bodies { Bodies }
 import ./comfort { Feeling, Senses, Surroundings }
+import ./plan { Chore, Noise, Plan }
 import ./poses { Pose, Posture, Sleeper }
 import ./sleep { Sleep, Stage }
-import ./warmth { Mattress, Weather }
+import ./warmth { Mattress }
 
 // A night runs from 23:00 to 07:00, in turns of ten minutes.
 pub const turn_count = 48
@@ -12,25 +13,41 @@ pub const turn_minutes = 10
 
 pub type Turn = Int where 0 <= it <= turn_count
 
-pub type Event = rolled(Sleeper, from: Pose, to: Pose) | upset(Sleeper, Upset)
+// Someone gives up after two hours in all of lying awake, or of standing with no room to get in.
+const patience = 12
+
+// How many turns ahead the player is told that someone will get up.
+const fair_warning = 3
+
+// Why someone is out of bed.
+pub type Absence = errand(Chore, turns_left: Size) | shut_out | sofa
+
+pub type Event =
+  | rolled(Sleeper, from: Pose, to: Pose)
+  | upset(Sleeper, Upset)
+  | left(Sleeper, Absence)
+  | came_back(Sleeper)
+  | noise(Noise)
 
 pub type Night {
   pub readonly turn: Turn = 0,
   pub readonly bed: Surroundings,
+  plan: Plan,  // An errand is removed when it's begun.
   sleeps: [Sleep; 3],
+  absences: [Absence?; 3] = [none; 3],
   pub readonly events: List<(Turn, Event)> = [],
 }
 
-pub fn Night.new(weather: Weather) -> Night {
+pub fn Night.new(plan: Plan) -> Night {
   sleepers = Bodies.at_bedtime()
   bed = Surroundings {
     bodies: sleepers,
     bedding: Bedding.at_bedtime(),
     mattress: Mattress.under(sleepers),
-    weather,
+    weather: plan.weather,
   }
 
-  Night { bed, sleeps: [Sleep.new(:ada), Sleep.new(:ben), Sleep.new(:dog)] }
+  Night { bed, plan, sleeps: [Sleep.new(:ada), Sleep.new(:ben), Sleep.new(:dog)] }
 }
 
 pub fn Night.is_over(self) -> Bool { @turn == turn_count }
@@ -38,6 +55,19 @@ pub fn Night.is_over(self) -> Bool { @turn == turn_count }
 pub fn Night.posture(self, who: Sleeper) -> Posture? { @bed.bodies.posture(who) }
 
 pub fn Night.stage(self, who: Sleeper) -> Stage { @sleeps[Int(who)].stage() }
+
+pub fn Night.absence(self, who: Sleeper) -> Absence? { @absences[Int(who)] }
+
+// What someone will soon have to get up for.
+pub fn Night.next_chore(self, who: Sleeper) -> Chore? {
+  @plan.errands.first_where(
+    errand => errand.who == who and errand.due <= @turn + fair_warning
+  )?.chore
+}
+
+pub fn Night.is_losing_patience(self, who: Sleeper) -> Bool {
+  who is not :dog and @sleeps[Int(who)].turns_awake + fair_warning >= patience
+}
 
 fn Night.senses(self, who: Sleeper) -> Senses { Senses.new(who, @sleeps[Int(who)].stiffness, @bed) }
 
@@ -62,15 +92,25 @@ pub fn Night.pass_turn(edit self) {
 
   // Deep sleepers stay put.
   claim every who: Sleeper {
-    if (old self).stage(who) is :deep { @posture(who) == (old self).posture(who) }
+    if (old self).posture(who) is some(from) and (old self).stage(who) is :deep {
+      @posture(who) == from
+    }
   }
 
-  @stir(:ada)
-  @stir(:ben)
-  @stir(:dog)
+  // Nobody leaps across the bed.
+  claim every who: Sleeper {
+    if (old self).posture(who) is some(from) and @posture(who) is some(to) {
+      from.head.steps_to(to.head) <= 1
+    }
+  }
+
+  @act(:ada)
+  @act(:ben)
+  @act(:dog)
   @bed.mattress.settle(@bed.bodies, @bed.bedding)
   @bed.bedding.cool_bottle()
   for who in Sleeper.all { @drift(who) }
+  @startle()
   @turn += 1
 }
 
@@ -89,13 +129,20 @@ spec fn Night.is_best_move(self, who: Sleeper, to: Posture) -> Bool {
   }
 }
 
-fn Night.stir(edit self, who: Sleeper) {
-  claim if (old self).posture(who) is some(from) {
-    if (old self).should_roll(who, from) {
-      @posture(who) is some(to) and (old self).is_best_move(who, to)
-    } else {
-      @posture(who) == from
-    }
+fn Night.act(edit self, who: Sleeper) {
+  // A sleeper who stays in bed takes the best move if they should roll, and otherwise lies still.
+  claim if (old self).posture(who) is some(from) and @posture(who) is some(to) {
+    if (old self).should_roll(who, from) { (old self).is_best_move(who, to) } else { to == from }
+  }
+
+  // The dog never leaves the bed, and nor does a deep sleeper.
+  claim if (old self).posture(who) is not none and @posture(who) is none {
+    who is not :dog and (old self).stage(who) is not :deep
+  }
+
+  // Someone who gets back in takes the best place that's left.
+  claim if (old self).posture(who) is none and @posture(who) is some(to) {
+    (old self).is_best_move(who, to)
   }
 
   claim every other: Sleeper {
@@ -104,7 +151,56 @@ fn Night.stir(edit self, who: Sleeper) {
     }
   }
 
-  from = @posture(who) else return
+  from = @posture(who) else return @come_back(who)
+  if who is :dog or @stage(who) is :deep { return @stir(who, from) }
+
+  if @is_out_of_patience(who) {
+    @leave(who, :sofa)
+  } else if @plan.errands.find_where(errand => errand.who == who and errand.due <= @turn)
+      is some(at) {
+    chore = @plan.errands.remove(at).chore
+    @leave(who, :errand(chore, chore.turns))
+  } else {
+    @stir(who, from)
+  }
+}
+
+fn Night.is_out_of_patience(self, who: Sleeper) -> Bool {
+  @stage(who) is :awake and @sleeps[Int(who)].turns_awake >= patience
+}
+
+fn Night.leave(edit self, who: Sleeper, why: Absence) {
+  @bed.bodies.get_up(who)
+  @sleeps[Int(who)].get_up()
+  @absences[Int(who)] = why
+  @events.push((@turn, :left(who, why)))
+}
+
+fn Night.come_back(edit self, who: Sleeper) {
+  match @absence(who) else panic("whoever is out of bed has a reason") {
+    :sofa => return
+    :errand(chore, turns_left) if turns_left > 1 => {
+      @absences[Int(who)] = :errand(chore, turns_left - 1)
+      return
+    }
+    :errand(_, _) | :shut_out => {}
+  }
+
+  if @senses(who).best_move(@bed.bodies, who) is some(to) {
+    @bed.bodies.lay(who, to)
+    @absences[Int(who)] = none
+    @events.push((@turn, :came_back(who)))
+    @upset_bedding(who, to)
+  } else if @is_out_of_patience(who) {
+    @leave(who, :sofa)
+  } else if @absence(who) != :shut_out {
+    @leave(who, :shut_out)
+  }
+}
+
+fn Night.stir(edit self, who: Sleeper, from: Posture) {
+  proved require @posture(who) == from
+
   senses = @senses(who)
   feeling = senses.feeling(from)
   if not sleep.is_restless(@stage(who), feeling.is_cold(), feeling.is_cramped()) { return }
@@ -114,10 +210,31 @@ fn Night.stir(edit self, who: Sleeper) {
   @bed.bodies.lay(who, to)
   @sleeps[Int(who)].roll_over()
   @events.push((@turn, :rolled(who, from.pose, to.pose)))
+  @upset_bedding(who, to)
+}
+
+fn Night.upset_bedding(edit self, who: Sleeper, to: Posture) {
   for upset in @bed.bedding.disturb(to) { @events.push((@turn, :upset(who, upset))) }
 }
 
 fn Night.drift(edit self, who: Sleeper) {
-  feeling = @feeling(who) else return
-  @sleeps[Int(who)].drift(sleep.natural_depth(who, @turn) - sleep.unrest(who, feeling))
+  if @absence(who) is some(:errand(_, _)) { return }
+  target = match @feeling(who) {
+    some(feeling) => sleep.natural_depth(who, @turn) - sleep.unrest(who, feeling)
+    none => 0
+  }
+
+  @sleeps[Int(who)].drift(target)
+}
+
+// A noise reaches everyone, and the dog can tell in its sleep when a place has come free.
+fn Night.startle(edit self) {
+  if @plan.noise is some((turn, noise)) and turn == @turn {
+    @events.push((@turn, :noise(noise)))
+    for edit sleeper in @sleeps { sleeper.startle() }
+  }
+
+  if @absences.any(absence => absence is some(:errand(_, _))) {
+    @sleeps[Int(Sleeper.dog)].startle()
+  }
 }

@@ -16,7 +16,7 @@ fn Night.try_action(edit self, action: Action) {
 }
 
 test "everyone sleeps deeply at some time, and everyone rolls over" {
-  var night = Night.new(:mild), slept = Set<Sleeper>()
+  var night = Night.new(Plan { weather: :mild }), slept = Set<Sleeper>()
   while not night.is_over() {
     night.pass_turn()
     slept.extend(Sleeper.all.filter(who => night.stage(who) is :deep))
@@ -29,7 +29,7 @@ test "everyone sleeps deeply at some time, and everyone rolls over" {
 }
 
 test "a cold deep sleeper stays put, and curls up once the cold has lightened their sleep" {
-  var night = Night.new(:frosty)
+  var night = Night.new(Plan { weather: :frosty })
   while night.stage(:ben) is not :deep { night.pass_turn() }
   before = night.posture(:ben)
   for blanket in [Thing.red_blanket, :blue_blanket] {
@@ -47,10 +47,11 @@ test "a cold deep sleeper stays put, and curls up once the cold has lightened th
 }
 
 test "whatever I do, nobody overlaps, jumps or moves in deep sleep" (
-  weather: Weather,
+  seed: u32,
+  nights_slept: u8,
   actions: List<Action>,
 ) {
-  var night = Night.new(weather)
+  var night = Night.new(Plan.draw(seed, nights_slept))
   while not night.is_over() {
     before = copy night
     night.try_action(actions.get(night.turn) else :wait)
@@ -59,6 +60,7 @@ test "whatever I do, nobody overlaps, jumps or moves in deep sleep" (
     var taken = Set<Cell>()
     for who in Sleeper.all {
       if before.stage(who) is :deep { expect night.posture(who) == before.posture(who) }
+      expect (night.posture(who) is none) == (night.absence(who) is not none)
       posture = night.posture(who) else continue
       if before.posture(who) is some(from) { expect from.head.steps_to(posture.head) <= 1 }
       expect posture.cells().size == who.cell_count
@@ -68,4 +70,63 @@ test "whatever I do, nobody overlaps, jumps or moves in deep sleep" (
       }
     }
   }
+}
+
+fn with_errand(chore: Chore, due: Int) -> Night {
+  Night.new(Plan { weather: :mild, errands: [plan.Errand { who: :ben, chore, due }] })
+}
+
+test "an errand waits for deep sleep to end, and takes the time that its chore does" {
+  var night = with_errand(:back_door, 5)
+  for _ in 0..5 { night.pass_turn() }
+  expect night.stage(:ben) is :deep and night.next_chore(:ben) == :back_door
+  while night.stage(:ben) is :deep { night.pass_turn() }
+  for _ in 0..3 {
+    night.pass_turn()
+    expect night.posture(:ben) is none
+  }
+
+  night.pass_turn()
+  expect night.posture(:ben) is not none and night.next_chore(:ben) is none
+}
+
+test "the dog wakes for the place that someone leaves, and moves into it" {
+  var night = with_errand(:toast, 0)
+  left = bodies.bedtime_posture(:ben).cells()
+  expect night.stage(:dog) is :deep
+  for _ in 0..4 { night.pass_turn() }
+  expect left.count(cell => night.bed.bodies.covers(:dog, cell)) >= 3
+}
+
+test "someone who is shut out waits, and then goes to the sofa" {
+  var night = with_errand(:water, 0)
+  night.pass_turn()
+  sprawled = Posture { pose: :trestle, head: Cell { x: 6, y: 1 } }
+  if not night.bed.bodies.has_room(:dog, sprawled) { panic("Ben's side is free") }
+  night.bed.bodies.lay(:dog, sprawled)
+
+  var absences = List<Absence?>()
+  for _ in 0..16 {
+    night.sleeps[Int(Sleeper.dog)] = Sleep.new(:dog)
+    night.pass_turn()
+    absences.push(night.absence(:ben))
+  }
+
+  expect absences[1..13].all(absence => absence == :shut_out) and absences[13] == :sofa
+}
+
+test "someone who lies awake for two hours goes to the sofa, and stays there" {
+  var night = Night.new(Plan { weather: :frosty })
+  for blanket in [Thing.red_blanket, :blue_blanket] {
+    night.place(blanket, Placement { middle: Cell { x: 10, y: 8 } })
+  }
+
+  while not night.is_over() { night.pass_turn() }
+  expect night.absence(:ada) == :sofa
+}
+
+test "a noise leaves nobody more than dozing" {
+  var night = Night.new(Plan { weather: :mild, noise: (4, :fox) })
+  for _ in 0..5 { night.pass_turn() }
+  expect Sleeper.all.all(who => night.stage(who) is :light | :awake)
 }

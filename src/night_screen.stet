@@ -71,10 +71,11 @@ fn draw_sleeper(edit frame: Frame, row: Int, tonight: Night, who: Sleeper) {
     bold: true,
   })
 
+  if tonight.absence(who) is some(why) { return frame.append(words.absence(why), warning) }
   frame.append("{stage.title} ", if stage is :awake { warning } else { Style {} })
   frame.append(snore(stage), palette.coat(who).style())
 
-  posture = tonight.posture(who) else return
+  posture = tonight.posture(who) else panic("they're in bed")
   frame.put(panel_column + 2, row + 1, posture.pose.title, dim)
 
   complaints = words.complaints(who, tonight.feeling(who) else panic("they're in bed"))
@@ -82,6 +83,12 @@ fn draw_sleeper(edit frame: Frame, row: Int, tonight: Night, who: Sleeper) {
     frame.put(panel_column + 2, row + 2, "comfortable", Style { color: :green })
   } else {
     frame.put(panel_column + 2, row + 2, complaints.join(", "), warning)
+  }
+
+  if tonight.is_losing_patience(who) {
+    frame.put(panel_column + 2, row + 3, "is eyeing the sofa", Style { color: :red, bold: true })
+  } else if tonight.next_chore(who) is some(chore) {
+    frame.put(panel_column + 2, row + 3, chore.wish, Style { color: :cyan })
   }
 }
 

@@ -1,3 +1,5 @@
+import ./plan
+
 fn painted(posture: Posture) -> List<Cell> {
   var picture = Picture { pixels: List.filled(width * height, palette.sheet) }
   picture.paint_body(posture)
@@ -18,6 +20,6 @@ test "a body is painted on exactly the cells that it covers" {
 }
 
 test "at lights out the couple's eyes are open, and the dog's are shut" {
-  lines = draw(Night.new(:mild)).text().lines()
+  lines = draw(Night.new(plan.Plan { weather: :mild })).text().lines()
   expect lines.size == 18 and lines[1].count("oo") == 2 and lines[15].count("˘˘") == 1
 }

@@ -25,13 +25,15 @@ pub table stage_at(depth: Depth) -> Stage {
   else    => :deep
 }
 
+const dozing = 35
 const max_sinking = 18
 const max_surfacing = 22
 const max_stiffness = 24
 
 pub type Sleep {
   pub readonly depth: Depth = 0,
-  pub readonly stiffness: Size = 0,  // how much they'd like a change of pose
+  pub readonly stiffness: Size = 0,    // how much they'd like a change of pose
+  pub readonly turns_awake: Size = 0,  // over the whole night
 }
 
 // The dog is asleep before the light is out.
@@ -60,13 +62,21 @@ pub fn unrest(who: Sleeper, feeling: Feeling) -> Int {
     return if feeling.is_cold() { 10 } else { 0 }
   }
 
-  feeling.warmth_discomfort() + 3 * feeling.crowding + (if feeling.has_pillow { 0 } else { 20 })
+  chill = if feeling.is_cold() { 15 } else { 0 }
+  neck_ache = if feeling.has_pillow { 0 } else { 20 }
+  feeling.warmth_discomfort() + chill + 3 * feeling.crowding + neck_ache
 }
 
 // Lets one turn pass, in which sleep moves part of the way to `target`.
 pub fn Sleep.drift(edit self, target: Int) {
   @depth = target.clamp(@depth - max_surfacing, @depth + max_sinking).clamp(0, 100)
   @stiffness = min(@stiffness + 3, max_stiffness)
+  if @stage() is :awake { @turns_awake += 1 }
 }
 
+pub fn Sleep.get_up(edit self) { (@depth, @stiffness) = (0, 0) }
+
 pub fn Sleep.roll_over(edit self) { @stiffness = 0 }
+
+// A noise, or a warm place coming free, brings sleep up to a light doze at once.
+pub fn Sleep.startle(edit self) { @depth = min(@depth, dozing) }

@@ -6,7 +6,7 @@ const right = "\x1b[C"
 type Player { state: App, session: ui.Session }
 
 fn Player.new(size: (Int, Int) = (80, 24)) -> Player {
-  Player { state: App.new(), session: ui.Session.new(size) }
+  Player { state: App.new(1), session: ui.Session.new(size) }
 }
 
 // Returns the text on the screen after these keys are typed.
@@ -76,7 +76,7 @@ test "letting go changes nothing" {
   _ = player.press("\t\thhr")
   expect player.state.hand?.thing == :blue_blanket
   _ = player.press("\x1b")
-  expect player.state == App.new()
+  expect player.state == App.new(1)
 }
 
 test "aiming with an empty hand says what to do" {

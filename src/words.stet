@@ -2,7 +2,7 @@
 import ./app { Notice }
 import ./bedding { Refusal, Upset }
 import ./comfort { Feeling }
-import ./night { Event, Turn }
+import ./night { Absence, Event, Turn }
 import ./poses { Sleeper }
 
 const lights_out_minutes = 23 * 60
@@ -30,7 +30,18 @@ pub fn event(happened: Event) -> Text {
     :rolled(who, _, to) if who is :dog => "{who.title} tries {to.title}."
     :rolled(who, _, to) => "{who.title} rolls into {to.title}."
     :upset(who, what) => upset(who, what)
+    :left(who, :errand(_, _)) => "{who.title} gets up. Noodle opens one eye."
+    :left(who, :shut_out) => "{who.title} can't get back in!"
+    :left(who, :sofa) => "{who.title} gives up, and goes to the sofa."
+    :came_back(who) => "{who.title} climbs back in."
+    :noise(noise) => noise.title
   }
+}
+
+pub table absence(why: Absence) -> Str {
+  :errand(chore, _) => chore.doing
+  :shut_out         => "no room to get in!"
+  :sofa             => "on the sofa"
 }
 
 fn upset(who: Sleeper, what: Upset) -> Text {
