@@ -29,6 +29,14 @@ pub type Event =
   | came_back(Sleeper)
   | noise(Noise)
 
+// How things stood at the end of a turn.
+pub data Snapshot { bodies: Bodies, stages: [Stage; 3] }
+
+// This is none for someone who was out of bed.
+pub fn Snapshot.stage(self, who: Sleeper) -> Stage? {
+  if @bodies.posture(who) is none { none } else { @stages[Int(who)] }
+}
+
 pub type Night {
   pub readonly turn: Turn = 0,
   pub readonly bed: Surroundings,
@@ -36,6 +44,7 @@ pub type Night {
   sleeps: [Sleep; 3],
   absences: [Absence?; 3] = [none; 3],
   pub readonly events: List<(Turn, Event)> = [],
+  pub readonly log: List<Snapshot> = [],
 }
 
 pub fn Night.new(plan: Plan) -> Night {
@@ -104,6 +113,12 @@ pub fn Night.pass_turn(edit self) {
     }
   }
 
+  // The log gains just this turn, as it really ended.
+  claim @log.size == old @log.size + 1 and @log[..old @log.size] == old @log
+  claim @log.last() is some(last)
+    and last.bodies == @bed.bodies
+    and every who: Sleeper { last.stages[Int(who)] == @stage(who) }
+
   @act(:ada)
   @act(:ben)
   @act(:dog)
@@ -111,6 +126,7 @@ pub fn Night.pass_turn(edit self) {
   @bed.bedding.cool_bottle()
   for who in Sleeper.all { @drift(who) }
   @startle()
+  @log.push(Snapshot { bodies: @bed.bodies, stages: [@stage(:ada), @stage(:ben), @stage(:dog)] })
   @turn += 1
 }
 
