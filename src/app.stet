@@ -1,6 +1,7 @@
 // The state of a game, and what the player can do. This module knows nothing about the screen.
 import ./bedding { Placement, Refusal, Thing }
 import ./grid { Cell }
+import ./morning { Report }
 import ./night { Night }
 import ./plan { Plan }
 
@@ -11,13 +12,16 @@ pub data Hand { thing: Thing, placement: Placement }
 pub type Notice = placed(Thing) | refilled | refused(Refusal) | nothing_picked
 
 pub type App {
+  seed: u32,
+  pub readonly nights_slept: Size = 0,
   pub readonly night: Night,
+  pub readonly report: Report? = none,  // once the night is over
   pub readonly hand: Hand? = none,
   pub readonly notice: Notice? = none,
   pub readonly is_playing: Bool = false,  // whether the clock runs by itself
 }
 
-pub fn App.new(seed: u32) -> App { App { night: Night.new(Plan.draw(seed, 0)) } }
+pub fn App.new(seed: u32) -> App { App { seed, night: Night.new(Plan.draw(seed, 0)) } }
 
 // Where a thing from the floor is first held.
 const middle_of_bed = Placement { middle: Cell { x: grid.columns / 2, y: grid.rows / 2 } }
@@ -81,7 +85,20 @@ fn App.finish_job(edit self, job: Notice) {
 
 pub fn App.wait(edit self) {
   @notice = none
-  if not @night.is_over() { @night.pass_turn() }
+  if @night.is_over() { return }
+  @night.pass_turn()
+  if @night.is_over() {
+    @report = Report.new(@night.log)
+    @nights_slept += 1
+  }
+}
+
+pub fn App.start_next_night(edit self) {
+  self = App {
+    seed: @seed,
+    nights_slept: @nights_slept,
+    night: Night.new(Plan.draw(@seed, @nights_slept)),
+  }
 }
 
 pub fn App.toggle_play(edit self) { @is_playing = not @is_playing }

@@ -30,8 +30,8 @@ pub fn draw(edit frame: Frame, state: App) {
 }
 
 fn draw_heading(edit frame: Frame, state: App) {
-  frame.put(0, 0, "The Greyhound Gets the Bed", Style { bold: true })
-  frame.append("  {state.night.bed.weather.title}", dim)
+  frame.put(0, 0, "Night {state.nights_slept + 1}", Style { bold: true })
+  frame.append(", {state.night.bed.weather.title}", dim)
 
   frame.put(panel_column, 0, words.clock(state.night.turn), Style { bold: true })
   passed = state.night.turn / 3

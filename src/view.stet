@@ -4,6 +4,7 @@ import extra/tui { Frame, Key, Style }
 import ./app { App }
 import ./bedding { Thing }
 import ./grid { Cell }
+import ./morning_screen
 import ./night_screen
 
 const columns = 80
@@ -27,6 +28,8 @@ const hand_keys = [
   ("esc", "let go"),
 ]
 
+const morning_keys = [("n", "next night"), ("q", "quit")]
+
 const directions: [(Key, Char, Cell); 4] = [
   (:left, 'h', Cell { x: -1, y: 0 }),
   (:down, 'j', Cell { x: 0, y: 1 }),
@@ -41,7 +44,7 @@ pub fn show(edit state: App) {
     if width < columns or height < rows {
       ui.text("The bed needs a terminal of {columns} by {rows}. Enlarge it, or press q to quit.")
     } else {
-      handle_night_keys(edit state)
+      handle_keys(edit state)
       ui.canvas((edit frame) => {
         frame.put_frame(
           max(frame.columns - columns, 0) / 2,
@@ -51,6 +54,15 @@ pub fn show(edit state: App) {
       })
     }
   })
+}
+
+// The morning ignores the night's keys, so that holding one down can't skip the report.
+fn handle_keys(edit state: App) {
+  if state.report is none {
+    handle_night_keys(edit state)
+  } else if ui.is_pressed(:char('n')) {
+    state.start_next_night()
+  }
 }
 
 fn handle_night_keys(edit state: App) {
@@ -74,11 +86,12 @@ fn handle_night_keys(edit state: App) {
 
 fn page(state: App) -> Frame {
   var frame = Frame.new((columns, rows))
-  night_screen.draw(edit frame, state)
-  if state.hand is none {
-    draw_keys(edit frame, night_keys)
+  if state.report is some(report) {
+    morning_screen.draw(edit frame, state, report)
+    draw_keys(edit frame, morning_keys)
   } else {
-    draw_keys(edit frame, hand_keys)
+    night_screen.draw(edit frame, state)
+    draw_keys(edit frame, if state.hand is none { night_keys[..] } else { hand_keys[..] })
   }
 
   frame

@@ -88,3 +88,39 @@ test "the clock waits while I aim" {
   _ = player.press("p1")
   expect player.watch(5s).contains("23:00")
 }
+
+// The two rows of the chart that these words in the night's panel should lead to.
+fn bar_for(panel_line: Str) -> (Char, Char) {
+  if panel_line.contains("deep asleep") { return ('▆', '█') }
+  if panel_line.contains("sound asleep") { return ('▂', '█') }
+  if panel_line.contains("lightly asleep") { return (' ', '▅') }
+  if panel_line.contains("awake") { (' ', '▁') } else { (' ', '×') }
+}
+
+test "the morning's chart shows each turn as the night's panel did" {
+  var player = Player.new()
+  panels = List.filled_by(47, _ => player.press(" ").lines().map(line => "{line}"))
+  chart = player.press(" ").lines().map(line => line.pad_end(80).char_list())
+  for turn, panel in panels {
+    for who in 0..3 {
+      expect (chart[2 + 2 * who][8 + turn], chart[3 + 2 * who][8 + turn])
+        == bar_for(panel[2 + 4 * who])
+    }
+  }
+}
+
+test "the morning's map has a letter for each cell that's counted below it" {
+  screen = screen_after(" ".repeat(48))
+  map = screen.lines()[12..21]
+    .flat_map(line => line.pad_end(80).char_list()[27..49].map(mark => mark))
+  expect screen.contains("Ada 18 → {map.count(mark => mark == 'A')} cells")
+  expect screen.contains("Ben 21 → {map.count(mark => mark == 'B')} cells")
+  expect screen.contains("Noodle 12 → {map.count(mark => mark == 'N')} cells (+")
+}
+
+test "the report stays until n starts the next night" {
+  var player = Player.new()
+  expect player.press(" ".repeat(60) + "1\rf").contains("Morning 1")
+  screen = player.press("n")
+  expect screen.contains("Night 2") and screen.contains("23:00") and screen.contains("the log")
+}

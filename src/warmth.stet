@@ -5,10 +5,10 @@ import ./grid { Cell }
 import ./poses { Sleeper }
 
 // `air` is the warmth of a bare, empty cell.
-pub table Weather | title: Str       | air: Int {
-  mild            | "a mild night"   | 26
-  chilly          | "a chilly night" | 18
-  frosty          | "a hard frost"   | 12
+pub table Weather | title: Str     | air: Int {
+  mild            | "mild"         | 26
+  chilly          | "chilly"       | 18
+  frosty          | "a hard frost" | 12
 }
 
 const max_heat = 40
