@@ -1,9 +1,9 @@
 // The state of a game, and what the player can do. This module knows nothing about the screen.
 import ./bedding { Placement, Refusal, Thing }
+import ./diary { Diary }
 import ./grid { Cell }
 import ./morning { Report }
 import ./night { Night }
-import ./plan { Plan }
 
 // The thing that the player has picked, and where it would go. It stays where it is until it's
 // placed, so thinking takes no time.
@@ -12,8 +12,7 @@ pub data Hand { thing: Thing, placement: Placement }
 pub type Notice = placed(Thing) | refilled | refused(Refusal) | nothing_picked
 
 pub type App {
-  seed: u32,
-  pub readonly nights_slept: Size = 0,
+  pub readonly diary: Diary,
   pub readonly night: Night,
   pub readonly report: Report? = none,  // once the night is over
   pub readonly hand: Hand? = none,
@@ -21,7 +20,7 @@ pub type App {
   pub readonly is_playing: Bool = false,  // whether the clock runs by itself
 }
 
-pub fn App.new(seed: u32) -> App { App { seed, night: Night.new(Plan.draw(seed, 0)) } }
+pub fn App.new(diary: Diary) -> App { App { diary, night: diary.next_night() } }
 
 // Where a thing from the floor is first held.
 const middle_of_bed = Placement { middle: Cell { x: grid.columns / 2, y: grid.rows / 2 } }
@@ -89,16 +88,14 @@ pub fn App.wait(edit self) {
   @night.pass_turn()
   if @night.is_over() {
     @report = Report.new(@night.log)
-    @nights_slept += 1
+    @diary.record(@night)
   }
 }
 
 pub fn App.start_next_night(edit self) {
-  self = App {
-    seed: @seed,
-    nights_slept: @nights_slept,
-    night: Night.new(Plan.draw(@seed, @nights_slept)),
-  }
+  claim @night.bed.memory == old @diary.memory
+
+  self = App.new(@diary)
 }
 
 pub fn App.toggle_play(edit self) { @is_playing = not @is_playing }

@@ -2,6 +2,7 @@
 import ./bedding { Bedding }
 import ./bodies { Bodies }
 import ./grid { Cell }
+import ./memory { Memory }
 import ./poses { Posture, Sleeper }
 import ./warmth { Mattress, Weather }
 
@@ -12,30 +13,41 @@ const cramped_from = 4
 const dog_sprawls_from = 50
 
 // One cell, as a sleeper finds it. `neighbor` is anyone else who is lying there.
-data Spot { warmth: Int, has_pillow: Bool, has_bottle: Bool, neighbor: Sleeper? }
+data Spot { warmth: Int, fondness: Int, has_pillow: Bool, has_bottle: Bool, neighbor: Sleeper? }
+
+// How much the dog wants to lie here.
+fn Spot.appeal(self) -> Int { @warmth + @fondness / 3 }
 
 // All that one sleeper can tell about the bed at one moment.
 pub type Senses {
   who: Sleeper,
   spots: List<Spot>,
   posture: Posture?,
-  stiffness: Int,  // how much they'd like a change from that posture
-  warmest: Cell,   // the warmest cell that nobody else is on
+  stiffness: Int,   // how much they'd like a change from that posture
+  best_spot: Cell,  // the most appealing cell that nobody else is on
 }
 
-pub data Surroundings { bodies: Bodies, bedding: Bedding, mattress: Mattress, weather: Weather }
+pub data Surroundings {
+  bodies: Bodies,
+  bedding: Bedding,
+  mattress: Mattress,
+  weather: Weather,
+  memory: Memory,
+}
 
 pub fn Senses.new(who: Sleeper, stiffness: Int, around: Surroundings) -> Senses {
   spots = grid.bed_cells.map(cell => Spot {
     warmth: around.mattress.warmth(cell, around.bedding, around.weather),
+    fondness: around.memory.fondness(cell),
     has_pillow: around.bedding.count_at(:pillow, cell) > 0,
     has_bottle: around.bedding.covers(:bottle, cell),
     neighbor: if around.bodies.covers(who, cell) { none } else { around.bodies.occupant(cell) },
   })
 
   free = grid.bed_cells.filter(cell => spots[cell.index()].neighbor is none)
-  warmest = free.max_by(cell => spots[cell.index()].warmth) else panic("two bodies can't fill it")
-  Senses { who, spots, posture: around.bodies.posture(who), stiffness, warmest }
+  best_spot =
+    free.max_by(cell => spots[cell.index()].appeal()) else panic("two bodies can't fill it")
+  Senses { who, spots, posture: around.bodies.posture(who), stiffness, best_spot }
 }
 
 fn Senses.at(self, cell: Cell) -> Spot { @spots[cell.index()] }
@@ -95,8 +107,8 @@ fn Senses.human_comfort(self, posture: Posture) -> Int {
   pillow - feeling.warmth_discomfort() - 5 * feeling.crowding - 10 * lumps - 4 * posture.head.y
 }
 
-// The dog likes every warm cell that it covers. Once it's warm, it also likes to block as much bed
-// as it can. It leans on people, follows its nose to the warmest place, and hates pillows
+// The dog likes to cover cells that are warm, or that it remembers. Once it's warm, it also likes
+// to block as much bed as it can. It leans on people, heads for the best spot, and hates pillows
 // underfoot.
 fn Senses.dog_comfort(self, posture: Posture) -> Int {
   cells = posture.cells()
@@ -104,7 +116,8 @@ fn Senses.dog_comfort(self, posture: Posture) -> Int {
   warmth = cells.sum(cell => @at(cell).warmth) / cells.size
   shape = if warmth < dog_sprawls_from { posture.pose.snugness } else { 2 * blocked.size - 16 }
   climbing = blocked.count(cell => @at(cell).has_pillow and cell != posture.head)
-  warmth + shape + @contacts(cells) - 3 * posture.head.steps_to(@warmest) - 20 * climbing
+  appeal = cells.sum(cell => @at(cell).appeal()) / cells.size
+  appeal + shape + @contacts(cells) - 3 * posture.head.steps_to(@best_spot) - 20 * climbing
 }
 
 // The most comfortable posture within one move. It's none if someone who is up can't get back in.

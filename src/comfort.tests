@@ -7,6 +7,7 @@ fn bedtime(weather: Weather) -> Surroundings {
     bedding: Bedding.at_bedtime(),
     mattress: Mattress.under(sleepers),
     weather,
+    memory: Memory.blank(),
   }
 }
 
@@ -80,4 +81,16 @@ test "a pillow keeps the dog off a cell that it would have taken" {
     else panic("the dog moves")
   around.bedding.place(:green_pillow, Placement { middle: wanted }, around.bodies)
   expect not around.best(:dog).cells().has(wanted)
+}
+
+test "the dog goes to the side of the bed that it remembers" {
+  side = each(2, 8)
+  var around = bedtime(:mild)
+  around.bodies.get_up(:ada)
+  around.bodies.get_up(:ben)
+  around.mattress = Mattress.under(Bodies.empty())
+  good_spot = Posture { pose: :doughnut, head: Cell { x: side, y: 2 } }
+  around.memory = around.memory.after_night(List.filled(12, good_spot))
+  for _ in 0..8 { around.lay(around.best(:dog)) }
+  expect good_spot.cells().count(cell => around.bodies.covers(:dog, cell)) >= 5
 }

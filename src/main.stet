@@ -7,6 +7,7 @@ import screen_io { ScreenIo }
 import terminal
 import extra/term_ui as ui
 import ./app { App }
+import ./diary { Diary }
 import ./view
 
 // Keep a sleeping couple comfortable while their greyhound takes over the bed.
@@ -32,7 +33,7 @@ fn run_on_screen(edit app: App) -> ui.Ending {
 
 fn main() -> u8 {
   options = cli.read<Options>("greyhound") catch e { return cli.report(e) }
-  var app = App.new(options.seed else u32(Random.below(1 << 32)))
+  var app = App.new(Diary.new(options.seed else u32(Random.below(1 << 32))))
   ending = run_on_screen(edit app) catch e {
     return io.report(1, "greyhound: can't use the terminal: {e}")
   }

@@ -2,6 +2,7 @@
 import extra/tui { Frame, Run, Style }
 import ./app { App }
 import ./grid { Cell }
+import ./memory { Fondness }
 import ./morning { Report, Territory }
 import ./night { Snapshot }
 import ./palette
@@ -19,7 +20,7 @@ const bold = Style { bold: true }
 
 pub fn draw(edit frame: Frame, state: App, report: Report) {
   verdict = morning.verdict(report.log)
-  frame.put(0, 0, "Morning {state.nights_slept}  ", bold)
+  frame.put(0, 0, "Morning {state.diary.nights_slept}  ", bold)
   frame.append("{"★".repeat(verdict.stars)}{"☆".repeat(3 - verdict.stars)}  ", Style {
     color: :yellow,
   })
@@ -35,6 +36,12 @@ pub fn draw(edit frame: Frame, state: App, report: Report) {
   before = Territory.at_bedtime()
   draw_map(edit frame, 0, "At bedtime", cell => plot(cell, before, before))
   draw_map(edit frame, 1, "Held longest, + gained", cell => plot(cell, before, report.territory))
+  draw_map(
+    edit frame,
+    2,
+    "Noodle will remember",
+    cell => keepsake(state.diary.memory.fondness(cell)),
+  )
   draw_gains(edit frame, map_row + grid.rows + 1, before, report.territory)
 }
 
@@ -74,7 +81,8 @@ fn draw_map(edit frame: Frame, position: Int, title: Str, mark: fn(Cell) -> Run)
   column = position * map_spacing
   frame.put(column, map_row, title, bold)
   for cell in grid.bed_cells {
-    frame.put_row(column + 2 * cell.x, map_row + 1 + cell.y, [mark(cell)])
+    run = mark(cell)
+    frame.put(column + 2 * cell.x, map_row + 1 + cell.y, run.text, run.style)
   }
 }
 
@@ -87,6 +95,15 @@ fn plot(cell: Cell, before: Territory, after: Territory) -> Run {
   Run {
     text: "{who.title.first_bytes(1)}{if is_gained { "+" } else { " " }}",
     style: Style { color: palette.black.color(), background: color.color() },
+  }
+}
+
+fn keepsake(fondness: Fondness) -> Run {
+  if fondness < 10 { return bare }
+  background = palette.sheet.mix(palette.ember, fondness).color()
+  Run {
+    text: if fondness < 30 { "♡ " } else { "♥ " },
+    style: Style { color: palette.skin(:dog).color(), background },
   }
 }
 

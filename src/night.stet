@@ -2,6 +2,7 @@
 import ./bedding { Bedding, Placement, Thing, Upset }
 import ./bodies { Bodies }
 import ./comfort { Feeling, Senses, Surroundings }
+import ./memory { Memory }
 import ./plan { Chore, Noise, Plan }
 import ./poses { Pose, Posture, Sleeper }
 import ./sleep { Sleep, Stage }
@@ -30,7 +31,7 @@ pub type Event =
   | noise(Noise)
 
 // How things stood at the end of a turn.
-pub data Snapshot { bodies: Bodies, stages: [Stage; 3] }
+pub data Snapshot { bodies: Bodies, stages: [Stage; 3], is_dog_cold: Bool = false }
 
 // This is none for someone who was out of bed.
 pub fn Snapshot.stage(self, who: Sleeper) -> Stage? {
@@ -47,13 +48,14 @@ pub type Night {
   pub readonly log: List<Snapshot> = [],
 }
 
-pub fn Night.new(plan: Plan) -> Night {
+pub fn Night.new(plan: Plan, memory: Memory = Memory.blank()) -> Night {
   sleepers = Bodies.at_bedtime()
   bed = Surroundings {
     bodies: sleepers,
     bedding: Bedding.at_bedtime(),
     mattress: Mattress.under(sleepers),
     weather: plan.weather,
+    memory,
   }
 
   Night { bed, plan, sleeps: [Sleep.new(:ada), Sleep.new(:ben), Sleep.new(:dog)] }
@@ -126,8 +128,22 @@ pub fn Night.pass_turn(edit self) {
   @bed.bedding.cool_bottle()
   for who in Sleeper.all { @drift(who) }
   @startle()
-  @log.push(Snapshot { bodies: @bed.bodies, stages: [@stage(:ada), @stage(:ben), @stage(:dog)] })
+  @log.push(@snapshot())
   @turn += 1
+}
+
+fn Night.snapshot(self) -> Snapshot {
+  Snapshot {
+    bodies: @bed.bodies,
+    stages: [@stage(:ada), @stage(:ben), @stage(:dog)],
+    is_dog_cold: @feeling(:dog) is some(feeling) and feeling.is_cold(),
+  }
+}
+
+// Where the dog lay, in each turn that it slept well and wasn't cold.
+pub fn Night.naps(self) -> List<Posture> {
+  good = @log.filter(then => then.stage(:dog) is some(:sound | :deep) and not then.is_dog_cold)
+  good.filter_map(then => then.bodies.posture(:dog))
 }
 
 // The spec's words for who rolls over. Someone who is awake does too.

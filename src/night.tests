@@ -130,3 +130,9 @@ test "a noise leaves nobody more than dozing" {
   for _ in 0..5 { night.pass_turn() }
   expect Sleeper.all.all(who => night.stage(who) is :light | :awake)
 }
+
+test "the dog's first cold doze at the foot of the bed isn't a nap to remember" {
+  var night = Night.new(Plan { weather: :frosty })
+  for _ in 0..2 { night.pass_turn() }
+  expect night.stage(:dog) is :sound | :deep and night.naps().is_empty()
+}

@@ -30,7 +30,7 @@ pub fn draw(edit frame: Frame, state: App) {
 }
 
 fn draw_heading(edit frame: Frame, state: App) {
-  frame.put(0, 0, "Night {state.nights_slept + 1}", Style { bold: true })
+  frame.put(0, 0, "Night {state.diary.nights_slept + 1}", Style { bold: true })
   frame.append(", {state.night.bed.weather.title}", dim)
 
   frame.put(panel_column, 0, words.clock(state.night.turn), Style { bold: true })

@@ -1,4 +1,5 @@
 // A Session runs the view with no terminal.
+import ./diary { Diary }
 
 const down = "\x1b[B"
 const right = "\x1b[C"
@@ -6,7 +7,7 @@ const right = "\x1b[C"
 type Player { state: App, session: ui.Session }
 
 fn Player.new(size: (Int, Int) = (80, 24)) -> Player {
-  Player { state: App.new(1), session: ui.Session.new(size) }
+  Player { state: App.new(Diary.new(1)), session: ui.Session.new(size) }
 }
 
 // Returns the text on the screen after these keys are typed.
@@ -76,7 +77,7 @@ test "letting go changes nothing" {
   _ = player.press("\t\thhr")
   expect player.state.hand?.thing == :blue_blanket
   _ = player.press("\x1b")
-  expect player.state == App.new(1)
+  expect player.state == App.new(Diary.new(1))
 }
 
 test "aiming with an empty hand says what to do" {
@@ -123,4 +124,12 @@ test "the report stays until n starts the next night" {
   expect player.press(" ".repeat(60) + "1\rf").contains("Morning 1")
   screen = player.press("n")
   expect screen.contains("Night 2") and screen.contains("23:00") and screen.contains("the log")
+}
+
+test "the dog takes the spots on the morning's map into the next night" {
+  var player = Player.new()
+  expect player.press(" ".repeat(48)).contains("♥")
+  remembered = player.state.diary.memory
+  _ = player.press("n")
+  expect player.state.night.bed.memory == remembered
 }
