@@ -86,10 +86,11 @@ pub fn Bedding.refusal(self, thing: Thing, to: Placement, bodies: Bodies) -> Ref
   if thing.kind is :blanket { return none }
   if thing is :bottle and @is_dog_on_bottle(bodies) { return :dog_on_bottle }
 
-  for cell in to.area(thing.kind).cells() {
+  area = to.area(thing.kind)
+  for cell in area.cells() {
     if bodies.occupant(cell) is some(who) {
-      is_under_head = thing.kind is :pillow and bodies.posture(who)?.head == cell
-      if not is_under_head { return :body_in_the_way(who) }
+      is_under_head = bodies.posture(who) is some(posture) and area.has(posture.head)
+      if not (thing.kind is :pillow and is_under_head) { return :body_in_the_way(who) }
     }
 
     for other in Thing.all {

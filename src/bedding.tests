@@ -13,6 +13,15 @@ test "a pillow goes on clear mattress or under a head, and nowhere else" {
   expect bedding.area(:green_pillow) == Area { corner: Cell { x: 5, y: 1 }, width: 1, height: 3 }
 }
 
+test "a pillow can go under a head in every pose, whatever the arms are doing" {
+  posture = Posture { pose: each(poses.Pose.all), head: Cell { x: 3, y: 2 } }
+  var alone = Bodies.empty(), bedding = Bedding.at_bedtime()
+  if not alone.has_room(posture.pose.sleeper, posture) { panic("the bed is empty") }
+  alone.lay(posture.pose.sleeper, posture)
+  bedding.place(:green_pillow, at(3, 2), alone)
+  expect bedding.covers(:green_pillow, posture.head)
+}
+
 test "a tucked blanket holds for four rolls, and then slides toward the edge" {
   var bedding = Bedding.at_bedtime()
   bedding.place(:red_blanket, at(2, 4), sleepers)
