@@ -97,6 +97,8 @@ pub fn Senses.comfort(self, posture: Posture) -> Int {
   liking - (if is_same_pose { @stiffness } else { 0 })
 }
 
+// People want a pillow, elbow room, no lumps and to be near the headboard. They spread out if they
+// can stay cosy that way.
 fn Senses.human_comfort(self, posture: Posture) -> Int {
   feeling = @feeling(posture)
   lumps = posture.cells().count(cell => {
@@ -104,7 +106,9 @@ fn Senses.human_comfort(self, posture: Posture) -> Int {
   })
 
   pillow = if feeling.has_pillow { 20 } else { 0 }
-  pillow - feeling.warmth_discomfort() - 5 * feeling.crowding - 10 * lumps - 4 * posture.head.y
+  spread = if feeling.warmth >= cosy_from { max(-posture.pose.snugness, 0) } else { 0 }
+  annoyance = feeling.warmth_discomfort() + 5 * feeling.crowding + 10 * lumps + 4 * posture.head.y
+  pillow + spread - annoyance
 }
 
 // The dog likes to cover cells that are warm, or that it remembers. Once it's warm, it also likes

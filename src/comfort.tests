@@ -30,6 +30,11 @@ test "someone who is cosy stays as they are, until they get stiff" {
   expect around.best(:ada, stiffness: 12) != bodies.bedtime_posture(:ada)
 }
 
+test "someone with warmth to spare spreads out" {
+  around = bedtime(:mild)
+  expect around.best(:ada).pose is :hurdler and around.best(:ben).pose is :starfish
+}
+
 test "someone with no blanket is cold, and curls up" {
   var around = bedtime(:frosty)
   around.bedding.place(:red_blanket, Placement { middle: Cell { x: 8, y: 4 } }, around.bodies)

@@ -76,17 +76,22 @@ fn with_errand(chore: Chore, due: Int) -> Night {
   Night.new(Plan { weather: :mild, errands: [plan.Errand { who: :ben, chore, due }] })
 }
 
+fn Night.pass_turn_with_dog_still(edit self) {
+  @sleeps[Int(Sleeper.dog)] = Sleep.new(:dog)
+  @pass_turn()
+}
+
 test "an errand waits for deep sleep to end, and takes the time that its chore does" {
   var night = with_errand(:back_door, 5)
-  for _ in 0..5 { night.pass_turn() }
+  for _ in 0..5 { night.pass_turn_with_dog_still() }
   expect night.stage(:ben) is :deep and night.next_chore(:ben) == :back_door
-  while night.stage(:ben) is :deep { night.pass_turn() }
+  while night.stage(:ben) is :deep { night.pass_turn_with_dog_still() }
   for _ in 0..3 {
-    night.pass_turn()
+    night.pass_turn_with_dog_still()
     expect night.posture(:ben) is none
   }
 
-  night.pass_turn()
+  night.pass_turn_with_dog_still()
   expect night.posture(:ben) is not none and night.next_chore(:ben) is none
 }
 
@@ -107,8 +112,7 @@ test "someone who is shut out waits, and then goes to the sofa" {
 
   var absences = List<Absence?>()
   for _ in 0..16 {
-    night.sleeps[Int(Sleeper.dog)] = Sleep.new(:dog)
-    night.pass_turn()
+    night.pass_turn_with_dog_still()
     absences.push(night.absence(:ben))
   }
 
