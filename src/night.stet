@@ -77,7 +77,8 @@ pub fn Night.next_chore(self, who: Sleeper) -> Chore? {
 }
 
 pub fn Night.is_losing_patience(self, who: Sleeper) -> Bool {
-  who is not :dog and @sleeps[Int(who)].turns_awake + fair_warning >= patience
+  is_nearly_out = @sleeps[Int(who)].turns_awake + fair_warning >= patience
+  who is not :dog and @stage(who) is :light | :awake and is_nearly_out
 }
 
 fn Night.senses(self, who: Sleeper) -> Senses { Senses.new(who, @sleeps[Int(who)].stiffness, @bed) }

@@ -129,6 +129,16 @@ test "someone who lies awake for two hours goes to the sofa, and stays there" {
   expect night.absence(:ada) == :sofa
 }
 
+test "someone who has got back to sleep stops eyeing the sofa" {
+  var night = Night.new(Plan { weather: :mild })
+  for _ in 0..8 { night.sleeps[Int(Sleeper.ada)].drift(0) }
+  expect not night.is_losing_patience(:ada)
+  night.sleeps[Int(Sleeper.ada)].drift(0)
+  expect night.is_losing_patience(:ada)
+  for _ in 0..3 { night.sleeps[Int(Sleeper.ada)].drift(100) }
+  expect night.stage(:ada) is :sound and not night.is_losing_patience(:ada)
+}
+
 test "a noise leaves nobody more than dozing" {
   var night = Night.new(Plan { weather: :mild, noise: (4, :fox) })
   for _ in 0..5 { night.pass_turn() }
