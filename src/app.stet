@@ -18,6 +18,7 @@ pub type App {
   pub readonly hand: Hand? = none,
   pub readonly notice: Notice? = none,
   pub readonly is_playing: Bool = false,  // whether the clock runs by itself
+  pub readonly is_help_open: Bool = false,
 }
 
 pub fn App.new(diary: Diary) -> App { App { diary, night: diary.next_night() } }
@@ -99,6 +100,8 @@ pub fn App.start_next_night(edit self) {
 }
 
 pub fn App.toggle_play(edit self) { @is_playing = not @is_playing }
+
+pub fn App.toggle_help(edit self) { @is_help_open = not @is_help_open }
 
 // The clock waits while the player decides where to put something.
 pub fn App.is_clock_running(self) -> Bool { @is_playing and @hand is none }

@@ -4,6 +4,7 @@ import extra/tui { Frame, Key, Style }
 import ./app { App }
 import ./bedding { Thing }
 import ./grid { Cell }
+import ./help_screen
 import ./morning_screen
 import ./night_screen
 
@@ -18,6 +19,7 @@ const night_keys = [
   ("f", "refill"),
   ("space", "wait"),
   ("p", "play"),
+  ("?", "help"),
   ("q", "quit"),
 ]
 
@@ -28,7 +30,8 @@ const hand_keys = [
   ("esc", "let go"),
 ]
 
-const morning_keys = [("n", "next night"), ("q", "quit")]
+const morning_keys = [("n", "next night"), ("?", "help"), ("q", "quit")]
+const help_keys = [("esc", "back"), ("q", "quit")]
 
 const directions: [(Key, Char, Cell); 4] = [
   (:left, 'h', Cell { x: -1, y: 0 }),
@@ -58,7 +61,10 @@ pub fn show(edit state: App) {
 
 // The morning ignores the night's keys, so that holding one down can't skip the report.
 fn handle_keys(edit state: App) {
-  if state.report is none {
+  if ui.is_pressed(:char('?')) { state.toggle_help() }
+  if state.is_help_open {
+    if ui.is_pressed(:escape) { state.toggle_help() }
+  } else if state.report is none {
     handle_night_keys(edit state)
   } else if ui.is_pressed(:char('n')) {
     state.start_next_night()
@@ -86,7 +92,10 @@ fn handle_night_keys(edit state: App) {
 
 fn page(state: App) -> Frame {
   var frame = Frame.new((columns, rows))
-  if state.report is some(report) {
+  if state.is_help_open {
+    help_screen.draw(edit frame)
+    draw_keys(edit frame, help_keys)
+  } else if state.report is some(report) {
     morning_screen.draw(edit frame, state, report)
     draw_keys(edit frame, morning_keys)
   } else {

@@ -90,6 +90,14 @@ test "the clock waits while I aim" {
   expect player.watch(5s).contains("23:00")
 }
 
+test "the help fits on the screen, and the night waits behind it" {
+  var player = Player.new()
+  expect player.press("p?").lines()[21].contains("runs the clock.")
+  _ = player.press(" f1")
+  _ = player.watch(5s)
+  expect player.press(each("?", "\x1b")) == screen_after("p")
+}
+
 // The two rows of the chart that these words in the night's panel should lead to.
 fn bar_for(panel_line: Str) -> (Char, Char) {
   if panel_line.contains("deep asleep") { return ('▆', '█') }

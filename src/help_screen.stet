@@ -1,0 +1,35 @@
+// Draws the page that explains the game.
+import extra/tui { Frame, Run, Style }
+
+const text_column = 11
+
+table Topic | title: Str {
+  aim       | "Your job"
+  sleep     | "Sleep"
+  dog       | "Noodle"
+  blankets  | "Blankets"
+  pillows   | "Pillows"
+  bottle    | "Bottle"
+  keys      | "Keys"
+}
+
+table advice(topic: Topic) -> Str {
+  :aim      => "Give Ada and Ben a good night. The stars go by whoever slept worse, and anyone who is kept awake for two hours leaves for the sofa."
+  :sleep    => "Sleepers roll over when they're cold, cramped or lightly asleep. Deep sleepers stay put. An orange glow shows where the bed is warm."
+  :dog      => "Noodle takes any warm place that's left, and remembers the good ones tomorrow night. You can't move Noodle. Nobody can move Noodle."
+  :blankets => "Put one down to tuck it in. It holds for four rolls, and after that it can be shrugged off or stolen."
+  :pillows  => "Each head wants one. Noodle hates climbing over them, so use them to save the place of someone who has got up."
+  :bottle   => "It warms a cold person, or lures the dog away from one. Once Noodle is lying on it, you can't move it or refill it."
+  :keys     => "1 to 6 or tab picks a thing, the arrows or h j k l aim it, r turns it and enter puts it down. Space waits, and p runs the clock."
+}
+
+pub fn draw(edit frame: Frame) {
+  frame.put(0, 0, "The Greyhound Gets the Bed", Style { bold: true })
+  var row = 2
+  for topic in Topic.all {
+    frame.put(0, row, topic.title, Style { color: :yellow, bold: true })
+    lines = tui.wrap([Run { text: advice(topic) }], frame.columns - text_column)
+    for index, line in lines { frame.put_row(text_column, row + index, line) }
+    row += lines.size + 1
+  }
+}
