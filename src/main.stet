@@ -8,6 +8,7 @@ import terminal
 import extra/term_ui as ui
 import ./app { App }
 import ./diary { Diary }
+import ./night_screen { Look }
 import ./view
 
 // Keep a sleeping couple comfortable while their greyhound takes over the bed.
@@ -20,9 +21,11 @@ const time_to_stop = 5s
 
 // Takes over the terminal, runs the view until it ends, and then puts the terminal back.
 fn run_on_screen(edit app: App) -> ui.Ending {
+  has_colors = terminal.palette(:output) is :ansi256 | :true_color
+  look: Look = if has_colors { :painted } else { :lettered }
   (ending, received) = terminal.full_screen(time_to_stop, screen => with ScreenIo = screen.io() {
     ui.run(edit app, (edit draft, edit provider) => with ui.View = edit provider {
-      view.show(edit draft)
+      view.show(edit draft, look)
     })
   })
 

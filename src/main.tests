@@ -36,3 +36,13 @@ test "it says so if there's no terminal" {
   Terminal.attached = false
   expect main() == 1 and Log.lines.any(line => line.contains("can't use the terminal"))
 }
+
+test "the bed is painted where there are colors enough, and lettered elsewhere" {
+  run_as_written()
+  (term, no_color, is_lettered) =
+    each(("xterm-256color", "", false), ("xterm-256color", "1", true), ("linux", "", true))
+  Env.vars["TERM"] = term
+  Env.vars["NO_COLOR"] = no_color
+  Stdin.after(1s, "q")
+  expect main() == 0 and Stdout.out.contains("NNNN") == is_lettered
+}

@@ -2,11 +2,12 @@
 import extra/tui { Frame, Run, Style }
 import ./app { App }
 import ./bedding { Bedding, Thing }
-import ./grid { Area }
+import ./grid
 import ./night { Night }
-import ./palette { Rgb }
-import ./picture
+import ./palette
+import ./picture { Outline }
 import ./poses { Sleeper }
+import ./sketch
 import ./sleep { Stage }
 import ./words
 
@@ -18,10 +19,17 @@ const news_row = bed_rows + 3
 const dim = Style { dim: true }
 const warning = Style { color: :yellow, bold: true }
 
-pub fn draw(edit frame: Frame, state: App) {
+// How the bed is drawn.
+pub type Look = painted | lettered
+
+pub fn draw(edit frame: Frame, state: App, look: Look) {
   draw_heading(edit frame, state)
   draw_bedstead(edit frame)
-  frame.put_frame(1, 2, picture.draw(state.night, outline(state)))
+  frame.put_frame(1, 2, match look {
+    :painted => picture.draw(state.night, outline(state))
+    :lettered => sketch.draw(state.night, outline(state))
+  })
+
   for index, who in Sleeper.all { draw_sleeper(edit frame, 2 + 4 * index, state.night, who) }
   for index, thing in Thing.all { draw_thing(edit frame, 14 + index, state, thing) }
   for index, line in tui.wrap(news(state), frame.columns).first_items(2) {
@@ -49,12 +57,11 @@ fn draw_bedstead(edit frame: Frame) {
   frame.put(0, 2 + bed_rows, "▀".repeat(bed_columns + 2), wood)
 }
 
-// Marks where the picked thing would go, in red if it can't.
-fn outline(state: App) -> (Area, Rgb)? {
+fn outline(state: App) -> Outline? {
   hand = try state.hand
   bed = state.night.bed
   fits = bed.bedding.refusal(hand.thing, hand.placement, bed.bodies) is none
-  (hand.placement.area(hand.thing.kind), if fits { palette.fits } else { palette.blocked })
+  Outline { area: hand.placement.area(hand.thing.kind), fits }
 }
 
 table snore(stage: Stage) -> Str {

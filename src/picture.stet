@@ -16,6 +16,9 @@ const scale = 4
 const width = grid.columns * scale
 const height = grid.rows * scale
 
+// Where the thing in the player's hand would go, and whether it can.
+pub data Outline { area: Area, fits: Bool }
+
 type Picture { pixels: List<Rgb> }
 
 // Pixels are addressed by Cells too. Whatever hangs off the bed isn't painted.
@@ -40,7 +43,7 @@ fn edges(area: Area, pixel: Cell) -> List<Cell> {
 }
 
 // Draws the mattress and all that's on it. `outline` marks an area with a dashed line.
-pub fn draw(night: Night, outline: (Area, Rgb)? = none) -> Frame {
+pub fn draw(night: Night, outline: Outline? = none) -> Frame {
   var picture = Picture { pixels: List.filled(width * height, palette.sheet) }
   picture.paint_glow(night)
   for thing in Thing.all.filter(each => each.kind is not :blanket) {
@@ -60,7 +63,7 @@ pub fn draw(night: Night, outline: (Area, Rgb)? = none) -> Frame {
     if night.bed.bedding.area(thing) is some(area) { picture.paint_blanket(thing, area, 20) }
   }
 
-  if outline is some((area, color)) { picture.paint_outline(area, color) }
+  if outline is some(marked) { picture.paint_outline(marked) }
   var frame = picture.frame()
   for who in Sleeper.all { draw_eyes(edit frame, night, who) }
   frame
@@ -102,8 +105,9 @@ fn Picture.paint_blanket(edit self, thing: Thing, area: Area, share: palette.Per
   }
 }
 
-fn Picture.paint_outline(edit self, area: Area, color: Rgb) {
-  pixels = pixels_of(area)
+fn Picture.paint_outline(edit self, outline: Outline) {
+  pixels = pixels_of(outline.area)
+  color = if outline.fits { palette.fits } else { palette.blocked }
   for pixel in pixels.cells() {
     is_dash = [pixel.x, pixel.y].all(at => at.floor_mod(scale) is 0 | 3)
     if is_dash and not edges(pixels, pixel).is_empty() { @tint(pixel, color) }
@@ -186,7 +190,7 @@ fn draw_eyes(edit frame: Frame, night: Night, who: Sleeper) {
   frame.put(head.x * cell_columns + 1, head.y * cell_rows + 1, eyes(night.stage(who)), style)
 }
 
-table eyes(stage: sleep.Stage) -> Str {
+pub table eyes(stage: sleep.Stage) -> Str {
   :awake          => "oo"
   :light          => "--"
   :sound or :deep => "˘˘"

@@ -6,7 +6,7 @@ import ./bedding { Thing }
 import ./grid { Cell }
 import ./help_screen
 import ./morning_screen
-import ./night_screen
+import ./night_screen { Look }
 
 const columns = 80
 const rows = 24
@@ -41,7 +41,7 @@ const directions: [(Key, Char, Cell); 4] = [
 ]
 
 // This runs again after every key or timer, so change the state only inside a handler.
-pub fn show(edit state: App) {
+pub fn show(edit state: App, look: Look = :painted) {
   if ui.is_pressed(:char('q')) { ui.quit() }
   ui.with_size((width, height) => {
     if width < columns or height < rows {
@@ -52,7 +52,7 @@ pub fn show(edit state: App) {
         frame.put_frame(
           max(frame.columns - columns, 0) / 2,
           max(frame.rows - rows, 0) / 2,
-          page(state),
+          page(state, look),
         )
       })
     }
@@ -90,7 +90,7 @@ fn handle_night_keys(edit state: App) {
   if state.is_clock_running() and ui.every("beat", beat) { state.wait() }
 }
 
-fn page(state: App) -> Frame {
+fn page(state: App, look: Look) -> Frame {
   var frame = Frame.new((columns, rows))
   if state.is_help_open {
     help_screen.draw(edit frame)
@@ -99,7 +99,7 @@ fn page(state: App) -> Frame {
     morning_screen.draw(edit frame, state, report)
     draw_keys(edit frame, morning_keys)
   } else {
-    night_screen.draw(edit frame, state)
+    night_screen.draw(edit frame, state, look)
     draw_keys(edit frame, if state.hand is none { night_keys[..] } else { hand_keys[..] })
   }
 

@@ -1,0 +1,22 @@
+import ./plan { Plan }
+
+test "each body is lettered on exactly the cells that it covers, all night" {
+  var tonight = Night.new(Plan.draw(1, 1))
+  while not tonight.is_over() {
+    tonight.pass_turn()
+    lines = draw(tonight).text().lines().map(line => line.pad_end(44))
+    for cell in grid.bed_cells {
+      mark = lines.get(2 * cell.y).map(line => line[4 * cell.x])
+      for (who, letter) in [(Sleeper.ada, u8('A')), (:ben, 'B'), (:dog, 'N')] {
+        expect (mark == letter) == tonight.bed.bodies.covers(who, cell)
+      }
+    }
+  }
+}
+
+test "the outline marks its cells, and says whether the thing fits" {
+  tonight = Night.new(Plan { weather: :mild })
+  area = grid.Area { corner: Cell { x: -1, y: 8 }, width: 3, height: 1 }
+  expect draw(tonight, Outline { area, fits: true }).text().count("++") == 2
+  expect draw(tonight, Outline { area, fits: false }).text().count("!!") == 2
+}
