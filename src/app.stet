@@ -84,6 +84,14 @@ fn App.finish_job(edit self, job: Notice) {
 }
 
 pub fn App.wait(edit self) {
+  // The night's naps go into the dog's memory once, as it ends.
+  claim @diary.memory
+    == if @night.is_over() and not (old @night).is_over() {
+      (old @diary.memory).after_night(@night.naps())
+    } else {
+      old @diary.memory
+    }
+
   @notice = none
   if @night.is_over() { return }
   @night.pass_turn()

@@ -109,6 +109,12 @@ pub fn Night.pass_turn(edit self) {
     }
   }
 
+  // Everyone gets one chance to move.
+  claim Night.act.calls.size == 3
+    and Night.act(_, :ada) returned _
+    and Night.act(_, :ben) returned _
+    and Night.act(_, :dog) returned _
+
   // Nobody leaps across the bed.
   claim every who: Sleeper {
     if (old self).posture(who) is some(from) and @posture(who) is some(to) {

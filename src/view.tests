@@ -1,5 +1,6 @@
 // A Session runs the view with no terminal.
 import ./diary { Diary }
+import ./poses { Posture, Sleeper }
 
 const down = "\x1b[B"
 const right = "\x1b[C"
@@ -125,6 +126,46 @@ test "the morning's map has a letter for each cell that's counted below it" {
   expect screen.contains("Ada 18 → {map.count(mark => mark == 'A')} cells")
   expect screen.contains("Ben 21 → {map.count(mark => mark == 'B')} cells")
   expect screen.contains("Noodle 12 → {map.count(mark => mark == 'N')} cells (+")
+}
+
+// Whether a body reaches at least as far as `cell` in all four directions.
+fn surrounds(body: [Cell], cell: Cell) -> Bool {
+  grid.sides.all(
+    side => body.any(part => (part.x - cell.x) * side.x + (part.y - cell.y) * side.y >= 0)
+  )
+}
+
+// The letter that the map should have, given the postures in each turn with the dog's first.
+fn letter_for(cell: Cell, turns: [List<Posture>]) -> Char {
+  holders = turns.filter_map(postures => {
+    holder = postures.first_where(posture => posture.cells().has(cell))
+      else postures.first_where(posture => surrounds(posture.cells(), cell))
+    holder.map(posture => posture.pose.sleeper)
+  })
+
+  var letter = '·', longest = 5
+  for (who, initial) in [(Sleeper.dog, 'N'), (:ada, 'A'), (:ben, 'B')] {
+    held = holders.count(holder => holder == who)
+    if held > longest { (letter, longest) = (Char(initial), held) }
+  }
+
+  letter
+}
+
+test "the morning's map gives each cell to whoever held it longest in the night that I played" {
+  var player = Player.new()
+  turns = List.filled_by(48, _ => {
+    _ = player.press(" ")
+    [Sleeper.dog, :ada, :ben].filter_map(who => player.state.night.posture(who))
+  })
+
+  maps = player.press("").lines()[12..21].map(line => line.pad_end(80).char_list())
+  for cell in grid.bed_cells {
+    (row, at) = (maps[cell.y], 2 * cell.x)
+    letter = letter_for(cell, turns)
+    expect row[27 + at] == letter
+    expect (row[28 + at] == '+') == (letter != '·' and letter != row[at])
+  }
 }
 
 test "the report stays until n starts the next night" {
