@@ -2,6 +2,7 @@
 import sockets { FakeSignals }
 import system { FakeEnv, FakeLog, FakeStdin, FakeStdout }
 import unix { FakeTerminal }
+import ./plan
 
 with Env = FakeEnv.new(),
   Log = FakeLog.new(),
@@ -45,4 +46,18 @@ test "the bed is painted where there are colors enough, and lettered elsewhere" 
   Env.vars["NO_COLOR"] = no_color
   Stdin.after(1s, "q")
   expect main() == 0 and Stdout.out.contains("NNNN") == is_lettered
+}
+
+test "the seed chooses the nights" {
+  run_as_written()
+  seed: u32 = each(1, 2, 3, 4294967295)
+  Env.arguments = ["--seed", "{seed}"]
+  Stdin.after(1s, " ".repeat(48) + "n")
+  Stdin.after(2s, "q")
+  expect main() == 0 and Stdout.out.contains(plan.Plan.draw(seed, 1).weather.title)
+}
+
+test "a seed that's out of range is refused" {
+  Env.arguments = ["--seed", each("-1", "4294967296", "dog")]
+  expect main() == 2
 }

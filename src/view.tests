@@ -182,3 +182,25 @@ test "the dog takes the spots on the morning's map into the next night" {
   _ = player.press("n")
   expect player.state.night.bed.memory == remembered
 }
+
+const any_keys: List<Text> = [
+  "1", "2", "3", "4", "5", "6", "\t", "h", "j", "k", "l", "hhhhhh", "jjjjjj", "kkkkkk", "llllll",
+  "r", "\r", "\x1b", "f", " ", "p", "?", "n", "é",
+]
+
+test "no keys upset the game, even as the alarm goes off" (presses: [u8; 24], is_late: Bool) {
+  var player = Player.new()
+  if is_late { player.state = nearly_morning }
+  for press in presses {
+    expect not player.press(any_keys[press % any_keys.size]).is_blank()
+    expect (player.state.report is not none) == player.state.night.is_over()
+  }
+}
+
+const nearly_morning = after_waiting(46)
+
+fn after_waiting(turns: Size) -> App {
+  var state = App.new(Diary.new(1))
+  for _ in 0..turns { state.wait() }
+  state
+}

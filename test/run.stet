@@ -1,6 +1,4 @@
-// Types into the built program, PROGRAM, on a terminal of its own, and checks what it draws.
-//
-// Keep this to starting, a key or two and quitting. Test whole screens with a ui.Session.
+// Plays a week in the built program, PROGRAM, on a terminal of its own, and checks what it draws.
 import exec
 import net
 import settings
@@ -25,13 +23,20 @@ fn main() {
     input_permit: exec.any_input(),
   }
 
-  // To pass arguments, write "{program} ARG" in place of `program`.
   :started(child) = exec.start(program, options) else panic("it didn't start")
   terminal = Exec.stream(child, :input) else panic("it has no terminal")
   var screen = tui.Pane.new(80, 24, 0)
-  wait_for(terminal, edit screen, "23:00")
-  terminal.add(" ".bytes)
-  wait_for(terminal, edit screen, "23:10")
+  for night in 1..=7 {
+    wait_for(terminal, edit screen, "Night {night}")
+    terminal.add("1\r".bytes)
+    wait_for(terminal, edit screen, "You tuck in the red blanket.")
+    terminal.add(" ".bytes)
+    wait_for(terminal, edit screen, "23:10")
+    terminal.add(" ".repeat(47).bytes)
+    wait_for(terminal, edit screen, "Morning {night}")
+    terminal.add("n".bytes)
+  }
+
   terminal.add("q".bytes)
 
   // Read to the end, since it can't end while the terminal's buffer is full.
