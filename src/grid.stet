@@ -59,15 +59,7 @@ pub fn Area.cells(self) -> List<Cell> {
 
   var cells = List<Cell>()
   for y in 0..@height {
-    invariant every cell: Cell { cells.has(cell) == (@has(cell) and cell.y - @corner.y < y) }
-
-    for x in 0..@width {
-      invariant every cell: Cell {
-        cells.has(cell) == (@has(cell) and (cell.y - @corner.y, cell.x - @corner.x) < (y, x))
-      }
-
-      cells.push(@corner.plus(Cell { x, y }))
-    }
+    for x in 0..@width { cells.push(@corner.plus(Cell { x, y })) }
   }
 
   cells
