@@ -190,14 +190,12 @@ const any_keys: List<Text> = [
 
 test "no keys upset the game, even as the alarm goes off" (presses: [u8; 24], is_late: Bool) {
   var player = Player.new()
-  if is_late { player.state = nearly_morning }
+  if is_late { player.state = after_waiting(46) }
   for press in presses {
     expect not player.press(any_keys[press % any_keys.size]).is_blank()
     expect (player.state.report is not none) == player.state.night.is_over()
   }
 }
-
-const nearly_morning = after_waiting(46)
 
 fn after_waiting(turns: Size) -> App {
   var state = App.new(Diary.new(1))
