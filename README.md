@@ -28,7 +28,7 @@ Jobs are free before lights out, and take ten minutes after. Tuck both blankets 
 - Bodies never overlap or hang off the bed.
 - Each sleeper covers the same number of cells in every pose.
 - Someone who begins a turn deep asleep ends it in the same pose and place. Moving the bedding moves nobody.
-- Everyone gets one chance to move in each turn. A sleeper who stays in bed, isn't deep asleep, and is cold, cramped, lightly asleep or awake takes the most comfortable pose within one move. Anyone else who stays in bed lies still.
+- Everyone gets one chance to move in each turn. At that chance, a sleeper who stays in bed, isn't deep asleep, and is cold, cramped, lightly asleep or awake takes the most comfortable pose within one move. Anyone else who stays in bed lies still.
 - Each night's naps go into the dog's memory, and the next night starts with that memory. A spot fades by a quarter a night at most, and is never quite forgotten.
 - Each turn adds one entry to the night's log, with everyone's real position and stage of sleep.
 
