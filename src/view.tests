@@ -5,16 +5,18 @@ import ./poses { Posture, Sleeper }
 const down = "\x1b[B"
 const right = "\x1b[C"
 
-type Player { state: App, session: ui.Session }
+pub data Player { state: App, session: ui.Session, look: Look = :painted }
 
 fn Player.new(size: (Int, Int) = (80, 24)) -> Player {
   Player { state: App.new(Diary.new(1)), session: ui.Session.new(size) }
 }
 
 // Returns the text on the screen after these keys are typed.
-fn Player.press(edit self, keys: Str) -> Text {
+pub fn Player.press(edit self, keys: Str) -> Text {
   @session.send_keys(keys)
-  @session.render((edit provider) => with ui.View = edit provider { show(edit @state) }).text()
+  @session
+    .render((edit provider) => with ui.View = edit provider { show(edit @state, @look) })
+    .text()
 }
 
 fn Player.watch(edit self, time: Duration) -> Text {
