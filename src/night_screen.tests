@@ -1,6 +1,7 @@
 // These tests read the warnings off a screen of 80 by 24.
 import extra/term_ui as ui
 import ./diary { Diary }
+import ./plan { Errand, Plan }
 import ./view { Player }
 
 const sofa = "is eyeing the sofa"
@@ -9,20 +10,21 @@ const door = "wonders if the door is locked"
 const thirst = "is getting thirsty"
 const bathroom = "needs the bathroom"
 
-// The lines of the panel from a person's name down to the next sleeper's, without the blank ones.
-fn panel_of(screen: Str, person: Sleeper) -> List<Text> {
+// The lines of the panel from a sleeper's name down to the next name or the list of things, without
+// the blank ones.
+fn panel_of(screen: Str, who: Sleeper) -> List<Text> {
   lines = screen.lines().map(line => {
     line.pad_end(80).char_list()[panel_column..].map(mark => "{mark}").join("")
   })
 
-  first = lines.find_where(line => line.starts_with(person.title)) else panic("they're named")
-  next = Sleeper.all[Int(person) + 1]
-  end = lines.find_where(line => line.starts_with(next.title)) else panic("they're named")
+  first = lines.find_where(line => line.starts_with(who.title)) else panic("they're named")
+  var end = first + 1
+  while lines[end].starts_with(" ") { end += 1 }
   lines[first..end].filter(line => not line.is_blank()).map(line => "{line.trim()}")
 }
 
-fn warnings_of(screen: Str, person: Sleeper) -> List<Text> {
-  panel_of(screen, person).filter(line => [sofa, toast, door, thirst, bathroom].has(line))
+fn warnings_of(screen: Str, who: Sleeper) -> List<Text> {
+  panel_of(screen, who).filter(line => [sofa, toast, door, thirst, bathroom].has(line))
 }
 
 // Waits through the first night, and starts the second. A test runs with and without color.
@@ -97,4 +99,99 @@ test "the same seed and keys give the same morning" {
   expect chart[3].starts_with("Ada") and chart[3].contains("3h50 asleep, rest 34")
   expect chart[5].starts_with("Ben") and chart[5].contains("6h20 asleep, rest 63")
   expect chart[7].starts_with("Noodle") and chart[7].contains("7h50 asleep, rest 76")
+}
+
+fn planned_night(planned: Plan, look: Look) -> Player {
+  Player { state: app.with_night(Night.new(planned)), session: ui.Session.new((80, 24)), look }
+}
+
+test "a second errand is warned of beside the first, and during it" {
+  errands: List<Errand> = [
+    Errand { who: :ada, chore: :toast, due: 3 },
+    Errand { who: :ada, chore: :water, due: 6 },
+  ]
+  var player = planned_night(Plan { weather: :mild, errands }, each(Look.all))
+  expect warnings_of(wait_until(edit player, "23:30"), :ada) == [toast, thirst]
+  expect panel_of(wait_until(edit player, "23:40"), :ada) == ["Ada     making toast", thirst]
+}
+
+test "someone on the sofa has no warning" {
+  errands: List<Errand> = [Errand { who: :ada, chore: :toast, due: 47 }]
+  var player = planned_night(Plan { weather: :frosty, errands }, each(Look.all))
+  expect panel_of(wait_until(edit player, "06:40"), :ada) == ["Ada     on the sofa"]
+}
+
+// In turns.
+const half_hour = 3
+
+// Expects the stage of sleep, pose and complaints of someone in bed, or else why they're up.
+fn expect_status(panel: [Text], tonight: Night, who: Sleeper) {
+  if tonight.absence(who) is some(why) {
+    expect panel[0].ends_with(words.absence(why))
+    return
+  }
+
+  complaints = words.complaints(who, tonight.feeling(who) else panic("they're in bed"))
+  expect panel[0].contains(tonight.stage(who).title)
+  expect tonight.posture(who) is some(posture) and panel[1] == posture.pose.title
+  expect panel[2] == if complaints.is_empty() { "comfortable" } else { complaints.join(", ") }
+}
+
+// The warnings that the rules call for, given the errands that haven't been begun.
+fn warnings_due(tonight: Night, waiting: [Errand], who: Sleeper) -> List<Text> {
+  var due = List<Text>()
+  if tonight.absence(who) == :sofa { return due }
+  if tonight.absence(who) is none and tonight.is_losing_patience(who) { due.push(sofa) }
+  for errand in waiting {
+    if errand.who == who and tonight.turn >= errand.due - half_hour { due.push(errand.chore.wish) }
+  }
+
+  due
+}
+
+// Waits through a night, and checks the whole panel at every turn.
+fn watch_night(planned: Plan, look: Look) {
+  var player = planned_night(planned, look), waiting = copy planned.errands
+  var screens: List<Text> = [player.press("")]
+  for turn in 0..night.turn_count {
+    for who in Sleeper.all {
+      expect warnings_of(screens[turn], who) == warnings_due(player.state.night, waiting, who)
+      expect_status(panel_of(screens[turn], who), player.state.night, who)
+    }
+
+    expect Thing.all.all(thing => screens[turn].contains("■ {thing.title} "))
+
+    screens.push(player.press(" "))
+    for (when, event) in player.state.night.events {
+      if when == turn and event is :left(who, :errand(chore, _)) {
+        // Whatever the plan said, nobody gets up without half an hour's warning.
+        expect screens[turn - half_hour..=turn].all(seen => panel_of(seen, who).has(chore.wish))
+        begun = waiting.find_where(errand => errand.who == who and errand.due <= turn)
+        expect waiting.remove(begun else panic("it was due")).chore == chore
+      }
+    }
+  }
+}
+
+test "every warning shows for just as long as it applies" (
+  seed: u32,
+  nights_slept: u8,
+  look: Look,
+) {
+  watch_night(Plan.draw(seed, nights_slept), look)
+}
+
+type Start = Int where half_hour <= it <= 30
+type Delay = Int where 0 <= it <= 6
+
+// A drawn plan keeps its errands well apart, so this moves them together.
+test "no warning hides another when the errands come close together" (
+  seed: u32,
+  start: Start,
+  delays: [Delay; 3],
+  look: Look,
+) {
+  var planned = Plan.draw(seed, 1)
+  for index, edit errand in planned.errands { errand.due = start + delays[index] }
+  watch_night(planned, look)
 }
