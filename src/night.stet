@@ -69,11 +69,11 @@ pub fn Night.stage(self, who: Sleeper) -> Stage { @sleeps[Int(who)].stage() }
 
 pub fn Night.absence(self, who: Sleeper) -> Absence? { @absences[Int(who)] }
 
-// What someone will soon have to get up for.
-pub fn Night.next_chore(self, who: Sleeper) -> Chore? {
-  @plan.errands.first_where(
-    errand => errand.who == who and errand.due <= @turn + fair_warning
-  )?.chore
+// All that someone will soon have to get up for. Someone on the sofa has no more errands.
+pub fn Night.coming_chores(self, who: Sleeper) -> List<Chore> {
+  if @absence(who) == :sofa { return [] }
+  coming = @plan.errands.filter(errand => errand.who == who and errand.due <= @turn + fair_warning)
+  coming.map(errand => errand.chore)
 }
 
 pub fn Night.is_losing_patience(self, who: Sleeper) -> Bool {

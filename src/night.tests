@@ -84,7 +84,7 @@ fn Night.pass_turn_with_dog_still(edit self) {
 test "an errand waits for deep sleep to end, and takes the time that its chore does" {
   var night = with_errand(:back_door, 5)
   for _ in 0..5 { night.pass_turn_with_dog_still() }
-  expect night.stage(:ben) is :deep and night.next_chore(:ben) == :back_door
+  expect night.stage(:ben) is :deep and night.coming_chores(:ben) == [:back_door]
   while night.stage(:ben) is :deep { night.pass_turn_with_dog_still() }
   for _ in 0..3 {
     night.pass_turn_with_dog_still()
@@ -92,7 +92,7 @@ test "an errand waits for deep sleep to end, and takes the time that its chore d
   }
 
   night.pass_turn_with_dog_still()
-  expect night.posture(:ben) is not none and night.next_chore(:ben) is none
+  expect night.posture(:ben) is not none and night.coming_chores(:ben).is_empty()
 }
 
 test "the dog wakes for the place that someone leaves, and moves into it" {
@@ -137,6 +137,16 @@ test "someone who has got back to sleep stops eyeing the sofa" {
   expect night.is_losing_patience(:ada)
   for _ in 0..3 { night.sleeps[Int(Sleeper.ada)].drift(100) }
   expect night.stage(:ada) is :sound and not night.is_losing_patience(:ada)
+}
+
+// A night on which both people have already lain awake for an hour and a half.
+pub fn with_both_eyeing_the_sofa(planned: Plan) -> Night {
+  var night = Night.new(planned)
+  for who in [Sleeper.ada, :ben] {
+    for _ in 0..9 { night.sleeps[Int(who)].drift(0) }
+  }
+
+  night
 }
 
 test "a noise leaves nobody more than dozing" {

@@ -14,7 +14,12 @@ import ./words
 const bed_columns = grid.columns * picture.cell_columns
 const bed_rows = grid.rows * picture.cell_rows
 const panel_column = bed_columns + 4
+const things_row = 15
 const news_row = bed_rows + 3
+
+// The rows kept under a name: for the pose, the complaints, the sofa warning and an errand's. A
+// second errand's can push the next sleeper down, and there's one spare row for that.
+const detail_rows = 4
 
 const dim = Style { dim: true }
 const warning = Style { color: :yellow, bold: true }
@@ -30,8 +35,8 @@ pub fn draw(edit frame: Frame, state: App, look: Look) {
     :lettered => sketch.draw(state.night, outline(state))
   })
 
-  for index, who in Sleeper.all { draw_sleeper(edit frame, 2 + 4 * index, state.night, who) }
-  for index, thing in Thing.all { draw_thing(edit frame, 14 + index, state, thing) }
+  draw_sleepers(edit frame, state.night)
+  for index, thing in Thing.all { draw_thing(edit frame, things_row + index, state, thing) }
   for index, line in tui.wrap(news(state), frame.columns).first_items(2) {
     frame.put_row(0, news_row + index, line)
   }
@@ -71,7 +76,17 @@ table snore(stage: Stage) -> Str {
   :deep  => "zZZ"
 }
 
-fn draw_sleeper(edit frame: Frame, row: Int, tonight: Night, who: Sleeper) {
+fn draw_sleepers(edit frame: Frame, tonight: Night) {
+  var row = 1
+  for who in Sleeper.all {
+    draw_name_row(edit frame, row, tonight, who)
+    details = pose_and_complaints(tonight, who) + warnings(tonight, who)
+    for index, detail in details { frame.put_row(panel_column + 2, row + 1 + index, [detail]) }
+    row += 1 + max(details.size, detail_rows)
+  }
+}
+
+fn draw_name_row(edit frame: Frame, row: Int, tonight: Night, who: Sleeper) {
   stage = tonight.stage(who)
   frame.put(panel_column, row, who.title.pad_end(8), Style {
     ..palette.coat(who).style(),
@@ -81,22 +96,30 @@ fn draw_sleeper(edit frame: Frame, row: Int, tonight: Night, who: Sleeper) {
   if tonight.absence(who) is some(why) { return frame.append(words.absence(why), warning) }
   frame.append("{stage.title} ", if stage is :awake { warning } else { Style {} })
   frame.append(snore(stage), palette.coat(who).style())
+}
 
-  posture = tonight.posture(who) else panic("they're in bed")
-  frame.put(panel_column + 2, row + 1, posture.pose.title, dim)
-
+fn pose_and_complaints(tonight: Night, who: Sleeper) -> List<Run> {
+  posture = tonight.posture(who) else return []
+  pose = Run { text: posture.pose.title, style: dim }
   complaints = words.complaints(who, tonight.feeling(who) else panic("they're in bed"))
   if complaints.is_empty() {
-    frame.put(panel_column + 2, row + 2, "comfortable", Style { color: :green })
+    [pose, Run { text: "comfortable", style: Style { color: :green } }]
   } else {
-    frame.put(panel_column + 2, row + 2, complaints.join(", "), warning)
+    [pose, Run { text: complaints.join(", "), style: warning }]
+  }
+}
+
+fn warnings(tonight: Night, who: Sleeper) -> List<Run> {
+  var found = List<Run>()
+  if tonight.absence(who) is none and tonight.is_losing_patience(who) {
+    found.push(Run { text: "is eyeing the sofa", style: Style { color: :red, bold: true } })
   }
 
-  if tonight.is_losing_patience(who) {
-    frame.put(panel_column + 2, row + 3, "is eyeing the sofa", Style { color: :red, bold: true })
-  } else if tonight.next_chore(who) is some(chore) {
-    frame.put(panel_column + 2, row + 3, chore.wish, Style { color: :cyan })
+  for chore in tonight.coming_chores(who) {
+    found.push(Run { text: chore.wish, style: Style { color: :cyan } })
   }
+
+  found
 }
 
 fn draw_thing(edit frame: Frame, row: Int, state: App, thing: Thing) {

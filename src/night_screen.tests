@@ -10,16 +10,23 @@ const door = "wonders if the door is locked"
 const thirst = "is getting thirsty"
 const bathroom = "needs the bathroom"
 
+fn right_of_bed(line: Str) -> Text {
+  var rest = "", column = 0
+  for mark in line.chars {
+    if column >= panel_column { rest.push_char(mark) }
+    column += 1
+  }
+
+  rest
+}
+
 // The lines of the panel from a sleeper's name down to the next name or the list of things, without
 // the blank ones.
 fn panel_of(screen: Str, who: Sleeper) -> List<Text> {
-  lines = screen.lines().map(line => {
-    line.pad_end(80).char_list()[panel_column..].map(mark => "{mark}").join("")
-  })
-
+  lines = screen.lines().map(line => right_of_bed(line))
   first = lines.find_where(line => line.starts_with(who.title)) else panic("they're named")
   var end = first + 1
-  while lines[end].starts_with(" ") { end += 1 }
+  while lines[end].is_empty() or lines[end].starts_with(" ") { end += 1 }
   lines[first..end].filter(line => not line.is_blank()).map(line => "{line.trim()}")
 }
 
@@ -101,8 +108,8 @@ test "the same seed and keys give the same morning" {
   expect chart[7].starts_with("Noodle") and chart[7].contains("7h50 asleep, rest 76")
 }
 
-fn planned_night(planned: Plan, look: Look) -> Player {
-  Player { state: app.with_night(Night.new(planned)), session: ui.Session.new((80, 24)), look }
+fn playing(tonight: Night, look: Look) -> Player {
+  Player { state: app.with_night(tonight), session: ui.Session.new((80, 24)), look }
 }
 
 test "a second errand is warned of beside the first, and during it" {
@@ -110,14 +117,14 @@ test "a second errand is warned of beside the first, and during it" {
     Errand { who: :ada, chore: :toast, due: 3 },
     Errand { who: :ada, chore: :water, due: 6 },
   ]
-  var player = planned_night(Plan { weather: :mild, errands }, each(Look.all))
+  var player = playing(Night.new(Plan { weather: :mild, errands }), each(Look.all))
   expect warnings_of(wait_until(edit player, "23:30"), :ada) == [toast, thirst]
   expect panel_of(wait_until(edit player, "23:40"), :ada) == ["Ada     making toast", thirst]
 }
 
 test "someone on the sofa has no warning" {
   errands: List<Errand> = [Errand { who: :ada, chore: :toast, due: 47 }]
-  var player = planned_night(Plan { weather: :frosty, errands }, each(Look.all))
+  var player = playing(Night.new(Plan { weather: :frosty, errands }), each(Look.all))
   expect panel_of(wait_until(edit player, "06:40"), :ada) == ["Ada     on the sofa"]
 }
 
@@ -149,18 +156,21 @@ fn warnings_due(tonight: Night, waiting: [Errand], who: Sleeper) -> List<Text> {
   due
 }
 
+fn expect_panel(screen: Str, tonight: Night, waiting: [Errand]) {
+  for who in Sleeper.all {
+    expect warnings_of(screen, who) == warnings_due(tonight, waiting, who)
+    expect_status(panel_of(screen, who), tonight, who)
+  }
+
+  expect Thing.all.all(thing => screen.contains("■ {thing.title} "))
+}
+
 // Waits through a night, and checks the whole panel at every turn.
 fn watch_night(planned: Plan, look: Look) {
-  var player = planned_night(planned, look), waiting = copy planned.errands
+  var player = playing(Night.new(planned), look), waiting = copy planned.errands
   var screens: List<Text> = [player.press("")]
   for turn in 0..night.turn_count {
-    for who in Sleeper.all {
-      expect warnings_of(screens[turn], who) == warnings_due(player.state.night, waiting, who)
-      expect_status(panel_of(screens[turn], who), player.state.night, who)
-    }
-
-    expect Thing.all.all(thing => screens[turn].contains("■ {thing.title} "))
-
+    expect_panel(screens[turn], player.state.night, waiting)
     screens.push(player.press(" "))
     for (when, event) in player.state.night.events {
       if when == turn and event is :left(who, :errand(chore, _)) {
@@ -194,4 +204,14 @@ test "no warning hides another when the errands come close together" (
   var planned = Plan.draw(seed, 1)
   for index, edit errand in planned.errands { errand.due = start + delays[index] }
   watch_night(planned, look)
+}
+
+test "the panel has room for both sofa warnings and all of a night's errands at once" {
+  seed: u32 = each(1, 2)  // Ben has two errands with the first, and Ada with the second.
+  errands = Plan.draw(seed, 1).errands.map(errand => Errand { ..errand, due: half_hour })
+  tonight = night.with_both_eyeing_the_sofa(Plan { weather: :frosty, errands })
+  var player = playing(tonight, each(Look.all))
+  screen = player.press("")
+  expect screen.count(sofa) == 2
+  expect_panel(screen, tonight, errands)
 }

@@ -116,7 +116,7 @@ test "the morning's chart shows each turn as the night's panel did" {
   for turn, panel in panels {
     for who in 0..3 {
       expect (chart[2 + 2 * who][8 + turn], chart[3 + 2 * who][8 + turn])
-        == bar_for(panel[2 + 4 * who])
+        == bar_for(panel[1 + 5 * who])
     }
   }
 }
