@@ -71,6 +71,13 @@ pub fn Night.absence(self, who: Sleeper) -> Absence? { @absences[Int(who)] }
 
 // All that someone will soon have to get up for. Someone on the sofa has no more errands.
 pub fn Night.coming_chores(self, who: Sleeper) -> List<Chore> {
+  claim every chore: Chore {
+    result.has(chore)
+      == (@absence(who) != :sofa and any errand in @plan.errands {
+        errand.who == who and errand.chore == chore and (errand.due - @turn) * turn_minutes <= 30
+      })
+  }
+
   if @absence(who) == :sofa { return [] }
   coming = @plan.errands.filter(errand => errand.who == who and errand.due <= @turn + fair_warning)
   coming.map(errand => errand.chore)
@@ -119,6 +126,23 @@ pub fn Night.pass_turn(edit self) {
   claim every who: Sleeper {
     if (old self).posture(who) is some(from) and @posture(who) is some(to) {
       from.head.steps_to(to.head) <= 1
+    }
+  }
+
+  // The dog never leaves the bed.
+  claim if (old self).posture(:dog) is not none { @posture(:dog) is not none }
+
+  // Nobody gets up for an errand that wasn't coming.
+  claim every who: Sleeper {
+    if (old self).absence(who) is none and @absence(who) is some(:errand(chore, _)) {
+      (old self).coming_chores(who).has(chore)
+    }
+  }
+
+  // An errand goes on coming until they get up for it, or go to the sofa.
+  claim every who: Sleeper, chore: Chore {
+    if (old self).coming_chores(who).has(chore) and not @coming_chores(who).has(chore) {
+      @absence(who) == :errand(chore, chore.turns) or @absence(who) == :sofa
     }
   }
 
