@@ -1,24 +1,28 @@
 # Notes
 
 ## Open questions about the spec
-- **What is "one move"?** Here the head stays where it is or goes to one of the eight cells around it, and the body takes any of that sleeper's poses. People keep their heads toward the headboard, and the dog lies any way round.
-- **Does a deep sleeper who is cold or cramped roll over?** The spec says both that such a sleeper rolls over and that deep sleepers stay put. Here staying put wins, and the discomfort makes their sleep lighter until they can move.
-- **Should the dog's memory outlast the program?** The spec doesn't ask for a file, so here it lasts for all the nights of one sitting, and nothing is saved.
-- **Can people leave the bed?** The spec speaks of space "that anyone leaves for a moment". Here people get up on errands, and may be shut out or give up for the sofa. The dog never leaves.
+None.
 
 ## Rules that must always hold
 1. Nobody ever lies on anybody else, or hangs off the bed.
 2. Each sleeper covers the same number of cells in every pose, however much bed it blocks.
-3. A deep sleeper stays put, whatever the others or I do.
-4. A sleeper who is cold, cramped or lightly asleep changes to the most comfortable pose within one move, and goes no further.
-5. The dog remembers good spots from night to night.
+3. A deep sleeper stays put, even when cold or cramped, and whatever the others or I do.
+4. A sleeper who is cold, cramped or lightly asleep changes to the most comfortable pose within one move, and goes no further. In one move the head goes at most one cell, into any of that sleeper's poses.
+5. The dog remembers good spots from night to night. Its memory lasts for one sitting.
 6. The morning's chart and map show the night that I really played.
+7. People can leave the bed, and the dog never does.
+8. Nobody gets up for an errand unless the screen has warned me of that errand for the half hour before.
+9. One warning never hides another.
 
 ## Other rules that a player would notice
 - Ada moves first in each turn, then Ben, then the dog. Nobody moves for a pose that's no better than their own, but a pose gets less comfortable the longer it's held.
+- A head may move diagonally. People keep their heads toward the headboard, and the dog lies any way round.
 - Sleepers curl up when they're cold, and spread out when they're warm. The dog is never cramped.
 - Cold, heat, crowding and a missing pillow make a person's sleep lighter.
-- Each person gets up at least once a night, though not from deep sleep, and the panel warns of it half an hour ahead. While they're on the errand, the dog only dozes.
+- Each person gets up at least once a night, though not from deep sleep. While they're on the errand, the dog only dozes.
+- An errand's warning shows from half an hour before it's due until the person gets up for it, without a break, even while they're on an earlier errand or shut out. Someone on the sofa has no more errands, and gets no warning.
+- The sofa warning shows for a person who is in bed, is awake or lightly asleep, and has spent an hour and a half in all waiting or lying awake.
+- Each warning has its own row in that person's part of the panel. At 80 by 24, with or without color, all of them can be read in full, along with the stage of sleep, pose and complaints.
 - People climb back in at the head of their own side, and wait if there's no room. After two hours in all of waiting or lying awake, they go to the sofa for the night.
 - The first night is mild and quiet. Later ones have any weather, a third errand, and a noise that leaves nobody more than dozing.
 - A tucked blanket holds for four rolls. A person then shrugs it toward the edge, and the dog pulls it toward itself.

@@ -22,18 +22,20 @@ It needs a terminal of 80 by 24 or more. With fewer than 256 colors, or with NO_
 | ? | help |
 | q | quit |
 
-Jobs are free before lights out, and take ten minutes after. Tuck both blankets in first, and when someone gets up, save their place with a pillow.
+Jobs are free before lights out, and take ten minutes after. Tuck both blankets in first. The panel warns of each errand half an hour ahead, so have a pillow ready to save their place.
 
 ## What's proved
-- Bodies never overlap or hang off the bed.
+- Bodies never overlap or hang off the bed, and the dog never leaves it.
 - Each sleeper covers the same number of cells in every pose.
 - Someone who begins a turn deep asleep ends it in the same pose and place. Moving the bedding moves nobody.
 - Everyone gets one chance to move in each turn. At that chance, a sleeper who stays in bed, isn't deep asleep, and is cold, cramped, lightly asleep or awake takes the most comfortable pose within one move. Anyone else who stays in bed lies still.
+- The game lists an errand as coming from half an hour before it's due until the person gets up for it or goes to the sofa, and nobody gets up for one that isn't listed. Showing that list is only tested.
 - Each night's naps go into the dog's memory, and the next night starts with that memory. A spot fades by a quarter a night at most, and is never quite forgotten.
 - Each turn adds one entry to the night's log, with everyone's real position and stage of sleep.
 
 ## What's only tested
 - What counts as cold, cramped or comfortable, how sleep deepens, and what the bedding, errands and noises do.
+- That the panel shows every warning in full, and has shown an errand's for the half hour before anyone gets up for it. When the sofa warning applies.
 - Which naps were good ones, and that the dog heads for warm and remembered spots.
 - That the morning's chart and map match the night, and all other drawing and keys.
 
