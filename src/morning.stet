@@ -16,6 +16,12 @@ table worth(stage: Stage?) -> Int {
 pub fn rest(log: [Snapshot], who: Sleeper) -> Int {
   require not log.is_empty()
 
+  claim 0 <= result <= 100
+
+  // A night with no sleep is worth nothing, and a night of deep sleep gets full marks.
+  claim if every then in log { then.stage(who) is none | some(:awake) } { result == 0 }
+  claim if every then in log { then.stage(who) == :deep } { result == 100 }
+
   log.sum(snapshot => worth(snapshot.stage(who))) / log.size
 }
 
@@ -80,6 +86,11 @@ pub table Verdict | stars: Size | title: Str {
 
 // A night is only as good as the worse of the couple's.
 pub fn verdict(log: [Snapshot]) -> Verdict {
+  // Each star takes enough rest for both of them.
+  claim (result.stars >= 1) == (rest(log, :ada) >= 40 and rest(log, :ben) >= 40)
+  claim (result.stars >= 2) == (rest(log, :ada) >= 55 and rest(log, :ben) >= 55)
+  claim (result.stars == 3) == (rest(log, :ada) >= 65 and rest(log, :ben) >= 65)
+
   match min(rest(log, :ada), rest(log, :ben)) {
     ..=39 => :routed
     40..=54 => :ragged

@@ -1,0 +1,43 @@
+// These tests draw the morning after a made-up night, and read the screen.
+import ./bodies { Bodies }
+import ./diary { Diary }
+
+// One sleeper has this much deep and light sleep, and then lies awake. The others sleep deeply.
+fn night_for(who: Sleeper, deep_turns: Int, light_turns: Int) -> List<Snapshot> {
+  List.filled_by(48, turn => {
+    var stages = [Stage.deep; 3]
+    if turn >= deep_turns {
+      stages[Int(who)] = if turn < deep_turns + light_turns { :light } else { :awake }
+    }
+
+    Snapshot { bodies: Bodies.at_bedtime(), stages }
+  })
+}
+
+fn morning_after(log: [Snapshot], kept: Diary = Diary.new(1)) -> List<Text> {
+  var frame = Frame.new((80, 24))
+  draw(edit frame, App.new(kept), Report.new(log))
+  frame.text().lines().map(line => line.pad_end(80))
+}
+
+test "the stars on the screen start at a rest of 40, 55 and 65, whoever slept worse" {
+  who: Sleeper = each(:ada, :ben)
+  (deep_turns, light_turns, rest, heading) = each(
+    (0, 0, 0, "☆☆☆  The greyhound gets the bed."),
+    (19, 0, 39, "☆☆☆  The greyhound gets the bed."),
+    (0, 32, 40, "★☆☆  A ragged night."),
+    (26, 0, 54, "★☆☆  A ragged night."),
+    (0, 44, 55, "★★☆  A decent night,"),
+    (31, 0, 64, "★★☆  A decent night,"),
+    (30, 2, 65, "★★★  Bliss."),
+    (48, 0, 100, "★★★  Bliss."),
+  )
+
+  screen = morning_after(night_for(who, deep_turns, light_turns))
+  expect screen[3 + 2 * Int(who)].trim_end().ends_with("rest {rest}")
+  expect screen[0].contains("  {heading}")
+}
+
+test "the dog's night costs no stars" {
+  expect morning_after(night_for(:dog, 0, 0))[0].contains("★★★")
+}
