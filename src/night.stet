@@ -249,13 +249,13 @@ fn Night.come_back(edit self, who: Sleeper) {
     :errand(_, _) | :shut_out => {}
   }
 
-  if @senses(who).best_move(@bed.bodies, who) is some(to) {
+  if @is_out_of_patience(who) {
+    @leave(who, :sofa)
+  } else if @senses(who).best_move(@bed.bodies, who) is some(to) {
     @bed.bodies.lay(who, to)
     @absences[Int(who)] = none
     @events.push((@turn, :came_back(who)))
     @upset_bedding(who, to)
-  } else if @is_out_of_patience(who) {
-    @leave(who, :sofa)
   } else if @absence(who) != :shut_out {
     @leave(who, :shut_out)
   }

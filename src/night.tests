@@ -103,14 +103,32 @@ test "the dog wakes for the place that someone leaves, and moves into it" {
   expect left.count(cell => night.bed.bodies.covers(:dog, cell)) >= 3
 }
 
-test "someone who is shut out waits, and then goes to the sofa" {
+// Ben has just gone for water, and the dog is lying across his way back in.
+fn with_ben_displaced() -> Night {
   var night = with_errand(:water, 0)
   night.pass_turn()
   sprawled = Posture { pose: :trestle, head: Cell { x: 6, y: 1 } }
   if not night.bed.bodies.has_room(:dog, sprawled) { panic("Ben's side is free") }
   night.bed.bodies.lay(:dog, sprawled)
+  night
+}
 
-  var absences = List<Absence?>()
+test "someone who is shut out takes a place that comes free, unless they've waited two hours" {
+  (turns_waited, absence) = each((11, none), (12, some(Absence.sofa)))
+  var night = with_ben_displaced()
+  night.pass_turn_with_dog_still()  // He's still fetching the water.
+  for _ in 0..turns_waited {
+    night.pass_turn_with_dog_still()
+    expect night.absence(:ben) == :shut_out
+  }
+
+  night.bed.bodies.lay(:dog, bodies.bedtime_posture(:dog))
+  night.pass_turn_with_dog_still()
+  expect night.absence(:ben) == absence
+}
+
+test "someone who is shut out waits, and then goes to the sofa" {
+  var night = with_ben_displaced(), absences = List<Absence?>()
   for _ in 0..16 {
     night.pass_turn_with_dog_still()
     absences.push(night.absence(:ben))

@@ -128,6 +128,12 @@ test "someone on the sofa has no warning" {
   expect panel_of(wait_until(edit player, "06:40"), :ada) == ["Ada     on the sofa"]
 }
 
+test "someone whose two hours are up goes to the sofa, even if a place has just come free" {
+  var player = playing(Diary.new(60).next_night(), :lettered)
+  expect panel_of(wait_until(edit player, "05:00"), :ada) == ["Ada     no room to get in!"]
+  expect panel_of(wait_until(edit player, "05:10"), :ada) == ["Ada     on the sofa"]
+}
+
 // In turns.
 const half_hour = 3
 
