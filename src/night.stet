@@ -47,6 +47,14 @@ pub type Night {
   pub readonly events: List<(Turn, Event)> = [],
   pub readonly log: List<Snapshot> = [],
 }
+  // The dog is always in bed.
+  claim @bed.bodies.posture(:dog) is not none
+  // Whoever is out of bed has a reason, and nobody else has one.
+  claim every who: Sleeper {
+    (@bed.bodies.posture(who) is none) == (@absences[Int(who)] is not none)
+  }
+  // The log has an entry for each turn that has passed.
+  claim @log.size == @turn
 
 pub fn Night.new(plan: Plan, memory: Memory = Memory.blank()) -> Night {
   sleepers = Bodies.at_bedtime()
@@ -122,6 +130,19 @@ pub fn Night.pass_turn(edit self) {
     and Night.act(_, :ben) returned _
     and Night.act(_, :dog) returned _
 
+  // Ada moves first, then Ben, then the dog.
+  claim before Night.act(_, who) {
+    match who {
+      :ada => true
+      :ben => Night.act(_, :ada) returned _
+      :dog => Night.act(_, :ben) returned _
+    }
+  }
+
+  // Nobody moves except at their own chance.
+  claim never uses Bodies.lay except [Night.act]
+  claim never uses Bodies.get_up except [Night.act]
+
   // Nobody leaps across the bed.
   claim every who: Sleeper {
     if (old self).posture(who) is some(from) and @posture(who) is some(to) {
@@ -130,12 +151,12 @@ pub fn Night.pass_turn(edit self) {
   }
 
   // The dog never leaves the bed.
-  claim if (old self).posture(:dog) is not none { @posture(:dog) is not none }
+  claim @posture(:dog) is not none
 
-  // Nobody gets up for an errand that wasn't coming.
+  // Nobody gets up for an errand that wasn't coming, or before it's due.
   claim every who: Sleeper {
     if (old self).absence(who) is none and @absence(who) is some(:errand(chore, _)) {
-      (old self).coming_chores(who).has(chore)
+      (old self).coming_chores(who).has(chore) and (old self).is_due(who, chore)
     }
   }
 
@@ -155,6 +176,10 @@ pub fn Night.pass_turn(edit self) {
   @act(:ada)
   @act(:ben)
   @act(:dog)
+  prove every errand in old @plan.errands {
+    @plan.errands.has(errand) or @absence(errand.who) == :errand(errand.chore, errand.chore.turns)
+  }
+
   @bed.mattress.settle(@bed.bodies, @bed.bedding)
   @bed.bedding.cool_bottle()
   for who in Sleeper.all { @drift(who) }
@@ -192,6 +217,12 @@ spec fn Night.is_best_move(self, who: Sleeper, to: Posture) -> Bool {
   }
 }
 
+spec fn Night.is_due(self, who: Sleeper, chore: Chore) -> Bool {
+  any errand in @plan.errands {
+    errand.who == who and errand.chore == chore and errand.due <= @turn
+  }
+}
+
 fn Night.act(edit self, who: Sleeper) {
   // A sleeper who stays in bed takes the best move if they should roll, and otherwise lies still.
   claim if (old self).posture(who) is some(from) and @posture(who) is some(to) {
@@ -208,9 +239,27 @@ fn Night.act(edit self, who: Sleeper) {
     (old self).is_best_move(who, to)
   }
 
+  // Someone only begins an errand from bed, and only one of their own that's due.
+  claim if @absence(who) is some(:errand(chore, _)) {
+    if (old self).absence(who) is some(why) {
+      why is :errand(begun, _) and begun == chore
+    } else {
+      (old self).is_due(who, chore)
+    }
+  }
+
+  // The plan gains no errand, and loses only the one that's begun.
+  claim every errand in @plan.errands { (old @plan.errands).has(errand) }
+  claim every errand in old @plan.errands {
+    @plan.errands.has(errand)
+      or (errand.who == who and @absence(who) == :errand(errand.chore, errand.chore.turns))
+  }
+
   claim every other: Sleeper {
     if other != who {
-      @posture(other) == (old self).posture(other) and @stage(other) == (old self).stage(other)
+      @posture(other) == (old self).posture(other)
+        and @sleeps[Int(other)] == (old @sleeps)[Int(other)]
+        and @absence(other) == (old self).absence(other)
     }
   }
 
@@ -233,6 +282,8 @@ fn Night.is_out_of_patience(self, who: Sleeper) -> Bool {
 }
 
 fn Night.leave(edit self, who: Sleeper, why: Absence) {
+  proved require who is not :dog
+
   @bed.bodies.get_up(who)
   @sleeps[Int(who)].get_up()
   @absences[Int(who)] = why

@@ -72,6 +72,19 @@ test "whatever I do, nobody overlaps, jumps or moves in deep sleep" (
   }
 }
 
+test "Ada moves first in each turn, then Ben, then the dog" {
+  var night = Night.new(Plan { weather: :mild })
+  night.sleeps[Int(Sleeper.dog)].startle()
+  night.pass_turn()
+  rollers = night.events.filter_map(((_, event)) => if event is :rolled(who, _, _) {
+    some(who)
+  } else {
+    none
+  })
+
+  expect rollers == [:ada, :ben, :dog]
+}
+
 fn with_errand(chore: Chore, due: Int) -> Night {
   Night.new(Plan { weather: :mild, errands: [plan.Errand { who: :ben, chore, due }] })
 }
