@@ -53,10 +53,25 @@ pub type Night {
   claim every who: Sleeper {
     (@bed.bodies.posture(who) is none) == (@absences[Int(who)] is not none)
   }
+  // Whoever is out of bed is awake.
+  claim every who: Sleeper {
+    if @absences[Int(who)] is not none { @sleeps[Int(who)].stage() is :awake }
+  }
+  // Nobody puts up with more than two hours, or drops off once those are up.
+  claim every who: Sleeper {
+    if who is not :dog and @absences[Int(who)] != :sofa and @minutes_lost(who) >= 120 {
+      @minutes_lost(who) == 120 and @is_losing_sleep(who)
+    }
+  }
   // The log has an entry for each turn that has passed.
   claim @log.size == @turn
 
 pub fn Night.new(plan: Plan, memory: Memory = Memory.blank()) -> Night {
+  claim result.turn == 0 and result.bed.memory == memory
+  claim every who: Sleeper {
+    result.absence(who) is none and result.minutes_lost(who) == 0
+  }
+
   sleepers = Bodies.at_bedtime()
   bed = Surroundings {
     bodies: sleepers,
@@ -91,9 +106,30 @@ pub fn Night.coming_chores(self, who: Sleeper) -> List<Chore> {
   coming.map(errand => errand.chore)
 }
 
+// Whether someone is waiting for room, or lying awake.
+spec fn Night.is_losing_sleep(self, who: Sleeper) -> Bool {
+  match @absences[Int(who)] {
+    some(why) => why is :shut_out
+    none => @sleeps[Int(who)].stage() is :awake
+  }
+}
+
+// How long they've spent that way tonight.
+spec fn Night.minutes_lost(self, who: Sleeper) -> Int {
+  @sleeps[Int(who)].turns_awake * turn_minutes
+}
+
+// Whether the sofa warning applies.
 pub fn Night.is_losing_patience(self, who: Sleeper) -> Bool {
+  claim result
+    == (who is :ada | :ben
+      and @posture(who) is not none
+      and @stage(who) is :awake | :light
+      and @minutes_lost(who) >= 90)
+
+  if who is :dog or @absence(who) is not none { return false }
   is_nearly_out = @sleeps[Int(who)].turns_awake + fair_warning >= patience
-  who is not :dog and @stage(who) is :light | :awake and is_nearly_out
+  @stage(who) is :light | :awake and is_nearly_out
 }
 
 fn Night.senses(self, who: Sleeper) -> Senses { Senses.new(who, @sleeps[Int(who)].stiffness, @bed) }
@@ -167,11 +203,33 @@ pub fn Night.pass_turn(edit self) {
     }
   }
 
+  // A turn that ends with someone waiting or lying awake costs them ten minutes. No other does.
+  claim every who: Sleeper {
+    if @absence(who) != :sofa {
+      @minutes_lost(who)
+        == (old self).minutes_lost(who) + (if @is_losing_sleep(who) { 10 } else { 0 })
+    }
+  }
+
+  // A person goes to the sofa as soon as they've lost two hours, and never before. They stay there.
+  claim every who: Sleeper { (@absence(who) == :sofa) == (old self).has_given_up(who) }
+
+  // Nobody leaves the bed for the sofa unless the sofa warning applies.
+  claim every who: Sleeper {
+    if (old self).posture(who) is not none and @absence(who) == :sofa {
+      (old self).is_losing_patience(who)
+    }
+  }
+
   // The log gains just this turn, as it really ended.
   claim @log.size == old @log.size + 1 and @log[..old @log.size] == old @log
   claim @log.last() is some(last)
     and last.bodies == @bed.bodies
     and every who: Sleeper { last.stages[Int(who)] == @stage(who) }
+
+  prove every who: Sleeper {
+    if @posture(who) is not none and @has_given_up(who) { @is_losing_patience(who) }
+  }
 
   @act(:ada)
   @act(:ben)
@@ -223,6 +281,10 @@ spec fn Night.is_due(self, who: Sleeper, chore: Chore) -> Bool {
   }
 }
 
+spec fn Night.has_given_up(self, who: Sleeper) -> Bool {
+  @absence(who) == :sofa or (who is not :dog and @minutes_lost(who) >= 120)
+}
+
 fn Night.act(edit self, who: Sleeper) {
   // A sleeper who stays in bed takes the best move if they should roll, and otherwise lies still.
   claim if (old self).posture(who) is some(from) and @posture(who) is some(to) {
@@ -238,6 +300,9 @@ fn Night.act(edit self, who: Sleeper) {
   claim if (old self).posture(who) is none and @posture(who) is some(to) {
     (old self).is_best_move(who, to)
   }
+
+  claim (@absence(who) == :sofa) == (old self).has_given_up(who)
+  claim @minutes_lost(who) == (old self).minutes_lost(who)
 
   // Someone only begins an errand from bed, and only one of their own that's due.
   claim if @absence(who) is some(:errand(chore, _)) {
@@ -283,6 +348,7 @@ fn Night.is_out_of_patience(self, who: Sleeper) -> Bool {
 
 fn Night.leave(edit self, who: Sleeper, why: Absence) {
   proved require who is not :dog
+  proved require (why is :sofa) == @has_given_up(who)
 
   @bed.bodies.get_up(who)
   @sleeps[Int(who)].get_up()
@@ -332,6 +398,17 @@ fn Night.upset_bedding(edit self, who: Sleeper, to: Posture) {
 }
 
 fn Night.drift(edit self, who: Sleeper) {
+  proved require if @has_given_up(who) { @absence(who) == :sofa }
+
+  claim if @absence(who) != :sofa {
+    @minutes_lost(who)
+      == (old self).minutes_lost(who) + (if @is_losing_sleep(who) { 10 } else { 0 })
+  }
+
+  claim every other: Sleeper {
+    if other != who { @sleeps[Int(other)] == (old @sleeps)[Int(other)] }
+  }
+
   if @absence(who) is some(:errand(_, _)) { return }
   target = match @feeling(who) {
     some(feeling) => sleep.natural_depth(who, @turn) - sleep.unrest(who, feeling)
@@ -343,6 +420,12 @@ fn Night.drift(edit self, who: Sleeper) {
 
 // A noise reaches everyone, and the dog can tell in its sleep when a place has come free.
 fn Night.startle(edit self) {
+  // It wakes nobody fully.
+  claim every who: Sleeper {
+    @minutes_lost(who) == (old self).minutes_lost(who)
+      and @is_losing_sleep(who) == (old self).is_losing_sleep(who)
+  }
+
   if @plan.noise is some((turn, noise)) and turn == @turn {
     @events.push((@turn, :noise(noise)))
     for edit sleeper in @sleeps { sleeper.startle() }

@@ -111,7 +111,7 @@ fn pose_and_complaints(tonight: Night, who: Sleeper) -> List<Run> {
 
 fn warnings(tonight: Night, who: Sleeper) -> List<Run> {
   var found = List<Run>()
-  if tonight.absence(who) is none and tonight.is_losing_patience(who) {
+  if tonight.is_losing_patience(who) {
     found.push(Run { text: "is eyeing the sofa", style: Style { color: :red, bold: true } })
   }
 

@@ -136,6 +136,25 @@ test "someone whose two hours are up goes to the sofa, even if a place has just 
 
 // In turns.
 const half_hour = 3
+const hour_and_a_half = 9
+const two_hours = 12
+
+// What a test keeps track of for itself, so that it needn't ask the game when a warning applies.
+data Tally {
+  waiting: List<Errand>,          // the errands that haven't been begun
+  turns_lost: [Int; 3] = [0; 3],  // how often a turn left each sleeper awake or shut out
+}
+
+// Counts the turn that led to this screen.
+fn Tally.read(edit self, screen: Str) {
+  for who in [Sleeper.ada, :ben] {
+    status = panel_of(screen, who)[0]
+    expect status.ends_with("on the sofa") == (@turns_lost[Int(who)] >= two_hours)
+    if status.ends_with("awake") or status.ends_with("no room to get in!") {
+      @turns_lost[Int(who)] += 1
+    }
+  }
+}
 
 // Expects the stage of sleep, pose and complaints of someone in bed, or else why they're up.
 fn expect_status(panel: [Text], tonight: Night, who: Sleeper) {
@@ -150,22 +169,24 @@ fn expect_status(panel: [Text], tonight: Night, who: Sleeper) {
   expect panel[2] == if complaints.is_empty() { "comfortable" } else { complaints.join(", ") }
 }
 
-// The warnings that the rules call for, given the errands that haven't been begun.
-fn warnings_due(tonight: Night, waiting: [Errand], who: Sleeper) -> List<Text> {
+// The warnings that the rules call for, where `status` is the row that has the sleeper's name.
+fn Tally.warnings_due(self, turn: Int, who: Sleeper, status: Str) -> List<Text> {
   var due = List<Text>()
-  if tonight.absence(who) == :sofa { return due }
-  if tonight.absence(who) is none and tonight.is_losing_patience(who) { due.push(sofa) }
-  for errand in waiting {
-    if errand.who == who and tonight.turn >= errand.due - half_hour { due.push(errand.chore.wish) }
+  if status.ends_with("on the sofa") { return due }
+  is_wakeful = status.ends_with("awake") or status.contains("lightly asleep")
+  if is_wakeful and @turns_lost[Int(who)] >= hour_and_a_half { due.push(sofa) }
+  for errand in @waiting {
+    if errand.who == who and turn >= errand.due - half_hour { due.push(errand.chore.wish) }
   }
 
   due
 }
 
-fn expect_panel(screen: Str, tonight: Night, waiting: [Errand]) {
+fn expect_panel(screen: Str, tonight: Night, tally: Tally) {
   for who in Sleeper.all {
-    expect warnings_of(screen, who) == warnings_due(tonight, waiting, who)
-    expect_status(panel_of(screen, who), tonight, who)
+    panel = panel_of(screen, who)
+    expect warnings_of(screen, who) == tally.warnings_due(tonight.turn, who, panel[0])
+    expect_status(panel, tonight, who)
   }
 
   expect Thing.all.all(thing => screen.contains("■ {thing.title} "))
@@ -173,17 +194,18 @@ fn expect_panel(screen: Str, tonight: Night, waiting: [Errand]) {
 
 // Waits through a night, and checks the whole panel at every turn.
 fn watch_night(planned: Plan, look: Look) {
-  var player = playing(Night.new(planned), look), waiting = copy planned.errands
+  var player = playing(Night.new(planned), look), tally = Tally { waiting: planned.errands }
   var screens: List<Text> = [player.press("")]
   for turn in 0..night.turn_count {
-    expect_panel(screens[turn], player.state.night, waiting)
+    if turn > 0 { tally.read(screens[turn]) }
+    expect_panel(screens[turn], player.state.night, tally)
     screens.push(player.press(" "))
     for (when, event) in player.state.night.events {
       if when == turn and event is :left(who, :errand(chore, _)) {
         // Whatever the plan said, nobody gets up without half an hour's warning.
         expect screens[turn - half_hour..=turn].all(seen => panel_of(seen, who).has(chore.wish))
-        begun = waiting.find_where(errand => errand.who == who and errand.due <= turn)
-        expect waiting.remove(begun else panic("it was due")).chore == chore
+        begun = tally.waiting.find_where(errand => errand.who == who and errand.due <= turn)
+        expect tally.waiting.remove(begun else panic("it was due")).chore == chore
       }
     }
   }
@@ -195,6 +217,12 @@ test "every warning shows for just as long as it applies" (
   look: Look,
 ) {
   watch_night(Plan.draw(seed, nights_slept), look)
+}
+
+// Generated nights may all be calm ones, so these are some on which patience runs short.
+test "the sofa warning comes after an hour and a half, and the sofa after two hours" {
+  (seed, nights_slept) = each((7, 1), (14, 1), (25, 1), (60, 0))
+  watch_night(Plan.draw(u32(seed), nights_slept), :lettered)
 }
 
 type Start = Int where half_hour <= it <= 30
@@ -219,5 +247,5 @@ test "the panel has room for both sofa warnings and all of a night's errands at 
   var player = playing(tonight, each(Look.all))
   screen = player.press("")
   expect screen.count(sofa) == 2
-  expect_panel(screen, tonight, errands)
+  expect_panel(screen, tonight, Tally { waiting: errands, turns_lost: [9, 9, 0] })
 }
