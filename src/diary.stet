@@ -9,6 +9,7 @@ pub fn Diary.new(seed: u32) -> Diary { Diary { seed, memory: Memory.blank() } }
 
 pub fn Diary.next_night(self) -> Night {
   claim result.bed.memory == @memory
+  claim result.turn == 0 and result.has_time_to_warn()
 
   Night.new(Plan.draw(@seed, @nights_slept), @memory)
 }

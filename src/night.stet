@@ -65,6 +65,14 @@ pub type Night {
   }
   // The log has an entry for each turn that has passed.
   claim @log.size == @turn
+  claim every method { @follows(old self) }
+
+// As a night goes on, it gains no errand, and nobody comes back from the sofa.
+spec fn Night.follows(self, earlier: Night) -> Bool {
+  (every errand in @plan.errands { earlier.plan.errands.has(errand) }) and every who: Sleeper {
+    if earlier.absences[Int(who)] == :sofa { @absences[Int(who)] == :sofa }
+  }
+}
 
 pub fn Night.new(plan: Plan, memory: Memory = Memory.blank()) -> Night {
   claim result.turn == 0 and result.bed.memory == memory
@@ -104,6 +112,37 @@ pub fn Night.coming_chores(self, who: Sleeper) -> List<Chore> {
   if @absence(who) == :sofa { return [] }
   coming = @plan.errands.filter(errand => errand.who == who and errand.due <= @turn + fair_warning)
   coming.map(errand => errand.chore)
+}
+
+// Whether no errand is due so soon after lights out that its warning would be cut short.
+pub spec fn Night.has_time_to_warn(self) -> Bool {
+  every errand in @plan.errands { errand.due * turn_minutes >= 30 }
+}
+
+// An errand that's due has been listed for a whole half hour. `states` has the night as it began,
+// and as it was after each turn or job.
+pub proof fn due_errand_was_listed(states: [Night], now: Size, who: Sleeper, chore: Chore) {
+  require now < states.size, states[0].has_time_to_warn()
+  require every at in 1..states.size { states[at].follows(states[at - 1]) }
+  require states[now].is_due(who, chore), states[now].absence(who) is none
+
+  claim states[now].turn * turn_minutes >= 30
+  claim every then in 0..now + 1 {
+    if (states[now].turn - states[then].turn) * turn_minutes <= 30 {
+      states[then].coming_chores(who).has(chore)
+    }
+  }
+
+  follows_all_earlier(states, now)
+}
+
+proof fn follows_all_earlier(states: [Night], now: Size) {
+  require now < states.size
+  require every at in 1..states.size { states[at].follows(states[at - 1]) }
+
+  claim every then in 0..now + 1 { states[now].follows(states[then]) }
+
+  if now > 0 { follows_all_earlier(states, now - 1) }
 }
 
 // Whether someone is waiting for room, or lying awake.
@@ -313,8 +352,14 @@ fn Night.act(edit self, who: Sleeper) {
     }
   }
 
-  // The plan gains no errand, and loses only the one that's begun.
-  claim every errand in @plan.errands { (old @plan.errands).has(errand) }
+  // Only deep sleep keeps a person in bed once an errand is due.
+  claim every chore: Chore {
+    if who is not :dog and (old self).is_due(who, chore) and (old self).absence(who) is none {
+      (@absence(who) is none) == ((old self).stage(who) is :deep)
+    }
+  }
+
+  // The plan loses only the errand that's begun.
   claim every errand in old @plan.errands {
     @plan.errands.has(errand)
       or (errand.who == who and @absence(who) == :errand(errand.chore, errand.chore.turns))

@@ -24,6 +24,15 @@ pub data Plan { weather: Weather, errands: List<Errand> = [], noise: (Int, Noise
 
 // The same seed and night always give the same plan. The first night is a gentle one.
 pub fn Plan.draw(seed: u32, nights_slept: Size) -> Plan {
+  // Every errand is due during the night, and after its first half hour.
+  claim every planned in result.errands { 3 <= planned.due < 48 }
+
+  claim if nights_slept == 0 {
+    result.weather is :mild and result.errands.size == 2 and result.noise is none
+  } else {
+    result.errands.size == 3 and result.noise is some((turn, _)) and 0 <= turn < 48
+  }
+
   var rng = random.stream(seed, nights_slept)
   var people: List<Sleeper> = [:ada, :ben]
   rng.shuffle(edit people)
