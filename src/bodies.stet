@@ -44,6 +44,8 @@ pub fn Bodies.covers(self, who: Sleeper, cell: Cell) -> Bool {
 }
 
 pub fn Bodies.occupant(self, cell: Cell) -> Sleeper? {
+  claim every who: Sleeper { (result == who) == @covers(who, cell) }
+
   for who in Sleeper.all {
     if @covers(who, cell) { return who }
   }

@@ -1,4 +1,6 @@
 // How each posture would feel to a sleeper, and which move feels best.
+part comfort_rules
+
 import ./bedding { Bedding }
 import ./bodies { Bodies }
 import ./grid { Cell }
@@ -20,12 +22,13 @@ fn Spot.appeal(self) -> Int { @warmth + @fondness / 3 }
 
 // All that one sleeper can tell about the bed at one moment.
 pub type Senses {
-  who: Sleeper,
+  pub readonly who: Sleeper,
   spots: List<Spot>,
   posture: Posture?,
-  stiffness: Int,   // how much they'd like a change from that posture
-  best_spot: Cell,  // the most appealing cell that nobody else is on
+  pub readonly stiffness: Int,  // how much they'd like a change from that posture
+  best_spot: Cell,              // the most appealing cell that nobody else is on
 }
+  claim @spots.size == grid.cell_count
 
 pub data Surroundings {
   bodies: Bodies,
@@ -35,9 +38,15 @@ pub data Surroundings {
   memory: Memory,
 }
 
+fn Surroundings.warmth(self, cell: Cell) -> Int { @mattress.warmth(cell, @bedding, @weather) }
+
 pub fn Senses.new(who: Sleeper, stiffness: Int, around: Surroundings) -> Senses {
+  claim result.who == who and result.stiffness == stiffness
+  claim result.describes(around)
+
+  proof grid.index_finds_each_cell()
   spots = grid.bed_cells.map(cell => Spot {
-    warmth: around.mattress.warmth(cell, around.bedding, around.weather),
+    warmth: around.warmth(cell),
     fondness: around.memory.fondness(cell),
     has_pillow: around.bedding.count_at(:pillow, cell) > 0,
     has_bottle: around.bedding.covers(:bottle, cell),
@@ -76,18 +85,26 @@ pub fn Senses.feeling(self, posture: Posture) -> Feeling {
   }
 }
 
-fn Senses.contacts(self, cells: [Cell]) -> Int {
-  var total = 0
-  for cell in cells {
-    for side in grid.sides {
-      beside = cell.plus(side)
-      if beside.is_on_bed() and @at(beside).neighbor is some(other) {
-        total += if other is :dog { 2 } else { 1 }
-      }
-    }
-  }
+fn Senses.contacts(self, cells: [Cell]) -> Int { cells.sum(cell => @contacts_at(cell)) }
 
-  total
+fn Senses.contacts_at(self, cell: Cell) -> Int {
+  require cell.is_on_bed()
+
+  claim never panics
+
+  grid.sides.sum(side => @contact(cell.plus(side)))
+}
+
+fn Senses.contact(self, beside: Cell) -> Int {
+  claim never panics
+  claim 0 <= result <= 2
+
+  if not beside.is_on_bed() { return 0 }
+  match @at(beside).neighbor {
+    none => 0
+    some(:dog) => 2
+    some(_) => 1
+  }
 }
 
 // Higher is better. The number only means something beside the same sleeper's other postures.

@@ -49,6 +49,18 @@ test "someone with a dog along their back is cramped, and edges away" {
   expect not around.feeling(around.best(:ada)).is_cramped()
 }
 
+test "touching a partner counts once and the dog twice, and the dog is never cramped" {
+  var around = bedtime(:mild)
+  ada = Posture { pose: :log, head: Cell { x: 5, y: 0 } }
+  around.lay(ada)  // Her arm lies along Ben's, for two cells, and her foot is on the dog's back.
+  expect around.feeling(ada).crowding == 2 + 2 and around.feeling(ada).is_cramped()
+
+  dog = Posture { pose: :excluder, facing: :clockwise, head: Cell { x: 3, y: 1 } }
+  around.lay(dog)  // It leaves her foot, and lies along her other arm.
+  expect around.feeling(ada).crowding == 2 + 4 and around.feeling(ada).is_cramped()
+  expect around.feeling(dog).crowding == 0
+}
+
 test "the dog is in a warm place within three moves of its being left" {
   var around = bedtime(:chilly)
   left = bodies.bedtime_posture(:ben).cells()

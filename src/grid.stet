@@ -27,6 +27,19 @@ pub fn Cell.index(self) -> Int {
   @y * columns + @x
 }
 
+// The build works this out, since a proof can't follow the loops that list the cells.
+const bed_cells_are_in_order: Bool = bed_cells.size == cell_count
+  and every at in 0..cell_count { bed_cells[at] == Cell { x: at % columns, y: at / columns } }
+
+pub proof fn index_finds_each_cell() {
+  claim bed_cells.size == cell_count
+  claim every cell: Cell {
+    if cell.is_on_bed() { bed_cells[cell.index()] == cell }
+  }
+
+  prove bed_cells_are_in_order
+}
+
 pub fn Cell.plus(self, offset: Cell) -> Cell { Cell { x: @x + offset.x, y: @y + offset.y } }
 
 pub fn Cell.minus(self, other: Cell) -> Cell { Cell { x: @x - other.x, y: @y - other.y } }

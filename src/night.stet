@@ -171,9 +171,25 @@ pub fn Night.is_losing_patience(self, who: Sleeper) -> Bool {
   @stage(who) is :light | :awake and is_nearly_out
 }
 
-fn Night.senses(self, who: Sleeper) -> Senses { Senses.new(who, @sleeps[Int(who)].stiffness, @bed) }
+fn Night.senses(self, who: Sleeper) -> Senses {
+  claim result.who == who and result.stiffness == @sleeps[Int(who)].stiffness
+  claim result.describes(@bed)
 
-pub fn Night.feeling(self, who: Sleeper) -> Feeling? { @senses(who).feeling(try @posture(who)) }
+  Senses.new(who, @sleeps[Int(who)].stiffness, @bed)
+}
+
+pub fn Night.feeling(self, who: Sleeper) -> Feeling? {
+  claim match @posture(who) {
+    some(posture) => result is some(feeling)
+      and feeling.is_cold() == @bed.is_cold(posture)
+      and feeling.is_cramped() == @bed.is_cramped(who, posture)
+    none => result is none
+  }
+
+  (posture, senses) = (try @posture(who), @senses(who))
+  proof comfort.feeling_is_true(senses, @bed, posture)
+  senses.feeling(posture)
+}
 
 // Puts a thing down, and tucks it in if it's a blanket.
 pub fn Night.place(edit self, thing: Thing, to: Placement) {
@@ -301,9 +317,8 @@ pub fn Night.naps(self) -> List<Posture> {
 
 // The spec's words for who rolls over. Someone who is awake does too.
 spec fn Night.should_roll(self, who: Sleeper, from: Posture) -> Bool {
-  feeling = @senses(who).feeling(from)
   @stage(who) is not :deep
-    and (feeling.is_cold() or feeling.is_cramped() or @stage(who) is :light | :awake)
+    and (@bed.is_cold(from) or @bed.is_cramped(who, from) or @stage(who) is :light | :awake)
 }
 
 spec fn Night.is_best_move(self, who: Sleeper, to: Posture) -> Bool {
@@ -428,6 +443,7 @@ fn Night.stir(edit self, who: Sleeper, from: Posture) {
 
   senses = @senses(who)
   feeling = senses.feeling(from)
+  proof comfort.feeling_is_true(senses, @bed, from)
   if not sleep.is_restless(@stage(who), feeling.is_cold(), feeling.is_cramped()) { return }
 
   to = senses.best_move(@bed.bodies, who) else panic("staying put is always a move")

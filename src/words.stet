@@ -24,6 +24,15 @@ pub fn complaints(who: Sleeper, feeling: Feeling) -> List<Text> {
   found
 }
 
+test complaints {
+  :ada, Feeling { warmth: 60, crowding: 3, has_pillow: true }  => []
+  :ada, Feeling { warmth: 59, crowding: 3, has_pillow: true }  => ["cold"]
+  :ada, Feeling { warmth: 95, crowding: 4, has_pillow: true }  => ["cramped"]
+  :ben, Feeling { warmth: 96, crowding: 0, has_pillow: false } => ["hot", "no pillow"]
+  :dog, Feeling { warmth: 96, crowding: 0, has_pillow: false } => []
+  :dog, Feeling { warmth: 59, crowding: 0, has_pillow: false } => ["cold"]
+}
+
 pub fn event(happened: Event) -> Text {
   match happened {
     :rolled(who, from, to) if from == to => "{who.title} shuffles over."
