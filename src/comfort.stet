@@ -44,6 +44,12 @@ pub fn Senses.new(who: Sleeper, stiffness: Int, around: Surroundings) -> Senses 
   claim result.who == who and result.stiffness == stiffness
   claim result.describes(around)
 
+  // No free cell appeals more than the best spot.
+  claim result.at(result.best_spot).neighbor is none and every cell in grid.bed_cells {
+    result.at(cell).neighbor is not none
+      or result.at(cell).appeal() <= result.at(result.best_spot).appeal()
+  }
+
   proof grid.index_finds_each_cell()
   spots = grid.bed_cells.map(cell => Spot {
     warmth: around.warmth(cell),
@@ -109,37 +115,54 @@ fn Senses.contact(self, beside: Cell) -> Int {
 
 // Higher is better. The number only means something beside the same sleeper's other postures.
 pub fn Senses.comfort(self, posture: Posture) -> Int {
-  is_same_pose = @posture is some(now) and now.pose == posture.pose and now.facing == posture.facing
-  liking = if @who is :dog { @dog_comfort(posture) } else { @human_comfort(posture) }
-  liking - (if is_same_pose { @stiffness } else { 0 })
+  liking = if @who is :dog { @prospect(posture).liking() } else { @human_comfort(posture) }
+  liking - (if @is_holding(posture) { @stiffness } else { 0 })
+}
+
+fn Senses.is_holding(self, posture: Posture) -> Bool {
+  @posture is some(now) and now.pose == posture.pose and now.facing == posture.facing
 }
 
 // People want a pillow, elbow room, no lumps and to be near the headboard. They spread out if they
 // can stay cosy that way.
 fn Senses.human_comfort(self, posture: Posture) -> Int {
   feeling = @feeling(posture)
-  lumps = posture.cells().count(cell => {
-    @at(cell).has_bottle or (@at(cell).has_pillow and cell != posture.head)
-  })
-
+  lumps = @lumps(posture)
   pillow = if feeling.has_pillow { 20 } else { 0 }
   spread = if feeling.warmth >= cosy_from { max(-posture.pose.snugness, 0) } else { 0 }
   annoyance = feeling.warmth_discomfort() + 5 * feeling.crowding + 10 * lumps + 4 * posture.head.y
   pillow + spread - annoyance
 }
 
-// The dog likes to cover cells that are warm, or that it remembers. Once it's warm, it also likes
-// to block as much bed as it can. It leans on people, heads for the best spot, and hates pillows
-// underfoot.
-fn Senses.dog_comfort(self, posture: Posture) -> Int {
+fn Senses.lumps(self, posture: Posture) -> Int {
+  posture.cells().count(cell => {
+    @at(cell).has_bottle or (@at(cell).has_pillow and cell != posture.head)
+  })
+}
+
+// What the dog weighs up about a posture.
+data Prospect {
+  appeal: Int,    // of the cells that it would cover, which are warm or remembered
+  shape: Int,     // It likes to curl up until it's warm, and then to block as much bed as it can.
+  company: Int,   // where it would lean on people
+  distance: Int,  // from the best spot
+  pillows: Int,   // underfoot
+}
+
+fn Senses.prospect(self, posture: Posture) -> Prospect {
   cells = posture.cells()
   blocked = posture.span().cells().filter(cell => @at(cell).neighbor is none)
   warmth = cells.sum(cell => @at(cell).warmth) / cells.size
-  shape = if warmth < dog_sprawls_from { posture.pose.snugness } else { 2 * blocked.size - 16 }
-  climbing = blocked.count(cell => @at(cell).has_pillow and cell != posture.head)
-  appeal = cells.sum(cell => @at(cell).appeal()) / cells.size
-  appeal + shape + @contacts(cells) - 3 * posture.head.steps_to(@best_spot) - 20 * climbing
+  Prospect {
+    appeal: cells.sum(cell => @at(cell).appeal()) / cells.size,
+    shape: if warmth < dog_sprawls_from { posture.pose.snugness } else { 2 * blocked.size - 16 },
+    company: @contacts(cells),
+    distance: posture.head.steps_to(@best_spot),
+    pillows: blocked.count(cell => @at(cell).has_pillow and cell != posture.head),
+  }
 }
+
+fn Prospect.liking(self) -> Int { @appeal + @shape + @company - 3 * @distance - 20 * @pillows }
 
 // The most comfortable posture within one move. It's none if someone who is up can't get back in.
 pub fn Senses.best_move(self, bodies: Bodies, who: Sleeper) -> Posture? {

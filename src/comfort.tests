@@ -111,3 +111,57 @@ test "the dog goes to the side of the bed that it remembers" {
   for _ in 0..8 { around.lay(around.best(:dog)) }
   expect good_spot.cells().count(cell => around.bodies.covers(:dog, cell)) >= 5
 }
+
+fn at(x: Int, y: Int) -> Placement { Placement { middle: Cell { x, y } } }
+
+test "the bottle is a lump, and so is a pillow under anything but the head" {
+  var around = bedtime(:mild)
+  around.bedding.place(:bottle, at(4, 1), around.bodies)
+  around.bedding.place(:green_pillow, at(4, 4), around.bodies)
+  (head, lumps, has_pillow) = each(
+    (Cell { x: 2, y: 0 }, 0, true),
+    (Cell { x: 3, y: 0 }, 2, true),
+    (Cell { x: 3, y: 1 }, 1, false),
+  )
+  posture = Posture { pose: :log, head }
+  expect Senses.new(:ada, 0, around).lumps(posture) == lumps
+  expect around.feeling(posture).has_pillow == has_pillow
+}
+
+test "stiffness counts against the pose that's held, wherever it's shuffled to" {
+  held = bodies.bedtime_posture(:ada)
+  (posture, loss) = each(
+    (held, 9),
+    (Posture { ..held, head: Cell { x: 3, y: 0 } }, 9),
+    (Posture { ..held, facing: :mirrored }, 0),
+    (Posture { ..held, pose: :yearner }, 0),
+  )
+
+  around = bedtime(:mild)
+  expect Senses.new(:ada, 9, around).comfort(posture)
+    == Senses.new(:ada, 0, around).comfort(posture) - loss
+}
+
+test "what the dog makes of a cold spot that it remembers" {
+  var around = bedtime(:frosty)
+  curled = bodies.bedtime_posture(:dog)
+  around.mattress = Mattress.under(Bodies.empty())
+  around.memory = around.memory.after_night(List.filled(10, curled))
+  around.bedding.place(:bottle, at(10, 6), around.bodies)
+  around.bedding.place(:green_pillow, at(2, 8), around.bodies)  // One end is under its chin.
+
+  // The air gives 12, blankets give 30 to two of its ten cells, and a fondness of 40 gives 13.
+  expect Senses.new(:dog, 0, around).prospect(curled)
+    == Prospect { appeal: 12 + 6 + 13, shape: 8, company: 0, distance: 6, pillows: 1 }
+}
+
+test "a warm dog counts the free cells that it blocks, and the places where it leans on people" {
+  var around = bedtime(:mild)
+  around.bedding.place(:red_blanket, at(5, 4), around.bodies)
+
+  // Ada's arm takes two cells of its rectangle. It touches that in three places, and its two
+  // paws reach the rest of her.
+  along = Posture { pose: :excluder, facing: :clockwise, head: Cell { x: 4, y: 2 } }
+  prospect = Senses.new(:dog, 0, around).prospect(along)
+  expect prospect.shape == 2 * (16 - 2) - 16 and prospect.company == 3 + 2
+}

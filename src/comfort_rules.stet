@@ -1,4 +1,4 @@
-// What cold and cramped mean, and the proofs that a sleeper's senses agree. None of this is built.
+// What cold, cramped and comfortable mean, and the proofs that a sleeper's senses agree.
 part of comfort
 
 // Cold is a warmth below 60, which is the average under the body, plus what the pose saves.
@@ -72,4 +72,65 @@ proof fn contacts_are_true(senses: Senses, around: Surroundings, cells: [Cell]) 
   prove every cell in cells { senses.contacts_at(cell) == around.touches(senses.who, cell) }
 
   if cells.size > 0 { contacts_are_true(senses, around, cells[..cells.size - 1]) }
+}
+
+// Whether `a` is no colder, hotter or more crowded than `b`, and has a pillow if `b` does.
+pub spec fn is_no_worse(a: Feeling, b: Feeling) -> Bool {
+  (b.warmth <= a.warmth <= 95 or 70 <= a.warmth <= b.warmth)
+    and a.crowding <= b.crowding
+    and (a.has_pillow or not b.has_pillow)
+}
+
+// Whether `a` gives some relief from something that's wrong with `b`.
+pub spec fn gives_relief(a: Feeling, b: Feeling) -> Bool {
+  (b.warmth < 70 and a.warmth > b.warmth)
+    or (b.warmth > 95 and a.warmth < b.warmth)
+    or a.crowding < b.crowding
+    or (a.has_pillow and not b.has_pillow)
+}
+
+// A person prefers a posture that's better in one way, and no worse in the others.
+pub proof fn what_people_prefer(senses: Senses, better: Posture, worse: Posture) {
+  require senses.comfort(better) returns _, senses.comfort(worse) returns _
+  require senses.who is not :dog, senses.stiffness >= 0
+  require is_no_worse(senses.feeling(better), senses.feeling(worse))
+  require senses.lumps(better) <= senses.lumps(worse), better.head.y <= worse.head.y
+  require senses.is_holding(worse) or not senses.is_holding(better)
+  require senses.feeling(worse).warmth < 70 or better.pose.snugness <= worse.pose.snugness
+
+  claim senses.comfort(better) >= senses.comfort(worse)
+
+  spec is_preferred = senses.comfort(better) > senses.comfort(worse)
+  claim if gives_relief(senses.feeling(better), senses.feeling(worse)) { is_preferred }
+  claim if senses.lumps(better) < senses.lumps(worse) or better.head.y < worse.head.y {
+    is_preferred
+  }
+
+  // Someone who is stiff would like a change.
+  claim if senses.stiffness > 0 and senses.is_holding(worse) and not senses.is_holding(better) {
+    is_preferred
+  }
+
+  // Someone who is warm would like to spread out.
+  claim if senses.feeling(better).warmth >= 70
+      and better.pose.snugness < min(worse.pose.snugness, 0) {
+    is_preferred
+  }
+}
+
+// So does the dog, though it cares about other things.
+pub proof fn what_the_dog_prefers(senses: Senses, better: Posture, worse: Posture) {
+  require senses.comfort(better) returns _, senses.comfort(worse) returns _
+  require senses.who is :dog, senses.is_holding(better) == senses.is_holding(worse)
+
+  spec a = senses.prospect(better)
+  spec b = senses.prospect(worse)
+  claim if a.appeal >= b.appeal
+      and a.shape >= b.shape
+      and a.company >= b.company
+      and a.distance <= b.distance
+      and a.pillows <= b.pillows
+      and a != b {
+    senses.comfort(better) > senses.comfort(worse)
+  }
 }

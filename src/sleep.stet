@@ -67,6 +67,14 @@ pub fn unrest(who: Sleeper, feeling: Feeling) -> Int {
   feeling.warmth_discomfort() + chill + 3 * feeling.crowding + neck_ache
 }
 
+// Cold, heat, crowding and a missing pillow each make a person's sleep lighter.
+pub proof fn relief_deepens_sleep(who: Sleeper, better: Feeling, worse: Feeling) {
+  require who is not :dog, comfort.is_no_worse(better, worse)
+
+  claim unrest(who, better) <= unrest(who, worse)
+  claim if comfort.gives_relief(better, worse) { unrest(who, better) < unrest(who, worse) }
+}
+
 // Lets one turn pass, in which sleep moves part of the way to `target`.
 pub fn Sleep.drift(edit self, target: Int) {
   @depth = target.clamp(@depth - max_surfacing, @depth + max_sinking).clamp(0, 100)

@@ -19,3 +19,23 @@ test "cold, heat, a crowd and a missing pillow each make a person's sleep lighte
   )
   expect unrest(:ada, worse) >= 15
 }
+
+test "a pose gets stiffer for eighty minutes, and rolling over or getting up is a relief" {
+  var sleep = Sleep.new(:ada)
+  for stiffness in [3, 6, 9, 12, 15, 18, 21, 24, 24] {
+    sleep.drift(60)
+    expect sleep.stiffness == stiffness
+  }
+
+  if each(true, false) { sleep.roll_over() } else { sleep.get_up() }
+  expect sleep.stiffness == 0
+}
+
+test stage_at {
+  19 => :awake
+  20 => :light
+  49 => :light
+  50 => :sound
+  74 => :sound
+  75 => :deep
+}
