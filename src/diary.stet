@@ -16,6 +16,7 @@ pub fn Diary.next_night(self) -> Night {
 
 pub fn Diary.record(edit self, finished: Night) {
   claim @memory == (old @memory).after_night(finished.naps())
+  claim @seed == old @seed and @nights_slept == old @nights_slept + 1
 
   @memory = @memory.after_night(finished.naps())
   @nights_slept += 1

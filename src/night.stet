@@ -65,6 +65,8 @@ pub type Night {
   }
   // The log has an entry for each turn that has passed.
   claim @log.size == @turn
+  // The dog forgets nothing during the night.
+  claim every method { @bed.memory == old @bed.memory }
   claim every method { @follows(old self) }
 
 // As a night goes on, it gains no errand, and nobody comes back from the sofa.
@@ -278,9 +280,7 @@ pub fn Night.pass_turn(edit self) {
 
   // The log gains just this turn, as it really ended.
   claim @log.size == old @log.size + 1 and @log[..old @log.size] == old @log
-  claim @log.last() is some(last)
-    and last.bodies == @bed.bodies
-    and every who: Sleeper { last.stages[Int(who)] == @stage(who) }
+  claim @log.last() is some(last) and @is_shown_by(last)
 
   prove every who: Sleeper {
     if @posture(who) is not none and @has_given_up(who) { @is_losing_patience(who) }
@@ -301,7 +301,15 @@ pub fn Night.pass_turn(edit self) {
   @turn += 1
 }
 
+spec fn Night.is_shown_by(self, entry: Snapshot) -> Bool {
+  entry.bodies == @bed.bodies
+    and entry.is_dog_cold == (@posture(:dog) is some(posture) and @bed.is_cold(posture))
+    and every who: Sleeper { entry.stages[Int(who)] == @stage(who) }
+}
+
 fn Night.snapshot(self) -> Snapshot {
+  claim @is_shown_by(result)
+
   Snapshot {
     bodies: @bed.bodies,
     stages: [@stage(:ada), @stage(:ben), @stage(:dog)],
@@ -311,6 +319,14 @@ fn Night.snapshot(self) -> Snapshot {
 
 // Where the dog lay, in each turn that it slept well and wasn't cold.
 pub fn Night.naps(self) -> List<Posture> {
+  claim every posture: Posture {
+    result.has(posture) == any then in @log {
+      then.bodies.posture(:dog) == posture
+        and then.stages[Int(Sleeper.dog)] is :sound | :deep
+        and not then.is_dog_cold
+    }
+  }
+
   good = @log.filter(then => then.stage(:dog) is some(:sound | :deep) and not then.is_dog_cold)
   good.filter_map(then => then.bodies.posture(:dog))
 }

@@ -249,3 +249,24 @@ test "the panel has room for both sofa warnings and all of a night's errands at 
   expect screen.count(sofa) == 2
   expect_panel(screen, tonight, Tally { waiting: errands, turns_lost: [9, 9, 0] })
 }
+
+test "the dog remembers just the cells where the panel showed it sleeping well and comfortable" {
+  var player = playing(Diary.new(3).next_night(), :lettered), good = Set<grid.Cell>()
+  for _ in 0..2 {
+    while not player.state.night.is_over() {
+      _ = player.press(" ")
+
+      // The morning hides the last turn's panel, so this draws its own.
+      var frame = Frame.new((80, 24))
+      draw(edit frame, player.state, :lettered)
+      panel = panel_of(frame.text(), :dog)
+      if panel[0].contains("zZ") and panel[2] == "comfortable" {
+        good.extend((player.state.night.posture(:dog) else panic("it's in bed")).cells())
+      }
+    }
+
+    _ = player.press("n")
+    remembered = grid.bed_cells.filter(cell => player.state.night.bed.memory.fondness(cell) > 0)
+    expect Set.of(remembered) == good and not good.is_empty()
+  }
+}
