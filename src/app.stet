@@ -20,6 +20,11 @@ pub type App {
   pub readonly is_playing: Bool = false,  // whether the clock runs by itself
   pub readonly is_help_open: Bool = false,
 }
+  // There's a report just when the night is over, and it's about that night.
+  claim match @report {
+    some(report) => @night.is_over() and report.log == @night.log
+    none => not @night.is_over()
+  }
 
 pub fn App.new(diary: Diary) -> App { App { diary, night: diary.next_night() } }
 
@@ -84,6 +89,8 @@ fn App.finish_job(edit self, job: Notice) {
 }
 
 pub fn App.wait(edit self) {
+  claim @night.turn == min(old @night.turn + 1, night.turn_count)
+
   // The night's naps go into the dog's memory once, as it ends.
   claim @diary.memory
     == if @night.is_over() and not (old @night).is_over() {

@@ -31,6 +31,12 @@ pub fn turns_asleep(log: [Snapshot], who: Sleeper) -> Int {
 
 // A cell is held by whoever lies on it, or else by whoever blocks it. The dog wins any dispute.
 fn holder(bodies: Bodies, cell: Cell) -> Sleeper? {
+  claim every who: Sleeper {
+    if bodies.covers(who, cell) { result == who }
+  }
+
+  claim if result is some(who) { bodies.posture(who) is not none }
+
   if bodies.occupant(cell) is some(who) { return who }
   for who in [Sleeper.dog, :ada, :ben] {
     if bodies.posture(who) is some(posture) and posture.span().has(cell) { return who }
@@ -49,6 +55,10 @@ fn owner(holders: [Sleeper?]) -> Sleeper? {
     some(who) => holders.count_of(who) >= 6
       and every other: Sleeper { holders.count_of(other) <= holders.count_of(who) }
     none => every who: Sleeper { holders.count_of(who) < 6 }
+  }
+
+  claim if result is some(who) and who is not :dog {
+    holders.count_of(Sleeper.dog) < holders.count_of(who)
   }
 
   ada = holders.count(held => held == :ada)

@@ -43,3 +43,15 @@ test "one person's good night doesn't make up for the other's" {
   expect verdict(still(48, :deep)) is :blissful
   expect verdict(still(12, :deep) + still(36, :deep, usurped())) is :routed
 }
+
+test "the dog holds a free cell that it and a person both block, but not one that they lie on" {
+  var sleepers = Bodies.at_bedtime()
+  along_ada = Posture { pose: :excluder, facing: :clockwise, head: Cell { x: 4, y: 2 } }
+  if not sleepers.has_room(:dog, along_ada) { panic("the middle is free") }
+  sleepers.lay(:dog, along_ada)
+  expect [0, 1, 4].map(y => holder(sleepers, Cell { x: 3, y })) == [:ada, :ada, :dog]
+}
+
+test "light sleep counts as sleep, and lying awake doesn't" {
+  expect Stage.all.map(stage => turns_asleep(still(48, stage), :ben)) == [0, 48, 48, 48]
+}

@@ -41,3 +41,29 @@ test "the stars on the screen start at a rest of 40, 55 and 65, whoever slept wo
 test "the dog's night costs no stars" {
   expect morning_after(night_for(:dog, 0, 0))[0].contains("★★★")
 }
+
+test "the chart runs to the night's last turn, and adds up the time asleep" {
+  screen = morning_after(night_for(:ben, 46, 1))
+  expect screen[4].trim() == "▆".repeat(46)
+  expect screen[5].trim() == "Ben     {"█".repeat(46)}▅▁  7h50 asleep, rest 97"
+}
+
+test "the dog's map has a heart on each spot that it remembers, except the faintest" {
+  (naps, mark) = each((2, "·"), (3, "♡"), (7, "♡"), (8, "♥"))
+  spot = poses.Posture { pose: :gallop, head: Cell { x: 5, y: 2 } }
+  var kept = Diary.new(1)
+  kept.memory = kept.memory.after_night(List.filled(naps, spot))
+  screen = morning_after(night_for(:dog, 48, 0), kept).map(line => line.char_list())
+  for cell in grid.bed_cells {
+    expect "{screen[12 + cell.y][54 + 2 * cell.x]}"
+      == if spot.cells().has(cell) { mark } else { "·" }
+  }
+}
+
+test "someone who is out of bed all night loses every cell" {
+  var log = night_for(:ben, 0, 0)
+  for edit then in log { then.bodies.get_up(:ben) }
+  screen = morning_after(log)
+  expect screen[5].trim() == "Ben     {"×".repeat(48)}  0h00 asleep, rest 0"
+  expect screen[21].contains(each("Ada 18 → 18 cells (+0)", "Ben 21 → 0 cells (-21)"))
+}

@@ -193,15 +193,21 @@ pub fn Night.feeling(self, who: Sleeper) -> Feeling? {
   senses.feeling(posture)
 }
 
+spec fn Night.differs_only_in_bedding(self, other: Night) -> Bool {
+  @bed == Surroundings { ..other.bed, bedding: @bed.bedding }
+    and (@turn, @plan, @sleeps, @absences, @log)
+      == (other.turn, other.plan, other.sleeps, other.absences, other.log)
+}
+
 // Puts a thing down, and tucks it in if it's a blanket.
 pub fn Night.place(edit self, thing: Thing, to: Placement) {
-  claim @bed.bodies == old @bed.bodies
+  claim @differs_only_in_bedding(old self)
 
   @bed.bedding.place(thing, to, @bed.bodies)
 }
 
 pub fn Night.refill_bottle(edit self) {
-  claim @bed.bodies == old @bed.bodies
+  claim @differs_only_in_bedding(old self)
 
   @bed.bedding.refill_bottle(@bed.bodies)
 }
@@ -277,6 +283,8 @@ pub fn Night.pass_turn(edit self) {
       (old self).is_losing_patience(who)
     }
   }
+
+  claim @turn == old @turn + 1
 
   // The log gains just this turn, as it really ended.
   claim @log.size == old @log.size + 1 and @log[..old @log.size] == old @log

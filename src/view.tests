@@ -109,8 +109,15 @@ fn bar_for(panel_line: Str) -> (Char, Char) {
   if panel_line.contains("awake") { (' ', '▁') } else { (' ', '×') }
 }
 
-test "the morning's chart shows each turn as the night's panel did" {
+// A test that uses this runs on the first night, and on a second one with a pillow for a wall.
+fn at_lights_out() -> Player {
   var player = Player.new()
+  _ = player.press(each("", " ".repeat(48) + "n6rk\r"))
+  player
+}
+
+test "the morning's chart shows each turn as the night's panel did" {
+  var player = at_lights_out()
   panels = List.filled_by(47, _ => player.press(" ").lines().map(line => "{line}"))
   chart = player.press(" ").lines().map(line => line.pad_end(80).char_list())
   for turn, panel in panels {
@@ -155,7 +162,7 @@ fn letter_for(cell: Cell, turns: [List<Posture>]) -> Char {
 }
 
 test "the morning's map gives each cell to whoever held it longest in the night that I played" {
-  var player = Player.new()
+  var player = at_lights_out()
   turns = List.filled_by(48, _ => {
     _ = player.press(" ")
     [Sleeper.dog, :ada, :ben].filter_map(who => player.state.night.posture(who))
