@@ -109,6 +109,11 @@ fn Bedding.is_dog_on_bottle(self, bodies: Bodies) -> Bool {
 
 // Puts a thing down, and tucks it in if it's a blanket.
 pub fn Bedding.place(edit self, thing: Thing, to: Placement, bodies: Bodies) {
+  claim if fails { self == old self } else { @placement(thing) == to }
+
+  // A blanket can go anywhere, and is tucked in for four rolls.
+  claim if thing.kind is :blanket { succeeds and @tuck(thing) == 4 }
+
   if @refusal(thing, to, bodies) is some(reason) { fail reason }
   @placements[Int(thing)] = to
   if thing.kind is :blanket { @tucks[Int(thing)] = full_tuck }

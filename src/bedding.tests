@@ -32,6 +32,21 @@ test "a tucked blanket holds for four rolls, and then slides toward the edge" {
   expect bedding.placement(:red_blanket) == at(1, 4)
 }
 
+test "a person shrugs a loose blanket toward its nearer edge, if it has one and they're under it" {
+  (head, from, to) = each(
+    (8, at(8, 4), at(9, 4)),
+    (5, at(5, 4), at(5, 4)),  // It's in the very middle.
+    (2, at(0, 4), at(0, 4)),  // It can go no further.
+    (2, at(2, 6), at(1, 6)),  // Three cells are under it.
+    (2, at(2, 7), at(2, 7)),  // Only two are.
+  )
+
+  var bedding = Bedding.at_bedtime()
+  bedding.placements[Int(Thing.red_blanket)] = from
+  _ = bedding.disturb(Posture { pose: :log, head: Cell { x: head, y: 0 } })
+  expect bedding.placement(:red_blanket) == to
+}
+
 test "the dog hauls a loose blanket toward itself" {
   var bedding = Bedding.at_bedtime()
   expect bedding.disturb(Posture { pose: :doughnut, head: Cell { x: 3, y: 6 } })
@@ -45,6 +60,15 @@ test "a pillow that's rolled on goes to the floor, unless it's under that sleepe
   upsets = bedding.disturb(ada_rolled)
   expect upsets.has(:kicked_off(:green_pillow)) and bedding.placement(:green_pillow) is none
   expect bedding.placement(:white_pillow) == at(2, 0)
+}
+
+test "the bottle needs clear mattress, and a person kicks it off even with their head" {
+  var bedding = Bedding.at_bedtime()
+  expect bedding.place(:bottle, at(4, 7), sleepers) fails :body_in_the_way(:dog)
+  expect bedding.place(:bottle, at(1, 0), sleepers) fails :thing_in_the_way(:white_pillow)
+  bedding.place(:bottle, at(4, each(1, 3)), sleepers)
+  upsets = bedding.disturb(Posture { pose: :prawn, head: Cell { x: 4, y: 1 } })
+  expect upsets.has(:kicked_off(:bottle)) and bedding.placement(:bottle) is none
 }
 
 test "the bottle can't be moved or refilled while the dog is lying on it" {

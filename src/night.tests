@@ -57,6 +57,10 @@ test "whatever I do, nobody overlaps, jumps or moves in deep sleep" (
     night.try_action(actions.get(night.turn) else :wait)
     night.pass_turn()
 
+    if Sleeper.all.any(who => night.absence(who) is some(:errand(_, _))) {
+      expect night.stage(:dog) is :light | :awake
+    }
+
     var taken = Set<Cell>()
     for who in Sleeper.all {
       if before.stage(who) is :deep { expect night.posture(who) == before.posture(who) }
@@ -70,6 +74,9 @@ test "whatever I do, nobody overlaps, jumps or moves in deep sleep" (
       }
     }
   }
+
+  // Each person got up at least once.
+  for who in [Sleeper.ada, :ben] { expect night.log.any(then => then.stage(who) is none) }
 }
 
 test "Ada moves first in each turn, then Ben, then the dog" {
@@ -178,6 +185,16 @@ pub fn with_both_eyeing_the_sofa(planned: Plan) -> Night {
   }
 
   night
+}
+
+test "the bottle goes cold after five hours of the night, on the bed or off it" {
+  var night = Night.new(Plan { weather: :mild })
+  if each(true, false) {
+    night.place(:bottle, Placement { middle: Cell { x: 0, y: 8 } })
+  }
+
+  while night.bed.bedding.bottle_heat > 0 { night.pass_turn() }
+  expect night.turn == 30
 }
 
 test "a noise leaves nobody more than dozing" {

@@ -68,6 +68,12 @@ test "a refused job takes no time, and leaves the thing in my hand" {
   expect player.press("kk\r").contains("You put down the hot water bottle.")
 }
 
+test "f makes the bottle hot again" {
+  var player = Player.new()
+  _ = player.press(" ".repeat(5) + "f")
+  expect player.state.night.bed.bedding.bottle_heat == 58  // It has cooled for the job's turn.
+}
+
 test "a pillow can be turned to make a wall" {
   var player = Player.new()
   _ = player.press("6rk\r")
