@@ -55,3 +55,7 @@ test "the dog holds a free cell that it and a person both block, but not one tha
 test "light sleep counts as sleep, and lying awake doesn't" {
   expect Stage.all.map(stage => turns_asleep(still(48, stage), :ben)) == [0, 48, 48, 48]
 }
+
+test "Ada wins a tie with Ben" {
+  expect owner(List.filled(6, some(Sleeper.ben)) + List.filled(6, some(Sleeper.ada))) == :ada
+}

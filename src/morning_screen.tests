@@ -46,6 +46,9 @@ test "the chart runs to the night's last turn, and adds up the time asleep" {
   screen = morning_after(night_for(:ben, 46, 1))
   expect screen[4].trim() == "▆".repeat(46)
   expect screen[5].trim() == "Ben     {"█".repeat(46)}▅▁  7h50 asleep, rest 97"
+
+  // Each time's colon is under the turn that begins then.
+  expect screen[8].trim_end() == "      23:00       01:00       03:00       05:00       07:00"
 }
 
 test "the dog's map has a heart on each spot that it remembers, except the faintest" {

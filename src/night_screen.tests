@@ -270,3 +270,44 @@ test "the dog remembers just the cells where the panel showed it sleeping well a
     expect Set.of(remembered) == good and not good.is_empty()
   }
 }
+
+test "the news tells of the turn that has just passed, and no other" {
+  errands: List<Errand> = [Errand { who: :ada, chore: :water, due: 3 }]
+  var player = playing(Night.new(Plan { weather: :mild, errands, noise: (3, :fox) }), :lettered)
+  for (time, is_news) in [("23:30", false), ("23:40", true), ("23:50", false)] {
+    screen = wait_until(edit player, time)
+    expect screen.contains("Ada gets up.") == is_news and screen.contains("A fox") == is_news
+  }
+}
+
+test "the list of things says what state each is in" {
+  var player = playing(Night.new(Plan { weather: :mild }), :lettered)
+  (keys, row) = each(
+    ("", "red blanket      loose"),
+    ("1\r", "red blanket      tucked ●●●●"),
+    ("1\r ", "red blanket      tucked ●●●·"),
+    ("", "hot water bottle on floor"),
+    ("3hhhhhjjjj\r ", "hot water bottle warm   ●●●●"),
+    ("6\r", "green pillow     on bed"),
+  )
+
+  expect player.press(keys).contains(row)
+}
+
+test "the outline shows whether the thing in my hand would be refused" {
+  var player = playing(Night.new(Plan { weather: :mild }), :lettered)
+  expect player.press("3").contains("++")
+  expect player.press("jj").contains("!!") and player.press("\r").contains("is in the way")
+}
+
+test "a refill that the dog refuses takes no time" {
+  var player = playing(Night.new(Plan { weather: :mild }), :lettered)
+  _ = player.press("3j\r")
+  while not player.state.night.bed.bodies.covers(:dog, grid.Cell { x: 5, y: 5 }) {
+    if player.state.night.is_over() { panic("the bottle lures the dog") }
+    _ = player.press(" ")
+  }
+
+  before = copy player.state.night
+  expect player.press("f").contains("is not giving it back") and player.state.night == before
+}

@@ -23,3 +23,19 @@ test "at lights out the couple's eyes are open, and the dog's are shut" {
   lines = draw(Night.new(plan.Plan { weather: :mild })).text().lines()
   expect lines.size == 18 and lines[1].count("oo") == 2 and lines[15].count("˘˘") == 1
 }
+
+test "the picture has every body, pillow and bottle that's on the bed" {
+  var tonight = Night.new(plan.Plan { weather: :mild })
+  tonight.place(:bottle, bedding.Placement { middle: Cell { x: 0, y: 8 } })
+  (cell, color) = each(
+    (Cell { x: 2, y: 0 }, palette.hair(:ada)),
+    (Cell { x: 8, y: 0 }, palette.hair(:ben)),
+    (Cell { x: 5, y: 7 }, palette.coat(:dog)),
+    (Cell { x: 1, y: 0 }, palette.fabric(:white_pillow)),
+    (Cell { x: 0, y: 8 }, palette.fabric(:bottle)),
+  )
+
+  row = draw(tonight).runs()[2 * cell.y]
+  styles = row.flat_map(run => List.filled(run.text.char_count(), run.style))
+  expect styles[4 * cell.x + 1].background == color.color()
+}

@@ -1,3 +1,4 @@
+import ./bedding
 import ./plan { Plan }
 
 test "each body is lettered on exactly the cells that it covers, all night" {
@@ -19,4 +20,12 @@ test "the outline marks its cells, and says whether the thing fits" {
   area = grid.Area { corner: Cell { x: -1, y: 8 }, width: 3, height: 1 }
   expect draw(tonight, Outline { area, fits: true }).text().count("++") == 2
   expect draw(tonight, Outline { area, fits: false }).text().count("!!") == 2
+}
+
+test "the bedding is lettered where it lies" {
+  var tonight = Night.new(Plan { weather: :mild })
+  tonight.place(:bottle, bedding.Placement { middle: Cell { x: 0, y: 8 } })
+  (x, y, tile) =
+    each((1, 0, "===="), (0, 8, " __ "), (0, 1, "/ / "), (6, 1, `\ \ `), (5, 1, "    "))
+  expect draw(tonight).text().lines()[2 * y].pad_end(44)[4 * x..4 * x + 4] == tile
 }
