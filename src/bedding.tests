@@ -32,10 +32,9 @@ test "a tucked blanket holds for four rolls, and then slides toward the edge" {
   expect bedding.placement(:red_blanket) == at(1, 4)
 }
 
-test "a person shrugs a loose blanket toward its nearer edge, if it has one and they're under it" {
+test "a person shrugs a loose blanket toward its nearer edge, if they're under it" {
   (head, from, to) = each(
     (8, at(8, 4), at(9, 4)),
-    (5, at(5, 4), at(5, 4)),  // It's in the very middle.
     (2, at(0, 4), at(0, 4)),  // It can go no further.
     (2, at(2, 6), at(1, 6)),  // Three cells are under it.
     (2, at(2, 7), at(2, 7)),  // Only two are.
@@ -44,6 +43,21 @@ test "a person shrugs a loose blanket toward its nearer edge, if it has one and 
   var bedding = Bedding.at_bedtime()
   bedding.placements[Int(Thing.red_blanket)] = from
   _ = bedding.disturb(Posture { pose: :log, head: Cell { x: head, y: 0 } })
+  expect bedding.placement(:red_blanket) == to
+}
+
+test "a turned blanket over the middle column goes to the left edge, which is nearer" {
+  var bedding = Bedding.at_bedtime()
+  bedding.placements[Int(Thing.red_blanket)] = Placement { ..at(5, 4), is_turned: true }
+  _ = bedding.disturb(Posture { pose: each(:log, :soldier), head: Cell { x: 5, y: 0 } })
+  expect bedding.placement(:red_blanket) == Placement { ..at(4, 4), is_turned: true }
+}
+
+test "a blanket in the very middle goes to the side of whoever shrugs it" {
+  (pose, to) = each((poses.Pose.log, at(4, 4)), (poses.Pose.soldier, at(6, 4)))
+  var bedding = Bedding.at_bedtime()
+  bedding.placements[Int(Thing.red_blanket)] = at(5, 4)
+  _ = bedding.disturb(Posture { pose, head: Cell { x: 5, y: 0 } })
   expect bedding.placement(:red_blanket) == to
 }
 
