@@ -144,8 +144,33 @@ pub fn Bedding.disturb(edit self, posture: Posture) -> List<Upset> {
   upsets
 }
 
+// How many columns lie between a thing and the nearer side. It's negative if the thing hangs over.
+spec fn margin(area: Area) -> Int {
+  min(area.corner.x, grid.columns - area.corner.x - area.width)
+}
+
 // The dog hauls a loose blanket toward itself, and a person shrugs it toward the nearer edge.
 fn Bedding.pull(edit self, blanket: Thing, posture: Posture) -> Upset? {
+  spec is_under = posture.cells().count(cell => (old self).covers(blanket, cell)) >= 3
+  spec was_loose = (old self).tuck(blanket) == 0
+
+  // Each roll under a tucked blanket loosens it a little, and only a roll under a loose one moves
+  // it.
+  claim @tuck(blanket)
+    == (old self).tuck(blanket) - (if is_under and not was_loose { 1 } else { 0 })
+  claim (is_under and was_loose) or @placement(blanket) == (old self).placement(blanket)
+
+  // A person always shrugs it a column closer to falling off, until its middle reaches the side.
+  claim if is_under and was_loose and posture.pose.sleeper is not :dog {
+    (old self).placement(blanket) is some(before)
+      and @placement(blanket) is some(after)
+      and if 0 < before.middle.x < grid.columns - 1 {
+        margin(after.area(:blanket)) == margin(before.area(:blanket)) - 1
+      } else {
+        after == before
+      }
+  }
+
   from = try @placement(blanket)
   if posture.cells().count(cell => @covers(blanket, cell)) < cells_to_pull { return none }
 
