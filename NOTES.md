@@ -1,7 +1,7 @@
 # Notes
 
 ## Open questions about the spec
-- A person shrugs a loose blanket "toward the edge". Which edge, if it's in the very middle of the bed? Today it stays there, so only the dog can pull a centered blanket away.
+- Which way should a person shrug a loose blanket that's in the very middle of the bed? Today it goes to their own side. It could stay put, but the help says that it can be shrugged off.
 
 ## Rules that must always hold
 1. Nobody ever lies on anybody else, or hangs off the bed.
@@ -25,7 +25,7 @@
 - Each warning has its own row in that person's part of the panel. At 80 by 24, with or without color, all of them can be read in full, along with the stage of sleep, pose and complaints.
 - People climb back in at the head of their own side, and wait if there's no room. After two hours in all of waiting or lying awake, they go to the sofa for the night, even if a place has just come free.
 - The first night is mild and quiet. Later ones have any weather, a third errand, and a noise that leaves nobody more than dozing.
-- A tucked blanket holds for four rolls. A person then shrugs it toward the edge, and the dog pulls it toward itself. A roll counts if it ends with three or more of their cells under the blanket, and so does climbing back in.
+- A tucked blanket holds for four rolls. A person then shrugs it toward the nearer edge, or from the very middle toward their own side, and the dog pulls it toward itself. A roll counts if it ends with three or more of their cells under the blanket, and so does climbing back in.
 - A blanket can go anywhere. A pillow or the bottle needs clear mattress, except that a pillow can go under a head and whatever of that sleeper is beside it. A refused job takes no time.
 - A pillow that's rolled on goes to the floor, unless it's under that sleeper's head. People kick the bottle off too, but the dog lies on it, and then it can't be moved or refilled.
 - The bottle goes cold in five hours, on the bed or off it.

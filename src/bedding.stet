@@ -183,7 +183,7 @@ fn Bedding.pull(edit self, blanket: Thing, posture: Posture) -> Upset? {
   pull = if posture.pose.sleeper is :dog {
     posture.head.minus(from.middle)
   } else {
-    Cell { x: from.middle.x - grid.columns / 2, y: 0 }
+    Cell { x: nearer_side(from.area(:blanket), posture.pose.sleeper), y: 0 }
   }
 
   to = from.nudged(Cell { x: pull.x.sign(), y: pull.y.sign() })
@@ -191,7 +191,13 @@ fn Bedding.pull(edit self, blanket: Thing, posture: Posture) -> Upset? {
   if to == from { none } else { :dragged(blanket) }
 }
 
-// A pillow stays put while a head is on it, whatever the arms are doing.
+// This is -1 for the left and 1 for the right. From the very middle, it's the person's own side.
+fn nearer_side(area: Area, who: Sleeper) -> Int {
+  (left, right) = (area.corner.x, grid.columns - area.corner.x - area.width)
+  if left < right or (left == right and who is :ada) { -1 } else { 1 }
+}
+
+// A pillow stays put under the head of whoever rolled, whatever their arms are doing.
 fn Bedding.kick(edit self, thing: Thing, posture: Posture) -> Upset? {
   if thing.kind is :pillow and @covers(thing, posture.head) { return none }
   if not posture.cells().any(cell => @covers(thing, cell)) { return none }
