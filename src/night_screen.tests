@@ -280,6 +280,26 @@ test "the news tells of the turn that has just passed, and no other" {
   }
 }
 
+// The two rows under the bed, as one line.
+fn news_of(screen: Str) -> Text {
+  rows = screen.lines()[21..23].map(line => line.trim())
+  rows.filter(row => not row.is_empty()).join(" ")
+}
+
+test "a fight over the blankets doesn't crowd out the noise that stirred everyone" {
+  var player = Player { state: App.new(Diary.new(33)), session: ui.Session.new((80, 24)) }
+  tuck_both = "1\r2\r"
+  _ = player.press("{tuck_both}{" ".repeat(48)}n".repeat(2) + tuck_both)
+  told = news_of(wait_until(edit player, "04:20"))
+  expect plan.Noise.all.any(noise => told.contains(noise.title))
+}
+
+test "the news doesn't stop in the middle of a sentence" {
+  var player = playing(Diary.new(7).next_night(), :lettered)
+  told = news_of(wait_until(edit player, "06:00"))
+  expect told.ends_with(".")
+}
+
 test "the list of things says what state each is in" {
   var player = playing(Night.new(Plan { weather: :mild }), :lettered)
   (keys, row) = each(
