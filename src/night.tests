@@ -187,6 +187,14 @@ pub fn with_both_eyeing_the_sofa(planned: Plan) -> Night {
   night
 }
 
+// A night whose first turn is said to have brought just these events.
+pub fn with_events(events: [Event]) -> Night {
+  var night = Night.new(Plan { weather: :mild })
+  night.pass_turn()
+  night.events = events.map(event => (Turn(0), event))
+  night
+}
+
 test "the bottle goes cold after five hours of the night, on the bed or off it" {
   var night = Night.new(Plan { weather: :mild })
   if each(true, false) {

@@ -300,6 +300,42 @@ test "the news doesn't stop in the middle of a sentence" {
   expect told.ends_with(".")
 }
 
+test "however busy the turn, the news is whole sentences, and has what I most need to know" (
+  rolls: List<(Sleeper, poses.Pose)>,
+  upsets: List<(Sleeper, bedding.Upset)>,
+  absences: [night.Absence?; 2],
+  noise: plan.Noise?,
+  has_notice: Bool,
+) {
+  var vital = List<night.Event>()
+  for index, who in [Sleeper.ada, :ben] {
+    vital.push(if absences[index] is some(why) { :left(who, why) } else { :came_back(who) })
+  }
+
+  if noise is some(heard) { vital.push(:noise(heard)) }
+  events = rolls.map(((who, to)) => night.Event.rolled(who, :log, to))
+    + upsets.map(((who, what)) => night.Event.upset(who, what))
+    + vital
+  var player = playing(night.with_events(events), :lettered)
+  shown = news_of(player.press(if has_notice { "\r" } else { "" }))
+  told = events.filter(event => shown.contains(words.event(event)))
+  untold = events.filter(event => not told.has(event))
+
+  var rest = shown.replace(words.notice(:nothing_picked), "")
+  for event in told { rest = rest.replace(words.event(event), "") }
+  expect rest.is_blank() and vital.all(event => told.has(event))
+
+  // Something is only left out for lack of room, and never for a smaller matter.
+  expect untold.is_empty() or shown.size > 100  // A sentence takes up to 47 of the 160 columns.
+  if told.any(event => event is :rolled(_, _, _)) {
+    expect untold.all(event => event is :rolled(_, _, _))
+  }
+
+  if told.any(event => event is :upset(_, :dragged(_))) {
+    expect not untold.any(event => event is :upset(_, :kicked_off(_) | :loosened(_)))
+  }
+}
+
 test "the list of things says what state each is in" {
   var player = playing(Night.new(Plan { weather: :mild }), :lettered)
   (keys, row) = each(
