@@ -3,7 +3,7 @@ import extra/tui { Frame, Run, Style }
 import ./app { App }
 import ./bedding { Bedding, Thing }
 import ./grid
-import ./night { Night }
+import ./night { Event, Night }
 import ./palette
 import ./picture { Outline }
 import ./poses { Sleeper }
@@ -16,6 +16,7 @@ const bed_rows = grid.rows * picture.cell_rows
 const panel_column = bed_columns + 4
 const things_row = 15
 const news_row = bed_rows + 3
+const news_rows = 2
 
 // The rows kept under a name: for the pose, the complaints, the sofa warning and an errand's. A
 // second errand's can push the next sleeper down, and there's one spare row for that.
@@ -37,7 +38,7 @@ pub fn draw(edit frame: Frame, state: App, look: Look) {
 
   draw_sleepers(edit frame, state.night)
   for index, thing in Thing.all { draw_thing(edit frame, things_row + index, state, thing) }
-  for index, line in tui.wrap(news(state), frame.columns).first_items(2) {
+  for index, line in wrap_news(news(state), frame.columns) {
     frame.put_row(0, news_row + index, line)
   }
 }
@@ -146,8 +147,24 @@ fn gauge(title: Str, amount: Int, full: Int) -> Run {
   Run { text: "{title.pad_end(7)}{"●".repeat(dots)}{"·".repeat(4 - dots)}", style: dim }
 }
 
-// What the player has just done, and what happened in the last turn. Plain rolling over goes last,
-// as there may not be room for it.
+// Leaves out sentences from the end until the rest fit.
+fn wrap_news(take sentences: List<Run>, columns: Size) -> List<List<Run>> {
+  loop {
+    lines = tui.wrap(sentences, columns)
+    if lines.size <= news_rows { return lines }
+    _ = sentences.pop()
+  }
+}
+
+// What matters least goes last, as there may not be room for it.
+table place_in_news(event: Event) -> Int {
+  :noise(_) or :left(_, _) or :came_back(_)            => 0
+  :upset(_, :kicked_off(_)) or :upset(_, :loosened(_)) => 1
+  :upset(_, :dragged(_))                               => 2
+  :rolled(_, _, _)                                     => 3
+}
+
+// What the player has just done, and what happened in the last turn.
 fn news(state: App) -> List<Run> {
   var runs = List<Run>()
   if state.notice is some(notice) {
@@ -161,7 +178,7 @@ fn news(state: App) -> List<Run> {
   }
 
   latest = state.night.events.filter(((turn, _)) => turn + 1 == state.night.turn)
-  runs + latest.sorted_by(((_, event)) => event is :rolled(_, _, _)).map(((_, event)) => Run {
+  runs + latest.sorted_by(((_, event)) => place_in_news(event)).map(((_, event)) => Run {
     text: "{words.event(event)} ",
     style: if event is :rolled(_, _, _) { dim } else { warning },
   })
