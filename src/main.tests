@@ -26,6 +26,14 @@ test "Ctrl-C isn't a success" {
   expect main() == 130
 }
 
+test "esc and a key straight after it both count" {
+  run_as_written()
+  Stdin.after(1s, "1\x1b")
+  Stdin.after(each(1s, 1020ms, 1500ms), "2\r")
+  Stdin.after(2s, "q")
+  expect main() == 0 and Stdout.out.contains("You tuck in the blue blanket.")
+}
+
 test "the terminal is put back after SIGTERM" {
   run_as_written()  // If the signal were lost, the program would rightly keep running.
   Signals.after(1s, :term)
