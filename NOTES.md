@@ -23,6 +23,7 @@
 - An errand's warning shows from half an hour before it's due until the person gets up for it, without a break, even while they're on an earlier errand or shut out. Someone on the sofa has no more errands, and gets no warning.
 - The sofa warning shows for a person who is in bed, is awake or lightly asleep, and has spent an hour and a half in all waiting or lying awake.
 - Each warning has its own row in that person's part of the panel. At 80 by 24, with or without color, all of them can be read in full, along with the stage of sleep, pose and complaints.
+- Alt with a key counts as esc and then that key.
 - The news has two rows, and drops whole sentences that don't fit: rolls first, then dragged blankets, then other upsets to the bedding.
 - People climb back in at the head of their own side, and wait if there's no room. After two hours in all of waiting or lying awake, they go to the sofa for the night, even if a place has just come free.
 - The first night is mild and quiet. Later ones have any weather, a third errand, and a noise that leaves nobody more than dozing.

@@ -23,8 +23,11 @@ const time_to_stop = 5s
 fn run_on_screen(edit app: App) -> ui.Ending {
   has_colors = terminal.palette(:output) is :ansi256 | :true_color
   look: Look = if has_colors { :painted } else { :lettered }
+
+  // Otherwise esc and a quick second key would be read as Alt, and both would be lost.
+  options = ui.Options { uses_alt: false }
   (ending, received) = terminal.full_screen(time_to_stop, screen => with ScreenIo = screen.io() {
-    ui.run(edit app, (edit draft, edit provider) => with ui.View = edit provider {
+    ui.run(edit app, options, (edit draft, edit provider) => with ui.View = edit provider {
       view.show(edit draft, look)
     })
   })
