@@ -55,6 +55,12 @@ pub fn Bodies.occupant(self, cell: Cell) -> Sleeper? {
 
 // Whether `who` could lie like this, with the others where they are.
 pub fn Bodies.has_room(self, who: Sleeper, posture: Posture) -> Bool {
+  // Nothing but the edge of the bed or another body rules out one of their poses.
+  claim result
+    == (posture.suits(who) and every cell in posture.cells() {
+      cell.is_on_bed() and every other: Sleeper { other == who or not @covers(other, cell) }
+    })
+
   cells = posture.cells()
   posture.suits(who) and cells.all(cell => cell.is_on_bed()) and Sleeper.all.all(other => {
     other == who or not (@posture(other) is some(theirs) and shares_a_cell(theirs.cells(), cells))

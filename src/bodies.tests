@@ -20,6 +20,12 @@ test "only the dog sleeps upside down" {
   expect Bodies.empty().has_room(:dog, Posture { pose: :gallop, facing: :upside_down, head })
 }
 
+test "people climb in within four columns of their own side, and two rows of the headboard" {
+  (who, x) = each((Sleeper.ada, 0), (Sleeper.ben, 7))
+  heads = Bodies.empty().moves(who).map(posture => posture.head)
+  expect Set.of(heads) == Set.of(Area { corner: Cell { x, y: 0 }, width: 4, height: 2 }.cells())
+}
+
 test "a dog in the right place leaves no way back into bed" {
   var bodies = Bodies.at_bedtime()
   bodies.get_up(:ada)

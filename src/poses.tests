@@ -27,6 +27,14 @@ test "every body has one head, and is all in one piece" {
   expect joined.size == parts.size
 }
 
+test "a person can lie just those ways that put their chest below their head, and the dog any way" {
+  posture = Posture { pose: each(Pose.all), facing: each(Facing.all), head: origin }
+  is_upright = posture.parts().has(Part { cell: Cell { x: 0, y: 1 }, flesh: :trunk })
+  for who in Sleeper.all {
+    expect posture.suits(who) == (who == posture.pose.sleeper and (who is :dog or is_upright))
+  }
+}
+
 test "a dog on its back blocks half as much again as a curled one" {
   expect Posture { pose: :doughnut, head: origin }.span().cells().size == 12
   expect Posture { pose: :cockroach, head: origin }.span().cells().size == 18
