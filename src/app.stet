@@ -2,7 +2,7 @@
 import ./bedding { Placement, Refusal, Thing }
 import ./diary { Diary }
 import ./grid { Cell }
-import ./morning { Report }
+import ./morning { Report, Territory }
 import ./night { Night }
 
 // The thing that the player has picked, and where it would go. It stays where it is until it's
@@ -22,9 +22,18 @@ pub type App {
 }
   // There's a report just when the night is over, and it's about that night.
   claim match @report {
-    some(report) => @night.is_over() and report.log == @night.log
+    some(report) => @night.is_over()
+      and report.log == @night.log
+      and report.territory == Territory.overnight(@night.log)
     none => not @night.is_over()
   }
+  // The diary has all that the dog remembered at bedtime, and by morning the night's naps too.
+  claim @diary.memory
+    == if @report is none {
+      @night.bed.memory
+    } else {
+      @night.bed.memory.after_night(@night.naps())
+    }
 
 pub fn App.new(diary: Diary) -> App { App { diary, night: diary.next_night() } }
 
@@ -109,7 +118,7 @@ pub fn App.wait(edit self) {
 }
 
 pub fn App.start_next_night(edit self) {
-  claim @night.bed.memory == old @diary.memory
+  claim @night.bed.memory == old @diary.memory and @diary == old @diary
 
   self = App.new(@diary)
 }
