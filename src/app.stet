@@ -67,7 +67,15 @@ fn App.adjust(edit self, change: fn(Placement) -> Placement) {
   }
 }
 
+// A job is free before lights out, and takes a turn after that.
+spec fn App.has_spent_a_job(self, earlier: App) -> Bool {
+  @night.turn
+    == if earlier.night.turn == 0 { 0 } else { min(earlier.night.turn + 1, night.turn_count) }
+}
+
 pub fn App.place(edit self) {
+  claim if @notice is some(:placed(_)) { @has_spent_a_job(old self) } else { @night == old @night }
+
   hand = @hand else {
     @notice = :nothing_picked
     return
@@ -83,6 +91,8 @@ pub fn App.place(edit self) {
 }
 
 pub fn App.refill_bottle(edit self) {
+  claim if @notice == :refilled { @has_spent_a_job(old self) } else { @night == old @night }
+
   @night.refill_bottle() catch reason {
     @notice = :refused(reason)
     return
@@ -91,7 +101,6 @@ pub fn App.refill_bottle(edit self) {
   @finish_job(:refilled)
 }
 
-// A job is free before lights out, and takes a turn after that.
 fn App.finish_job(edit self, job: Notice) {
   if @night.turn > 0 { @wait() }
   @notice = job
