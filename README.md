@@ -27,20 +27,23 @@ Jobs are free before lights out, and take ten minutes after. Start by putting th
 ## What's proved, and where each proof stops
 - **Bodies** never overlap or hang off the bed, and the dog never leaves it. Each sleeper covers the same number of cells in every pose.
 - **Deep sleep.** Someone who begins a turn deep asleep ends it in the same pose and place. Moving the bedding moves nobody.
-- **Moves.** Everyone gets one chance to move in each turn: Ada, then Ben, then the dog. At that chance, a sleeper who stays in bed, isn't deep asleep, and is cold, cramped, lightly asleep or awake takes the most comfortable pose within one move. Anyone else who stays in bed lies still.
+- **Moves.** Everyone gets one chance to move in each turn: Ada, then Ben, then the dog. At that chance, a sleeper who stays in bed, isn't deep asleep, and is cold, cramped, lightly asleep or awake takes the most comfortable pose within one move. Of the ways that they may lie, only the edge of the bed or another body rules one out. Anyone else who stays in bed lies still. Which ways round each may lie, and where people climb back in, are only tested.
 - **Cold and cramped.** A sleeper is cold when the average warmth under them, plus what their pose saves or loses, is below 60. A person is cramped when they touch others in four places or more, where the dog counts double. The dog never is. Each cell's warmth is only tested.
 - **Comfort.** Other things being equal, a person prefers to be less cold, hot or crowded, to have a pillow and fewer lumps, to be nearer the headboard, to change a stiff pose, and to spread out when warm. The dog prefers more appealing cells, a shape that suits it, more company, fewer pillows underfoot, and to be nearer the best spot. How each of those is measured, and how they weigh against each other, is only tested.
 - **Errands.** Nobody gets up for one before it's due, or without its having been listed as coming for the whole half hour before. It stays listed until they get up for it or go to the sofa. Once it's due, only deep sleep keeps them in bed. Showing the list, and how long an errand takes, are only tested.
 - **The sofa.** A person goes there as soon as they've spent two hours in all waiting or lying awake, never sooner, and stays for the night. The warning applies just when they're in bed, are awake or lightly asleep, and have spent an hour and a half that way. Nobody goes there from bed unless it applies. Showing it is only tested.
 - **Memory.** The dog's naps are just the places where it was sound or deep asleep, and not cold. Each night's go into its memory, and the next night starts with that memory. A spot fades by a quarter a night at most, and is never quite forgotten. How much a nap adds, and that the dog gets back there, are only tested.
-- **The morning.** Each turn adds one entry to the night's log, with everyone's real position and stage of sleep, and the report holds that log. Rest is from 0 to 100, and the stars start where both people's reaches 40, 55 and 65. Given who held a cell in each turn, it goes to whoever held it longest, if that was an hour or more, and to the dog in a tie. What light and sound sleep are worth, finding those holders, and drawing the stars, chart and maps are only tested.
+- **Jobs.** One that's done is free before lights out, and takes ten minutes after. One that's refused leaves the night as it was. Which are refused, and that a job puts the right thing in the right place, are only tested.
+- **Blankets.** A pull on a tucked blanket loosens it by one, and doesn't move it. A person's pull on a loose one moves it a column toward the nearer side, until its middle is there. That each roll pulls on the blankets, and which way the dog pulls, are only tested.
+- **The morning.** Each turn adds one entry to the night's log, with everyone's real position and stage of sleep, and the report holds that log, with a map that's worked out from it. Rest is from 0 to 100, and the stars start where both people's reaches 40, 55 and 65. Given who held a cell in each turn, it goes to whoever held it longest, if that was an hour or more, and to the dog in a tie. What light and sound sleep are worth, finding those holders, and drawing the stars, chart and maps are only tested.
 
 The proofs are about calls that return, so they don't rule out a panic. Indexes and arithmetic that aren't proved safe are checked at run time.
 
 ## What else is only tested
-- How sleep deepens, what noises do, where pillows and the bottle can go, and what sleepers and time do to the bedding.
+- How sleep deepens, what noises do, where pillows and the bottle can go, and what sleepers and time do to them.
 - That each person gets up at least once a night, and that the dog only dozes during an errand.
 - That the panel shows every warning in full, for just as long as it applies. The test counts the time lost from the screens, and doesn't ask the game.
+- That the news is in whole sentences, and tells of every noise and of everyone who comes or goes.
 - All other drawing, and the keys.
 
 ## The code
