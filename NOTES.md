@@ -1,14 +1,10 @@
 # Notes
 
 ## Open questions about the spec
-The first five are left as they were built, because the owner has given exact cases for seeds 5, 7, 25 and 28 (in src/night_screen.tests), and these would change how nights play.
-- Should the dog take *every* warm place that's left? Today it takes its most comfortable move, and in about a third of errands it never touches the place (seed 0, the errand that ends after 00:50). The place could count for more while its owner is up, which would make the game harder.
-- Should a cold dog curl up? It's cold below 60 but sprawls from 50, so it nearly always moves into a sprawl while the panel says "cold" (seed 0, 23:50). Both could be 60.
+The owner has asked for these three to be mended.
 - Is turning over on the spot a roll? A symmetrical pose's mirror image counts as a new pose, so nearly a fifth of rolls change no cell, and they still untuck blankets (seed 0, Ben at 23:20). It could count as the same pose.
 - Should hogging a blanket always gain the dog some? It pulls toward its head, and in about a third of pulls it ends up less covered (seed 0, 05:00). It could pull toward the middle of its body.
 - Should someone get stiff while they're shut out? They do, so they may roll straight out of the pose that they've just climbed into (seed 3, night 2, Ben after 05:10). If climbing in were a relief, Ada's rest on seed 7's second morning would be 35, and not the owner's 34.
-- Should tucking in at bedtime help? Tucking both blankets where they lie lowers the worse sleeper's rest by about 8 on average, if nothing else is done. That would take a change to the game's balance.
-- Which way should a person shrug a loose blanket that's in the very middle of the bed? Today it goes to their own side. It could stay put, but the help says that it can be shrugged off.
 
 ## Rules that must always hold
 1. Nobody ever lies on anybody else, or hangs off the bed.
@@ -25,7 +21,8 @@ The first five are left as they were built, because the owner has given exact ca
 - Ada moves first in each turn, then Ben, then the dog. Nobody moves for a pose that's no better than their own, but a pose gets less comfortable the longer it's held. Time spent shut out counts toward that, and any roll starts it afresh, even a shuffle or a turn on the spot.
 - A head may move diagonally. People keep their heads toward the headboard, and the dog lies any way round.
 - Moves come before sleep deepens, so someone can roll over and be deep asleep by the end of the same turn.
-- People curl up when they're cold, and spread out when they're warm. The dog goes on sprawling until it's colder than that, and is never cramped.
+- People curl up when they're cold, and spread out when they're warm. The dog goes on sprawling until it's colder than that, so it may sprawl while the panel says it's cold. It's never cramped.
+- The dog takes its most comfortable move, even if that passes up a warm place that's been left.
 - Cold, heat, crowding and a missing pillow make a person's sleep lighter.
 - Each person gets up at least once a night, though not from deep sleep. While they're on the errand, the dog only dozes.
 - An errand's warning shows from half an hour before it's due until the person gets up for it, without a break, even while they're on an earlier errand or shut out. Someone on the sofa has no more errands, and gets no warning.

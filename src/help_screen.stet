@@ -16,7 +16,7 @@ table Topic | title: Str {
 table advice(topic: Topic) -> Str {
   :aim      => "Give Ada and Ben a good night. The stars go by whoever slept worse, and anyone who is kept awake for two hours leaves for the sofa."
   :sleep    => "Sleepers roll over when they're cold, cramped or lightly asleep. Deep sleepers stay put. Orange, or ~~, shows where the bed is warm."
-  :dog      => "Noodle takes any warm place that's left, and remembers the good ones tomorrow night. You can't move Noodle. Nobody can move Noodle."
+  :dog      => "Noodle may take a warm place that's left, and remembers the good ones tomorrow night. You can't move Noodle. Nobody can move Noodle."
   :blankets => "Put one down to tuck it in. It holds for four rolls, and after that it can be shrugged off or stolen."
   :pillows  => "Each head wants one. Noodle hates climbing over them, so use them to save the place of someone who has got up."
   :bottle   => "It warms a cold person, or lures the dog away from one. Once Noodle is lying on it, you can't move it or refill it."
