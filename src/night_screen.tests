@@ -100,6 +100,12 @@ test "someone who is shut out still warns of their next errand" {
   }
 }
 
+test "someone who is shut out eyes the sofa before they go to it" {
+  var player = playing(Diary.new(2).next_night(), each(Look.all))
+  expect panel_of(wait_until(edit player, "05:40"), :ada) == ["Ada     no room to get in!", sofa]
+  expect panel_of(wait_until(edit player, "05:50"), :ada) == ["Ada     on the sofa"]
+}
+
 test "the same seed and keys give the same morning" {
   var player = second_night(7)
   chart = player.press(" ".repeat(48)).lines()
