@@ -164,8 +164,8 @@ spec fn Night.minutes_lost(self, who: Sleeper) -> Int {
 pub fn Night.is_losing_patience(self, who: Sleeper) -> Bool {
   claim result
     == (who is :ada | :ben
-      and @posture(who) is not none
-      and @stage(who) is :awake | :light
+      and @absence(who) != :sofa
+      and (@posture(who) is none or @stage(who) is :awake | :light)
       and @minutes_lost(who) >= 90)
 
   if who is :dog or @absence(who) is not none { return false }
@@ -277,9 +277,9 @@ pub fn Night.pass_turn(edit self) {
   // A person goes to the sofa as soon as they've lost two hours, and never before. They stay there.
   claim every who: Sleeper { (@absence(who) == :sofa) == (old self).has_given_up(who) }
 
-  // Nobody leaves the bed for the sofa unless the sofa warning applies.
+  // Nobody goes to the sofa unless the sofa warning applies, whether they were in bed or not.
   claim every who: Sleeper {
-    if (old self).posture(who) is not none and @absence(who) == :sofa {
+    if (old self).absence(who) != :sofa and @absence(who) == :sofa {
       (old self).is_losing_patience(who)
     }
   }
@@ -291,7 +291,7 @@ pub fn Night.pass_turn(edit self) {
   claim @log.last() is some(last) and @is_shown_by(last)
 
   prove every who: Sleeper {
-    if @posture(who) is not none and @has_given_up(who) { @is_losing_patience(who) }
+    if @absence(who) != :sofa and @has_given_up(who) { @is_losing_patience(who) }
   }
 
   @act(:ada)

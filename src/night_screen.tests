@@ -179,8 +179,8 @@ fn expect_status(panel: [Text], tonight: Night, who: Sleeper) {
 fn Tally.warnings_due(self, turn: Int, who: Sleeper, status: Str) -> List<Text> {
   var due = List<Text>()
   if status.ends_with("on the sofa") { return due }
-  is_wakeful = status.ends_with("awake") or status.contains("lightly asleep")
-  if is_wakeful and @turns_lost[Int(who)] >= hour_and_a_half { due.push(sofa) }
+  is_settled = status.contains("sound asleep") or status.contains("deep asleep")
+  if not is_settled and @turns_lost[Int(who)] >= hour_and_a_half { due.push(sofa) }
   for errand in @waiting {
     if errand.who == who and turn >= errand.due - half_hour { due.push(errand.chore.wish) }
   }
@@ -207,6 +207,11 @@ fn watch_night(planned: Plan, look: Look) {
     expect_panel(screens[turn], player.state.night, tally)
     screens.push(player.press(" "))
     for (when, event) in player.state.night.events {
+      if when == turn and event is :left(who, :sofa) {
+        // Wherever they were, the screen just before warned of it.
+        expect panel_of(screens[turn], who).has(sofa)
+      }
+
       if when == turn and event is :left(who, :errand(chore, _)) {
         // Whatever the plan said, nobody gets up without half an hour's warning.
         expect screens[turn - half_hour..=turn].all(seen => panel_of(seen, who).has(chore.wish))
