@@ -16,6 +16,7 @@ The owner has asked for these three to be mended.
 7. People can leave the bed, and the dog never does.
 8. Nobody gets up for an errand unless the screen has warned me of that errand for the half hour before.
 9. One warning never hides another.
+10. Nobody goes to the sofa unless the screen just before warned me of it, whether they were in bed or not.
 
 ## Other rules that a player would notice
 - Ada moves first in each turn, then Ben, then the dog. Nobody moves for a pose that's no better than their own, but a pose gets less comfortable the longer it's held. Time spent shut out counts toward that, and any roll starts it afresh, even a shuffle or a turn on the spot.
@@ -26,7 +27,7 @@ The owner has asked for these three to be mended.
 - Cold, heat, crowding and a missing pillow make a person's sleep lighter.
 - Each person gets up at least once a night, though not from deep sleep. While they're on the errand, the dog only dozes.
 - An errand's warning shows from half an hour before it's due until the person gets up for it, without a break, even while they're on an earlier errand or shut out. Someone on the sofa has no more errands, and gets no warning.
-- The sofa warning shows for a person who is in bed, is awake or lightly asleep, and has spent an hour and a half in all waiting or lying awake.
+- Once a person has spent an hour and a half in all waiting or lying awake, the sofa warning shows while they're awake or lightly asleep in bed, shut out or on an errand. It doesn't show on the sofa.
 - Each warning has its own row in that person's part of the panel. At 80 by 24, with or without color, all of them can be read in full, along with the stage of sleep, pose and complaints.
 - Alt with a key counts as esc and then that key.
 - The news has two rows, and drops whole sentences that don't fit: rolls first, then dragged blankets, then other upsets to the bedding.

@@ -31,7 +31,7 @@ Jobs are free before lights out, and take ten minutes after. Start by putting th
 - **Cold and cramped.** A sleeper is cold when the average warmth under them, plus what their pose saves or loses, is below 60. A person is cramped when they touch others in four places or more, where the dog counts double. The dog never is. Each cell's warmth is only tested.
 - **Comfort.** Other things being equal, a person prefers to be less cold, hot or crowded, to have a pillow and fewer lumps, to be nearer the headboard, to change a stiff pose, and to spread out when warm. The dog prefers more appealing cells, a shape that suits it, more company, fewer pillows underfoot, and to be nearer the best spot. How each of those is measured, and how they weigh against each other, is only tested.
 - **Errands.** Nobody gets up for one before it's due, or without its having been listed as coming for the whole half hour before. It stays listed until they get up for it or go to the sofa. Once it's due, only deep sleep keeps them in bed. Showing the list, and how long an errand takes, are only tested.
-- **The sofa.** A person goes there as soon as they've spent two hours in all waiting or lying awake, never sooner, and stays for the night. The warning applies just when they're in bed, are awake or lightly asleep, and have spent an hour and a half that way. Nobody goes there from bed unless it applies. Showing it is only tested.
+- **The sofa.** A person goes there as soon as they've spent two hours in all waiting or lying awake, never sooner, and stays for the night. Once they've spent an hour and a half that way, the warning applies just when they're awake or lightly asleep in bed, shut out or on an errand. Nobody goes there unless it applied as the turn began, whether they were in bed or not. Showing it is only tested.
 - **Memory.** The dog's naps are just the places where it was sound or deep asleep, and not cold. Each night's go into its memory, and the next night starts with that memory. A spot fades by a quarter a night at most, and is never quite forgotten. How much a nap adds, and that the dog gets back there, are only tested.
 - **Jobs.** One that's done is free before lights out, and takes ten minutes after. One that's refused leaves the night as it was. Which are refused, and that a job puts the right thing in the right place, are only tested.
 - **Blankets.** A pull on a tucked blanket loosens it by one, and doesn't move it. A person's pull on a loose one moves it a column toward the nearer side, until its middle is there. That each roll pulls on the blankets, and which way the dog pulls, are only tested.

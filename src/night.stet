@@ -160,7 +160,7 @@ spec fn Night.minutes_lost(self, who: Sleeper) -> Int {
   @sleeps[Int(who)].turns_awake * turn_minutes
 }
 
-// Whether the sofa warning applies.
+// Whether the sofa warning applies. Someone who is shut out or on an errand counts as awake.
 pub fn Night.is_losing_patience(self, who: Sleeper) -> Bool {
   claim result
     == (who is :ada | :ben
@@ -168,7 +168,7 @@ pub fn Night.is_losing_patience(self, who: Sleeper) -> Bool {
       and (@posture(who) is none or @stage(who) is :awake | :light)
       and @minutes_lost(who) >= 90)
 
-  if who is :dog or @absence(who) is not none { return false }
+  if who is :dog or @absence(who) == :sofa { return false }
   is_nearly_out = @sleeps[Int(who)].turns_awake + fair_warning >= patience
   @stage(who) is :light | :awake and is_nearly_out
 }

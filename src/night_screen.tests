@@ -62,7 +62,7 @@ test "someone who is eyeing the sofa still warns of their errand" {
     expect warnings_of(wait_until(edit player, time), :ada) == [sofa, toast]
   }
 
-  expect panel_of(wait_until(edit player, "05:20"), :ada) == ["Ada     making toast"]
+  expect panel_of(wait_until(edit player, "05:20"), :ada) == ["Ada     making toast", sofa]
 }
 
 test "the longest warning isn't cut short by the sofa warning" {
@@ -71,7 +71,8 @@ test "the longest warning isn't cut short by the sofa warning" {
     expect warnings_of(wait_until(edit player, time), :ada) == [sofa, door]
   }
 
-  expect panel_of(wait_until(edit player, "03:00"), :ada) == ["Ada     checking the back door"]
+  expect panel_of(wait_until(edit player, "03:00"), :ada)
+    == ["Ada     checking the back door", sofa]
 }
 
 test "the sofa warning can go, and come back with an errand's" {
@@ -82,7 +83,7 @@ test "the sofa warning can go, and come back with an errand's" {
     expect warnings_of(wait_until(edit player, time), :ben) == [sofa, thirst]
   }
 
-  expect panel_of(wait_until(edit player, "05:40"), :ben) == ["Ben     fetching water"]
+  expect panel_of(wait_until(edit player, "05:40"), :ben) == ["Ben     fetching water", sofa]
 }
 
 test "an errand's warning stays while the sofa warning comes and goes" {
@@ -96,7 +97,8 @@ test "an errand's warning stays while the sofa warning comes and goes" {
 test "someone who is shut out still warns of their next errand" {
   var player = second_night(14)
   for time in ["04:10", "04:20"] {
-    expect panel_of(wait_until(edit player, time), :ben) == ["Ben     no room to get in!", door]
+    expect panel_of(wait_until(edit player, time), :ben)
+      == ["Ben     no room to get in!", sofa, door]
   }
 }
 
@@ -136,7 +138,7 @@ test "someone on the sofa has no warning" {
 
 test "someone whose two hours are up goes to the sofa, even if a place has just come free" {
   var player = playing(Diary.new(60).next_night(), :lettered)
-  expect panel_of(wait_until(edit player, "05:00"), :ada) == ["Ada     no room to get in!"]
+  expect panel_of(wait_until(edit player, "05:00"), :ada) == ["Ada     no room to get in!", sofa]
   expect panel_of(wait_until(edit player, "05:10"), :ada) == ["Ada     on the sofa"]
 }
 
