@@ -147,6 +147,18 @@ test "someone who is shut out takes a place that comes free, unless they've wait
   expect night.absence(:ben) == absence
 }
 
+test "someone who climbs in after a long wait doesn't roll straight out of that pose" {
+  var night = with_ben_displaced()
+  night.bed.weather = :chilly  // So he has no reason to uncurl.
+  for _ in 0..9 { night.pass_turn_with_dog_still() }
+  expect night.absence(:ben) == :shut_out
+  night.bed.bodies.lay(:dog, bodies.bedtime_posture(:dog))
+  night.pass_turn_with_dog_still()
+  climbed_into = night.posture(:ben) else panic("there's room now")
+  night.pass_turn_with_dog_still()
+  expect night.posture(:ben) == climbed_into
+}
+
 test "someone who is shut out waits, and then goes to the sofa" {
   var night = with_ben_displaced(), absences = List<Absence?>()
   for _ in 0..16 {
