@@ -379,6 +379,13 @@ fn Night.act(edit self, who: Sleeper) {
     (old self).is_best_move(who, to)
   }
 
+  // However someone comes to lie in a new way, they aren't stiff from it yet. Lying still is no
+  // relief.
+  claim if @posture(who) is some(to) {
+    @sleeps[Int(who)].stiffness
+      == if (old self).posture(who) == to { (old @sleeps)[Int(who)].stiffness } else { 0 }
+  }
+
   claim (@absence(who) == :sofa) == (old self).has_given_up(who)
   claim @minutes_lost(who) == (old self).minutes_lost(who)
 
