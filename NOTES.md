@@ -1,10 +1,9 @@
 # Notes
 
 ## Open questions about the spec
-The owner has asked for these three to be mended.
+The owner has asked for these two to be mended.
 - Is turning over on the spot a roll? A symmetrical pose's mirror image counts as a new pose, so nearly a fifth of rolls change no cell, and they still untuck blankets (seed 0, Ben at 23:20). It could count as the same pose.
 - Should hogging a blanket always gain the dog some? It pulls toward its head, and in about a third of pulls it ends up less covered (seed 0, 05:00). It could pull toward the middle of its body.
-- Should someone get stiff while they're shut out? They do, so they may roll straight out of the pose that they've just climbed into (seed 3, night 2, Ben after 05:10). If climbing in were a relief, Ada's rest on seed 7's second morning would be 35, and not the owner's 34.
 
 ## Rules that must always hold
 1. Nobody ever lies on anybody else, or hangs off the bed.
@@ -19,7 +18,7 @@ The owner has asked for these three to be mended.
 10. Nobody goes to the sofa unless the screen just before warned me of it, whether they were in bed or not.
 
 ## Other rules that a player would notice
-- Ada moves first in each turn, then Ben, then the dog. Nobody moves for a pose that's no better than their own, but a pose gets less comfortable the longer it's held. Time spent shut out counts toward that, and any roll starts it afresh, even a shuffle or a turn on the spot.
+- Ada moves first in each turn, then Ben, then the dog. Nobody moves for a pose that's no better than their own, but a pose gets less comfortable the longer it's held. Climbing in starts that afresh, and so does any roll, even a shuffle or a turn on the spot.
 - A head may move diagonally. People keep their heads toward the headboard, and the dog lies any way round.
 - Moves come before sleep deepens, so someone can roll over and be deep asleep by the end of the same turn.
 - People curl up when they're cold, and spread out when they're warm. The dog goes on sprawling until it's colder than that, so it may sprawl while the panel says it's cold. It's never cramped.

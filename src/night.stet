@@ -461,6 +461,7 @@ fn Night.come_back(edit self, who: Sleeper) {
     @leave(who, :sofa)
   } else if @senses(who).best_move(@bed.bodies, who) is some(to) {
     @bed.bodies.lay(who, to)
+    @sleeps[Int(who)].roll_over()
     @absences[Int(who)] = none
     @events.push((@turn, :came_back(who)))
     @upset_bedding(who, to)

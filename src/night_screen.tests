@@ -111,7 +111,7 @@ test "someone who is shut out eyes the sofa before they go to it" {
 test "the same seed and keys give the same morning" {
   var player = second_night(7)
   chart = player.press(" ".repeat(48)).lines()
-  expect chart[3].starts_with("Ada") and chart[3].contains("3h50 asleep, rest 34")
+  expect chart[3].starts_with("Ada") and chart[3].contains("3h50 asleep, rest 35")
   expect chart[5].starts_with("Ben") and chart[5].contains("6h20 asleep, rest 63")
   expect chart[7].starts_with("Noodle") and chart[7].contains("7h50 asleep, rest 76")
 }
