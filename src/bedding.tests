@@ -68,6 +68,15 @@ test "the dog hauls a loose blanket toward itself" {
   expect bedding.placement(:red_blanket) == at(3, 5)
 }
 
+test "hogging a blanket doesn't uncover the dog" {
+  dog = Posture { pose: :cockroach, facing: :transposed, head: Cell { x: 3, y: 2 } }
+  var bedding = Bedding.at_bedtime()
+  bedding.placements[Int(Thing.red_blanket)] = at(1, 3)
+  expect dog.cells().count(cell => bedding.covers(:red_blanket, cell)) == 7
+  expect bedding.disturb(dog).has(:dragged(:red_blanket))
+  expect dog.cells().count(cell => bedding.covers(:red_blanket, cell)) > 7
+}
+
 test "a pillow that's rolled on goes to the floor, unless it's under that sleeper's head" {
   var bedding = Bedding.at_bedtime()
   bedding.place(:green_pillow, at(4, 3), sleepers)
