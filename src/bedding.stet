@@ -130,6 +130,20 @@ pub type Upset = loosened(Thing) | dragged(Thing) | kicked_off(Thing)
 
 // Upsets whatever is in the way of a sleeper who has just rolled into `posture`.
 pub fn Bedding.disturb(edit self, posture: Posture) -> List<Upset> {
+  // The dog is said to hog a blanket just when that moves, and then more of the dog is under it
+  // than if it had stayed.
+  claim every blanket: Thing {
+    if posture.pose.sleeper is :dog and blanket.kind is :blanket {
+      if result.has(:dragged(blanket)) {
+        @placement(blanket) is some(after)
+          and (old self).placement(blanket) is some(before)
+          and shelter(after, posture) > shelter(before, posture)
+      } else {
+        @placement(blanket) == (old self).placement(blanket)
+      }
+    }
+  }
+
   var upsets = List<Upset>()
   for thing in Thing.all {
     upset = match thing.kind {
@@ -147,6 +161,15 @@ pub fn Bedding.disturb(edit self, posture: Posture) -> List<Upset> {
 // How many columns lie between a thing and the nearer side. It's negative if the thing hangs over.
 spec fn margin(area: Area) -> Int {
   min(area.corner.x, grid.columns - area.corner.x - area.width)
+}
+
+// How many of a sleeper's cells are under a blanket that lies here.
+spec fn shelter(blanket: Placement, posture: Posture) -> Int {
+  posture.cells().count(cell => blanket.area(:blanket).has(cell))
+}
+
+spec fn is_within_a_pull(from: Placement, to: Placement) -> Bool {
+  to.is_turned == from.is_turned and from.middle.steps_to(to.middle) <= 1
 }
 
 // The dog hauls a loose blanket toward itself, and a person shrugs it toward the nearer edge.
@@ -168,6 +191,16 @@ fn Bedding.pull(edit self, blanket: Thing, posture: Posture) -> Upset? {
         margin(after.area(:blanket)) == margin(before.area(:blanket)) - 1
       } else {
         after == before
+      }
+  }
+
+  // The dog pulls it one cell at most, to where it covers most of the dog.
+  claim if is_under and was_loose and posture.pose.sleeper is :dog {
+    (old self).placement(blanket) is some(before)
+      and @placement(blanket) is some(after)
+      and is_within_a_pull(before, after)
+      and every other: Placement {
+        if is_within_a_pull(before, other) { shelter(other, posture) <= shelter(after, posture) }
       }
   }
 

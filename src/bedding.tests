@@ -77,6 +77,39 @@ test "hogging a blanket doesn't uncover the dog" {
   expect dog.cells().count(cell => bedding.covers(:red_blanket, cell)) > 7
 }
 
+// Where the owner says that a loose blanket goes, when the dog has rolled into this posture.
+fn after_hogging(from: Placement, dog: Posture) -> Placement {
+  // Staying, then up, left, right, down, up-left, up-right, down-left and down-right.
+  pulls = [(0, 0), (0, -1), (-1, 0), (1, 0), (0, 1), (-1, -1), (1, -1), (-1, 1), (1, 1)]
+  choices = pulls
+    .map(((x, y)) => Cell { x: from.middle.x + x, y: from.middle.y + y })
+    .filter(middle => middle.is_on_bed())
+    .map(middle => Placement { ..from, middle })
+  body = dog.cells()
+  covered = choices.map(choice => body.count(cell => choice.area(:blanket).has(cell)))
+  if covered[0] < 3 { return from }
+  choices[covered.find(covered.max() else panic("it can stay")) else panic("that's one of them")]
+}
+
+test "the dog takes the first pull that covers most of it, wherever the blanket is" {
+  dog = Posture {
+    pose: each(poses.Pose.all.filter(pose => pose.sleeper is :dog)),
+    facing: each(poses.Facing.all),
+    head: each(Cell { x: 2, y: 2 }, Cell { x: 8, y: 6 }),
+  }
+
+  for middle in grid.bed_cells {
+    for is_turned in [false, true] {
+      from = Placement { middle, is_turned }
+      var bedding = Bedding.at_bedtime()
+      bedding.placements[Int(Thing.red_blanket)] = from
+      is_told = bedding.disturb(dog).has(:dragged(:red_blanket))
+      to = after_hogging(from, dog)
+      expect bedding.placement(:red_blanket) == to and is_told == (to != from)
+    }
+  }
+}
+
 test "a pillow that's rolled on goes to the floor, unless it's under that sleeper's head" {
   var bedding = Bedding.at_bedtime()
   bedding.place(:green_pillow, at(4, 3), sleepers)
