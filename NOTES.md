@@ -1,9 +1,8 @@
 # Notes
 
 ## Open questions about the spec
-The owner has asked for these two to be mended.
+The owner has asked for this to be mended.
 - Is turning over on the spot a roll? A symmetrical pose's mirror image counts as a new pose, so nearly a fifth of rolls change no cell, and they still untuck blankets (seed 0, Ben at 23:20). It could count as the same pose.
-- Should hogging a blanket always gain the dog some? It pulls toward its head, and in about a third of pulls it ends up less covered (seed 0, 05:00). It could pull toward the middle of its body.
 
 ## Rules that must always hold
 1. Nobody ever lies on anybody else, or hangs off the bed.
@@ -16,6 +15,7 @@ The owner has asked for these two to be mended.
 8. Nobody gets up for an errand unless the screen has warned me of that errand for the half hour before.
 9. One warning never hides another.
 10. Nobody goes to the sofa unless the screen just before warned me of it, whether they were in bed or not.
+11. Whenever Noodle hogs a blanket, more of Noodle is under it than if the blanket had stayed.
 
 ## Other rules that a player would notice
 - Ada moves first in each turn, then Ben, then the dog. Nobody moves for a pose that's no better than their own, but a pose gets less comfortable the longer it's held. Climbing in starts that afresh, and so does any roll, even a shuffle or a turn on the spot.
@@ -32,7 +32,8 @@ The owner has asked for these two to be mended.
 - The news has two rows, and drops whole sentences that don't fit: rolls first, then dragged blankets, then other upsets to the bedding.
 - People climb back in at the head of their own side, and wait if there's no room. After two hours in all of waiting or lying awake, they go to the sofa for the night, even if a place has just come free.
 - The first night is mild and quiet. Later ones have any weather, a third errand, and a noise that leaves nobody more than dozing.
-- A tucked blanket holds for four rolls. A person then shrugs it toward the nearer edge, or from the very middle toward their own side, and the dog pulls it toward its head. A roll counts if it ends with three or more of their cells under the blanket, and so does climbing back in.
+- A tucked blanket holds for four rolls. A person then shrugs it toward the nearer edge, or from the very middle toward their own side. A roll counts if it ends with three or more of their cells under the blanket, and so does climbing back in.
+- After such a roll the dog pulls a loose blanket one cell, in whichever of the eight directions covers most of its body and keeps the blanket's middle on the bed. Ties go up (toward the headboard), left, right, down, up-left, up-right, down-left, down-right. If no pull covers more than leaving it would, the blanket stays and the news says nothing of it.
 - A blanket can go anywhere. A pillow or the bottle needs clear mattress, except that a pillow can go under a head and whatever of that sleeper is beside it. A refused job takes no time.
 - A pillow that's rolled on goes to the floor, unless it's under that sleeper's head. People kick the bottle off too, but the dog lies on it, and then it can't be moved or refilled.
 - The bottle goes cold in five hours, on the bed or off it.

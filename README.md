@@ -35,7 +35,7 @@ Jobs are free before lights out, and take ten minutes after. Start by putting th
 - **The sofa.** A person goes there as soon as they've spent two hours in all waiting or lying awake, never sooner, and stays for the night. Once they've spent an hour and a half that way, the warning applies just when they're awake or lightly asleep in bed, shut out or on an errand. Nobody goes there unless it applied as the turn began, whether they were in bed or not. Showing it is only tested.
 - **Memory.** The dog's naps are just the places where it was sound or deep asleep, and not cold. Each night's go into its memory, and the next night starts with that memory. A spot fades by a quarter a night at most, and is never quite forgotten. How much a nap adds, and that the dog gets back there, are only tested.
 - **Jobs.** One that's done is free before lights out, and takes ten minutes after. One that's refused leaves the night as it was. Which are refused, and that a job puts the right thing in the right place, are only tested.
-- **Blankets.** A pull on a tucked blanket loosens it by one, and doesn't move it. A person's pull on a loose one moves it a column toward the nearer side, until its middle is there. That each roll pulls on the blankets, and which way the dog pulls, are only tested.
+- **Blankets.** A pull on a tucked blanket loosens it by one, and doesn't move it. A person's pull on a loose one moves it a column toward the nearer side, until its middle is there. The dog's pull moves it one cell at most, to where it covers most of the dog. It counts as hogging just when the blanket moves, and then more of the dog is under it than if it had stayed. That each roll pulls on the blankets, and how the dog settles a tie, are only tested.
 - **The morning.** Each turn adds one entry to the night's log, with everyone's real position and stage of sleep, and the report holds that log, with a map that's worked out from it. Rest is from 0 to 100, and the stars start where both people's reaches 40, 55 and 65. Given who held a cell in each turn, it goes to whoever held it longest, if that was an hour or more, and to the dog in a tie. What light and sound sleep are worth, finding those holders, and drawing the stars, chart and maps are only tested.
 
 The proofs are about calls that return, so they don't rule out a panic. Indexes and arithmetic that aren't proved safe are checked at run time.

@@ -172,7 +172,7 @@ spec fn is_within_a_pull(from: Placement, to: Placement) -> Bool {
   to.is_turned == from.is_turned and from.middle.steps_to(to.middle) <= 1
 }
 
-// The dog hauls a loose blanket toward itself, and a person shrugs it toward the nearer edge.
+// The dog hauls a loose blanket over itself, and a person shrugs it toward the nearer edge.
 fn Bedding.pull(edit self, blanket: Thing, posture: Posture) -> Upset? {
   spec is_under = posture.cells().count(cell => (old self).covers(blanket, cell)) >= 3
   spec was_loose = (old self).tuck(blanket) == 0
@@ -213,15 +213,57 @@ fn Bedding.pull(edit self, blanket: Thing, posture: Posture) -> Upset? {
     return if tuck == 0 { :loosened(blanket) } else { none }
   }
 
-  pull = if posture.pose.sleeper is :dog {
-    posture.head.minus(from.middle)
+  to = if posture.pose.sleeper is :dog {
+    hogged(from, posture)
   } else {
-    Cell { x: nearer_side(from.area(:blanket), posture.pose.sleeper), y: 0 }
+    from.nudged(Cell { x: nearer_side(from.area(:blanket), posture.pose.sleeper), y: 0 })
   }
 
-  to = from.nudged(Cell { x: pull.x.sign(), y: pull.y.sign() })
   @placements[Int(blanket)] = to
   if to == from { none } else { :dragged(blanket) }
+}
+
+// The ways that the dog can pull a blanket. The earlier one wins a tie.
+const pulls = [
+  Cell { x: 0, y: -1 },
+  Cell { x: -1, y: 0 },
+  Cell { x: 1, y: 0 },
+  Cell { x: 0, y: 1 },
+  Cell { x: -1, y: -1 },
+  Cell { x: 1, y: -1 },
+  Cell { x: -1, y: 1 },
+  Cell { x: 1, y: 1 },
+]
+
+// Where a loose blanket covers most of the dog, within one pull. It stays if no pull gains any.
+fn hogged(from: Placement, dog: Posture) -> Placement {
+  claim is_within_a_pull(from, result)
+  claim result == from or shelter(result, dog) > shelter(from, dog)
+  claim every other: Placement {
+    if is_within_a_pull(from, other) { shelter(other, dog) <= shelter(result, dog) }
+  }
+
+  prove every other: Placement {
+    if is_within_a_pull(from, other) {
+      other == from or any pull in pulls { from.nudged(pull) == other }
+    }
+  }
+
+  var best = from
+  for at, pull in pulls {
+    invariant is_within_a_pull(from, best)
+    invariant best == from or shelter(best, dog) > shelter(from, dog)
+    invariant every i in 0..at { shelter(from.nudged(pulls[i]), dog) <= shelter(best, dog) }
+
+    to = from.nudged(pull)
+    if cells_under(to, dog) > cells_under(best, dog) { best = to }
+  }
+
+  best
+}
+
+fn cells_under(blanket: Placement, posture: Posture) -> Int {
+  posture.cells().count(cell => blanket.area(:blanket).has(cell))
 }
 
 // This is -1 for the left and 1 for the right. From the very middle, it's the person's own side.

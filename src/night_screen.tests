@@ -56,13 +56,13 @@ fn wait_until(edit player: Player, time: Str) -> Text {
 }
 
 test "someone who is eyeing the sofa still warns of their errand" {
-  var player = second_night(7)
-  expect warnings_of(wait_until(edit player, "04:30"), :ada).is_empty()
-  for time in ["04:40", "04:50", "05:00", "05:10"] {
-    expect warnings_of(wait_until(edit player, time), :ada) == [sofa, toast]
+  var player = second_night(496)
+  expect warnings_of(wait_until(edit player, "03:50"), :ben).is_empty()
+  for time in ["04:00", "04:10", "04:20", "04:30"] {
+    expect warnings_of(wait_until(edit player, time), :ben) == [sofa, toast]
   }
 
-  expect panel_of(wait_until(edit player, "05:20"), :ada) == ["Ada     making toast", sofa]
+  expect panel_of(wait_until(edit player, "04:40"), :ben) == ["Ben     making toast", sofa]
 }
 
 test "the longest warning isn't cut short by the sofa warning" {
@@ -76,44 +76,50 @@ test "the longest warning isn't cut short by the sofa warning" {
 }
 
 test "the sofa warning can go, and come back with an errand's" {
-  var player = second_night(25)
-  expect warnings_of(wait_until(edit player, "04:40"), :ben) == [sofa]
-  expect warnings_of(wait_until(edit player, "04:50"), :ben).is_empty()
-  for time in ["05:00", "05:10", "05:20", "05:30"] {
-    expect warnings_of(wait_until(edit player, time), :ben) == [sofa, thirst]
+  var player = second_night(2836)
+  expect warnings_of(wait_until(edit player, "04:00"), :ada) == [sofa]
+  expect warnings_of(wait_until(edit player, "04:10"), :ada).is_empty()
+  for time in ["04:20", "04:30", "04:40", "04:50"] {
+    expect warnings_of(wait_until(edit player, time), :ada) == [sofa, thirst]
   }
 
-  expect panel_of(wait_until(edit player, "05:40"), :ben) == ["Ben     fetching water", sofa]
+  expect panel_of(wait_until(edit player, "05:00"), :ada) == ["Ada     fetching water", sofa]
 }
 
 test "an errand's warning stays while the sofa warning comes and goes" {
-  var player = second_night(28)
-  expect warnings_of(wait_until(edit player, "02:40"), :ada) == [sofa, thirst]
-  expect warnings_of(wait_until(edit player, "02:50"), :ada) == [thirst]
-  expect warnings_of(wait_until(edit player, "03:00"), :ada) == [thirst]
-  expect warnings_of(wait_until(edit player, "03:10"), :ada) == [sofa, thirst]
+  var player = second_night(6767)
+  expect warnings_of(wait_until(edit player, "04:00"), :ada) == [sofa, thirst]
+  expect warnings_of(wait_until(edit player, "04:10"), :ada) == [thirst]
+  expect warnings_of(wait_until(edit player, "04:20"), :ada) == [thirst]
+  expect warnings_of(wait_until(edit player, "04:30"), :ada) == [sofa, thirst]
 }
 
 test "someone who is shut out still warns of their next errand" {
-  var player = second_night(14)
-  for time in ["04:10", "04:20"] {
-    expect panel_of(wait_until(edit player, time), :ben)
-      == ["Ben     no room to get in!", sofa, door]
-  }
+  var planned = Plan.draw(2, 0)
+  planned.errands.push(Errand { who: :ada, chore: :back_door, due: 40 })  // That's 05:40.
+  var player = playing(Night.new(planned), each(Look.all))
+  shut_out = "Ada     no room to get in!"
+  expect panel_of(wait_until(edit player, "05:10"), :ada) == [shut_out, door]
+  expect panel_of(wait_until(edit player, "05:20"), :ada) == [shut_out, sofa, door]
 }
 
 test "someone who is shut out eyes the sofa before they go to it" {
   var player = playing(Diary.new(2).next_night(), each(Look.all))
-  expect panel_of(wait_until(edit player, "05:40"), :ada) == ["Ada     no room to get in!", sofa]
-  expect panel_of(wait_until(edit player, "05:50"), :ada) == ["Ada     on the sofa"]
+  shut_out = "Ada     no room to get in!"
+  expect panel_of(wait_until(edit player, "05:10"), :ada) == [shut_out]
+  for time in ["05:20", "05:30", "05:40", "05:50"] {
+    expect panel_of(wait_until(edit player, time), :ada) == [shut_out, sofa]
+  }
+
+  expect panel_of(wait_until(edit player, "06:00"), :ada) == ["Ada     on the sofa"]
 }
 
 test "the same seed and keys give the same morning" {
   var player = second_night(7)
   chart = player.press(" ".repeat(48)).lines()
-  expect chart[3].starts_with("Ada") and chart[3].contains("3h50 asleep, rest 35")
-  expect chart[5].starts_with("Ben") and chart[5].contains("6h20 asleep, rest 63")
-  expect chart[7].starts_with("Noodle") and chart[7].contains("7h50 asleep, rest 76")
+  expect chart[3].starts_with("Ada") and chart[3].contains("6h20 asleep, rest 63")
+  expect chart[5].starts_with("Ben") and chart[5].contains("5h30 asleep, rest 52")
+  expect chart[7].starts_with("Noodle") and chart[7].contains("7h50 asleep, rest 75")
 }
 
 fn playing(tonight: Night, look: Look) -> Player {
@@ -137,9 +143,10 @@ test "someone on the sofa has no warning" {
 }
 
 test "someone whose two hours are up goes to the sofa, even if a place has just come free" {
-  var player = playing(Diary.new(60).next_night(), :lettered)
-  expect panel_of(wait_until(edit player, "05:00"), :ada) == ["Ada     no room to get in!", sofa]
-  expect panel_of(wait_until(edit player, "05:10"), :ada) == ["Ada     on the sofa"]
+  var player = playing(Diary.new(2).next_night(), :lettered)
+  expect panel_of(wait_until(edit player, "05:50"), :ada) == ["Ada     no room to get in!", sofa]
+  expect not player.state.night.bed.bodies.moves(:ada).is_empty()
+  expect panel_of(wait_until(edit player, "06:00"), :ada) == ["Ada     on the sofa"]
 }
 
 // In turns.
@@ -201,7 +208,7 @@ fn expect_panel(screen: Str, tonight: Night, tally: Tally) {
 }
 
 // Waits through a night, and checks the whole panel at every turn.
-fn watch_night(planned: Plan, look: Look) {
+fn watch_night(planned: Plan, look: Look) -> Tally {
   var player = playing(Night.new(planned), look), tally = Tally { waiting: planned.errands }
   var screens: List<Text> = [player.press("")]
   for turn in 0..night.turn_count {
@@ -222,6 +229,8 @@ fn watch_night(planned: Plan, look: Look) {
       }
     }
   }
+
+  tally
 }
 
 test "every warning shows for just as long as it applies" (
@@ -229,13 +238,16 @@ test "every warning shows for just as long as it applies" (
   nights_slept: u8,
   look: Look,
 ) {
-  watch_night(Plan.draw(seed, nights_slept), look)
+  _ = watch_night(Plan.draw(seed, nights_slept), look)
 }
 
 // Generated nights may all be calm ones, so these are some on which patience runs short.
 test "the sofa warning comes after an hour and a half, and the sofa after two hours" {
-  (seed, nights_slept) = each((7, 1), (14, 1), (25, 1), (60, 0))
-  watch_night(Plan.draw(u32(seed), nights_slept), :lettered)
+  (seed, nights_slept, turns_lost) =
+    each((496, 1, two_hours), (5, 1, two_hours), (2836, 1, hour_and_a_half), (2, 0, two_hours))
+
+  tally = watch_night(Plan.draw(u32(seed), nights_slept), :lettered)
+  expect tally.turns_lost.any(lost => lost >= turns_lost)
 }
 
 type Start = Int where half_hour <= it <= 30
@@ -250,7 +262,7 @@ test "no warning hides another when the errands come close together" (
 ) {
   var planned = Plan.draw(seed, 1)
   for index, edit errand in planned.errands { errand.due = start + delays[index] }
-  watch_night(planned, look)
+  _ = watch_night(planned, look)
 }
 
 test "the panel has room for both sofa warnings and all of a night's errands at once" {
@@ -299,17 +311,24 @@ fn news_of(screen: Str) -> Text {
   rows.filter(row => not row.is_empty()).join(" ")
 }
 
+// What happened in the last turn, and isn't in this news.
+fn left_out_of(told: Str, tonight: Night) -> List<Event> {
+  latest = tonight.events.filter(((turn, _)) => turn + 1 == tonight.turn)
+  latest.map(((_, event)) => event).filter(event => not told.contains(words.event(event)))
+}
+
 test "a fight over the blankets doesn't crowd out the noise that stirred everyone" {
-  var player = Player { state: App.new(Diary.new(33)), session: ui.Session.new((80, 24)) }
-  tuck_both = "1\r2\r"
-  _ = player.press("{tuck_both}{" ".repeat(48)}n".repeat(2) + tuck_both)
-  told = news_of(wait_until(edit player, "04:20"))
+  var player = second_night(6497)
+  _ = wait_until(edit player, "06:00")
+  told = news_of(player.press("f"))
+  expect left_out_of(told, player.state.night).any(event => event is :upset(_, :dragged(_)))
   expect plan.Noise.all.any(noise => told.contains(noise.title))
 }
 
 test "the news doesn't stop in the middle of a sentence" {
-  var player = playing(Diary.new(7).next_night(), :lettered)
-  told = news_of(wait_until(edit player, "06:00"))
+  var player = second_night(21)
+  told = news_of(wait_until(edit player, "03:30"))
+  expect not left_out_of(told, player.state.night).is_empty()
   expect told.ends_with(".")
 }
 
