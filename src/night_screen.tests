@@ -317,6 +317,28 @@ fn left_out_of(told: Str, tonight: Night) -> List<Event> {
   latest.map(((_, event)) => event).filter(event => not told.contains(words.event(event)))
 }
 
+test "someone who only turns over on the spot hasn't rolled" {
+  var player = playing(Diary.new(0).next_night(), each(Look.all))
+  for time in ["23:10", "23:20", "23:30", "23:40"] {
+    screen = wait_until(edit player, time)
+    expect panel_of(screen, :ben)[1] == "the starfish"
+    expect player.state.night.posture(:ben)?.head == grid.Cell { x: 8, y: 0 }
+    if time == "23:20" {
+      expect news_of(screen) == "Ada shrugs the red blanket aside. Ada shuffles over."
+    }
+  }
+}
+
+test "turning over on the spot doesn't wear out a tuck" {
+  var player = playing(Diary.new(0).next_night(), each(Look.all))
+  _ = player.press("1\r2\r")
+  for time in ["23:10", "23:20", "23:30", "23:40"] {
+    screen = wait_until(edit player, time)
+    expect screen.contains("blue blanket     tucked ●●●·")
+    if time == "23:30" { expect screen.contains("red blanket      tucked ●···") }
+  }
+}
+
 test "a fight over the blankets doesn't crowd out the noise that stirred everyone" {
   var player = second_night(6497)
   _ = wait_until(edit player, "06:00")
