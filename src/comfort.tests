@@ -142,6 +142,31 @@ test "stiffness counts against the pose that's held, wherever it's shuffled to" 
     == Senses.new(:ada, 0, around).comfort(posture) - loss
 }
 
+fn around_head(posture: Posture) -> Set<Cell> {
+  Set.of(posture.cells().map(cell => cell.minus(posture.head)))
+}
+
+test "stiffness counts against just the ways of lying that cover the same cells around the head" {
+  pose = each(poses.Pose.all)
+  who = pose.sleeper
+  facing = each(
+    poses.Facing.all.filter(
+      facing => Posture { pose, facing, head: Cell { x: 0, y: 0 } }.suits(who)
+    )
+  )
+  var around = Surroundings { ..bedtime(:mild), bodies: Bodies.empty() }
+  held = grid.bed_cells
+      .map(head => Posture { pose, facing, head })
+      .first_where(posture => around.bodies.has_room(who, posture))
+    else panic("the bed is empty")
+  around.lay(held)
+  (stiff, fresh) = (Senses.new(who, 9, around), Senses.new(who, 0, around))
+  for move in around.bodies.moves(who) {
+    is_held = around_head(move) == around_head(held)
+    expect fresh.comfort(move) - stiff.comfort(move) == if is_held { 9 } else { 0 }
+  }
+}
+
 test "what the dog makes of a cold spot that it remembers" {
   var around = bedtime(:frosty)
   curled = bodies.bedtime_posture(:dog)

@@ -369,6 +369,12 @@ fn Night.act(edit self, who: Sleeper) {
     if (old self).should_roll(who, from) { (old self).is_best_move(who, to) } else { to == from }
   }
 
+  // Turning over on the very same cells is no roll. It makes no news, is no relief from stiffness
+  // and upsets no bedding.
+  claim if (old self).posture(who) is some(from) and @posture(who) is some(to) {
+    if to.lies_just_like(from) { self == old self }
+  }
+
   // The dog never leaves the bed, and nor does a deep sleeper.
   claim if (old self).posture(who) is not none and @posture(who) is none {
     who is not :dog and (old self).stage(who) is not :deep

@@ -46,7 +46,7 @@ test "a cold deep sleeper stays put, and curls up once the cold has lightened th
   expect night.posture(:ben)?.pose == :boulder
 }
 
-test "whatever I do, nobody overlaps, jumps or moves in deep sleep" (
+test "whatever I do, nobody overlaps, jumps, rolls on the spot or moves in deep sleep" (
   seed: u32,
   nights_slept: u8,
   actions: List<Action>,
@@ -66,7 +66,15 @@ test "whatever I do, nobody overlaps, jumps or moves in deep sleep" (
       if before.stage(who) is :deep { expect night.posture(who) == before.posture(who) }
       expect (night.posture(who) is none) == (night.absence(who) is not none)
       posture = night.posture(who) else continue
-      if before.posture(who) is some(from) { expect from.head.steps_to(posture.head) <= 1 }
+      if before.posture(who) is some(from) {
+        expect from.head.steps_to(posture.head) <= 1
+        has_rolled = night.events.any(((turn, event)) => {
+          turn == before.turn and event is :rolled(roller, _, _) and roller == who
+        })
+
+        expect has_rolled == (Set.of(posture.cells()) != Set.of(from.cells()))
+      }
+
       expect posture.cells().size == who.cell_count
       for cell in posture.cells() {
         expect cell.is_on_bed() and not taken.has(cell)

@@ -125,6 +125,11 @@ pub fn Posture.parts(self) -> List<Part> {
   })
 }
 
+// Whether these have the same pose, head and cells, so that only the facing can tell them apart.
+pub spec fn Posture.lies_just_like(self, other: Posture) -> Bool {
+  @pose == other.pose and @head == other.head and every cell in @cells() { other.cells().has(cell) }
+}
+
 // The patch of bed that the body blocks, including the gaps between its limbs.
 pub fn Posture.span(self) -> Area { Area.around(@cells()) }
 

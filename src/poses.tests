@@ -45,3 +45,17 @@ test "a mirrored sleeper reaches the other way" {
   expect Posture { pose: :yearner, facing: :mirrored, head: origin }.cells()
     .has(Cell { x: -2, y: 1 })
 }
+
+// The claims leave this out, since a proof can't read the drawings. It tries every case.
+test "a move into another pose, or one that shifts the head, always changes the cells" {
+  from = Posture { pose: each(Pose.all), facing: each(Facing.all), head: Cell { x: 1, y: 1 } }
+  before = from.cells()
+  for pose in Pose.all.filter(pose => pose.sleeper == from.pose.sleeper) {
+    for head in Area { corner: origin, width: 3, height: 3 }.cells() {
+      if pose == from.pose and head == from.head { continue }
+      for facing in Facing.all {
+        expect Posture { pose, facing, head }.cells().any(cell => not before.has(cell))
+      }
+    }
+  }
+}
