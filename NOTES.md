@@ -1,8 +1,7 @@
 # Notes
 
 ## Open questions about the spec
-The owner has asked for this to be mended.
-- Is turning over on the spot a roll? A symmetrical pose's mirror image counts as a new pose, so nearly a fifth of rolls change no cell, and they still untuck blankets (seed 0, Ben at 23:20). It could count as the same pose.
+None.
 
 ## Rules that must always hold
 1. Nobody ever lies on anybody else, or hangs off the bed.
@@ -16,9 +15,11 @@ The owner has asked for this to be mended.
 9. One warning never hides another.
 10. Nobody goes to the sofa unless the screen just before warned me of it, whether they were in bed or not.
 11. Whenever Noodle hogs a blanket, more of Noodle is under it than if the blanket had stayed.
+12. Every roll changes the cells that the sleeper lies on.
 
 ## Other rules that a player would notice
-- Ada moves first in each turn, then Ben, then the dog. Nobody moves for a pose that's no better than their own, but a pose gets less comfortable the longer it's held. Climbing in starts that afresh, and so does any roll, even a shuffle or a turn on the spot.
+- Ada moves first in each turn, then Ben, then the dog. Nobody moves for a pose that's no better than their own, but a pose gets less comfortable the longer it's held. Climbing in starts that afresh, and so does any roll.
+- A pose that covers the same cells around the head is the same pose, however it's mirrored or turned, so it's no relief from stiffness. That goes for the dog too. A shuffle to another place is still a roll.
 - A head may move diagonally. People keep their heads toward the headboard, and the dog lies any way round.
 - Moves come before sleep deepens, so someone can roll over and be deep asleep by the end of the same turn.
 - People curl up when they're cold, and spread out when they're warm. The dog goes on sprawling until it's colder than that, so it may sprawl while the panel says it's cold. It's never cramped.

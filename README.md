@@ -28,7 +28,8 @@ Jobs are free before lights out, and take ten minutes after. Start by putting th
 - **Bodies** never overlap or hang off the bed, and the dog never leaves it. Each sleeper covers the same number of cells in every pose.
 - **Deep sleep.** Someone who begins a turn deep asleep ends it in the same pose and place. Moving the bedding moves nobody.
 - **Moves.** Everyone gets one chance to move in each turn: Ada, then Ben, then the dog. At that chance, a sleeper who stays in bed, isn't deep asleep, and is cold, cramped, lightly asleep or awake takes the most comfortable pose within one move. Of the ways that they may lie, only the edge of the bed or another body rules one out. Anyone else who stays in bed lies still. Which ways round each may lie, and where people climb back in, are only tested.
-- **Stiffness.** Rolling over or climbing in starts it afresh, and a chance to move that isn't taken leaves it as it was. How it builds up is only tested.
+- **Rolls.** Nobody mirrors or turns their pose onto the very same cells, and someone who lies still makes no news and upsets no bedding. That every other move changes the cells is tested, for all pairs of poses and ways round.
+- **Stiffness.** Rolling over or climbing in starts it afresh, and a chance to move that isn't taken leaves it as it was. How it builds up, and which ways of lying count as the same pose, are only tested.
 - **Cold and cramped.** A sleeper is cold when the average warmth under them, plus what their pose saves or loses, is below 60. A person is cramped when they touch others in four places or more, where the dog counts double. The dog never is. Each cell's warmth is only tested.
 - **Comfort.** Other things being equal, a person prefers to be less cold, hot or crowded, to have a pillow and fewer lumps, to be nearer the headboard, to change a stiff pose, and to spread out when warm. The dog prefers more appealing cells, a shape that suits it, more company, fewer pillows underfoot, and to be nearer the best spot. How each of those is measured, and how they weigh against each other, is only tested.
 - **Errands.** Nobody gets up for one before it's due, or without its having been listed as coming for the whole half hour before. It stays listed until they get up for it or go to the sofa. Once it's due, only deep sleep keeps them in bed. Showing the list, and how long an errand takes, are only tested.

@@ -120,7 +120,7 @@ pub fn Senses.comfort(self, posture: Posture) -> Int {
 }
 
 fn Senses.is_holding(self, posture: Posture) -> Bool {
-  @posture is some(now) and now.pose == posture.pose and now.facing == posture.facing
+  @posture is some(now) and now.is_same_pose(posture)
 }
 
 // People want a pillow, elbow room, no lumps and to be near the headboard. They spread out if they
@@ -178,6 +178,14 @@ pub fn Senses.best_move(self, bodies: Bodies, who: Sleeper) -> Posture? {
     result is some(best) and (best == now or @comfort(best) > @comfort(now))
   }
 
+  // Nor to turn over on the very same cells.
+  claim if @posture is some(now) and bodies.posture(who) == now and result is some(best) {
+    best == now or not best.lies_just_like(now)
+  }
+
   best = try bodies.moves(who).max_by(posture => @comfort(posture))
-  if bodies.posture(who) is some(now) and @comfort(now) >= @comfort(best) { now } else { best }
+  now = bodies.posture(who) else return best
+  if @comfort(now) >= @comfort(best) { return now }
+  proof same_cells_are_no_relief(self, now, best)
+  best
 }

@@ -133,7 +133,7 @@ test "stiffness counts against the pose that's held, wherever it's shuffled to" 
   (posture, loss) = each(
     (held, 9),
     (Posture { ..held, head: Cell { x: 3, y: 0 } }, 9),
-    (Posture { ..held, facing: :mirrored }, 0),
+    (Posture { ..held, facing: :mirrored }, 9),  // The log is symmetrical.
     (Posture { ..held, pose: :yearner }, 0),
   )
 

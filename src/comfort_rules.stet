@@ -134,3 +134,35 @@ pub proof fn what_the_dog_prefers(senses: Senses, better: Posture, worse: Postur
     senses.comfort(better) > senses.comfort(worse)
   }
 }
+
+// Turning over on the very same cells is no more comfortable, however stiff the sleeper is.
+proof fn same_cells_are_no_relief(senses: Senses, from: Posture, to: Posture) {
+  require every cell in from.cells() { cell.is_on_bed() }
+  require senses.comfort(from) returns _, senses.comfort(to) returns _
+
+  claim if senses.posture == from and to.lies_just_like(from) {
+    senses.comfort(to) == senses.comfort(from)
+  }
+
+  if senses.posture != from or not to.lies_just_like(from) { return }
+  spec a = to.cells()
+  spec b = from.cells()
+  same_cells_in_any_order(a, b)
+  permutation_has_same_items(a, b)
+  prove senses.is_holding(from) and senses.is_holding(to)
+  permutation_sum(a, b, cell => senses.at(cell).warmth)
+  permutation_sum(a, b, cell => senses.at(cell).appeal())
+  permutation_sum(a, b, cell => senses.contacts_at(cell))
+  prove if senses.who is :dog { to.span() == from.span() }
+  prove if senses.who is :dog { senses.prospect(to) == senses.prospect(from) }
+  prove if senses.who is not :dog { senses.feeling(to) == senses.feeling(from) }
+  prove if senses.who is not :dog { senses.lumps(to) == senses.lumps(from) }
+}
+
+proof fn same_cells_in_any_order(a: [Cell], b: [Cell]) {
+  require a.size == b.size, a.all_distinct(cell => cell), every cell in a { b.has(cell) }
+
+  claim is_permutation(a, b)
+
+  pigeonhole(a, cell => cell, b)
+}

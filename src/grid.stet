@@ -54,6 +54,8 @@ pub data Area { corner: Cell, width: Int, height: Int }
 pub fn Area.around(cells: [Cell]) -> Area {
   require not cells.is_empty()
 
+  claim result.fits_tightly(cells)
+
   var low = cells[0], high = cells[0]
   for cell in cells {
     low = Cell { x: min(low.x, cell.x), y: min(low.y, cell.y) }
@@ -61,6 +63,15 @@ pub fn Area.around(cells: [Cell]) -> Area {
   }
 
   Area { corner: low, width: high.x - low.x + 1, height: high.y - low.y + 1 }
+}
+
+// Whether the area holds all of `cells`, and has one of them on each of its edges.
+pub spec fn Area.fits_tightly(self, cells: [Cell]) -> Bool {
+  (every cell in cells { @has(cell) })
+    and (any cell in cells { cell.x == @corner.x })
+    and (any cell in cells { cell.y == @corner.y })
+    and (any cell in cells { cell.x == @corner.x + @width - 1 })
+    and (any cell in cells { cell.y == @corner.y + @height - 1 })
 }
 
 pub fn Area.has(self, cell: Cell) -> Bool {

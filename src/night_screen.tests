@@ -56,17 +56,17 @@ fn wait_until(edit player: Player, time: Str) -> Text {
 }
 
 test "someone who is eyeing the sofa still warns of their errand" {
-  var player = second_night(496)
-  expect warnings_of(wait_until(edit player, "03:50"), :ben).is_empty()
-  for time in ["04:00", "04:10", "04:20", "04:30"] {
-    expect warnings_of(wait_until(edit player, time), :ben) == [sofa, toast]
+  var player = second_night(139)
+  expect warnings_of(wait_until(edit player, "04:10"), :ada).is_empty()
+  for time in ["04:20", "04:30", "04:40", "04:50"] {
+    expect warnings_of(wait_until(edit player, time), :ada) == [sofa, toast]
   }
 
-  expect panel_of(wait_until(edit player, "04:40"), :ben) == ["Ben     making toast", sofa]
+  expect panel_of(wait_until(edit player, "05:00"), :ada) == ["Ada     making toast", sofa]
 }
 
 test "the longest warning isn't cut short by the sofa warning" {
-  var player = second_night(5)
+  var player = second_night(81)
   for time in ["02:20", "02:30", "02:40", "02:50"] {
     expect warnings_of(wait_until(edit player, time), :ada) == [sofa, door]
   }
@@ -76,18 +76,18 @@ test "the longest warning isn't cut short by the sofa warning" {
 }
 
 test "the sofa warning can go, and come back with an errand's" {
-  var player = second_night(2836)
+  var player = second_night(203)
   expect warnings_of(wait_until(edit player, "04:00"), :ada) == [sofa]
   expect warnings_of(wait_until(edit player, "04:10"), :ada).is_empty()
   for time in ["04:20", "04:30", "04:40", "04:50"] {
-    expect warnings_of(wait_until(edit player, time), :ada) == [sofa, thirst]
+    expect warnings_of(wait_until(edit player, time), :ada) == [sofa, bathroom]
   }
 
-  expect panel_of(wait_until(edit player, "05:00"), :ada) == ["Ada     fetching water", sofa]
+  expect panel_of(wait_until(edit player, "05:00"), :ada) == ["Ada     in the bathroom", sofa]
 }
 
 test "an errand's warning stays while the sofa warning comes and goes" {
-  var player = second_night(6767)
+  var player = second_night(56)
   expect warnings_of(wait_until(edit player, "04:00"), :ada) == [sofa, thirst]
   expect warnings_of(wait_until(edit player, "04:10"), :ada) == [thirst]
   expect warnings_of(wait_until(edit player, "04:20"), :ada) == [thirst]
@@ -117,9 +117,9 @@ test "someone who is shut out eyes the sofa before they go to it" {
 test "the same seed and keys give the same morning" {
   var player = second_night(7)
   chart = player.press(" ".repeat(48)).lines()
-  expect chart[3].starts_with("Ada") and chart[3].contains("6h20 asleep, rest 63")
-  expect chart[5].starts_with("Ben") and chart[5].contains("5h30 asleep, rest 52")
-  expect chart[7].starts_with("Noodle") and chart[7].contains("7h50 asleep, rest 75")
+  expect chart[3].starts_with("Ada") and chart[3].contains("2h10 asleep, rest 20")
+  expect chart[5].starts_with("Ben") and chart[5].contains("7h20 asleep, rest 78")
+  expect chart[7].starts_with("Noodle") and chart[7].contains("7h40 asleep, rest 73")
 }
 
 fn playing(tonight: Night, look: Look) -> Player {
@@ -244,7 +244,7 @@ test "every warning shows for just as long as it applies" (
 // Generated nights may all be calm ones, so these are some on which patience runs short.
 test "the sofa warning comes after an hour and a half, and the sofa after two hours" {
   (seed, nights_slept, turns_lost) =
-    each((496, 1, two_hours), (5, 1, two_hours), (2836, 1, hour_and_a_half), (2, 0, two_hours))
+    each((139, 1, two_hours), (81, 1, two_hours), (60, 0, hour_and_a_half), (2, 0, two_hours))
 
   tally = watch_night(Plan.draw(u32(seed), nights_slept), :lettered)
   expect tally.turns_lost.any(lost => lost >= turns_lost)
@@ -340,16 +340,15 @@ test "turning over on the spot doesn't wear out a tuck" {
 }
 
 test "a fight over the blankets doesn't crowd out the noise that stirred everyone" {
-  var player = second_night(6497)
-  _ = wait_until(edit player, "06:00")
-  told = news_of(player.press("f"))
+  var player = second_night(8746)
+  told = news_of(wait_until(edit player, "06:10"))
   expect left_out_of(told, player.state.night).any(event => event is :upset(_, :dragged(_)))
   expect plan.Noise.all.any(noise => told.contains(noise.title))
 }
 
 test "the news doesn't stop in the middle of a sentence" {
-  var player = second_night(21)
-  told = news_of(wait_until(edit player, "03:30"))
+  var player = second_night(103)
+  told = news_of(wait_until(edit player, "03:20"))
   expect not left_out_of(told, player.state.night).is_empty()
   expect told.ends_with(".")
 }

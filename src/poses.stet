@@ -125,6 +125,13 @@ pub fn Posture.parts(self) -> List<Part> {
   })
 }
 
+// Whether both cover the same cells around the head, however they're mirrored or turned.
+pub fn Posture.is_same_pose(self, other: Posture) -> Bool {
+  if @pose != other.pose { return false }
+  theirs = Posture { ..other, head: @head }.cells()
+  @cells().all(cell => theirs.has(cell))
+}
+
 // Whether these have the same pose, head and cells, so that only the facing can tell them apart.
 pub spec fn Posture.lies_just_like(self, other: Posture) -> Bool {
   @pose == other.pose and @head == other.head and every cell in @cells() { other.cells().has(cell) }
