@@ -114,7 +114,39 @@ test "someone who is shut out eyes the sofa before they go to it" {
   expect panel_of(wait_until(edit player, "06:00"), :ada) == ["Ada     on the sofa"]
 }
 
-test "the same seed and keys give the same morning" {
+test "someone who is eyeing the sofa goes on eyeing it during their errand" {
+  var player = playing(Diary.new(7).next_night(), each(Look.all))
+  for time in ["03:30", "03:40", "03:50"] {
+    expect warnings_of(wait_until(edit player, time), :ben) == [sofa, toast]
+  }
+
+  for time in ["04:00", "04:10", "04:20", "04:30"] {
+    expect panel_of(wait_until(edit player, time), :ben) == ["Ben     making toast", sofa]
+  }
+
+  expect panel_of(wait_until(edit player, "04:50"), :ben) == ["Ben     on the sofa"]
+}
+
+test "someone who was shut out stays a while in the pose that they climb into" {
+  var player = second_night(6)
+  expect panel_of(wait_until(edit player, "01:00"), :ben) == ["Ben     no room to get in!"]
+  expect news_of(wait_until(edit player, "01:10")).contains("Ben climbs back in.")
+  for time in ["01:10", "01:20", "01:30", "01:40"] {
+    expect panel_of(wait_until(edit player, time), :ben)[1] == "the boulder"
+  }
+
+  expect news_of(wait_until(edit player, "01:50")).contains("Ben rolls into the sleepwalker.")
+}
+
+test "the same seed and keys give the same first morning" {
+  var player = Player { state: App.new(Diary.new(7)), session: ui.Session.new((80, 24)) }
+  chart = player.press(" ".repeat(48)).lines()
+  expect chart[3].starts_with("Ada") and chart[3].contains("7h20 asleep, rest 76")
+  expect chart[5].starts_with("Ben") and chart[5].contains("3h00 asleep, rest 26")
+  expect chart[7].starts_with("Noodle") and chart[7].contains("8h00 asleep, rest 78")
+}
+
+test "the same seed and keys give the same second morning" {
   var player = second_night(7)
   chart = player.press(" ".repeat(48)).lines()
   expect chart[3].starts_with("Ada") and chart[3].contains("2h10 asleep, rest 20")
@@ -351,6 +383,35 @@ test "the news doesn't stop in the middle of a sentence" {
   told = news_of(wait_until(edit player, "03:20"))
   expect not left_out_of(told, player.state.night).is_empty()
   expect told.ends_with(".")
+}
+
+// A blanket that isn't turned, and covers rows 1 to 6 from this column on.
+fn blanket_from(column: Int) -> grid.Area {
+  grid.Area { corner: grid.Cell { x: column, y: 1 }, width: 5, height: 6 }
+}
+
+fn dog_under_blue_blanket(tonight: Night) -> Int {
+  dog = tonight.posture(:dog) else panic("it's in bed")
+  dog.cells().count(cell => tonight.bed.bedding.covers(:blue_blanket, cell))
+}
+
+test "the dog hogs a blanket to the left, when down and left would cover no more" {
+  var player = playing(Diary.new(0).next_night(), :lettered)
+  _ = wait_until(edit player, "23:40")
+  expect player.state.night.bed.bedding.area(:blue_blanket) == blanket_from(7)
+  expect news_of(wait_until(edit player, "23:50"))
+    == "Noodle hogs the blue blanket. Noodle tries the trestle table."
+  expect player.state.night.bed.bedding.area(:blue_blanket) == blanket_from(6)
+  expect dog_under_blue_blanket(player.state.night) == 8
+}
+
+test "a dog that's wholly under a blanket leaves it alone" {
+  var player = playing(Diary.new(0).next_night(), :lettered)
+  told = news_of(wait_until(edit player, "01:00"))
+  expect told.contains("Ben shrugs the blue blanket aside.") and not told.contains("hogs")
+  expect told.contains("Noodle tries the trestle table.")
+  expect player.state.night.bed.bedding.area(:blue_blanket) == blanket_from(7)
+  expect dog_under_blue_blanket(player.state.night) == Sleeper.dog.cell_count
 }
 
 test "however busy the turn, the news is whole sentences, and has what I most need to know" (
