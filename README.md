@@ -22,7 +22,7 @@ It needs a terminal of 80 by 24 or more. With fewer than 256 colors, or with NO_
 | ? | help |
 | q | quit |
 
-Jobs are free before lights out, and take ten minutes after. Start by putting the bottle at the foot of the bed, to keep Noodle there. The panel warns of each errand half an hour ahead, so have a pillow ready to save their place.
+Jobs are free before lights out, and take ten minutes after. Start by putting the bottle at the foot of the bed, to keep Noodle there. The panel warns of each errand half an hour ahead. If you haven't lured Noodle away, a pillow turned along the inner side of their place makes it likelier that they get back in.
 
 ## What's proved, and where each proof stops
 - **Bodies** never overlap or hang off the bed, and the dog never leaves it. Each sleeper covers the same number of cells in every pose.
