@@ -1,3 +1,5 @@
+import random
+import ./diary
 import ./grid { Cell }
 
 type Action = wait | place(Thing, x: Column, y: Row, is_turned: Bool) | refill
@@ -267,4 +269,46 @@ test "under blankets, each turn of the dog's first doze is a nap" {
 
   for _ in 0..2 { night.pass_turn() }
   expect night.naps() == List.filled(2, bodies.bedtime_posture(:dog))
+}
+
+// Boils down all that happened in a sitting of three nights, with a random job in about a third of
+// the turns. None of the jobs is a biscuit.
+fn fingerprint(seed: u32) -> Int {
+  things: List<Thing> = [
+    :red_blanket,
+    :blue_blanket,
+    :bottle,
+    :white_pillow,
+    :cream_pillow,
+    :green_pillow,
+  ]
+  var kept = diary.Diary.new(seed), rng = random.new(seed), digest = 0
+  for _ in 0..3 {
+    var night = kept.next_night()
+    while not night.is_over() {
+      night.try_action(match rng.below(18) {
+        0 => :refill
+        1..=5 => :place(things[rng.below(6)], rng.below(11), rng.below(9), rng.below(2) == 0)
+        else => :wait
+      })
+
+      night.pass_turn()
+      postures = Sleeper.all.filter_map(who => night.posture(who))
+      depths = Sleeper.all.map(who => night.sleeps[Int(who)].depth)
+      placements = things.filter_map(thing => night.bed.bedding.placement(thing))
+      for byte in "{postures} {depths} {placements} {night.events.size}".bytes {
+        digest = (digest * 257 + byte) % 1_000_000_007
+      }
+    }
+
+    kept.record(night)
+  }
+
+  digest
+}
+
+// These were recorded from the program as it was before it had biscuits.
+test "nights without a biscuit play as they always have" {
+  expect [0, 1, 2, 3, 7, 139].map(seed => fingerprint(u32(seed)))
+    == [73603201, 349088767, 40582581, 940486699, 2200051, 658664579]
 }
