@@ -37,11 +37,12 @@ pub type App {
 
 pub fn App.new(diary: Diary) -> App { App { diary, night: diary.next_night() } }
 
-// Where a thing from the floor is first held.
+// Where a thing from the floor or the tin is first held.
 const middle_of_bed = Placement { middle: Cell { x: grid.columns / 2, y: grid.rows / 2 } }
 
 pub fn App.pick(edit self, thing: Thing) {
-  @hand = Hand { thing, placement: @night.bed.bedding.placement(thing) else middle_of_bed }
+  from = if thing is :biscuit { none } else { @night.bed.bedding.placement(thing) }
+  @hand = Hand { thing, placement: from else middle_of_bed }
   @notice = none
 }
 

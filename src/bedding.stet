@@ -1,4 +1,4 @@
-// The blankets, the pillows and the hot water bottle, and what restless sleepers do to them.
+// The blankets, pillows, hot water bottle and biscuits, and what restless sleepers do to them.
 import ./bodies { Bodies }
 import ./grid { Area, Cell }
 import ./poses { Posture, Sleeper }
@@ -7,6 +7,7 @@ pub table Kind | width: Int | height: Int {
   blanket      | 5          | 6
   pillow       | 3          | 1
   bottle       | 1          | 1
+  biscuit      | 1          | 1
 }
 
 pub table Thing | kind: Kind | title: Str {
@@ -16,6 +17,7 @@ pub table Thing | kind: Kind | title: Str {
   white_pillow  | :pillow    | "white pillow"
   cream_pillow  | :pillow    | "cream pillow"
   green_pillow  | :pillow    | "green pillow"
+  biscuit       | :biscuit   | "biscuit"
 }
 
 // A thing's middle is always on the bed, but the rest of it may hang over the edge.
@@ -43,24 +45,38 @@ const cells_to_pull = 3
 type Tuck = Int where 0 <= it <= full_tuck
 type BottleHeat = Int where 0 <= it <= full_bottle
 
-// A thing with no placement is on the floor.
+pub const biscuits_per_night = 2
+
+// What has become of the night's biscuits, apart from one that's on the bed.
+pub data Biscuits { in_tin: Size, lost: Size = 0 }
+
+// A thing with no placement is on the floor, except that a biscuit is never left there.
 pub type Bedding {
-  placements: [Placement?; 6],
-  tucks: [Tuck; 6] = [0; 6],
+  placements: [Placement?; 7],
+  tucks: [Tuck; 7] = [0; 7],
   pub readonly bottle_heat: BottleHeat = full_bottle,
+  pub readonly biscuits: Biscuits,
+}
+  // No biscuit appears or vanishes.
+  claim every method { @biscuit_total() == (old self).biscuit_total() }
+
+pub spec fn Bedding.biscuit_total(self) -> Int {
+  @biscuits.in_tin + (if @biscuit() is none { 0 } else { 1 }) + @biscuits.lost
 }
 
 // Each person has a pillow and a loose blanket, and the rest is on the floor.
 table bedtime_placement(thing: Thing) -> Placement? {
-  :red_blanket             => Placement { middle: Cell { x: 2, y: 4 } }
-  :blue_blanket            => Placement { middle: Cell { x: 8, y: 4 } }
-  :white_pillow            => Placement { middle: Cell { x: 2, y: 0 } }
-  :cream_pillow            => Placement { middle: Cell { x: 8, y: 0 } }
-  :bottle or :green_pillow => none
+  :red_blanket                         => Placement { middle: Cell { x: 2, y: 4 } }
+  :blue_blanket                        => Placement { middle: Cell { x: 8, y: 4 } }
+  :white_pillow                        => Placement { middle: Cell { x: 2, y: 0 } }
+  :cream_pillow                        => Placement { middle: Cell { x: 8, y: 0 } }
+  :bottle or :green_pillow or :biscuit => none
 }
 
-pub fn Bedding.at_bedtime() -> Bedding {
-  var bedding = Bedding { placements: [none; 6] }
+pub fn Bedding.at_bedtime(in_tin: Size = biscuits_per_night) -> Bedding {
+  claim result.biscuits == Biscuits { in_tin } and result.biscuit() is none
+
+  var bedding = Bedding { placements: [none; 7], biscuits: Biscuits { in_tin } }
   for thing in Thing.all { bedding.placements[Int(thing)] = bedtime_placement(thing) }
   bedding
 }
@@ -68,6 +84,9 @@ pub fn Bedding.at_bedtime() -> Bedding {
 pub fn Bedding.placement(self, thing: Thing) -> Placement? { @placements[Int(thing)] }
 
 pub fn Bedding.area(self, thing: Thing) -> Area? { (try @placement(thing)).area(thing.kind) }
+
+// Where the biscuit is, if there's one on the bed.
+pub fn Bedding.biscuit(self) -> Cell? { @placement(:biscuit)?.middle }
 
 pub fn Bedding.tuck(self, blanket: Thing) -> Int { @tucks[Int(blanket)] }
 
@@ -79,12 +98,13 @@ pub fn Bedding.count_at(self, kind: Kind, cell: Cell) -> Int {
   Thing.all.count(thing => thing.kind == kind and @covers(thing, cell))
 }
 
-pub type Refusal = body_in_the_way(Sleeper) | thing_in_the_way(Thing) | dog_on_bottle
+pub type Refusal = body_in_the_way(Sleeper) | thing_in_the_way(Thing) | dog_on_bottle | tin_empty
 
 // A blanket can go anywhere. The rest need clear mattress, though a pillow can go under a head.
 pub fn Bedding.refusal(self, thing: Thing, to: Placement, bodies: Bodies) -> Refusal? {
   if thing.kind is :blanket { return none }
   if thing is :bottle and @is_dog_on_bottle(bodies) { return :dog_on_bottle }
+  if thing is :biscuit and @biscuits.in_tin == 0 { return :tin_empty }
 
   area = to.area(thing.kind)
   for cell in area.cells() {
@@ -94,7 +114,9 @@ pub fn Bedding.refusal(self, thing: Thing, to: Placement, bodies: Bodies) -> Ref
     }
 
     for other in Thing.all {
-      if other != thing and other.kind is not :blanket and @covers(other, cell) {
+      // A thing that's being moved isn't in its own way, but each biscuit is a new one.
+      is_being_moved = other == thing and thing is not :biscuit
+      if not is_being_moved and other.kind is not :blanket and @covers(other, cell) {
         return :thing_in_the_way(other)
       }
     }
@@ -107,16 +129,33 @@ fn Bedding.is_dog_on_bottle(self, bodies: Bodies) -> Bool {
   @placement(:bottle) is some(bottle) and bodies.covers(:dog, bottle.middle)
 }
 
-// Puts a thing down, and tucks it in if it's a blanket.
+// Puts a thing down, and tucks it in if it's a blanket. A biscuit comes out of the tin, and any
+// that was on the bed is lost.
 pub fn Bedding.place(edit self, thing: Thing, to: Placement, bodies: Bodies) {
   claim if fails { self == old self } else { @placement(thing) == to }
 
   // A blanket can go anywhere, and is tucked in for four rolls.
   claim if thing.kind is :blanket { succeeds and @tuck(thing) == 4 }
 
+  // The tin loses one just when a biscuit is put down.
+  claim @biscuits.in_tin
+    == old @biscuits.in_tin - (if succeeds and thing is :biscuit { 1 } else { 0 })
+
   if @refusal(thing, to, bodies) is some(reason) { fail reason }
+  if thing is :biscuit {
+    @lose_biscuit()
+    @biscuits.in_tin -= 1
+  }
+
   @placements[Int(thing)] = to
   if thing.kind is :blanket { @tucks[Int(thing)] = full_tuck }
+}
+
+// Loses the biscuit that's on the bed, if there is one.
+pub fn Bedding.lose_biscuit(edit self) {
+  if @biscuit() is none { return }
+  @placements[Int(Thing.biscuit)] = none
+  @biscuits.lost += 1
 }
 
 pub fn Bedding.refill_bottle(edit self, bodies: Bodies) {
@@ -149,7 +188,7 @@ pub fn Bedding.disturb(edit self, posture: Posture) -> List<Upset> {
     upset = match thing.kind {
       :blanket => @pull(thing, posture)
       :pillow => @kick(thing, posture)
-      :bottle => if posture.pose.sleeper is :dog { none } else { @kick(thing, posture) }
+      :bottle | :biscuit => if posture.pose.sleeper is :dog { none } else { @kick(thing, posture) }
     }
 
     if upset is some(happened) { upsets.push(happened) }
@@ -276,6 +315,6 @@ fn nearer_side(area: Area, who: Sleeper) -> Int {
 fn Bedding.kick(edit self, thing: Thing, posture: Posture) -> Upset? {
   if thing.kind is :pillow and @covers(thing, posture.head) { return none }
   if not posture.cells().any(cell => @covers(thing, cell)) { return none }
-  @placements[Int(thing)] = none
+  if thing is :biscuit { @lose_biscuit() } else { @placements[Int(thing)] = none }
   :kicked_off(thing)
 }

@@ -67,6 +67,10 @@ pub type Night {
   claim @log.size == @turn
   // The dog forgets nothing during the night.
   claim every method { @bed.memory == old @bed.memory }
+  // No biscuit appears or vanishes.
+  claim every method {
+    @bed.bedding.biscuit_total() == (old @bed.bedding).biscuit_total()
+  }
   claim every method { @follows(old self) }
 
 // As a night goes on, it gains no errand, and nobody comes back from the sofa.
@@ -286,6 +290,10 @@ pub fn Night.pass_turn(edit self) {
 
   claim @turn == old @turn + 1
 
+  // A biscuit that's still there at 07:00 is lost, and the tin is never touched.
+  claim if @is_over() { @bed.bedding.biscuit() is none }
+  claim @bed.bedding.biscuits.in_tin == old @bed.bedding.biscuits.in_tin
+
   // The log gains just this turn, as it really ended.
   claim @log.size == old @log.size + 1 and @log[..old @log.size] == old @log
   claim @log.last() is some(last) and @is_shown_by(last)
@@ -305,6 +313,7 @@ pub fn Night.pass_turn(edit self) {
   @bed.bedding.cool_bottle()
   for who in Sleeper.all { @drift(who) }
   @startle()
+  if @turn + 1 == turn_count { @bed.bedding.lose_biscuit() }
   @log.push(@snapshot())
   @turn += 1
 }

@@ -312,3 +312,28 @@ test "nights without a biscuit play as they always have" {
   expect [0, 1, 2, 3, 7, 139].map(seed => fingerprint(u32(seed)))
     == [73603201, 349088767, 40582581, 940486699, 2200051, 658664579]
 }
+
+fn Night.put_biscuit(edit self, x: Column, y: Row) {
+  @place(:biscuit, Placement { middle: Cell { x, y } })
+}
+
+test "someone who climbs onto a biscuit knocks it off" {
+  var night = with_errand(:water, 0)
+  for _ in 0..2 { night.pass_turn_with_dog_still() }
+  night.put_biscuit(8, 1)
+  night.pass_turn_with_dog_still()
+  expect night.events.has((2, :came_back(:ben)))
+  expect night.events.has((2, :upset(:ben, :kicked_off(:biscuit))))
+  expect night.bed.bedding.biscuit() is none and night.bed.bedding.biscuits.lost == 1
+}
+
+test "a biscuit that's still there at 07:00 is lost" {
+  var night = Night.new(Plan { weather: :mild })
+  while night.turn < turn_count - 2 { night.pass_turn() }
+  night.put_biscuit(0, 8)
+  night.pass_turn()
+  expect night.bed.bedding.biscuit() is not none
+  night.pass_turn()
+  expect night.bed.bedding.biscuit() is none
+  expect night.bed.bedding.biscuits == bedding.Biscuits { in_tin: 1, lost: 1 }
+}

@@ -15,6 +15,7 @@ const bed_columns = grid.columns * picture.cell_columns
 const bed_rows = grid.rows * picture.cell_rows
 const panel_column = bed_columns + 4
 const things_row = 15
+const tin_column = bed_columns - 16
 const news_row = bed_rows + 3
 const news_rows = 2
 
@@ -37,7 +38,14 @@ pub fn draw(edit frame: Frame, state: App, look: Look) {
   })
 
   draw_sleepers(edit frame, state.night)
-  for index, thing in Thing.all { draw_thing(edit frame, things_row + index, state, thing) }
+  for index, thing in Thing.all.filter(each => each is not :biscuit) {
+    draw_label(edit frame, panel_column, things_row + index, state, thing)
+    frame.put_row(panel_column + 21, things_row + index, [
+      condition(state.night.bed.bedding, thing),
+    ])
+  }
+
+  draw_tin(edit frame, state)
   for index, line in wrap_news(news(state), frame.columns) {
     frame.put_row(0, news_row + index, line)
   }
@@ -123,12 +131,17 @@ fn warnings(tonight: Night, who: Sleeper) -> List<Run> {
   found
 }
 
-fn draw_thing(edit frame: Frame, row: Int, state: App, thing: Thing) {
+fn draw_label(edit frame: Frame, column: Int, row: Int, state: App, thing: Thing) {
   is_picked = state.hand?.thing == thing
-  frame.put(panel_column, row, "{Int(thing) + 1} ", Style { bold: true })
+  frame.put(column, row, "{Int(thing) + 1} ", Style { bold: true })
   frame.append("■ ", palette.fabric(thing).style())
   frame.append(thing.title, Style { reverse: is_picked })
-  frame.put_row(panel_column + 21, row, [condition(state.night.bed.bedding, thing)])
+}
+
+// The panel has no row left for the tin, so it goes above the bed.
+fn draw_tin(edit frame: Frame, state: App) {
+  draw_label(edit frame, tin_column, 0, state, :biscuit)
+  frame.append(" tin: {state.night.bed.bedding.biscuits.in_tin}", Style {})
 }
 
 fn condition(covers: Bedding, thing: Thing) -> Run {
@@ -138,7 +151,7 @@ fn condition(covers: Bedding, thing: Thing) -> Run {
     :blanket => gauge("tucked", covers.tuck(thing), bedding.full_tuck)
     :bottle if covers.bottle_heat == 0 => Run { text: "gone cold", style: warning }
     :bottle => gauge("warm", covers.bottle_heat, bedding.full_bottle)
-    :pillow => Run { text: "on bed", style: dim }
+    :pillow | :biscuit => Run { text: "on bed", style: dim }
   }
 }
 

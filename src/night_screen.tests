@@ -481,3 +481,48 @@ test "a refill that the dog refuses takes no time" {
   before = copy player.state.night
   expect player.press("f").contains("is not giving it back") and player.state.night == before
 }
+
+fn first_night(seed: u32) -> Player {
+  Player {
+    state: App.new(Diary.new(seed)),
+    session: ui.Session.new((80, 24)),
+    look: each(Look.all),
+  }
+}
+
+// The keys that take the thing in my hand from the middle of the bed to this cell, and put it down.
+fn keys_to(x: Int, y: Int) -> Text {
+  across = if x < 5 { "h".repeat(5 - x) } else { "l".repeat(x - 5) }
+  down = if y < 4 { "k".repeat(4 - y) } else { "j".repeat(y - 4) }
+  "{across}{down}\r"
+}
+
+fn put_biscuit(edit player: Player, x: Int, y: Int) -> Text { player.press("7{keys_to(x, y)}") }
+
+fn shows_tin(screen: Str, count: Int) -> Bool {
+  screen.lines()[0].contains("  7 ■ biscuit tin: {count}  ")
+}
+
+test "a biscuit is refused like anything else, and leaves the tin only when it's put down" {
+  var player = first_night(0)
+  expect put_biscuit(edit player, 5, 8).contains("Noodle is in the way.")
+  screen = put_biscuit(edit player, 1, 0)
+  expect screen.contains("The white pillow is in the way.") and shows_tin(screen, 2)
+
+  placed = put_biscuit(edit player, 0, 8)
+  expect placed.contains("You put down a biscuit.") and shows_tin(placed, 1)
+  expect player.press("{each("3", "7")}{keys_to(0, 8)}").contains("The biscuit is in the way.")
+
+  expect shows_tin(put_biscuit(edit player, 10, 8), 0)
+  expect player.state.night.bed.bedding.biscuit() == grid.Cell { x: 10, y: 8 }
+  expect put_biscuit(edit player, 2, 2).contains("The biscuit tin is empty.")
+  expect player.state.night.turn == 0
+}
+
+test "tab reaches the biscuit after the green pillow, and then goes round" {
+  var player = first_night(0)
+  _ = player.press("6\t")
+  expect player.state.hand?.thing == :biscuit
+  _ = player.press("\t")
+  expect player.state.hand?.thing == :red_blanket
+}

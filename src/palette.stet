@@ -60,6 +60,7 @@ pub table fabric(thing: Thing) -> Rgb {
   :white_pillow => hex(0xe4e8f0)
   :cream_pillow => hex(0xe8dcb4)
   :green_pillow => hex(0xa8cc90)
+  :biscuit      => hex(0xffe066)
 }
 
 expect black.mix(white, 0) == black and black.mix(white, 100) == white

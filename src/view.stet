@@ -16,6 +16,7 @@ const beat = 900ms
 
 const night_keys = [
   ("1-6", "pick"),
+  ("7", "biscuit"),
   ("f", "refill"),
   ("space", "wait"),
   ("p", "play"),

@@ -58,6 +58,7 @@ fn upset(who: Sleeper, what: Upset) -> Text {
     :loosened(thing) => "{who.title} untucks the {thing.title}."
     :dragged(thing) if who is :dog => "{who.title} hogs the {thing.title}."
     :dragged(thing) => "{who.title} shrugs the {thing.title} aside."
+    :kicked_off(:biscuit) => "{who.title} knocks the biscuit off the bed."
     :kicked_off(thing) => "{who.title} kicks the {thing.title} off the bed."
   }
 }
@@ -65,10 +66,11 @@ fn upset(who: Sleeper, what: Upset) -> Text {
 pub fn notice(what: Notice) -> Text {
   match what {
     :placed(thing) if thing.kind is :blanket => "You tuck in the {thing.title}."
+    :placed(:biscuit) => "You put down a biscuit."
     :placed(thing) => "You put down the {thing.title}."
     :refilled => "You refill the hot water bottle."
     :refused(reason) => refusal(reason)
-    :nothing_picked => "First pick something, with 1 to 6."
+    :nothing_picked => "First pick something, with 1 to 7."
   }
 }
 
@@ -77,5 +79,6 @@ fn refusal(reason: Refusal) -> Text {
     :body_in_the_way(who) => "{who.title} is in the way."
     :thing_in_the_way(thing) => "The {thing.title} is in the way."
     :dog_on_bottle => "Noodle is lying on the bottle, and is not giving it back."
+    :tin_empty => "The biscuit tin is empty."
   }
 }
