@@ -337,3 +337,13 @@ test "a biscuit that's still there at 07:00 is lost" {
   expect night.bed.bedding.biscuit() is none
   expect night.bed.bedding.biscuits == bedding.Biscuits { in_tin: 1, lost: 1 }
 }
+
+// A night on which the dog has just rolled onto a biscuit, with one of its paws.
+pub fn with_dog_on_biscuit() -> Night {
+  var night = Night.new(Plan { weather: :mild })
+  night.put_biscuit(2, 8)
+  sprawled = Posture { pose: :sphinx, head: Cell { x: 2, y: 7 } }
+  if not night.bed.bodies.has_room(:dog, sprawled) { panic("the foot of the bed is free") }
+  night.bed.bodies.lay(:dog, sprawled)
+  night
+}

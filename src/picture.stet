@@ -46,7 +46,7 @@ fn edges(area: Area, pixel: Cell) -> List<Cell> {
 pub fn draw(night: Night, outline: Outline? = none) -> Frame {
   var picture = Picture { pixels: List.filled(width * height, palette.sheet) }
   picture.paint_glow(night)
-  for thing in Thing.all.filter(each => each.kind is not :blanket) {
+  for thing in Thing.all.filter(each => each.kind is :pillow | :bottle) {
     if night.bed.bedding.area(thing) is some(area) { picture.paint_cushion(thing, area) }
   }
 
@@ -63,6 +63,7 @@ pub fn draw(night: Night, outline: Outline? = none) -> Frame {
     if night.bed.bedding.area(thing) is some(area) { picture.paint_blanket(thing, area, 20) }
   }
 
+  if visible_biscuit(night) is some(cell) { picture.paint_biscuit(cell) }
   if outline is some(marked) { picture.paint_outline(marked) }
   var frame = picture.frame()
   for who in Sleeper.all { draw_eyes(edit frame, night, who) }
@@ -86,6 +87,21 @@ fn Picture.paint_cushion(edit self, thing: Thing, area: Area) {
       1 => @tint(pixel, color.mix(palette.black, 18))
       else => {}
     }
+  }
+}
+
+// A biscuit shows through any blanket, but not through the dog.
+fn visible_biscuit(night: Night) -> Cell? {
+  cell = try night.bed.bedding.biscuit()
+  if night.bed.bodies.covers(:dog, cell) { none } else { cell }
+}
+
+// It's shaped like a bone.
+fn Picture.paint_biscuit(edit self, cell: Cell) {
+  pixels = pixels_of(square(cell))
+  for pixel in pixels.cells() {
+    within = pixel.minus(pixels.corner)
+    if within.x is 0 | 3 or within.y is 1 | 2 { @tint(pixel, palette.fabric(:biscuit)) }
   }
 }
 

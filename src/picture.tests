@@ -39,3 +39,21 @@ test "the picture has every body, pillow and bottle that's on the bed" {
   styles = row.flat_map(run => List.filled(run.text.char_count(), run.style))
   expect styles[4 * cell.x + 1].background == color.color()
 }
+
+test "a biscuit is painted in its own color, even under both blankets" {
+  var tonight = Night.new(plan.Plan { weather: :mild })
+  placement = bedding.Placement { middle: Cell { x: 5, y: 3 } }
+  tonight.place(:biscuit, placement)
+  for blanket in Thing.all[..each(0, 1, 2)] { tonight.place(blanket, placement) }
+  styles = draw(tonight).runs()[6].flat_map(run => List.filled(run.text.char_count(), run.style))
+  expect styles[20..24].all(style => style.background == palette.fabric(:biscuit).color())
+}
+
+test "a biscuit doesn't show between the paws of a dog that's lying on it" {
+  tonight = night.with_dog_on_biscuit()
+  expect tonight.bed.bedding.biscuit() is some(cell) and tonight.bed.bodies.covers(:dog, cell)
+  color = palette.fabric(:biscuit).color()
+  for row in draw(tonight).runs() {
+    expect row.all(run => run.style.color != color and run.style.background != color)
+  }
+}

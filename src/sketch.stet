@@ -48,11 +48,13 @@ fn bedding_tile(night: Night, cell: Cell) -> Tile {
     return Tile { top: "====", bottom: "====", style: Style {} }
   }
 
-  Tile {
-    top: weave(covers.covers(:red_blanket, cell), covers.covers(:blue_blanket, cell)),
-    bottom: if night.bed.mattress.glow(cell, covers) >= warm_from { " ~~ " } else { "" },
-    style: Style { dim: true },
+  top = weave(covers.covers(:red_blanket, cell), covers.covers(:blue_blanket, cell))
+  is_warm = night.bed.mattress.glow(cell, covers) >= warm_from
+  if covers.covers(:biscuit, cell) {
+    return Tile { top, bottom: if is_warm { "o~~o" } else { "o==o" }, style: Style { bold: true } }
   }
+
+  Tile { top, bottom: if is_warm { " ~~ " } else { "" }, style: Style { dim: true } }
 }
 
 table weave(has_red_blanket: Bool, has_blue_blanket: Bool) -> Str {

@@ -29,3 +29,15 @@ test "the bedding is lettered where it lies" {
     each((1, 0, "===="), (0, 8, " __ "), (0, 1, "/ / "), (6, 1, `\ \ `), (5, 1, "    "))
   expect draw(tonight).text().lines()[2 * y].pad_end(44)[4 * x..4 * x + 4] == tile
 }
+
+test "a biscuit is lettered without hiding a blanket or the warmth" {
+  var tonight = Night.new(Plan { weather: :mild })
+  (x, y, top, bottom) = each((0, 8, "    ", "o==o"), (0, 6, "/ / ", "o==o"), (6, 1, `\ \ `, "o~~o"))
+  tonight.place(:biscuit, bedding.Placement { middle: Cell { x, y } })
+  rows = draw(tonight).text().lines().map(line => line.pad_end(44))
+  expect rows[2 * y][4 * x..4 * x + 4] == top and rows[2 * y + 1][4 * x..4 * x + 4] == bottom
+}
+
+test "a biscuit isn't lettered while the dog is lying on it" {
+  expect not draw(night.with_dog_on_biscuit()).text().contains(each("o==o", "o~~o"))
+}
