@@ -27,6 +27,7 @@ pub type Senses {
   posture: Posture?,
   pub readonly stiffness: Int,  // how much they'd like a change from that posture
   best_spot: Cell,              // the most appealing cell that nobody else is on
+  biscuit: Cell?,
 }
   claim @spots.size == grid.cell_count
 
@@ -62,7 +63,8 @@ pub fn Senses.new(who: Sleeper, stiffness: Int, around: Surroundings) -> Senses 
   free = grid.bed_cells.filter(cell => spots[cell.index()].neighbor is none)
   best_spot =
     free.max_by(cell => spots[cell.index()].appeal()) else panic("two bodies can't fill it")
-  Senses { who, spots, posture: around.bodies.posture(who), stiffness, best_spot }
+  biscuit = around.bedding.biscuit()
+  Senses { who, spots, posture: around.bodies.posture(who), stiffness, best_spot, biscuit }
 }
 
 fn Senses.at(self, cell: Cell) -> Spot { @spots[cell.index()] }
@@ -113,8 +115,18 @@ fn Senses.contact(self, beside: Cell) -> Int {
   }
 }
 
-// Higher is better. The number only means something beside the same sleeper's other postures.
-pub fn Senses.comfort(self, posture: Posture) -> Int {
+// Higher is better, and ease only decides between postures that are equally tempting. It only means
+// something beside the same sleeper's other postures.
+pub fn Senses.comfort(self, posture: Posture) -> (Int, Int) {
+  (@temptation(posture), @ease(posture))
+}
+
+// The dog wants its head near a biscuit, and people take no notice of one.
+fn Senses.temptation(self, posture: Posture) -> Int {
+  if @who is :dog and @biscuit is some(cell) { -posture.head.distance_squared(cell) } else { 0 }
+}
+
+fn Senses.ease(self, posture: Posture) -> Int {
   liking = if @who is :dog { @prospect(posture).liking() } else { @human_comfort(posture) }
   liking - (if @is_holding(posture) { @stiffness } else { 0 })
 }

@@ -138,8 +138,8 @@ test "stiffness counts against the pose that's held, wherever it's shuffled to" 
   )
 
   around = bedtime(:mild)
-  expect Senses.new(:ada, 9, around).comfort(posture)
-    == Senses.new(:ada, 0, around).comfort(posture) - loss
+  expect Senses.new(:ada, 9, around).ease(posture)
+    == Senses.new(:ada, 0, around).ease(posture) - loss
 }
 
 fn around_head(posture: Posture) -> Set<Cell> {
@@ -163,7 +163,7 @@ test "stiffness counts against just the ways of lying that cover the same cells 
   (stiff, fresh) = (Senses.new(who, 9, around), Senses.new(who, 0, around))
   for move in around.bodies.moves(who) {
     is_held = around_head(move) == around_head(held)
-    expect fresh.comfort(move) - stiff.comfort(move) == if is_held { 9 } else { 0 }
+    expect fresh.ease(move) - stiff.ease(move) == if is_held { 9 } else { 0 }
   }
 }
 
@@ -189,4 +189,32 @@ test "a warm dog counts the free cells that it blocks, and the places where it l
   along = Posture { pose: :excluder, facing: :clockwise, head: Cell { x: 4, y: 2 } }
   prospect = Senses.new(:dog, 0, around).prospect(along)
   expect prospect.shape == 2 * (16 - 2) - 16 and prospect.company == 3 + 2
+}
+
+test "the dog gets its head as near to a biscuit as it can, and then chooses as it would have" {
+  var plain = bedtime(:frosty)
+  plain.bedding.place(:green_pillow, at(2, 8), plain.bodies)
+  (without, moves) = (Senses.new(:dog, 9, plain), plain.bodies.moves(:dog))
+  for cell in grid.bed_cells {
+    var around = copy plain
+    around.bedding.place(:biscuit, at(cell.x, cell.y), around.bodies) catch _ { continue }
+    distances = moves.map(move => (move.head.x - cell.x).pow(2) + (move.head.y - cell.y).pow(2))
+    var nearest = List<Posture>()
+    for index, move in moves {
+      if distances[index] == distances.min() { nearest.push(move) }
+    }
+
+    best = around.best(:dog, stiffness: 9)
+    expect nearest.has(best)
+    expect nearest.all(move => without.comfort(move) <= without.comfort(best))
+  }
+}
+
+test "people take no notice of a biscuit" {
+  (who, x) = each((Sleeper.ada, 4), (Sleeper.ben, 6))
+  var around = bedtime(:mild)
+  without = Senses.new(who, 0, around)
+  around.bedding.place(:biscuit, at(x, 1), around.bodies)
+  senses = Senses.new(who, 0, around)
+  expect around.bodies.moves(who).all(move => senses.comfort(move) == without.comfort(move))
 }

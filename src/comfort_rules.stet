@@ -28,17 +28,19 @@ spec fn Surroundings.pressure(self, who: Sleeper, from: Cell) -> Int {
 
 // Whether these senses tell the truth about every cell of the bed.
 pub spec fn Senses.describes(self, around: Surroundings) -> Bool {
-  @posture == around.bodies.posture(@who) and every cell: Cell {
-    if cell.is_on_bed() {
-      spot = @at(cell)
-      occupant = around.bodies.occupant(cell)
-      spot.warmth == around.warmth(cell)
-        and spot.fondness == around.memory.fondness(cell)
-        and spot.has_pillow == (around.bedding.count_at(:pillow, cell) > 0)
-        and spot.has_bottle == around.bedding.covers(:bottle, cell)
-        and spot.neighbor == if occupant == @who { none } else { occupant }
+  @posture == around.bodies.posture(@who)
+    and @biscuit == around.bedding.biscuit()
+    and every cell: Cell {
+      if cell.is_on_bed() {
+        spot = @at(cell)
+        occupant = around.bodies.occupant(cell)
+        spot.warmth == around.warmth(cell)
+          and spot.fondness == around.memory.fondness(cell)
+          and spot.has_pillow == (around.bedding.count_at(:pillow, cell) > 0)
+          and spot.has_bottle == around.bedding.covers(:bottle, cell)
+          and spot.neighbor == if occupant == @who { none } else { occupant }
+      }
     }
-  }
 }
 
 // A sleeper feels cold or cramped just when they are.
@@ -118,10 +120,31 @@ pub proof fn what_people_prefer(senses: Senses, better: Posture, worse: Posture)
   }
 }
 
-// So does the dog, though it cares about other things.
+// Whether `a` has its head nearer to `cell` than `b` does, in a straight line.
+pub spec fn is_nearer(a: Posture, b: Posture, cell: Cell) -> Bool {
+  (ax, ay, bx, by) = (a.head.x - cell.x, a.head.y - cell.y, b.head.x - cell.x, b.head.y - cell.y)
+  ax * ax + ay * ay < bx * bx + by * by
+}
+
+// The nearer the dog's head is to a biscuit, the better, whatever else is true. Between equally
+// near postures, and for people, and with no biscuit, only ease counts.
+pub proof fn what_a_biscuit_changes(senses: Senses, a: Posture, b: Posture) {
+  require senses.comfort(a) returns _, senses.comfort(b) returns _
+
+  claim (senses.comfort(a) > senses.comfort(b))
+    == if senses.who is :dog and senses.biscuit is some(cell) {
+      is_nearer(a, b, cell) or (not is_nearer(b, a, cell) and senses.ease(a) > senses.ease(b))
+    } else {
+      senses.ease(a) > senses.ease(b)
+    }
+}
+
+// The dog too prefers a posture that's better in one way, and no worse in the others, though it
+// cares about other things.
 pub proof fn what_the_dog_prefers(senses: Senses, better: Posture, worse: Posture) {
   require senses.comfort(better) returns _, senses.comfort(worse) returns _
   require senses.who is :dog, senses.is_holding(better) == senses.is_holding(worse)
+  require if senses.biscuit is some(cell) { not is_nearer(worse, better, cell) }
 
   spec a = senses.prospect(better)
   spec b = senses.prospect(worse)

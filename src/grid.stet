@@ -47,6 +47,12 @@ pub fn Cell.minus(self, other: Cell) -> Cell { Cell { x: @x - other.x, y: @y - o
 // How many steps it takes to get to `other`, where a step may be diagonal.
 pub fn Cell.steps_to(self, other: Cell) -> Int { max((@x - other.x).abs(), (@y - other.y).abs()) }
 
+// The square of the distance to `other` in a straight line.
+pub fn Cell.distance_squared(self, other: Cell) -> Int {
+  offset = @minus(other)
+  offset.x * offset.x + offset.y * offset.y
+}
+
 // A rectangle of cells. `corner` is its top left.
 pub data Area { corner: Cell, width: Int, height: Int }
 

@@ -526,7 +526,8 @@ fn Night.drift(edit self, who: Sleeper) {
   @sleeps[Int(who)].drift(target)
 }
 
-// A noise reaches everyone, and the dog can tell in its sleep when a place has come free.
+// A noise reaches everyone, and the dog can tell in its sleep when a place has come free or
+// there's a biscuit on the bed.
 fn Night.startle(edit self) {
   // It wakes nobody fully.
   claim every who: Sleeper {
@@ -539,7 +540,6 @@ fn Night.startle(edit self) {
     for edit sleeper in @sleeps { sleeper.startle() }
   }
 
-  if @absences.any(absence => absence is some(:errand(_, _))) {
-    @sleeps[Int(Sleeper.dog)].startle()
-  }
+  is_place_free = @absences.any(absence => absence is some(:errand(_, _)))
+  if is_place_free or @bed.bedding.biscuit() is not none { @sleeps[Int(Sleeper.dog)].startle() }
 }

@@ -327,13 +327,14 @@ test "someone who climbs onto a biscuit knocks it off" {
   expect night.bed.bedding.biscuit() is none and night.bed.bedding.biscuits.lost == 1
 }
 
-test "a biscuit that's still there at 07:00 is lost" {
+test "a biscuit that's still there at 07:00 is lost, having stirred the dog to the last" {
   var night = Night.new(Plan { weather: :mild })
   while night.turn < turn_count - 2 { night.pass_turn() }
   night.put_biscuit(0, 8)
   night.pass_turn()
   expect night.bed.bedding.biscuit() is not none
   night.pass_turn()
+  expect night.stage(:dog) is :light
   expect night.bed.bedding.biscuit() is none
   expect night.bed.bedding.biscuits == bedding.Biscuits { in_tin: 1, lost: 1 }
 }

@@ -526,3 +526,47 @@ test "tab reaches the biscuit after the green pillow, and then goes round" {
   _ = player.press("\t")
   expect player.state.hand?.thing == :red_blanket
 }
+
+fn dogs_head(player: Player) -> (Int, Int) {
+  dog = player.state.night.posture(:dog) else panic("it's in bed")
+  (dog.head.x, dog.head.y)
+}
+
+fn dogs_sleep(screen: Str) -> Stage? {
+  Stage.all.filter(stage => panel_of(screen, :dog)[0].contains(stage.title)).get(0)
+}
+
+// Ben is cramped, so I put a biscuit at the foot of the bed.
+fn luring_the_dog_from_ben() -> Player {
+  var player = first_night(7)
+  expect panel_of(wait_until(edit player, "01:20"), :ben)[2].contains("cramped")
+  _ = player.press("7jjjj\r")
+  player
+}
+
+test "a biscuit stirs the dog, which then goes for it" {
+  var player = luring_the_dog_from_ben()
+  screen = player.press("")
+  expect screen.lines()[0].contains("01:30") and shows_tin(screen, 1)
+  expect dogs_sleep(screen) == :light and dogs_head(player) == (7, 5)
+  _ = wait_until(edit player, "01:40")
+  expect dogs_head(player) == (6, 6)
+  expect news_of(wait_until(edit player, "01:50")).contains("Noodle tries the dead cockroach.")
+  expect dogs_head(player) == (5, 7)
+}
+
+// What the morning's chart says of each sleeper's rest.
+fn rests(screen: Str) -> List<Int> {
+  [3, 5, 7].filter_map(row => screen.lines()[row].trim().cut_last(' ').1?.to_int())
+}
+
+test "a biscuit that's knocked off straight away changes nothing" {
+  var player = first_night(0), without = playing(Diary.new(0).next_night(), :lettered)
+  _ = put_biscuit(edit player, 6, 1)
+  screen = wait_until(edit player, "23:10")
+  expect news_of(screen).contains("Ben knocks the biscuit off the bed.")
+  expect panel_of(screen, :ben)[1] == "the starfish" and dogs_sleep(screen) == :deep
+  expect rests(wait_until(edit player, "07:00")) == [73, 37, 78]
+  _ = wait_until(edit without, "07:00")
+  expect player.state.night.log == without.state.night.log
+}
