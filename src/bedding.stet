@@ -48,7 +48,7 @@ type BottleHeat = Int where 0 <= it <= full_bottle
 pub const biscuits_per_night = 2
 
 // What has become of the night's biscuits, apart from one that's on the bed.
-pub data Biscuits { in_tin: Size, lost: Size = 0 }
+pub data Biscuits { in_tin: Size, eaten: Size = 0, lost: Size = 0 }
 
 // A thing with no placement is on the floor, except that a biscuit is never left there.
 pub type Bedding {
@@ -61,7 +61,7 @@ pub type Bedding {
   claim every method { @biscuit_total() == (old self).biscuit_total() }
 
 pub spec fn Bedding.biscuit_total(self) -> Int {
-  @biscuits.in_tin + (if @biscuit() is none { 0 } else { 1 }) + @biscuits.lost
+  @biscuits.in_tin + (if @biscuit() is none { 0 } else { 1 }) + @biscuits.eaten + @biscuits.lost
 }
 
 // Each person has a pillow and a loose blanket, and the rest is on the floor.
@@ -156,6 +156,13 @@ pub fn Bedding.lose_biscuit(edit self) {
   if @biscuit() is none { return }
   @placements[Int(Thing.biscuit)] = none
   @biscuits.lost += 1
+}
+
+pub fn Bedding.eat_biscuit(edit self) {
+  proved require @biscuit() is not none
+
+  @placements[Int(Thing.biscuit)] = none
+  @biscuits.eaten += 1
 }
 
 pub fn Bedding.refill_bottle(edit self, bodies: Bodies) {

@@ -2,6 +2,7 @@
 import ./bedding { Bedding, Placement, Thing, Upset }
 import ./bodies { Bodies }
 import ./comfort { Feeling, Senses, Surroundings }
+import ./grid { Cell }
 import ./memory { Memory }
 import ./plan { Chore, Noise, Plan }
 import ./poses { Pose, Posture, Sleeper }
@@ -29,6 +30,7 @@ pub type Event =
   | left(Sleeper, Absence)
   | came_back(Sleeper)
   | noise(Noise)
+  | ate_biscuit
 
 // How things stood at the end of a turn.
 pub data Snapshot { bodies: Bodies, stages: [Stage; 3], is_dog_cold: Bool = false }
@@ -105,6 +107,8 @@ pub fn Night.posture(self, who: Sleeper) -> Posture? { @bed.bodies.posture(who) 
 pub fn Night.stage(self, who: Sleeper) -> Stage { @sleeps[Int(who)].stage() }
 
 pub fn Night.absence(self, who: Sleeper) -> Absence? { @absences[Int(who)] }
+
+pub fn Night.biscuits_eaten(self) -> Size { @bed.bedding.biscuits.eaten }
 
 // All that someone will soon have to get up for. Someone on the sofa has no more errands.
 pub fn Night.coming_chores(self, who: Sleeper) -> List<Chore> {
@@ -290,6 +294,20 @@ pub fn Night.pass_turn(edit self) {
 
   claim @turn == old @turn + 1
 
+  // The dog eats a biscuit only if it ends its move beside one, and didn't begin the turn deep
+  // asleep. Then it never leaves one on the bed.
+  claim if @biscuits_eaten() != (old self).biscuits_eaten() {
+    @biscuits_eaten() == (old self).biscuits_eaten() + 1
+      and (old self).stage(:dog) is not :deep
+      and (old @bed.bedding).biscuit() is some(cell)
+      and @is_dogs_head_beside(cell)
+  }
+
+  claim if @bed.bedding.biscuit() is some(cell) {
+    (old @bed.bedding).biscuit() == cell
+      and ((old self).stage(:dog) is :deep or not @is_dogs_head_beside(cell))
+  }
+
   // A biscuit that's still there at 07:00 is lost, and the tin is never touched.
   claim if @is_over() { @bed.bedding.biscuit() is none }
   claim @bed.bedding.biscuits.in_tin == old @bed.bedding.biscuits.in_tin
@@ -305,6 +323,7 @@ pub fn Night.pass_turn(edit self) {
   @act(:ada)
   @act(:ben)
   @act(:dog)
+  @eat_biscuit()
   prove every errand in old @plan.errands {
     @plan.errands.has(errand) or @absence(errand.who) == :errand(errand.chore, errand.chore.turns)
   }
@@ -503,6 +522,20 @@ fn Night.stir(edit self, who: Sleeper, from: Posture) {
 
 fn Night.upset_bedding(edit self, who: Sleeper, to: Posture) {
   for upset in @bed.bedding.disturb(to) { @events.push((@turn, :upset(who, upset))) }
+}
+
+// Whether the dog's head is on this cell, or on one of the eight around it.
+spec fn Night.is_dogs_head_beside(self, cell: Cell) -> Bool {
+  @posture(:dog) is some(dog) and -1 <= dog.head.x - cell.x <= 1 and -1 <= dog.head.y - cell.y <= 1
+}
+
+// The dog eats a biscuit that it can reach. Nothing has changed its sleep since the turn began.
+fn Night.eat_biscuit(edit self) {
+  cell = @bed.bedding.biscuit() else return
+  dog = @posture(:dog) else panic("the dog is always in bed")
+  if @stage(:dog) is :deep or dog.head.steps_to(cell) > 1 { return }
+  @bed.bedding.eat_biscuit()
+  @events.push((@turn, :ate_biscuit))
 }
 
 fn Night.drift(edit self, who: Sleeper) {

@@ -1,6 +1,5 @@
 import random
 import ./diary
-import ./grid { Cell }
 
 type Action = wait | place(Thing, x: Column, y: Row, is_turned: Bool) | refill
 type Column = Int where 0 <= it < grid.columns
@@ -347,4 +346,20 @@ pub fn with_dog_on_biscuit() -> Night {
   if not night.bed.bodies.has_room(:dog, sprawled) { panic("the foot of the bed is free") }
   night.bed.bodies.lay(:dog, sprawled)
   night
+}
+
+test "a dog that lies still eats a biscuit beside its head, unless it began the turn deep asleep" {
+  (depth, is_eaten) = each((74, true), (75, false))
+  (x, y, is_beside) = each((3, 6, true), (3, 8, true), (2, 7, false), (4, 5, false))
+  var night = Night.new(Plan { weather: :mild })
+  for blanket in [Thing.red_blanket, :blue_blanket] {
+    night.place(blanket, Placement { middle: Cell { x: 5, y: 7 } })
+  }
+
+  night.sleeps[Int(Sleeper.dog)].drift(depth)
+  night.put_biscuit(x, y)
+  night.pass_turn()
+  expect night.posture(:dog) == bodies.bedtime_posture(:dog)
+  expect night.events.has((0, :ate_biscuit)) == (is_eaten and is_beside)
+  expect night.biscuits_eaten() == if is_eaten and is_beside { 1 } else { 0 }
 }

@@ -171,7 +171,7 @@ fn wrap_news(take sentences: List<Run>, columns: Size) -> List<List<Run>> {
 
 // What matters least goes last, as there may not be room for it.
 table place_in_news(event: Event) -> Int {
-  :noise(_) or :left(_, _) or :came_back(_)            => 0
+  :noise(_) or :left(_, _) or :came_back(_) or :ate_biscuit => 0
   :upset(_, :kicked_off(_)) or :upset(_, :loosened(_)) => 1
   :upset(_, :dragged(_))                               => 2
   :rolled(_, _, _)                                     => 3

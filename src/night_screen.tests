@@ -3,6 +3,7 @@ import extra/term_ui as ui
 import ./diary { Diary }
 import ./plan { Errand, Plan }
 import ./view { Player }
+import ./bodies
 
 const sofa = "is eyeing the sofa"
 const toast = "is dreaming of toast"
@@ -569,4 +570,17 @@ test "a biscuit that's knocked off straight away changes nothing" {
   expect rests(wait_until(edit player, "07:00")) == [73, 37, 78]
   _ = wait_until(edit without, "07:00")
   expect player.state.night.log == without.state.night.log
+}
+
+test "a deep sleeper has to be stirred before it eats, even a biscuit beside its head" {
+  var player = first_night(0)
+  expect dogs_sleep(player.press("")) == :deep
+  expect put_biscuit(edit player, 3, 8).lines()[0].contains("23:00")
+  stirred = wait_until(edit player, "23:10")
+  expect dogs_sleep(stirred) == :light and not news_of(stirred).contains("Noodle")
+  expect player.state.night.posture(:dog) == bodies.bedtime_posture(:dog)
+
+  told = news_of(wait_until(edit player, "23:20"))
+  expect told.contains("Noodle tries the full gallop.") and dogs_head(player) == (3, 8)
+  expect told.contains("Noodle eats the biscuit.")
 }

@@ -44,6 +44,7 @@ pub fn event(happened: Event) -> Text {
     :left(who, :sofa) => "{who.title} gives up, and goes to the sofa."
     :came_back(who) => "{who.title} climbs back in."
     :noise(noise) => noise.title
+    :ate_biscuit => "Noodle eats the biscuit."
   }
 }
 
