@@ -110,6 +110,9 @@ pub fn Night.absence(self, who: Sleeper) -> Absence? { @absences[Int(who)] }
 
 pub fn Night.biscuits_eaten(self) -> Size { @bed.bedding.biscuits.eaten }
 
+// How many more turns the dog will spend sleeping off a biscuit, if there's no noise.
+pub fn Night.turns_full(self) -> Size { @sleeps[Int(Sleeper.dog)].turns_full }
+
 // All that someone will soon have to get up for. Someone on the sofa has no more errands.
 pub fn Night.coming_chores(self, who: Sleeper) -> List<Chore> {
   claim every chore: Chore {
@@ -308,6 +311,21 @@ pub fn Night.pass_turn(edit self) {
       and ((old self).stage(:dog) is :deep or not @is_dogs_head_beside(cell))
   }
 
+  // Eating starts an hour of sleeping it off, which only a noise cuts short.
+  claim @turns_full()
+    == if @has_noise_in(old @turn) {
+      0
+    } else if @biscuits_eaten() > (old self).biscuits_eaten() {
+      6
+    } else {
+      max((old self).turns_full() - 1, 0)
+    }
+
+  // A noise leaves the dog no more than dozing. So does a biscuit on the bed, unless it's full.
+  claim if @has_noise_in(old @turn) or (@bed.bedding.biscuit() is not none and @turns_full() == 0) {
+    @stage(:dog) is :light | :awake
+  }
+
   // A biscuit that's still there at 07:00 is lost, and the tin is never touched.
   claim if @is_over() { @bed.bedding.biscuit() is none }
   claim @bed.bedding.biscuits.in_tin == old @bed.bedding.biscuits.in_tin
@@ -336,6 +354,8 @@ pub fn Night.pass_turn(edit self) {
   @log.push(@snapshot())
   @turn += 1
 }
+
+spec fn Night.has_noise_in(self, turn: Int) -> Bool { @plan.noise is some((at, _)) and at == turn }
 
 spec fn Night.is_shown_by(self, entry: Snapshot) -> Bool {
   entry.bodies == @bed.bodies
@@ -535,6 +555,7 @@ fn Night.eat_biscuit(edit self) {
   dog = @posture(:dog) else panic("the dog is always in bed")
   if @stage(:dog) is :deep or dog.head.steps_to(cell) > 1 { return }
   @bed.bedding.eat_biscuit()
+  @sleeps[Int(Sleeper.dog)].eat_biscuit()
   @events.push((@turn, :ate_biscuit))
 }
 
@@ -574,5 +595,5 @@ fn Night.startle(edit self) {
   }
 
   is_place_free = @absences.any(absence => absence is some(:errand(_, _)))
-  if is_place_free or @bed.bedding.biscuit() is not none { @sleeps[Int(Sleeper.dog)].startle() }
+  if is_place_free or @bed.bedding.biscuit() is not none { @sleeps[Int(Sleeper.dog)].tempt() }
 }

@@ -363,3 +363,38 @@ test "a dog that lies still eats a biscuit beside its head, unless it began the 
   expect night.events.has((0, :ate_biscuit)) == (is_eaten and is_beside)
   expect night.biscuits_eaten() == if is_eaten and is_beside { 1 } else { 0 }
 }
+
+// The dog is about to eat a biscuit, in the turn that begins at `turn`.
+pub fn with_dog_about_to_eat(take night: Night, turn: Turn) -> Night {
+  while night.turn < turn { night.pass_turn_with_dog_still() }
+  night.sleeps[Int(Sleeper.dog)].startle()
+  night.put_biscuit(3, 8)
+  night
+}
+
+test "a noise ends the sleeping off at once, even in the turn that the dog eats" {
+  noise_turn = each(0, 1, 5)
+  var night =
+    with_dog_about_to_eat(Night.new(Plan { weather: :mild, noise: (noise_turn, :fox) }), 0)
+  while night.turn <= noise_turn { night.pass_turn() }
+  expect night.biscuits_eaten() == 1 and night.turns_full() == 0 and night.stage(:dog) is :light
+}
+
+test "another biscuit doesn't stir a full dog even in the night's last turn" {
+  var night = with_dog_about_to_eat(Night.new(Plan { weather: :frosty }), 45)
+  night.pass_turn()
+  night.put_biscuit(10, 8)
+  while not night.is_over() { night.pass_turn() }
+  expect night.log[45..].all(then => then.stage(:dog) == :deep)
+}
+
+test "sleeping it off in a warm spot teaches the dog that spot" {
+  var night = with_dog_about_to_eat(Night.new(Plan { weather: :mild }), 0)
+  for blanket in [Thing.red_blanket, :blue_blanket] {
+    night.place(blanket, Placement { middle: Cell { x: 4, y: 7 } })
+  }
+
+  for _ in 0..6 { night.pass_turn() }
+  expect night.biscuits_eaten() == 1
+  expect night.naps() == List.filled(6, night.posture(:dog) else panic("it's in bed"))
+}

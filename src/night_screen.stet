@@ -91,8 +91,20 @@ fn draw_sleepers(edit frame: Frame, tonight: Night) {
     draw_name_row(edit frame, row, tonight, who)
     details = pose_and_complaints(tonight, who) + warnings(tonight, who)
     for index, detail in details { frame.put_row(panel_column + 2, row + 1 + index, [detail]) }
+    if who is :dog {
+      draw_sleeping_it_off(edit frame, row + 1 + details.size, tonight)
+    }
+
     row += 1 + max(details.size, detail_rows)
   }
+}
+
+// This takes the spare row, or goes at the foot of the bed if a second errand's warning has that.
+fn draw_sleeping_it_off(edit frame: Frame, row: Int, tonight: Night) {
+  if tonight.turns_full() == 0 { return }
+  until = min(tonight.turn + tonight.turns_full(), night.turn_count)
+  (x, y) = if row < things_row { (panel_column + 2, row) } else { (2, 2 + bed_rows) }
+  frame.put(x, y, "sleeping it off until {words.clock(until)}", palette.fabric(:biscuit).style())
 }
 
 fn draw_name_row(edit frame: Frame, row: Int, tonight: Night, who: Sleeper) {
@@ -192,7 +204,7 @@ fn news(state: App) -> List<Run> {
 
   latest = state.night.events.filter(((turn, _)) => turn + 1 == state.night.turn)
   runs + latest.sorted_by(((_, event)) => place_in_news(event)).map(((_, event)) => Run {
-    text: "{words.event(event)} ",
+    text: "{words.event(event, is_dog_full: state.night.turns_full() > 0)} ",
     style: if event is :rolled(_, _, _) { dim } else { warning },
   })
 }

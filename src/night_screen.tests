@@ -584,3 +584,85 @@ test "a deep sleeper has to be stirred before it eats, even a biscuit beside its
   expect told.contains("Noodle tries the full gallop.") and dogs_head(player) == (3, 8)
   expect told.contains("Noodle eats the biscuit.")
 }
+
+test "the dog sleeps a biscuit off for an hour, though someone is up" {
+  var player = luring_the_dog_from_ben()
+  expect not wait_until(edit player, "01:40").contains("sleeping it off")
+  expect news_of(wait_until(edit player, "01:50")).contains("Noodle eats the biscuit.")
+  expect player.state.night.absence(:ada) is some(:errand(_, _))
+  lying = player.state.night.posture(:dog)
+  for time in ["01:50", "02:00", "02:10", "02:20", "02:30", "02:40"] {
+    screen = wait_until(edit player, time)
+    expect dogs_sleep(screen) == :deep
+      and panel_of(screen, :dog)[3] == "sleeping it off until 02:50"
+  }
+
+  for (time, stage) in [("02:50", Stage.deep), ("03:00", :sound)] {
+    screen = wait_until(edit player, time)
+    expect dogs_sleep(screen) == stage and not screen.contains("sleeping it off")
+    expect player.state.night.posture(:dog) == lying
+  }
+
+  _ = wait_until(edit player, "03:10")
+  expect player.state.night.posture(:dog) != lying
+}
+
+test "a second biscuit waits until the first is slept off" {
+  var player = first_night(0)
+  _ = put_biscuit(edit player, 3, 8)
+  _ = wait_until(edit player, "23:30")
+  lying = player.state.night.posture(:dog)
+  _ = put_biscuit(edit player, 10, 8)
+  for time in ["23:40", "23:50", "00:00", "00:10"] {
+    expect dogs_sleep(wait_until(edit player, time)) == :deep
+  }
+
+  expect dogs_sleep(wait_until(edit player, "00:20")) == :light
+  expect player.state.night.posture(:dog) == lying
+  for index, time in ["00:30", "00:40", "00:50", "01:00", "01:10", "01:20"] {
+    has_eaten = news_of(wait_until(edit player, time)).contains("Noodle eats the biscuit.")
+    expect dogs_head(player) == (4 + index, 8) and has_eaten == (time == "01:20")
+  }
+
+  before = copy player.state.night
+  ada = before.posture(:ada) else panic("she's in bed")
+  expect put_biscuit(edit player, ada.head.x, ada.head.y).contains("The biscuit tin is empty.")
+  expect player.state.night == before
+}
+
+test "a full dog doesn't open one eye when someone gets up" {
+  var player = first_night(0)
+  for x in [0, 10] { _ = put_biscuit(edit player, x, 8) }
+  expect news_of(wait_until(edit player, "00:00")).contains("Noodle eats the biscuit.")
+  expect dogs_head(player) == (9, 8)
+  expect news_of(wait_until(edit player, "00:30")) == "Ada gets up."
+  expect rests(wait_until(edit player, "07:00")) == [73, 67, 80]
+}
+
+test "the dog opens one eye just when an errand stirs it" {
+  (eats_in, is_stirred) = each((2, true), (3, false), (8, false))
+  errands: List<Errand> = [Errand { who: :ada, chore: :water, due: 8 }]
+  tonight = night.with_dog_about_to_eat(Night.new(Plan { weather: :frosty, errands }), eats_in)
+  var player = playing(tonight, :lettered)
+  screen = wait_until(edit player, "00:30")
+  expect player.state.night.biscuits_eaten() == 1 and screen.contains("Ada gets up.")
+  expect news_of(screen).contains("opens one eye") == is_stirred
+  expect dogs_sleep(screen) == if is_stirred { :light } else { :deep }
+}
+
+test "sleeping it off is never said to go on past 07:00" {
+  (eats_in, until) = each((40, "06:50"), (41, "07:00"), (42, "07:00"), (46, "07:00"))
+  tonight = night.with_dog_about_to_eat(Night.new(Plan { weather: :mild }), eats_in)
+  var player = playing(tonight, :lettered)
+  expect player.press(" ").contains("sleeping it off until {until}")
+}
+
+test "sleeping it off hides nothing, even with every warning showing at once" {
+  seed: u32 = each(1, 2)
+  errands = Plan.draw(seed, 1).errands.map(errand => Errand { ..errand, due: half_hour })
+  eyeing = night.with_both_eyeing_the_sofa(Plan { weather: :frosty, errands })
+  var player = playing(night.with_dog_about_to_eat(eyeing, 0), each(Look.all))
+  screen = player.press(" ")
+  expect screen.count(sofa) == 2 and screen.contains("sleeping it off until 00:10")
+  expect_panel(screen, player.state.night, Tally { waiting: errands, turns_lost: [10, 10, 0] })
+}

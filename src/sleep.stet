@@ -29,12 +29,19 @@ const dozing = 35
 const max_sinking = 18
 const max_surfacing = 22
 const max_stiffness = 24
+const deepest = 100
+
+// It takes an hour to sleep off a biscuit.
+const biscuit_turns = 6
 
 pub type Sleep {
   pub readonly depth: Depth = 0,
   pub readonly stiffness: Size = 0,    // how much they'd like a change of pose
   pub readonly turns_awake: Size = 0,  // over the whole night
+  pub readonly turns_full: Size = 0,   // until a biscuit is slept off
 }
+  // Whoever is sleeping off a biscuit is as deep asleep as anyone can be.
+  claim @turns_full == 0 or @depth == 100
 
 // The dog is asleep before the light is out.
 pub fn Sleep.new(who: Sleeper) -> Sleep {
@@ -77,14 +84,26 @@ pub proof fn relief_deepens_sleep(who: Sleeper, better: Feeling, worse: Feeling)
 
 // Lets one turn pass, in which sleep moves part of the way to `target`.
 pub fn Sleep.drift(edit self, target: Int) {
-  @depth = target.clamp(@depth - max_surfacing, @depth + max_sinking).clamp(0, 100)
+  if @turns_full > 0 { @turns_full -= 1 }
+  if @turns_full == 0 {
+    @depth = target.clamp(@depth - max_surfacing, @depth + max_sinking).clamp(0, deepest)
+  }
+
   @stiffness = min(@stiffness + 3, max_stiffness)
   if @stage() is :awake { @turns_awake += 1 }
 }
 
-pub fn Sleep.get_up(edit self) { (@depth, @stiffness) = (0, 0) }
+pub fn Sleep.get_up(edit self) { (@depth, @stiffness, @turns_full) = (0, 0, 0) }
 
 pub fn Sleep.roll_over(edit self) { @stiffness = 0 }
 
-// A noise, or a warm place coming free, brings sleep up to a light doze at once.
-pub fn Sleep.startle(edit self) { @depth = min(@depth, dozing) }
+// The hour begins when the present turn ends.
+pub fn Sleep.eat_biscuit(edit self) { (@depth, @turns_full) = (deepest, 1 + biscuit_turns) }
+
+// A noise brings sleep up to a light doze at once.
+pub fn Sleep.startle(edit self) { (@depth, @turns_full) = (min(@depth, dozing), 0) }
+
+// So does a biscuit or a warm place coming free, except for someone who is sleeping one off.
+pub fn Sleep.tempt(edit self) {
+  if @turns_full == 0 { @startle() }
+}

@@ -39,3 +39,15 @@ test stage_at {
   74 => :sound
   75 => :deep
 }
+
+test "a biscuit is slept off at full depth for six turns, and then sleep lightens as usual" {
+  var sleep = Sleep.new(:dog), depths = List<Int>()
+  sleep.eat_biscuit()
+  for _ in 0..8 {
+    sleep.drift(0)
+    if sleep.turns_full > 0 { sleep.tempt() }
+    depths.push(sleep.depth)
+  }
+
+  expect depths == [100, 100, 100, 100, 100, 100, 78, 56]
+}

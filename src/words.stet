@@ -33,12 +33,13 @@ test complaints {
   :dog, Feeling { warmth: 59, crowding: 0, has_pillow: false } => ["cold"]
 }
 
-pub fn event(happened: Event) -> Text {
+pub fn event(happened: Event, is_dog_full: Bool = false) -> Text {
   match happened {
     :rolled(who, from, to) if from == to => "{who.title} shuffles over."
     :rolled(who, _, to) if who is :dog => "{who.title} tries {to.title}."
     :rolled(who, _, to) => "{who.title} rolls into {to.title}."
     :upset(who, what) => upset(who, what)
+    :left(who, :errand(_, _)) if is_dog_full => "{who.title} gets up."
     :left(who, :errand(_, _)) => "{who.title} gets up. Noodle opens one eye."
     :left(who, :shut_out) => "{who.title} can't get back in!"
     :left(who, :sofa) => "{who.title} gives up, and goes to the sofa."
