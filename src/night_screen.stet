@@ -46,7 +46,7 @@ pub fn draw(edit frame: Frame, state: App, look: Look) {
   }
 
   draw_tin(edit frame, state)
-  for index, line in wrap_news(news(state), frame.columns) {
+  for index, line in wrap_news(news(state, frame.columns), frame.columns) {
     frame.put_row(0, news_row + index, line)
   }
 }
@@ -183,17 +183,33 @@ fn wrap_news(take sentences: List<Run>, columns: Size) -> List<List<Run>> {
 
 // What matters least goes last, as there may not be room for it.
 table place_in_news(event: Event) -> Int {
-  :noise(_) or :left(_, _) or :came_back(_) or :ate_biscuit => 0
-  :upset(_, :kicked_off(_)) or :upset(_, :loosened(_)) => 1
-  :upset(_, :dragged(_))                               => 2
-  :rolled(_, _, _)                                     => 3
+  :ate_biscuit or :upset(_, :kicked_off(:biscuit))     => 0
+  :noise(_) or :left(_, _) or :came_back(_)            => 1
+  :upset(_, :kicked_off(_)) or :upset(_, :loosened(_)) => 2
+  :upset(_, :dragged(_))                               => 3
+  :rolled(_, _, _)                                     => 4
 }
 
+// The player mustn't miss anything up to this place.
+const last_vital_place = 1
+
 // What the player has just done, and what happened in the last turn.
-fn news(state: App) -> List<Run> {
+fn news(state: App, columns: Size) -> List<Run> {
+  latest = state.night.events.filter(((turn, _)) => turn + 1 == state.night.turn)
+  events = latest.map(((_, event)) => event).sorted_by(event => place_in_news(event))
+  told = events.map(event => Run {
+    text: "{words.event(event, is_dog_full: state.night.turns_full() > 0)} ",
+    style: if event is :rolled(_, _, _) { dim } else { warning },
+  })
+
   var runs = List<Run>()
   if state.notice is some(notice) {
     runs.push(Run { text: "{words.notice(notice)} ", style: Style { bold: true } })
+
+    // A job passes a turn, so this is the first sight of its news, and that matters more.
+    vital = told[..events.count(event => place_in_news(event) <= last_vital_place)]
+    is_job = notice is :placed(_) | :refilled
+    if is_job and tui.wrap(runs + vital, columns).size > news_rows { return told }
   }
 
   if state.night.turn == 0 {
@@ -202,9 +218,5 @@ fn news(state: App) -> List<Run> {
     })
   }
 
-  latest = state.night.events.filter(((turn, _)) => turn + 1 == state.night.turn)
-  runs + latest.sorted_by(((_, event)) => place_in_news(event)).map(((_, event)) => Run {
-    text: "{words.event(event, is_dog_full: state.night.turns_full() > 0)} ",
-    style: if event is :rolled(_, _, _) { dim } else { warning },
-  })
+  runs + told
 }

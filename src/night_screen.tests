@@ -428,8 +428,11 @@ test "however busy the turn, the news is whole sentences, and has what I most ne
   }
 
   if noise is some(heard) { vital.push(:noise(heard)) }
+
+  // A turn has one biscuit to tell of at most, and the next test has that.
+  bedding_upsets = upsets.filter(((_, what)) => what != :kicked_off(:biscuit))
   events = rolls.map(((who, to)) => night.Event.rolled(who, :log, to))
-    + upsets.map(((who, what)) => night.Event.upset(who, what))
+    + bedding_upsets.map(((who, what)) => night.Event.upset(who, what))
     + vital
   var player = playing(night.with_events(events), :lettered)
   shown = news_of(player.press(if has_notice { "\r" } else { "" }))
@@ -449,6 +452,37 @@ test "however busy the turn, the news is whole sentences, and has what I most ne
   if told.any(event => event is :upset(_, :dragged(_))) {
     expect not untold.any(event => event is :upset(_, :kicked_off(_) | :loosened(_)))
   }
+}
+
+test "the news never drops a biscuit, and a biscuit never makes me miss a noise or an absence" {
+  biscuit = each(Event.ate_biscuit, Event.upset(:ben, :kicked_off(:biscuit)))
+  ben = each(Event.left(:ben, :sofa), Event.left(:ben, :errand(:toast, 4)), Event.came_back(:ben))
+  vital: List<Event> = [:left(:ada, :sofa), ben, :noise(each(plan.Noise.all))]
+  lesser: List<Event> = [:upset(:dog, :kicked_off(:white_pillow)), :rolled(:dog, :sphinx, :gallop)]
+  tonight = night.with_events(lesser + vital + [biscuit])
+  var notices: List<app.Notice?> = [none, :refilled]
+  for thing in Thing.all { notices.push(:placed(thing)) }
+  for notice in notices {
+    shown = news_with(tonight, notice)
+    expect (vital + [biscuit]).all(event => shown.contains(words.event(event)))
+  }
+
+  // Ben can't both leave and knock it off. In any real turn, there's room to say that I put it
+  // down.
+  if biscuit is :ate_biscuit or ben is :came_back(_) {
+    expect news_with(tonight, :placed(:biscuit)).starts_with("You put down a biscuit.")
+  }
+
+  // These take no time, so the rest of the news has been seen already.
+  for notice in [app.Notice.nothing_picked, :refused(:dog_on_bottle), :refused(:tin_empty)] {
+    expect news_with(tonight, notice).starts_with("{words.notice(notice)} {words.event(biscuit)}")
+  }
+}
+
+fn news_with(tonight: Night, notice: app.Notice?) -> Text {
+  var player = playing(tonight, :lettered)
+  player.state = app.with_notice(tonight, notice)
+  news_of(player.press(""))
 }
 
 test "the list of things says what state each is in" {
