@@ -43,6 +43,8 @@ pub fn draw(edit frame: Frame, state: App, report: Report) {
     cell => keepsake(state.diary.memory.fondness(cell)),
   )
   draw_gains(edit frame, map_row + grid.rows + 1, before, report.territory)
+  biscuits = "Biscuits: {state.night.biscuits_eaten()} eaten, {state.diary.biscuits} for tonight"
+  frame.put(0, map_row + grid.rows + 2, biscuits, Style {})
 }
 
 // The top and the bottom of a turn's bar.

@@ -82,8 +82,14 @@ spec fn Night.follows(self, earlier: Night) -> Bool {
   }
 }
 
-pub fn Night.new(plan: Plan, memory: Memory = Memory.blank()) -> Night {
+pub fn Night.new(
+  plan: Plan,
+  memory: Memory = Memory.blank(),
+  biscuits: Size = bedding.biscuits_per_night,
+) -> Night {
   claim result.turn == 0 and result.bed.memory == memory
+  claim result.bed.bedding.biscuits.in_tin == biscuits
+  claim result.bed.bedding.biscuit_total() == biscuits
   claim every who: Sleeper {
     result.absence(who) is none and result.minutes_lost(who) == 0
   }
@@ -91,7 +97,7 @@ pub fn Night.new(plan: Plan, memory: Memory = Memory.blank()) -> Night {
   sleepers = Bodies.at_bedtime()
   bed = Surroundings {
     bodies: sleepers,
-    bedding: Bedding.at_bedtime(),
+    bedding: Bedding.at_bedtime(biscuits),
     mattress: Mattress.under(sleepers),
     weather: plan.weather,
     memory,

@@ -602,6 +602,7 @@ test "a biscuit that's knocked off straight away changes nothing" {
   expect news_of(screen).contains("Ben knocks the biscuit off the bed.")
   expect panel_of(screen, :ben)[1] == "the starfish" and dogs_sleep(screen) == :deep
   expect rests(wait_until(edit player, "07:00")) == [73, 37, 78]
+  expect player.press("").contains("Biscuits: 0 eaten, 3 for tonight")
   _ = wait_until(edit without, "07:00")
   expect player.state.night.log == without.state.night.log
 }
@@ -671,6 +672,7 @@ test "a full dog doesn't open one eye when someone gets up" {
   expect dogs_head(player) == (9, 8)
   expect news_of(wait_until(edit player, "00:30")) == "Ada gets up."
   expect rests(wait_until(edit player, "07:00")) == [73, 67, 80]
+  expect player.press("").contains("Biscuits: 1 eaten, 2 for tonight")
 }
 
 test "the dog opens one eye just when an errand stirs it" {
@@ -699,4 +701,31 @@ test "sleeping it off hides nothing, even with every warning showing at once" {
   screen = player.press(" ")
   expect screen.count(sofa) == 2 and screen.contains("sleeping it off until 00:10")
   expect_panel(screen, player.state.night, Tally { waiting: errands, turns_lost: [10, 10, 0] })
+}
+
+test "the morning counts the biscuits, and the next night begins with that many" {
+  var player = luring_the_dog_from_ben()
+  chart = wait_until(edit player, "07:00").lines()
+  expect chart[3].starts_with("Ada") and chart[3].contains("7h20 asleep, rest 75")
+  expect chart[5].starts_with("Ben") and chart[5].contains("6h20 asleep, rest 59")
+  expect chart[7].starts_with("Noodle") and chart[7].contains("8h00 asleep, rest 80")
+  expect chart[22] == "Biscuits: 1 eaten, 3 for tonight"
+  expect shows_tin(player.press("n"), 3)
+}
+
+test "the bin lorry ends the sleeping off, and the tin fills up to four" {
+  var player = second_night(7)
+  expect shows_tin(wait_until(edit player, "02:30"), 4)
+  _ = put_biscuit(edit player, 3, 8)
+  eating = wait_until(edit player, "03:00")
+  expect news_of(eating).contains("Noodle eats the biscuit.") and dogs_head(player) == (3, 7)
+  expect eating.contains("sleeping it off until 04:00")
+
+  lying = player.state.night.posture(:dog)
+  woken = wait_until(edit player, "03:30")
+  expect news_of(woken).contains("The bin lorry reverses") and not woken.contains("sleeping it off")
+  expect dogs_sleep(woken) == :light and player.state.night.posture(:dog) == lying
+  _ = wait_until(edit player, "03:40")
+  expect player.state.night.posture(:dog) != lying
+  expect wait_until(edit player, "07:00").contains("Biscuits: 1 eaten, 4 for tonight")
 }
