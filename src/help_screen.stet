@@ -10,6 +10,7 @@ table Topic | title: Str {
   blankets  | "Blankets"
   pillows   | "Pillows"
   bottle    | "Bottle"
+  biscuits  | "Biscuits"
   keys      | "Keys"
 }
 
@@ -20,7 +21,8 @@ table advice(topic: Topic) -> Str {
   :blankets => "Put one down to tuck it in. It holds for four rolls, and after that it can be shrugged off or stolen."
   :pillows  => "Each head wants one. Noodle hates climbing over them, so use them to save the place of someone who has got up."
   :bottle   => "It warms a cold person, or lures the dog away from one. Once Noodle is lying on it, you can't move it or refill it."
-  :keys     => "1 to 6 or tab picks a thing, the arrows or h j k l aim it, r turns it and enter puts it down. Space waits, and p runs the clock."
+  :biscuits => "Bribe Noodle away from someone. Noodle stirs, goes to eat it, and sleeps it off for an hour unless there's a noise. You lose it if a person rolls onto it, if you put down another, or at 07:00. The tin gains two a night, up to four."
+  :keys     => "1 to 7 or tab picks a thing, the arrows or h j k l aim it, r turns it and enter puts it down. Space waits, and p runs the clock."
 }
 
 pub fn draw(edit frame: Frame) {
@@ -30,6 +32,8 @@ pub fn draw(edit frame: Frame) {
     frame.put(0, row, topic.title, Style { color: :yellow, bold: true })
     lines = tui.wrap([Run { text: advice(topic) }], frame.columns - text_column)
     for index, line in lines { frame.put_row(text_column, row + index, line) }
-    row += lines.size + 1
+
+    // There's only room for a gap before the things, and after them.
+    row += lines.size + if topic is :dog | :biscuits { 1 } else { 0 }
   }
 }

@@ -217,3 +217,8 @@ fn after_waiting(turns: Size) -> App {
   for _ in 0..turns { state.wait() }
   state
 }
+
+test "the help and the keys explain biscuits" {
+  expect screen_after("").lines()[23].contains("7 biscuit")
+  expect screen_after("?").contains(each("Biscuits   Bribe Noodle away", "up to four.", "1 to 7"))
+}
