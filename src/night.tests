@@ -59,7 +59,7 @@ test "whatever I do, nobody overlaps, jumps, rolls on the spot or moves in deep 
     night.pass_turn()
 
     if Sleeper.all.any(who => night.absence(who) is some(:errand(_, _))) {
-      expect night.stage(:dog) is :light | :awake
+      expect (night.stage(:dog) is :light | :awake) == (night.turns_full() == 0)
     }
 
     var taken = Set<Cell>()
@@ -397,4 +397,47 @@ test "sleeping it off in a warm spot teaches the dog that spot" {
   for _ in 0..6 { night.pass_turn() }
   expect night.biscuits_eaten() == 1
   expect night.naps() == List.filled(6, night.posture(:dog) else panic("it's in bed"))
+}
+
+// This counts biscuits from the jobs and the news, and the hour from the clock.
+test "whatever I do, every biscuit is accounted for, and a fed dog lies still for an hour" (
+  seed: u32,
+  nights_slept: u8,
+  actions: List<Action>,
+  bribes: [(Column, Row, u8); 24],
+) {
+  var night = Night.new(Plan.draw(seed, nights_slept), biscuits: 4)
+  var put = 0, eaten = 0, lost = 0, still_until = 0
+  while not night.is_over() {
+    action = actions.get(night.turn) else :wait
+    if action is not :place(:biscuit, _, _, _) { night.try_action(action) }
+    (x, y, chance) = bribes[night.turn / 2]
+    if chance % 4 == night.turn % 2 {
+      had_one = night.bed.bedding.biscuit() is not none
+      {
+        night.put_biscuit(x, y)
+        put += 1
+        if had_one { lost += 1 }
+      } catch _ {}
+    }
+
+    before = copy night
+    night.pass_turn()
+    if before.turn < still_until { expect night.posture(:dog) == before.posture(:dog) }
+    for (turn, event) in night.events {
+      if turn != before.turn { continue }
+      if event is :ate_biscuit { (eaten, still_until) = (eaten + 1, night.turn + 6) }
+      if event is :upset(_, :kicked_off(:biscuit)) { lost += 1 }
+      if event is :noise(_) { still_until = 0 }
+    }
+
+    on_bed = if night.bed.bedding.biscuit() is none { 0 } else { 1 }
+    if night.is_over() { lost = put - eaten } else { expect put == on_bed + eaten + lost }
+    expect night.bed.bedding.biscuits == bedding.Biscuits { in_tin: 4 - put, eaten, lost }
+    if night.turn < still_until {
+      expect night.stage(:dog) is :deep
+    } else if on_bed == 1 {
+      expect night.stage(:dog) is :light | :awake
+    }
+  }
 }
