@@ -153,6 +153,8 @@ pub fn Bedding.place(edit self, thing: Thing, to: Placement, bodies: Bodies) {
 
 // Loses the biscuit that's on the bed, if there is one.
 pub fn Bedding.lose_biscuit(edit self) {
+  claim @biscuit() is none
+
   if @biscuit() is none { return }
   @placements[Int(Thing.biscuit)] = none
   @biscuits.lost += 1
@@ -190,8 +192,22 @@ pub fn Bedding.disturb(edit self, posture: Posture) -> List<Upset> {
     }
   }
 
+  // A person who lands on a biscuit loses it. Nothing else here touches the biscuits.
+  spec is_knocked_off = posture.pose.sleeper is not :dog
+    and (old self).biscuit() is some(cell)
+    and posture.cells().has(cell)
+  claim @biscuit() == if is_knocked_off { none } else { (old self).biscuit() }
+  claim @biscuits.in_tin == old @biscuits.in_tin and @biscuits.eaten == old @biscuits.eaten
+
   var upsets = List<Upset>()
-  for thing in Thing.all {
+  for at, thing in Thing.all {
+    invariant @placement(:biscuit)
+      == if is_knocked_off and at > Int(Thing.biscuit) {
+        none
+      } else {
+        (old self).placement(:biscuit)
+      }
+
     upset = match thing.kind {
       :blanket => @pull(thing, posture)
       :pillow => @kick(thing, posture)

@@ -164,6 +164,32 @@ proof fn follows_all_earlier(states: [Night], now: Size) {
   if now > 0 { follows_all_earlier(states, now - 1) }
 }
 
+// Whether the night has come from `earlier` by one job or one turn, as far as a full dog goes.
+spec fn Night.sleeps_on_from(self, earlier: Night) -> Bool {
+  @plan.noise == earlier.plan.noise
+    and earlier.turn <= @turn <= earlier.turn + 1
+    and (@turn > earlier.turn
+      or (@posture(:dog), @turns_full()) == (earlier.posture(:dog), earlier.turns_full()))
+    and if earlier.turns_full() > 0 and @turn > earlier.turn and not @has_noise_in(earlier.turn) {
+      @posture(:dog) == earlier.posture(:dog)
+        and @turn + @turns_full() == earlier.turn + earlier.turns_full()
+    }
+}
+
+// Once the dog has eaten, it lies still for an hour unless there's a noise. `states` has the night
+// as the turn in which it ate left it, and as it was after each later turn or job.
+pub proof fn fed_dog_lies_still(states: [Night], now: Size) {
+  require now < states.size, states[0].turns_full() == 6
+  require every at in 1..states.size { states[at].sleeps_on_from(states[at - 1]) }
+  require (states[now].turn - states[0].turn) * turn_minutes <= 60
+  require every turn in states[0].turn..states[now].turn { not states[now].has_noise_in(turn) }
+
+  claim states[now].posture(:dog) == states[0].posture(:dog)
+  claim states[now].turn + states[now].turns_full() == states[0].turn + 6
+
+  if now > 0 { fed_dog_lies_still(states, now - 1) }
+}
+
 // Whether someone is waiting for room, or lying awake.
 spec fn Night.is_losing_sleep(self, who: Sleeper) -> Bool {
   match @absences[Int(who)] {
@@ -218,13 +244,13 @@ spec fn Night.differs_only_in_bedding(self, other: Night) -> Bool {
 
 // Puts a thing down, and tucks it in if it's a blanket.
 pub fn Night.place(edit self, thing: Thing, to: Placement) {
-  claim @differs_only_in_bedding(old self)
+  claim @differs_only_in_bedding(old self) and @sleeps_on_from(old self)
 
   @bed.bedding.place(thing, to, @bed.bodies)
 }
 
 pub fn Night.refill_bottle(edit self) {
-  claim @differs_only_in_bedding(old self)
+  claim @differs_only_in_bedding(old self) and @sleeps_on_from(old self)
 
   @bed.bedding.refill_bottle(@bed.bodies)
 }
@@ -326,6 +352,8 @@ pub fn Night.pass_turn(edit self) {
     } else {
       max((old self).turns_full() - 1, 0)
     }
+
+  claim @sleeps_on_from(old self)
 
   // A noise leaves the dog no more than dozing. So does a biscuit on the bed, unless it's full.
   claim if @has_noise_in(old @turn) or (@bed.bedding.biscuit() is not none and @turns_full() == 0) {
@@ -465,6 +493,11 @@ fn Night.act(edit self, who: Sleeper) {
     }
   }
 
+  // Moving may knock the biscuit off, but nothing else happens to the biscuits or the full dog.
+  claim @bed.bedding.biscuit() is none or @bed.bedding.biscuit() == (old @bed.bedding).biscuit()
+  claim @biscuits_eaten() == (old self).biscuits_eaten()
+  claim @turns_full() == (old self).turns_full() and @stage(:dog) == (old self).stage(:dog)
+
   // The plan loses only the errand that's begun.
   claim every errand in old @plan.errands {
     @plan.errands.has(errand)
@@ -557,6 +590,16 @@ spec fn Night.is_dogs_head_beside(self, cell: Cell) -> Bool {
 
 // The dog eats a biscuit that it can reach. Nothing has changed its sleep since the turn began.
 fn Night.eat_biscuit(edit self) {
+  claim if (old @bed.bedding).biscuit() is some(cell)
+      and (old self).stage(:dog) is not :deep
+      and @is_dogs_head_beside(cell) {
+    @biscuits_eaten() == (old self).biscuits_eaten() + 1
+      and @bed.bedding.biscuit() is none
+      and @turns_full() == 7
+  } else {
+    self == old self
+  }
+
   cell = @bed.bedding.biscuit() else return
   dog = @posture(:dog) else panic("the dog is always in bed")
   if @stage(:dog) is :deep or dog.head.steps_to(cell) > 1 { return }
@@ -577,6 +620,8 @@ fn Night.drift(edit self, who: Sleeper) {
     if other != who { @sleeps[Int(other)] == (old @sleeps)[Int(other)] }
   }
 
+  claim if who is :dog { @turns_full() == max((old self).turns_full() - 1, 0) }
+
   if @absence(who) is some(:errand(_, _)) { return }
   target = match @feeling(who) {
     some(feeling) => sleep.natural_depth(who, @turn) - sleep.unrest(who, feeling)
@@ -593,6 +638,11 @@ fn Night.startle(edit self) {
   claim every who: Sleeper {
     @minutes_lost(who) == (old self).minutes_lost(who)
       and @is_losing_sleep(who) == (old self).is_losing_sleep(who)
+  }
+
+  claim @turns_full() == if @has_noise_in(@turn) { 0 } else { (old self).turns_full() }
+  claim if @has_noise_in(@turn) or (@bed.bedding.biscuit() is not none and @turns_full() == 0) {
+    @stage(:dog) is :light | :awake
   }
 
   if @plan.noise is some((turn, noise)) and turn == @turn {
