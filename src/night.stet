@@ -382,7 +382,9 @@ pub fn Night.pass_turn(edit self) {
 
   @bed.mattress.settle(@bed.bodies, @bed.bedding)
   @bed.bedding.cool_bottle()
-  for who in Sleeper.all { @drift(who) }
+  @drift(:ada)
+  @drift(:ben)
+  @drift(:dog)
   @startle()
   if @turn + 1 == turn_count { @bed.bedding.lose_biscuit() }
   @log.push(@snapshot())
@@ -541,6 +543,8 @@ fn Night.leave(edit self, who: Sleeper, why: Absence) {
 }
 
 fn Night.come_back(edit self, who: Sleeper) {
+  claim if @posture(who) is not none { @sleeps[Int(who)].stiffness == 0 }
+
   match @absence(who) else panic("whoever is out of bed has a reason") {
     :sofa => return
     :errand(chore, turns_left) if turns_left > 1 => {
@@ -566,6 +570,9 @@ fn Night.come_back(edit self, who: Sleeper) {
 fn Night.stir(edit self, who: Sleeper, from: Posture) {
   proved require @posture(who) == from
 
+  claim @sleeps[Int(who)].stiffness
+    == if @posture(who) == from { (old @sleeps)[Int(who)].stiffness } else { 0 }
+
   senses = @senses(who)
   feeling = senses.feeling(from)
   proof comfort.feeling_is_true(senses, @bed, from)
@@ -580,6 +587,9 @@ fn Night.stir(edit self, who: Sleeper, from: Posture) {
 }
 
 fn Night.upset_bedding(edit self, who: Sleeper, to: Posture) {
+  claim @differs_only_in_bedding(old self)
+  claim @bed.bedding.biscuit() is none or @bed.bedding.biscuit() == (old @bed.bedding).biscuit()
+
   for upset in @bed.bedding.disturb(to) { @events.push((@turn, :upset(who, upset))) }
 }
 
@@ -598,6 +608,11 @@ fn Night.eat_biscuit(edit self) {
       and @turns_full() == 7
   } else {
     self == old self
+  }
+
+  claim @minutes_lost(:dog) == (old self).minutes_lost(:dog)
+  claim every who: Sleeper {
+    if who is not :dog { @sleeps[Int(who)] == (old @sleeps)[Int(who)] }
   }
 
   cell = @bed.bedding.biscuit() else return
