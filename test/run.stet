@@ -30,10 +30,15 @@ fn main() {
     wait_for(terminal, edit screen, "Night {night}")
     terminal.add("1\r".bytes)
     wait_for(terminal, edit screen, "You tuck in the red blanket.")
+    terminal.add("7hhjjjj\r".bytes)
+    wait_for(terminal, edit screen, "You put down a biscuit.")
     terminal.add(" ".bytes)
     wait_for(terminal, edit screen, "23:10")
-    terminal.add(" ".repeat(47).bytes)
+    terminal.add(" ".bytes)
+    wait_for(terminal, edit screen, "sleeping it off until 00:20")
+    terminal.add(" ".repeat(46).bytes)
     wait_for(terminal, edit screen, "Morning {night}")
+    wait_for(terminal, edit screen, "Biscuits: 1 eaten, {min(night + 2, 4)} for tonight")
     terminal.add("n".bytes)
   }
 
