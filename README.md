@@ -41,7 +41,7 @@ Nobody can move Noodle, but a biscuit can draw it away from someone. Noodle stir
 - **Memory.** The dog's naps are just the places where it was sound or deep asleep, and not cold. Each night's go into its memory, and the next night starts with that memory. A spot fades by a quarter a night at most, and is never quite forgotten. How much a nap adds, and that the dog gets back there, are only tested.
 - **Jobs.** One that's done is free before lights out, and takes ten minutes after. One that's refused leaves the night as it was. Which are refused, and that a job puts the right thing in the right place, are only tested.
 - **Blankets.** A pull on a tucked blanket loosens it by one, and doesn't move it. A person's pull on a loose one moves it a column toward the nearer side, until its middle is there. The dog's pull moves it one cell at most, to where it covers most of the dog. It counts as hogging just when the blanket moves, and then more of the dog is under it than if it had stayed. That each roll pulls on the blankets, and how the dog settles a tie, are only tested.
-- **Biscuits.** No job or turn changes the total of those in the tin, on the bed, eaten and lost, and that total is what the tin held at bedtime. The tin loses one just when one is put down, and each night adds two to what's left, up to four. None is on the bed after 07:00. A biscuit makes no difference to how a person ranks poses, and a turn that leaves one on the bed leaves the dog no more than dozing, unless it's sleeping one off. The dog eats one only from within a cell of its head, and not if it began the turn deep asleep. Otherwise it leaves none there. That the first tin holds two, and that each person's roll or climb is checked for knocking one off, are only tested.
+- **Biscuits.** No job or turn changes the total of those in the tin, on the bed, eaten and lost, and that total is what the tin held at bedtime. The tin loses one just when one is put down, and each night adds two to what's left, up to four. None is on the bed after 07:00. A turn that leaves one on the bed leaves the dog no more than dozing, unless it's sleeping one off. After its chance to move, the dog eats one just when that's within a cell of its head, and it didn't begin the turn deep asleep. That the first tin holds two, that people take no notice of a biscuit, and that each roll or climb onto one knocks it off, are only tested.
 - **Sleeping it off.** From the turn in which it eats, the dog is as deep asleep as anyone can be for six screens, and lies still for an hour, through any jobs and turns, unless there's a noise. A noise ends it at once, and leaves the dog no more than dozing. How its sleep lightens afterward, and showing the time, are only tested.
 - **The morning.** Each turn adds one entry to the night's log, with everyone's real position and stage of sleep, and the report holds that log, with a map that's worked out from it. Rest is from 0 to 100, and the stars start where both people's reaches 40, 55 and 65. Given who held a cell in each turn, it goes to whoever held it longest, if that was an hour or more, and to the dog in a tie. What light and sound sleep are worth, finding those holders, and drawing the stars, chart and maps are only tested.
 

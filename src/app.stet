@@ -118,6 +118,11 @@ pub fn App.wait(edit self) {
       old @diary.memory
     }
 
+  // The tin is topped up then too.
+  claim if @night.is_over() and not (old @night).is_over() {
+    @diary.biscuits == min(@night.bed.bedding.biscuits.in_tin + 2, 4)
+  }
+
   @notice = none
   if @night.is_over() { return }
   @night.pass_turn()
@@ -129,6 +134,7 @@ pub fn App.wait(edit self) {
 
 pub fn App.start_next_night(edit self) {
   claim @night.bed.memory == old @diary.memory and @diary == old @diary
+  claim @night.bed.bedding.biscuits.in_tin == @diary.biscuits
 
   self = App.new(@diary)
 }
