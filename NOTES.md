@@ -1,7 +1,7 @@
 # Notes
 
 ## Open questions about the spec
-None.
+- What should happen to an errand that falls due 10 to 30 minutes after I call someone back? The ticket keeps their later errands, but the sofa shows no warnings, so getting up on time would break rule 8. For now the errand is put off until 40 minutes after the call, when its warning has shown for half an hour. It could be forgotten instead.
 
 ## Rules that must always hold
 1. Nobody ever lies on anybody else, or hangs off the bed.
@@ -19,6 +19,8 @@ None.
 13. No biscuit appears or vanishes. Those in the tin, on the bed, eaten and lost always add up to what the night began with.
 14. Once Noodle has eaten a biscuit, it lies still for the next hour, whatever the people or I do, unless there's a noise.
 15. Until I put down my first biscuit, every night plays just as it would with no tin.
+16. Nobody leaves the sofa unless I call them, and nobody leaves it twice in a night.
+17. Until I first call someone back, every night plays just as it would with no calling.
 
 ## Other rules that a player would notice
 - Ada moves first in each turn, then Ben, then the dog. Nobody moves for a pose that's no better than their own, but a pose gets less comfortable the longer it's held. Climbing in starts that afresh, and so does any roll.
@@ -29,12 +31,16 @@ None.
 - The dog takes its most comfortable move, even if that passes up a warm place that's been left.
 - Cold, heat, crowding and a missing pillow make a person's sleep lighter.
 - Each person gets up at least once a night, though not from deep sleep. While they're on the errand, the dog only dozes, unless it's sleeping off a biscuit.
-- An errand's warning shows from half an hour before it's due until the person gets up for it, without a break, even while they're on an earlier errand or shut out. Someone on the sofa has no more errands, and gets no warning.
+- An errand's warning shows from half an hour before it's due until the person gets up for it, without a break, even while they're on an earlier errand or shut out. Someone on the sofa runs no errands, and gets no warning.
 - Once a person has spent an hour and a half in all waiting or lying awake, the sofa warning shows while they're awake or lightly asleep in bed, shut out or on an errand. It doesn't show on the sofa.
 - Each warning has its own row in that person's part of the panel. At 80 by 24, with or without color, all of them can be read in full, along with the stage of sleep, pose and complaints.
 - Alt with a key counts as esc and then that key.
 - The news has two rows, and drops whole sentences that don't fit: rolls first, then dragged blankets, then other upsets to the bedding. It never drops a biscuit's being eaten or knocked off. If that leaves no room for a noise or for someone who comes or goes, the words for a job that I've just done give way. A refusal doesn't, since that turn's news has already been shown.
-- People climb back in at the head of their own side, and wait if there's no room. After two hours in all of waiting or lying awake, they go to the sofa for the night, even if a place has just come free.
+- People climb back in at the head of their own side, and wait if there's no room. After two hours in all of waiting or lying awake, they go to the sofa, even if a place has just come free.
+- Calling someone back from the sofa is a job, and whatever I'm holding stays in my hand. At their chance to move in that turn they climb in as after an errand, or are shut out. The call itself stirs nobody else.
+- A call sets their time spent waiting or lying awake to one hour, and the sofa and its warning go by that count. When it reaches two hours again, they go to the sofa for the rest of the night.
+- A call makes them forget any errand that's already due, even one that fell due that minute. They keep their later errands, but none is due until 40 minutes after the call.
+- A call is refused if they aren't on the sofa, or else if they've already been called back that night. A call that leaves them shut out counts, and a refused one doesn't. Its keys do nothing in the help or in the morning.
 - The first night is mild and quiet. Later ones have any weather, a third errand, and a noise that leaves nobody more than dozing.
 - A tucked blanket holds for four rolls. A person then shrugs it toward the nearer edge, or from the very middle toward their own side. A roll counts if it ends with three or more of their cells under the blanket, and so does climbing back in.
 - After such a roll the dog pulls a loose blanket one cell, in whichever of the eight directions covers most of its body and keeps the blanket's middle on the bed. Ties go up (toward the headboard), left, right, down, up-left, up-right, down-left, down-right. If no pull covers more than leaving it would, the blanket stays and the news says nothing of it.
