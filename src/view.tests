@@ -1,4 +1,5 @@
 // A Session runs the view with no terminal.
+import random
 import ./diary { Diary }
 import ./poses { Posture, Sleeper }
 
@@ -221,4 +222,33 @@ fn after_waiting(turns: Size) -> App {
 test "the help and the keys explain biscuits" {
   expect screen_after("").lines()[23].contains("7 biscuit")
   expect screen_after("?").contains(each("Biscuits   Bribe Noodle away", "up to four.", "1 to 7"))
+}
+
+// The keys for a random job in about a third of the draws, and otherwise a space.
+fn job_or_wait(edit rng: random.Rng) -> Text {
+  if rng.below(3) > 0 { return " " }
+  if rng.below(8) == 0 { return "f" }
+  across = ["h", "l"][rng.below(2)].repeat(rng.below(6))
+  along = ["j", "k"][rng.below(2)].repeat(rng.below(5))
+  "{1 + rng.below(7)}{across}{along}\r"
+}
+
+// Boils down the screens of two nights of random jobs, all but the row of keys at the bottom.
+fn fingerprint(seed: u32) -> Int {
+  var player = Player { ..Player.new(), state: App.new(Diary.new(seed)), look: :lettered }
+  var rng = random.new(seed), digest = 0
+  while player.state.diary.nights_slept < 2 {
+    screen = player.press(if player.state.night.is_over() { "n" } else { job_or_wait(edit rng) })
+    for byte in screen.lines()[..rows - 1].join("\n").bytes {
+      digest = (digest * 257 + byte) % 1_000_000_007
+    }
+  }
+
+  digest
+}
+
+// These were recorded from the program as it was before anyone could be called back.
+test "nights on which nobody is called back look as they always have" {
+  expect [5, 7, 9, 15].map(seed => fingerprint(u32(seed)))
+    == [180037226, 890556864, 811851219, 344754789]
 }
