@@ -18,11 +18,16 @@ pub type Turn = Int where 0 <= it <= turn_count
 // Someone gives up after two hours in all of lying awake, or of standing with no room to get in.
 const patience = 12
 
+// Someone who is called back from the sofa is only half won over, and counts an hour as lost.
+const grudge = 6
+
 // How many turns ahead the player is told that someone will get up.
 const fair_warning = 3
 
-// Why someone is out of bed.
-pub type Absence = errand(Chore, turns_left: Size) | shut_out | sofa
+// Why someone is out of bed. They're `called` from the sofa only until their next chance to move.
+pub type Absence = errand(Chore, turns_left: Size) | shut_out | sofa | called
+
+pub type CallRefusal = not_on_sofa | called_before
 
 pub type Event =
   | rolled(Sleeper, from: Pose, to: Pose)
@@ -46,6 +51,7 @@ pub type Night {
   plan: Plan,  // An errand is removed when it's begun.
   sleeps: [Sleep; 3],
   absences: [Absence?; 3] = [none; 3],
+  was_called: [Bool; 3] = [false; 3],
   pub readonly events: List<(Turn, Event)> = [],
   pub readonly log: List<Snapshot> = [],
 }
@@ -238,8 +244,8 @@ pub fn Night.feeling(self, who: Sleeper) -> Feeling? {
 
 spec fn Night.differs_only_in_bedding(self, other: Night) -> Bool {
   @bed == Surroundings { ..other.bed, bedding: @bed.bedding }
-    and (@turn, @plan, @sleeps, @absences, @log)
-      == (other.turn, other.plan, other.sleeps, other.absences, other.log)
+    and (@turn, @plan, @sleeps, @absences, @was_called, @log)
+      == (other.turn, other.plan, other.sleeps, other.absences, other.was_called, other.log)
 }
 
 // Puts a thing down, and tucks it in if it's a blanket.
@@ -253,6 +259,16 @@ pub fn Night.refill_bottle(edit self) {
   claim @differs_only_in_bedding(old self) and @sleeps_on_from(old self)
 
   @bed.bedding.refill_bottle(@bed.bodies)
+}
+
+// Gets someone off the sofa. They'll try to climb in at their next chance to move.
+pub fn Night.call_back(edit self, who: Sleeper) {
+  if @absence(who) != :sofa { fail CallRefusal.not_on_sofa }
+  if @was_called[Int(who)] { fail CallRefusal.called_before }
+
+  @was_called[Int(who)] = true
+  @absences[Int(who)] = :called
+  @sleeps[Int(who)].set_turns_awake(grudge)
 }
 
 // Lets ten minutes pass. The sleepers move one after another, so each sees where the last one went.
@@ -551,7 +567,7 @@ fn Night.come_back(edit self, who: Sleeper) {
       @absences[Int(who)] = :errand(chore, turns_left - 1)
       return
     }
-    :errand(_, _) | :shut_out => {}
+    :errand(_, _) | :shut_out | :called => {}
   }
 
   if @is_out_of_patience(who) {

@@ -441,3 +441,47 @@ test "whatever I do, every biscuit is accounted for, and a fed dog lies still fo
     }
   }
 }
+
+// Ben has been shut out for two hours, and the dog still lies across his way back in.
+fn with_ben_on_the_sofa() -> Night {
+  var night = with_ben_displaced()
+  while night.absence(:ben) != :sofa { night.pass_turn_with_dog_still() }
+  night
+}
+
+test "someone who is called back climbs in, and doesn't stir the dog" {
+  var night = with_ben_on_the_sofa()
+  night.bed.bodies.lay(:dog, bodies.bedtime_posture(:dog))
+  var without = copy night
+  without.pass_turn_with_dog_still()
+  expect without.absence(:ben) == :sofa
+
+  night.call_back(:ben)
+  night.pass_turn_with_dog_still()
+  expect night.absence(:ben) is none and night.events.has((night.turn - 1, :came_back(:ben)))
+  expect night.stage(:dog) is :sound | :deep and night.stage(:dog) == without.stage(:dog)
+}
+
+test "someone who is called back and shut out waits an hour, and then stays on the sofa" {
+  var night = with_ben_on_the_sofa()
+  called_in = night.turn
+  night.call_back(:ben)
+  while not night.is_over() {
+    night.pass_turn_with_dog_still()
+    expect night.absence(:ben) == if night.turn <= called_in + 6 { :shut_out } else { :sofa }
+  }
+
+  expect night.events.has((called_in, :left(:ben, :shut_out)))
+}
+
+test "a call only works on someone who is on the sofa for the first time" {
+  var night = with_ben_on_the_sofa()
+  expect night.call_back(each(:ada, :dog)) fails :not_on_sofa
+  night.call_back(:ben)
+  while night.absence(:ben) != :sofa {
+    expect night.call_back(:ben) fails :not_on_sofa
+    night.pass_turn_with_dog_still()
+  }
+
+  expect night.call_back(:ben) fails :called_before
+}

@@ -37,7 +37,7 @@ const biscuit_turns = 6
 pub type Sleep {
   pub readonly depth: Depth = 0,
   pub readonly stiffness: Size = 0,    // how much they'd like a change of pose
-  pub readonly turns_awake: Size = 0,  // over the whole night
+  pub readonly turns_awake: Size = 0,  // that count toward going to the sofa
   pub readonly turns_full: Size = 0,   // until a biscuit is slept off
 }
   // Whoever is sleeping off a biscuit is as deep asleep as anyone can be.
@@ -96,6 +96,8 @@ pub fn Sleep.drift(edit self, target: Int) {
 pub fn Sleep.get_up(edit self) { (@depth, @stiffness, @turns_full) = (0, 0, 0) }
 
 pub fn Sleep.roll_over(edit self) { @stiffness = 0 }
+
+pub fn Sleep.set_turns_awake(edit self, turns: Size) { @turns_awake = turns }
 
 // The hour begins when the present turn ends.
 pub fn Sleep.eat_biscuit(edit self) { (@depth, @turns_full) = (deepest, 1 + biscuit_turns) }

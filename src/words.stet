@@ -43,6 +43,7 @@ pub fn event(happened: Event, is_dog_full: Bool = false) -> Text {
     :left(who, :errand(_, _)) => "{who.title} gets up. Noodle opens one eye."
     :left(who, :shut_out) => "{who.title} can't get back in!"
     :left(who, :sofa) => "{who.title} gives up, and goes to the sofa."
+    :left(who, :called) => "{who.title} leaves the sofa."
     :came_back(who) => "{who.title} climbs back in."
     :noise(noise) => noise.title
     :ate_biscuit => "Noodle eats the biscuit."
@@ -53,6 +54,7 @@ pub table absence(why: Absence) -> Str {
   :errand(chore, _) => chore.doing
   :shut_out         => "no room to get in!"
   :sofa             => "on the sofa"
+  :called           => "coming back to bed"
 }
 
 fn upset(who: Sleeper, what: Upset) -> Text {
