@@ -48,7 +48,7 @@ pub fn Snapshot.stage(self, who: Sleeper) -> Stage? {
 pub type Night {
   pub readonly turn: Turn = 0,
   pub readonly bed: Surroundings,
-  plan: Plan,  // An errand is removed when it's begun.
+  plan: Plan,  // An errand is removed when it's begun or forgotten.
   sleeps: [Sleep; 3],
   absences: [Absence?; 3] = [none; 3],
   was_called: [Bool; 3] = [false; 3],
@@ -125,7 +125,7 @@ pub fn Night.biscuits_eaten(self) -> Size { @bed.bedding.biscuits.eaten }
 // How many more turns the dog will spend sleeping off a biscuit, if there's no noise.
 pub fn Night.turns_full(self) -> Size { @sleeps[Int(Sleeper.dog)].turns_full }
 
-// All that someone will soon have to get up for. Someone on the sofa has no more errands.
+// All that someone will soon have to get up for. Someone on the sofa runs no errands.
 pub fn Night.coming_chores(self, who: Sleeper) -> List<Chore> {
   claim every chore: Chore {
     result.has(chore)
@@ -269,6 +269,10 @@ pub fn Night.call_back(edit self, who: Sleeper) {
   @was_called[Int(who)] = true
   @absences[Int(who)] = :called
   @sleeps[Int(who)].set_turns_awake(grudge)
+  @plan.forget_due(who, @turn)
+
+  // The sofa shows no warnings, so their half hour of warning can only start on the next screen.
+  @plan.put_off(who, @turn + 1 + fair_warning)
 }
 
 // Lets ten minutes pass. The sleepers move one after another, so each sees where the last one went.

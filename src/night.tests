@@ -485,3 +485,28 @@ test "a call only works on someone who is on the sofa for the first time" {
 
   expect night.call_back(:ben) fails :called_before
 }
+
+test "a call forgets an errand that's due, and leaves half an hour to warn of a later one" {
+  (due_in, gets_up_in) =
+    each((-5, none), (0, none), (1, some(4)), (3, some(4)), (4, some(4)), (5, some(5)))
+  var night = with_ben_on_the_sofa()
+  night.bed.bodies.lay(:dog, bodies.bedtime_posture(:dog))
+  called_in = night.turn
+  night.plan.errands.push(plan.Errand { who: :ben, chore: :toast, due: called_in + due_in })
+  night.call_back(:ben)
+  while not night.is_over() {
+    night.sleeps[Int(Sleeper.ben)].startle()  // So that deep sleep doesn't keep him in bed.
+    night.pass_turn_with_dog_still()
+  }
+
+  began = night.events.first_where(((_, event)) => event is :left(:ben, :errand(:toast, _)))
+  expect began.map(((turn, _)) => turn - called_in) == gets_up_in
+}
+
+test "a call leaves the other person's errands alone" {
+  var night = with_ben_on_the_sofa()
+  hers = plan.Errand { who: :ada, chore: :toast, due: night.turn + each(-1..=4) }
+  night.plan.errands.push(hers)
+  night.call_back(:ben)
+  expect night.plan.errands == [hers]
+}

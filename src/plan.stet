@@ -49,6 +49,18 @@ fn errand(edit rng: random.Rng, who: Sleeper, earliest: Int) -> Errand {
   Errand { who, chore: Chore.all[rng.below(Chore.all.size)], due: earliest + rng.below(8) }
 }
 
+// Drops the errands of theirs that are due by `turn`.
+pub fn Plan.forget_due(edit self, who: Sleeper, turn: Int) {
+  @errands.retain(planned => planned.who != who or planned.due > turn)
+}
+
+// Puts off any errand of theirs that would be due before `until`.
+pub fn Plan.put_off(edit self, who: Sleeper, until: Int) {
+  for edit planned in @errands {
+    if planned.who == who { planned.due = max(planned.due, until) }
+  }
+}
+
 test "both people get up each night, and the dog never does" (seed: u32, nights_slept: Size) {
   plan = Plan.draw(seed, nights_slept)
   expect Set.of(plan.errands.map(errand => errand.who)) == Set.of([Sleeper.ada, :ben])
