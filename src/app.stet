@@ -3,13 +3,20 @@ import ./bedding { Placement, Refusal, Thing }
 import ./diary { Diary }
 import ./grid { Cell }
 import ./morning { Report, Territory }
-import ./night { Night }
+import ./night { CallRefusal, Night }
+import ./poses { Sleeper }
 
 // The thing that the player has picked, and where it would go. It stays where it is until it's
 // placed, so thinking takes no time.
 pub data Hand { thing: Thing, placement: Placement }
 
-pub type Notice = placed(Thing) | refilled | refused(Refusal) | nothing_picked
+pub type Notice =
+  | placed(Thing)
+  | refilled
+  | called(Sleeper)
+  | refused(Refusal)
+  | call_refused(Sleeper, CallRefusal)
+  | nothing_picked
 
 pub type App {
   pub readonly diary: Diary,
@@ -100,6 +107,15 @@ pub fn App.refill_bottle(edit self) {
   }
 
   @finish_job(:refilled)
+}
+
+pub fn App.call_back(edit self, who: Sleeper) {
+  @night.call_back(who) catch reason {
+    @notice = :call_refused(who, reason)
+    return
+  }
+
+  @finish_job(:called(who))
 }
 
 fn App.finish_job(edit self, job: Notice) {

@@ -208,7 +208,7 @@ fn news(state: App, columns: Size) -> List<Run> {
 
     // A job passes a turn, so this is the first sight of its news, and that matters more.
     vital = told[..events.count(event => place_in_news(event) <= last_vital_place)]
-    is_job = notice is :placed(_) | :refilled
+    is_job = notice is :placed(_) | :refilled | :called(_)
     if is_job and tui.wrap(runs + vital, columns).size > news_rows { return told }
   }
 

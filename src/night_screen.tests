@@ -729,3 +729,135 @@ test "the bin lorry ends the sleeping off, and the tin fills up to four" {
   expect player.state.night.posture(:dog) != lying
   expect wait_until(edit player, "07:00").contains("Biscuits: 1 eaten, 4 for tonight")
 }
+
+fn head_of(player: Player, who: Sleeper) -> (Int, Int)? {
+  posture = try player.state.night.posture(who)
+  (posture.head.x, posture.head.y)
+}
+
+fn shows_time(screen: Str, time: Str) -> Bool { screen.lines()[0].contains(time) }
+
+fn expect_news(screen: Str, time: Str, beginning: Str) {
+  expect shows_time(screen, time)
+  expect news_of(screen).starts_with(beginning)
+}
+
+test "b brings Ben back from the sofa, and calling anyone who isn't on it takes no time" {
+  var player = first_night(7)
+  expect_news(player.press("b"), "23:00", "Ben isn't on the sofa.")
+  expect panel_of(wait_until(edit player, "04:50"), :ben) == ["Ben     on the sofa"]
+  expect_news(player.press("a"), "04:50", "Ada isn't on the sofa.")
+
+  screen = player.press("b")
+  expect_news(screen, "05:00", "You call Ben back to bed. Ben climbs back in.")
+  expect panel_of(screen, :ben)[..2] == ["Ben     awake", "the boulder"]
+  expect head_of(player, :ben) == (7, 0) and dogs_sleep(screen) == :sound
+  expect wait_until(edit player, "07:00").lines()[5].contains("4h50 asleep, rest 42")
+}
+
+test "a call in the last turn comes too late to help" {
+  var player = first_night(7)
+  _ = wait_until(edit player, "06:50")
+  report = player.press("b")
+  expect report.starts_with("Morning 1") and report.lines()[5].contains("3h00 asleep, rest 26")
+  expect player.press("ab") == report
+}
+
+test "a and b do nothing in the help or in the morning" {
+  (time, keys) = each(("05:50", "?"), ("07:00", ""))
+  var player = first_night(15)
+  _ = wait_until(edit player, time)
+  _ = player.press(keys)
+  before = copy player.state
+  expect before.night.absence(:ada) == :sofa and before.night.absence(:ben) == :sofa
+  _ = player.press("ab")
+  expect player.state == before
+}
+
+test "someone who is called back to no room gives it an hour, and won't be called again" {
+  var player = first_night(17)
+  _ = wait_until(edit player, "05:40")
+  expect_news(player.press("b"), "05:50", "You call Ben back to bed. Ben can't get back in!")
+  shut_out = "Ben     no room to get in!"
+  for time in ["05:50", "06:00"] {
+    expect panel_of(wait_until(edit player, time), :ben) == [shut_out]
+  }
+
+  for time in ["06:10", "06:20", "06:30", "06:40"] {
+    expect panel_of(wait_until(edit player, time), :ben) == [shut_out, sofa]
+  }
+
+  expect panel_of(wait_until(edit player, "06:50"), :ben) == ["Ben     on the sofa"]
+  expect_news(player.press("b"), "06:50", "Ben isn't falling for that again.")
+  expect rests(wait_until(edit player, "07:00")) == [74, 33, 77]
+}
+
+test "each of them has to be called" {
+  var player = first_night(15)
+  expect wait_until(edit player, "05:50").count("on the sofa") == 2
+  screen = player.press("b")
+  expect_news(screen, "06:00", "You call Ben back to bed. Ben climbs back in.")
+  expect head_of(player, :ben) == (7, 0) and panel_of(screen, :ada) == ["Ada     on the sofa"]
+  expect_news(player.press("a"), "06:10", "You call Ada back to bed. Ada climbs back in.")
+  expect head_of(player, :ada) == (1, 0)
+  expect rests(wait_until(edit player, "07:00")) == [38, 56, 80]
+}
+
+test "someone who is called back still has their later errands" {
+  var player = second_night(9)
+  _ = wait_until(edit player, "02:40")
+  expect_news(player.press("a"), "02:50", "You call Ada back to bed. Ada climbs back in.")
+  screen = wait_until(edit player, "03:50")
+  expect news_of(screen).contains("Ada gets up.")
+  expect panel_of(screen, :ada)[0] == "Ada     checking the back door"
+  expect news_of(wait_until(edit player, "04:20")).contains("Ada climbs back in.")
+  expect news_of(wait_until(edit player, "05:20")).contains("Ada gives up, and goes to the sofa.")
+  expect rests(wait_until(edit player, "07:00")) == [21, 70, 72]
+}
+
+test "someone who is called back has forgotten an errand that fell due on the sofa" {
+  var player = second_night(5)
+  for time in ["02:40", "06:00"] {
+    expect panel_of(wait_until(edit player, time), :ada) == ["Ada     on the sofa"]
+  }
+
+  expect_news(player.press("a"), "06:10", "You call Ada back to bed. Ada climbs back in.")
+  expect head_of(player, :ada) == (3, 0)
+  while not player.state.night.is_over() {
+    expect not panel_of(player.press(""), :ada).has(door)
+    _ = player.press(" ")
+    expect player.state.night.absence(:ada) is none
+  }
+
+  expect rests(player.press("")) == [18, 68, 73]
+}
+
+test "someone who was called back last night can be called back again tonight" {
+  var player = first_night(9)
+  _ = wait_until(edit player, "06:20")
+  expect_news(player.press("a"), "06:30", "You call Ada back to bed. Ada can't get back in!")
+  _ = wait_until(edit player, "07:00")
+  _ = player.press("n")
+  expect panel_of(wait_until(edit player, "02:40"), :ada) == ["Ada     on the sofa"]
+  expect_news(player.press("a"), "02:50", "You call Ada back to bed. Ada climbs back in.")
+}
+
+test "whatever I'm holding stays in my hand, whether or not the call is refused" {
+  var player = first_night(7)
+  _ = wait_until(edit player, "04:50")
+  _ = player.press("6rh")
+  held = player.state.hand else panic("I've picked the pillow")
+  (key, time) = each(("a", "04:50"), ("b", "05:00"))
+  expect shows_time(player.press(key), time) and player.state.hand == held
+}
+
+test "the busiest news has room for a call, and for all that I mustn't miss" {
+  biscuit = each(Event.ate_biscuit, Event.upset(:ben, :kicked_off(:biscuit)))
+  ada = each(Event.left(:ada, :sofa), Event.left(:ada, :errand(:toast, 4)), Event.came_back(:ada))
+  ben = each(Event.came_back(:ben), Event.left(:ben, :shut_out))
+  people: List<Event> = if each(true, false) { [ada, ben] } else { [ben, ada] }
+  vital = people + [biscuit, :noise(each(plan.Noise.all))]
+  shown = news_with(night.with_events(vital), :called(:ben))
+  expect shown.starts_with("You call Ben back to bed.")
+  expect vital.all(event => shown.contains(words.event(event)))
+}

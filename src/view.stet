@@ -86,6 +86,8 @@ fn handle_night_keys(edit state: App) {
   if ui.is_pressed(:enter) { state.place() }
   if ui.is_pressed(:escape) { state.let_go() }
   if ui.is_pressed(:char('f')) { state.refill_bottle() }
+  if ui.is_pressed(:char('a')) { state.call_back(:ada) }
+  if ui.is_pressed(:char('b')) { state.call_back(:ben) }
   if ui.is_pressed(:char(' ')) { state.wait() }
   if ui.is_pressed(:char('p')) { state.toggle_play() }
   if state.is_clock_running() and ui.every("beat", beat) { state.wait() }

@@ -201,7 +201,7 @@ test "the dog takes the spots on the morning's map into the next night" {
 
 const any_keys: List<Text> = [
   "1", "2", "3", "4", "5", "6", "7", "\t", "h", "j", "k", "l", "hhhhhh", "jjjjjj", "kkkkkk",
-  "llllll", "r", "\r", "\x1b", "f", " ", "p", "?", "n", "é",
+  "llllll", "r", "\r", "\x1b", "f", "a", "b", " ", "p", "?", "n", "é",
 ]
 
 test "no keys upset the game, even as the alarm goes off" (presses: [u8; 24], is_late: Bool) {

@@ -73,7 +73,10 @@ pub fn notice(what: Notice) -> Text {
     :placed(:biscuit) => "You put down a biscuit."
     :placed(thing) => "You put down the {thing.title}."
     :refilled => "You refill the hot water bottle."
+    :called(who) => "You call {who.title} back to bed."
     :refused(reason) => refusal(reason)
+    :call_refused(who, :not_on_sofa) => "{who.title} isn't on the sofa."
+    :call_refused(who, :called_before) => "{who.title} isn't falling for that again."
     :nothing_picked => "First pick something, with 1 to 7."
   }
 }
