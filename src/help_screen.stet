@@ -6,6 +6,7 @@ const text_column = 11
 table Topic | title: Str {
   aim       | "Your job"
   sleep     | "Sleep"
+  sofa      | "Sofa"
   dog       | "Noodle"
   blankets  | "Blankets"
   pillows   | "Pillows"
@@ -15,8 +16,9 @@ table Topic | title: Str {
 }
 
 table advice(topic: Topic) -> Str {
-  :aim      => "Give Ada and Ben a good night. The stars go by whoever slept worse, and anyone who is kept awake for two hours leaves for the sofa."
+  :aim      => "Give Ada and Ben a good night. The stars go by whoever slept worse."
   :sleep    => "Sleepers roll over when they're cold, cramped or lightly asleep. Deep sleepers stay put. Orange, or ~~, shows where the bed is warm."
+  :sofa     => "Anyone kept awake for two hours leaves for it. Key a calls Ada back and b calls Ben, once a night each, but with only an hour's patience."
   :dog      => "Noodle may take a warm place that's left, and remembers the good ones tomorrow night. You can't move Noodle. Nobody can move Noodle."
   :blankets => "Put one down to tuck it in. It holds for four rolls, and after that it can be shrugged off or stolen."
   :pillows  => "Each head wants one. Noodle hates climbing over them, so use them to save the place of someone who has got up."
@@ -33,7 +35,7 @@ pub fn draw(edit frame: Frame) {
     lines = tui.wrap([Run { text: advice(topic) }], frame.columns - text_column)
     for index, line in lines { frame.put_row(text_column, row + index, line) }
 
-    // There's only room for a gap before the things, and after them.
-    row += lines.size + if topic is :dog | :biscuits { 1 } else { 0 }
+    // There's only room for a gap before the keys.
+    row += lines.size + if topic is :biscuits { 1 } else { 0 }
   }
 }

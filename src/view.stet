@@ -18,6 +18,7 @@ const night_keys = [
   ("1-6", "pick"),
   ("7", "biscuit"),
   ("f", "refill"),
+  ("a/b", "call"),
   ("space", "wait"),
   ("p", "play"),
   ("?", "help"),

@@ -224,6 +224,12 @@ test "the help and the keys explain biscuits" {
   expect screen_after("?").contains(each("Biscuits   Bribe Noodle away", "up to four.", "1 to 7"))
 }
 
+test "the help and the keys explain calling" {
+  expect screen_after("").lines()[23].trim()
+    == "1-6 pick  7 biscuit  f refill  a/b call  space wait  p play  ? help  q quit"
+  expect screen_after("?").contains(each("a calls Ada back", "b calls Ben", "once a night each"))
+}
+
 // The keys for a random job in about a third of the draws, and otherwise a space.
 fn job_or_wait(edit rng: random.Rng) -> Text {
   if rng.below(3) > 0 { return " " }
