@@ -184,6 +184,7 @@ test "someone whose two hours are up goes to the sofa, even if a place has just 
 
 // In turns.
 const half_hour = 3
+const hour = 6
 const hour_and_a_half = 9
 const two_hours = 12
 
@@ -191,6 +192,20 @@ const two_hours = 12
 data Tally {
   waiting: List<Errand>,          // the errands that haven't been begun
   turns_lost: [Int; 3] = [0; 3],  // how often a turn left each sleeper awake or shut out
+  called: List<Sleeper> = [],     // who has been called back from the sofa
+}
+
+// Counts a call that I make on this screen, and says whether it should be answered.
+fn Tally.call(edit self, who: Sleeper, turn: Int, screen: Str) -> Bool {
+  if @called.has(who) or not panel_of(screen, who)[0].ends_with("on the sofa") { return false }
+  @called.push(who)
+  @turns_lost[Int(who)] = hour
+  @waiting = @waiting.filter(errand => not (errand.who == who and errand.due <= turn))
+  for edit errand in @waiting {
+    if errand.who == who and errand.due <= turn + half_hour { errand.due = turn + half_hour + 1 }
+  }
+
+  true
 }
 
 // Counts the turn that led to this screen.
@@ -240,14 +255,22 @@ fn expect_panel(screen: Str, tonight: Night, tally: Tally) {
   expect Thing.all.all(thing => screen.contains("■ {thing.title} "))
 }
 
-// Waits through a night, and checks the whole panel at every turn.
-fn watch_night(planned: Plan, look: Look) -> Tally {
+// Waits through a night, and checks the whole panel at every turn. `calls` says whom I try to call
+// back in each turn.
+fn watch_night(planned: Plan, look: Look, calls: [Sleeper?] = []) -> Tally {
   var player = playing(Night.new(planned), look), tally = Tally { waiting: planned.errands }
   var screens: List<Text> = [player.press("")]
   for turn in 0..night.turn_count {
     if turn > 0 { tally.read(screens[turn]) }
     expect_panel(screens[turn], player.state.night, tally)
-    screens.push(player.press(" "))
+    var keys = " "
+    if calls.get(turn) is some(some(who)) and who is not :dog {
+      keys = if who is :ada { "a" } else { "b" }
+      if not tally.call(who, turn, screens[turn]) { keys += " " }
+    }
+
+    screens.push(player.press(keys))
+    expect player.state.night.turn == turn + 1
     for (when, event) in player.state.night.events {
       if when == turn and event is :left(who, :sofa) {
         // Wherever they were, the screen just before warned of it.
@@ -296,6 +319,25 @@ test "no warning hides another when the errands come close together" (
   var planned = Plan.draw(seed, 1)
   for index, edit errand in planned.errands { errand.due = start + delays[index] }
   _ = watch_night(planned, look)
+}
+
+// Someone goes to the sofa on most nights that are left to themselves.
+test "whenever I call, only a first call gets anyone off the sofa, and every warning still shows" (
+  seed: u32,
+  nights_slept: u8,
+  calls: [Sleeper?; 48],
+  look: Look,
+) {
+  _ = watch_night(Plan.draw(seed, nights_slept), look, calls)
+}
+
+// Ada is on the sofa from turn 22, and the back door falls due in turn 28.
+test "an errand that falls due just after a call still gets its half hour of warning" {
+  called_in = each(24..=28)
+  var calls: [Sleeper?; 48] = [none; 48]
+  for turn in called_in..48 { calls[turn] = :ada }
+  tally = watch_night(Plan.draw(9, 1), :lettered, calls)
+  expect tally.called == [:ada] and tally.waiting.is_empty()
 }
 
 test "the panel has room for both sofa warnings and all of a night's errands at once" {

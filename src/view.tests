@@ -240,10 +240,15 @@ fn job_or_wait(edit rng: random.Rng) -> Text {
 }
 
 // Boils down the screens of two nights of random jobs, all but the row of keys at the bottom.
+// Before each job, it tries to call whoever isn't on the sofa.
 fn fingerprint(seed: u32) -> Int {
   var player = Player { ..Player.new(), state: App.new(Diary.new(seed)), look: :lettered }
   var rng = random.new(seed), digest = 0
   while player.state.diary.nights_slept < 2 {
+    for (who, key) in [(Sleeper.ada, "a"), (:ben, "b")] {
+      if player.state.night.absence(who) != :sofa { _ = player.press(key) }
+    }
+
     screen = player.press(if player.state.night.is_over() { "n" } else { job_or_wait(edit rng) })
     for byte in screen.lines()[..rows - 1].join("\n").bytes {
       digest = (digest * 257 + byte) % 1_000_000_007
