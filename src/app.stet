@@ -110,6 +110,9 @@ pub fn App.refill_bottle(edit self) {
 }
 
 pub fn App.call_back(edit self, who: Sleeper) {
+  claim if @notice == :called(who) { @has_spent_a_job(old self) } else { @night == old @night }
+  claim @hand == old @hand
+
   @night.call_back(who) catch reason {
     @notice = :call_refused(who, reason)
     return

@@ -4,7 +4,7 @@ import ./bodies { Bodies }
 import ./comfort { Feeling, Senses, Surroundings }
 import ./grid { Cell }
 import ./memory { Memory }
-import ./plan { Chore, Noise, Plan }
+import ./plan { Chore, Errand, Noise, Plan }
 import ./poses { Pose, Posture, Sleeper }
 import ./sleep { Sleep, Stage }
 import ./warmth { Mattress }
@@ -71,6 +71,10 @@ pub type Night {
       @minutes_lost(who) == 120 and @is_losing_sleep(who)
     }
   }
+  // Whoever has just been called has an hour's patience left.
+  claim every who: Sleeper {
+    if @absences[Int(who)] == :called { @minutes_lost(who) == 60 }
+  }
   // The log has an entry for each turn that has passed.
   claim @log.size == @turn
   // The dog forgets nothing during the night.
@@ -81,11 +85,27 @@ pub type Night {
   }
   claim every method { @follows(old self) }
 
-// As a night goes on, it gains no errand, and nobody comes back from the sofa.
+// As a night goes on, only someone's one call gets them off the sofa or changes when an errand of
+// theirs is due, and it leaves none due within half an hour.
 spec fn Night.follows(self, earlier: Night) -> Bool {
-  (every errand in @plan.errands { earlier.plan.errands.has(errand) }) and every who: Sleeper {
-    if earlier.absences[Int(who)] == :sofa { @absences[Int(who)] == :sofa }
-  }
+  earlier.turn <= @turn
+    and (every errand in @plan.errands {
+      if @was_called_since(earlier, errand.who) {
+        (errand.due - earlier.turn) * turn_minutes > 30
+      } else {
+        earlier.plan.errands.has(errand)
+      }
+    })
+    and (every who: Sleeper {
+      if earlier.was_called[Int(who)] { @was_called[Int(who)] }
+    })
+    and every who: Sleeper {
+      if earlier.absence(who) == :sofa { @absence(who) == :sofa or @was_called_since(earlier, who) }
+    }
+}
+
+spec fn Night.was_called_since(self, earlier: Night, who: Sleeper) -> Bool {
+  @was_called[Int(who)] and not earlier.was_called[Int(who)]
 }
 
 pub fn Night.new(
@@ -97,7 +117,9 @@ pub fn Night.new(
   claim result.bed.bedding.biscuits.in_tin == biscuits
   claim result.bed.bedding.biscuit_total() == biscuits
   claim every who: Sleeper {
-    result.absence(who) is none and result.minutes_lost(who) == 0
+    result.absence(who) is none
+      and result.minutes_lost(who) == 0
+      and not result.was_called[Int(who)]
   }
 
   sleepers = Bodies.at_bedtime()
@@ -158,6 +180,27 @@ pub proof fn due_errand_was_listed(states: [Night], now: Size, who: Sleeper, cho
     }
   }
 
+  follows_all_earlier(states, now)
+}
+
+// Someone who has left the sofa and gone back to it stays there. `states` is as above.
+pub proof fn nobody_leaves_the_sofa_twice(
+  states: [Night],
+  who: Sleeper,
+  first: Size,
+  away: Size,
+  second: Size,
+  now: Size,
+) {
+  require first < away < second <= now < states.size
+  require every at in 1..states.size { states[at].follows(states[at - 1]) }
+  require states[first].absence(who) == :sofa, states[away].absence(who) != :sofa
+  require states[second].absence(who) == :sofa
+
+  claim states[now].absence(who) == :sofa
+
+  follows_all_earlier(states, away)
+  follows_all_earlier(states, second)
   follows_all_earlier(states, now)
 }
 
@@ -263,6 +306,46 @@ pub fn Night.refill_bottle(edit self) {
 
 // Gets someone off the sofa. They'll try to climb in at their next chance to move.
 pub fn Night.call_back(edit self, who: Sleeper) {
+  // It works just once a night, and only on the sofa. A refused call changes nothing.
+  claim succeeds == ((old self).absence(who) == :sofa and not (old @was_called)[Int(who)])
+  claim if fails { self == old self }
+
+  // They're only half won over.
+  claim if succeeds {
+    @absence(who) == :called and @was_called[Int(who)] and @minutes_lost(who) == 60
+  }
+
+  // They forget just the errands that are due. The rest are only put off for a full warning.
+  claim if succeeds {
+    every errand in old @plan.errands {
+      if errand.who == who and errand.due > @turn {
+        any kept in @plan.errands { @is_kept_as(errand, kept) }
+      }
+    }
+  }
+
+  claim if succeeds {
+    every kept in @plan.errands {
+      if kept.who == who {
+        any errand in old @plan.errands { errand.due > @turn and @is_kept_as(errand, kept) }
+      }
+    }
+  }
+
+  // The call itself stirs nobody else, and leaves their night as it was.
+  claim @bed == old @bed and @turn == old @turn and @log == old @log and @sleeps_on_from(old self)
+  claim every other: Sleeper {
+    if other != who {
+      @sleeps[Int(other)] == (old @sleeps)[Int(other)]
+        and @absence(other) == (old self).absence(other)
+        and not @was_called_since(old self, other)
+    }
+  }
+
+  claim every errand: Errand {
+    if errand.who != who { @plan.errands.has(errand) == (old @plan.errands).has(errand) }
+  }
+
   if @absence(who) != :sofa { fail CallRefusal.not_on_sofa }
   if @was_called[Int(who)] { fail CallRefusal.called_before }
 
@@ -273,6 +356,11 @@ pub fn Night.call_back(edit self, who: Sleeper) {
 
   // The sofa shows no warnings, so their half hour of warning can only start on the next screen.
   @plan.put_off(who, @turn + 1 + fair_warning)
+}
+
+// Whether `kept` is the same errand, due when it was or in 40 minutes, whichever is later.
+spec fn Night.is_kept_as(self, errand: Errand, kept: Errand) -> Bool {
+  kept.who == errand.who and kept.chore == errand.chore and kept.due == max(errand.due, @turn + 4)
 }
 
 // Lets ten minutes pass. The sleepers move one after another, so each sees where the last one went.
@@ -346,6 +434,13 @@ pub fn Night.pass_turn(edit self) {
       (old self).is_losing_patience(who)
     }
   }
+
+  // Whoever has been called climbs in or is shut out, and a turn calls nobody.
+  claim every who: Sleeper {
+    if (old self).absence(who) == :called { @absence(who) is none | some(:shut_out) }
+  }
+
+  claim @was_called == old @was_called
 
   claim @turn == old @turn + 1
 
@@ -497,6 +592,7 @@ fn Night.act(edit self, who: Sleeper) {
   }
 
   claim (@absence(who) == :sofa) == (old self).has_given_up(who)
+  claim @absence(who) != :called
   claim @minutes_lost(who) == (old self).minutes_lost(who)
 
   // Someone only begins an errand from bed, and only one of their own that's due.
@@ -553,7 +649,7 @@ fn Night.is_out_of_patience(self, who: Sleeper) -> Bool {
 }
 
 fn Night.leave(edit self, who: Sleeper, why: Absence) {
-  proved require who is not :dog
+  proved require who is not :dog, why is not :called
   proved require (why is :sofa) == @has_given_up(who)
 
   @bed.bodies.get_up(who)
@@ -645,6 +741,7 @@ fn Night.eat_biscuit(edit self) {
 
 fn Night.drift(edit self, who: Sleeper) {
   proved require if @has_given_up(who) { @absence(who) == :sofa }
+  proved require @absence(who) != :called
 
   claim if @absence(who) != :sofa {
     @minutes_lost(who)
