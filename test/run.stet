@@ -28,6 +28,8 @@ fn main() {
   var screen = tui.Pane.new(80, 24, 0)
   for night in 1..=7 {
     wait_for(terminal, edit screen, "Night {night}")
+    terminal.add("b".bytes)
+    wait_for(terminal, edit screen, "Ben isn't on the sofa.")
     terminal.add("1\r".bytes)
     wait_for(terminal, edit screen, "You tuck in the red blanket.")
     terminal.add("7hhjjjj\r".bytes)
