@@ -660,6 +660,7 @@ fn Night.leave(edit self, who: Sleeper, why: Absence) {
 
 fn Night.come_back(edit self, who: Sleeper) {
   claim if @posture(who) is not none { @sleeps[Int(who)].stiffness == 0 }
+  claim (@absence(who) == :sofa) == (old self).has_given_up(who)
 
   match @absence(who) else panic("whoever is out of bed has a reason") {
     :sofa => return
