@@ -32,24 +32,31 @@ Nobody can move Noodle, but a biscuit can draw it away from someone. Noodle stir
 Anyone who spends two hours in all waiting or lying awake goes to the sofa. You can call each of them back once a night, and that's a job like any other. Clear their place first, since they're only half won over: after another hour of waiting or lying awake, they go back for the rest of the night. They forget any errand that's already due, and keep their later ones. So that you get the usual warning, none of those is due until 40 minutes after the call.
 
 ## What's proved, and where each proof stops
+A turn is ten minutes of the night, and a cell is one square of the bed.
+
 - **Bodies** never overlap or hang off the bed, and the dog never leaves it. Each sleeper covers the same number of cells in every pose.
 - **Deep sleep.** Someone who begins a turn deep asleep ends it in the same pose and place. Moving the bedding moves nobody.
-- **Moves.** Everyone gets one chance to move in each turn: Ada, then Ben, then the dog. At that chance, a sleeper who stays in bed, isn't deep asleep, and is cold, cramped, lightly asleep or awake takes the most comfortable pose within one move. Of the ways that they may lie, only the edge of the bed or another body rules one out. Anyone else who stays in bed lies still. Which ways round each may lie, and where people climb back in, are only tested.
-- **Rolls.** Nobody mirrors or turns their pose onto the very same cells, and someone who lies still makes no news and upsets no bedding. That every other move changes the cells is tested, for all pairs of poses and ways round.
-- **Stiffness.** Rolling over or climbing in starts it afresh, and a chance to move that isn't taken leaves it as it was. How it builds up, and which ways of lying count as the same pose, are only tested.
-- **Cold and cramped.** A sleeper is cold when the average warmth under them, plus what their pose saves or loses, is below 60. A person is cramped when they touch others in four places or more, where the dog counts double. The dog never is. Each cell's warmth is only tested.
-- **Comfort.** Other things being equal, a person prefers to be less cold, hot or crowded, to have a pillow and fewer lumps, to be nearer the headboard, to change a stiff pose, and to spread out when warm. With a biscuit on the bed, the dog prefers its head nearer to that, whatever else is true. Otherwise it prefers more appealing cells, a shape that suits it, more company, fewer pillows underfoot, and to be nearer the best spot. How each of those is measured, and how they weigh against each other, is only tested.
-- **Errands.** Nobody gets up for one before it's due, or without its having been listed as coming for the whole half hour before, even if they've just been called back. It stays listed until they get up for it or go to the sofa. Once it's due, only deep sleep keeps them in bed. Showing the list, and how long an errand takes, are only tested.
-- **The sofa.** A person goes there as soon as they've spent two hours in all waiting or lying awake, and never sooner. A call sets that count to one hour. Once it's at an hour and a half, the warning applies just when they're awake or lightly asleep in bed, shut out or on an errand. Nobody goes there unless it applied as the turn began, whether they were in bed or not. Showing it is only tested.
-- **Calling.** Nobody leaves the sofa unless they're called, and nobody leaves it twice in a night. A call works just when they're on the sofa and haven't yet been called back that night. At their next chance to move they climb in or are shut out. They forget just the errands that are already due, and the rest are due when they were or 40 minutes after the call, whichever is later. The call itself changes nothing on the bed, and nobody else's sleep or errands. That they climb in whenever there's room, that the turn which follows doesn't stir the dog, and that only a and b call anyone, are only tested.
-- **Memory.** The dog's naps are just the places where it was sound or deep asleep, and not cold. Each night's go into its memory, and the next night starts with that memory. A spot fades by a quarter a night at most, and is never quite forgotten. How much a nap adds, and that the dog gets back there, are only tested.
+- **Moves.** Everyone gets one chance to move in each turn: Ada, then Ben, then the dog. A sleeper is restless if they're awake, lightly asleep, or sound asleep but cold or cramped. Unless they get up, a restless sleeper takes the most comfortable pose that keeps their head within a cell of where it was, and anyone else lies still. Only the edge of the bed or another body blocks a move. Which ways round each may lie is only tested.
+- **Rolls.** Nobody turns over on the spot, with their head and body on the very same cells. Someone who lies still makes no news and upsets no bedding. That every other move changes the cells is only tested, for all pairs of poses and ways round.
+- **Stiffness** comes from holding a pose. Rolling over or climbing in clears it, and passing up a chance to move doesn't. How it builds up, and which ways of lying count as the same pose, are only tested.
+- **Cold and cramped.** A sleeper is cold when the average warmth under them, plus what their pose saves or loses, is below 60, where 0 is freezing and 100 is toasty. A person is cramped when they touch others in four places or more, and touching the dog counts double. The dog is never cramped. Each cell's warmth is only tested.
+- **Comfort.** Other things being equal, a person prefers to be less cold, hot or crowded, to have a pillow and fewer lumps, to be nearer the headboard, to change a stiff pose, and to spread out when warm. With a biscuit on the bed, the dog prefers its head nearer to that, whatever else is true. Otherwise it prefers better spots (warm or remembered ones), a shape that suits it, more company, fewer pillows underfoot, and to be nearer the best free spot. How each of those is measured, and how they weigh against each other, is only tested.
+- **Errands.** Nobody gets up for one before it's due, or until its warning has applied for a whole half hour, even if they've just been called back. The warning lasts until they get up for it or go to the sofa. Once it's due, only deep sleep keeps them in bed. How long an errand takes is only tested.
+- **The sofa.** A person goes there as soon as they've spent two hours in all waiting or lying awake, and never sooner. A call sets that count to one hour. From an hour and a half on, the warning applies unless they're sound or deep asleep, or already on the sofa. Nobody goes there unless it applied as the turn began.
+- **Calling.** Nobody leaves the sofa unless they're called, and nobody leaves it twice in a night. A call works if they're on the sofa and haven't yet been called back that night, and is refused otherwise. At their next chance to move they climb in or are shut out. They forget the errands that are already due. The rest are due when they were or 40 minutes after the call, whichever is later. The call itself changes nothing on the bed, and nobody else's sleep or errands. That their coming back doesn't stir the dog, and that only a and b call anyone, are only tested.
+- **Memory.** The dog remembers each spot where it was sound or deep asleep and not cold, and no others. The next night starts with that memory. A spot fades by a quarter a night at most, and is never quite forgotten. How much a nap adds, and that the dog gets back there, are only tested.
 - **Jobs.** One that's done is free before lights out, and takes ten minutes after. One that's refused leaves the night as it was. Which are refused, calls aside, and that a job puts the right thing in the right place, are only tested.
-- **Blankets.** A pull on a tucked blanket loosens it by one, and doesn't move it. A person's pull on a loose one moves it a column toward the nearer side, until its middle is there. The dog's pull moves it one cell at most, to where it covers most of the dog. It counts as hogging just when the blanket moves, and then more of the dog is under it than if it had stayed. That each roll pulls on the blankets, and how the dog settles a tie, are only tested.
-- **Biscuits.** No job or turn changes the total of those in the tin, on the bed, eaten and lost, and that total is what the tin held at bedtime. The tin loses one just when one is put down, and each night adds two to what's left, up to four. None is on the bed after 07:00. A turn that leaves one on the bed leaves the dog no more than dozing, unless it's sleeping one off. After its chance to move, the dog eats one just when that's within a cell of its head, and it didn't begin the turn deep asleep. That the first tin holds two, that people take no notice of a biscuit, and that each roll or climb onto one knocks it off, are only tested.
-- **Sleeping it off.** From the turn in which it eats, the dog is as deep asleep as anyone can be for six screens, and lies still for an hour, through any jobs and turns, unless there's a noise. A noise ends it at once, and leaves the dog no more than dozing. How its sleep lightens afterward, and showing the time, are only tested.
-- **The morning.** Each turn adds one entry to the night's log, with everyone's real position and stage of sleep, and the report holds that log, with a map that's worked out from it. Rest is from 0 to 100, and the stars start where both people's reaches 40, 55 and 65. Given who held a cell in each turn, it goes to whoever held it longest, if that was an hour or more, and to the dog in a tie. What light and sound sleep are worth, finding those holders, and drawing the stars, chart and maps are only tested.
+- **Blankets.** A sleeper's pull on a tucked blanket doesn't move it, but uses up one of the four pulls that a tuck holds for. A person's pull on a loose one moves it a column toward the nearer side, until its middle is there. The dog's pull moves it one cell at most, to where it covers most of the dog. That counts as hogging only if the blanket moves, and then more of the dog is under it than if it had stayed. That each roll pulls on the blankets is only tested, and so is how the dog settles a tie.
+- **The tin.** The biscuits in the tin, on the bed, eaten and lost always add up to what the tin held at bedtime. Putting one down takes one from the tin, and each night adds two to what's left, up to four. That the first tin holds two is only tested.
+- **A biscuit on the bed** leaves the dog no more than dozing at the end of each turn, unless it's sleeping one off. The dog eats it only if its head ends the turn within a cell of it, and it didn't begin the turn deep asleep. None is left on the bed at 07:00. That the dog does eat one within its reach is only tested. So is that a biscuit is lost when a person lands on it, and never without a cause.
+- **Sleeping it off.** Once it has eaten, the dog is as deep asleep as anyone can be, and lies still for an hour, whatever you or the people do. Only a noise cuts that short. It does so at once, and leaves the dog no more than dozing. How its sleep lightens afterward is only tested.
+- **The morning.** The report is worked out from everyone's real position and stage of sleep at the end of every turn. Rest is from 0 to 100, and the stars start where both people's reaches 40, 55 and 65. On the map, a cell goes to whoever held it longest, if that was an hour or more, and to the dog in a tie. Finding who held it in each turn, and what light and sound sleep are worth, are only tested.
 
-The proofs are about calls that return, so they don't rule out a panic. Indexes and arithmetic that aren't proved safe are checked at run time.
+Two things that several of these rules rely on are only tested:
+- **Getting back into bed.** That someone climbs in as soon as there's room at the head of their own side, whether after an errand, a wait or a call.
+- **The screen.** That it shows the warnings, times, stars, chart and maps that the game has worked out.
+
+The proofs don't rule out a crash. Indexes and arithmetic that aren't proved safe are checked at run time.
 
 ## What else is only tested
 - How sleep deepens, what noises do, where pillows, the bottle and biscuits can go, and what sleepers and time do to them.
