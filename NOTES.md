@@ -1,7 +1,7 @@
 # Notes
 
 ## Open questions about the spec
-- What should happen to an errand that falls due 10 to 30 minutes after I call someone back? The ticket keeps their later errands, but the sofa shows no warnings, so getting up on time would break rule 8. For now the errand is put off until 40 minutes after the call, when its warning has shown for half an hour. It could be forgotten instead.
+None.
 
 ## Rules that must always hold
 1. Nobody ever lies on anybody else, or hangs off the bed.
@@ -21,6 +21,9 @@
 15. Until I put down my first biscuit, every night plays just as it would with no tin.
 16. Nobody leaves the sofa unless I call them, and nobody leaves it twice in a night.
 17. Until I first call someone back, every night plays just as it would with no calling.
+18. Warm bare mattress can be told from cold mattress and from a blanket, on every kind of terminal.
+19. Nobody is left waiting who had room at the head of either side at their chance to move.
+20. Asking to quit and then staying changes nothing in the game.
 
 ## Other rules that a player would notice
 - Ada moves first in each turn, then Ben, then the dog. Nobody moves for a pose that's no better than their own, but a pose gets less comfortable the longer it's held. Climbing in starts that afresh, and so does any roll.
@@ -34,9 +37,11 @@
 - An errand's warning shows from half an hour before it's due until the person gets up for it, without a break, even while they're on an earlier errand or shut out. Someone on the sofa runs no errands, and gets no warning.
 - Once a person has spent an hour and a half in all waiting or lying awake, the sofa warning shows while they're awake or lightly asleep in bed, shut out or on an errand. It doesn't show on the sofa.
 - Each warning has its own row in that person's part of the panel. At 80 by 24, with or without color, all of them can be read in full, along with the stage of sleep, pose and complaints.
-- Alt with a key counts as esc and then that key.
+- Alt with a letter, digit or other character counts as esc and then that key. Alt with an arrow does nothing.
+- In the night, the help and the morning, q replaces the keys at the bottom with a question. Then y quits, and esc or n only takes the question away. Other keys do nothing, q included, and the clock waits. Ctrl-C ends the game at once, and so does q when the terminal is too small.
+- With 256 colors, bare mattress is orange or brown just where it has `~~` in letters. Each blanket is red or blue all over, and sleepers keep their own colors under one.
 - The news has two rows, and drops whole sentences that don't fit: rolls first, then dragged blankets, then other upsets to the bedding. It never drops a biscuit's being eaten or knocked off. If that leaves no room for a noise or for someone who comes or goes, the words for a job that I've just done give way. A refusal doesn't, since that turn's news has already been shown.
-- People climb back in at the head of their own side, and wait if there's no room. After two hours in all of waiting or lying awake, they go to the sofa, even if a place has just come free.
+- People climb back in at the head of their own side if there's any room there, however uncomfortable. Otherwise they climb in at the head of the other side in that same turn, in the most comfortable of their own poses, with their head wherever their partner's could land. Their own side stays the same. They wait only if neither side has room. After two hours in all of waiting or lying awake, they go to the sofa, even if a place has just come free.
 - Calling someone back from the sofa is a job, and whatever I'm holding stays in my hand. At their chance to move in that turn they climb in as after an errand, or are shut out. The call itself stirs nobody else.
 - A call sets their time spent waiting or lying awake to one hour, and the sofa and its warning go by that count. When it reaches two hours again, they go to the sofa for the rest of the night.
 - A call makes them forget any errand that's already due, even one that fell due that minute. They keep their later errands, but none is due until 40 minutes after the call.
