@@ -2,6 +2,9 @@
 import sockets { FakeSignals }
 import system { FakeEnv, FakeLog, FakeStdin, FakeStdout }
 import unix { FakeTerminal }
+import extra/tui
+import ./grid { Area, Cell }
+import ./hues { BedColors }
 import ./plan
 
 with Env = FakeEnv.new(),
@@ -68,4 +71,51 @@ test "the seed chooses the nights" {
 test "a seed that's out of range is refused" {
   Env.arguments = ["--seed", each("-1", "4294967296", "dog")]
   expect main() == 2
+}
+
+// What a terminal with 256 colors shows of the bed after these keys, with seed 7.
+fn bed_in_256_colors(keys: Str) -> BedColors {
+  run_as_written()
+  Env.vars["TERM"] = "xterm-256color"
+  Env.arguments = ["--seed", "7"]
+  Stdin.after(1s, keys)
+  Stdin.after(2s, "\x03")
+  expect main() == 130
+
+  var terminal_screen = tui.Pane.new(80, 24, 0)
+  (before_leaving, _) = Stdout.out.cut_bytes("\x1b[?1049l")
+  _ = terminal_screen.push(before_leaving)
+  BedColors.new(terminal_screen.frame(0))
+}
+
+fn block(x: Int, y: Int, width: Int, height: Int) -> List<Cell> {
+  Area { corner: Cell { x, y }, width, height }.cells()
+}
+
+test "with 256 colors, the place that Ben has just left looks warm" {
+  bed = bed_in_256_colors(" ".repeat(30))
+  expect block(7, 1, 4, 2).all(cell => bed.is_all(cell, :orange))
+  expect bed.is_all(Cell { x: 5, y: 4 }, :grey)
+}
+
+test "with 256 colors, neither blanket is grey, and the dog isn't green under the blue one" {
+  bed = bed_in_256_colors(" ".repeat(30))
+  var tonight = Diary.new(7).next_night()
+  for _ in 0..30 { tonight.pass_turn() }
+  for cell in grid.bed_cells {
+    if tonight.bed.bodies.covers(:dog, cell) {
+      expect bed.at(cell).all(color => hues.hue(color) is not :green)
+    } else if tonight.bed.bedding.count_at(:blanket, cell) > 0 {
+      expect bed.at(cell).all(color => hues.hue(color) is not :grey)
+    }
+  }
+}
+
+test "with 256 colors, the red blanket is red, and unlike the mattress around the bottle" {
+  (keys, mattress) = each(("", hues.Hue.grey), ("3kk\r", hues.Hue.orange))
+  bed = bed_in_256_colors(keys)
+  sleepers = Diary.new(7).next_night().bed.bodies
+  blanket = block(0, 1, 5, 6).filter(cell => sleepers.occupant(cell) is none)
+  expect blanket.size == 20 and blanket.all(cell => bed.is_all(cell, :red))
+  expect [1, 3].all(y => bed.is_all(Cell { x: 5, y }, mattress))
 }
