@@ -1,4 +1,5 @@
 // Draws the night: the bed, how everyone is sleeping, and what has just happened.
+import colors { ColorSupport }
 import extra/tui { Frame, Run, Style }
 import ./app { App }
 import ./bedding { Bedding, Thing }
@@ -28,6 +29,11 @@ const warning = Style { color: :yellow, bold: true }
 
 // How the bed is drawn.
 pub type Look = painted | lettered
+
+pub table look_for(terminal: ColorSupport) -> Look {
+  :true_color or :ansi256        => :painted
+  :ansi16 or :no_color or :plain => :lettered
+}
 
 pub fn draw(edit frame: Frame, state: App, look: Look) {
   draw_heading(edit frame, state)

@@ -1,3 +1,7 @@
+import colors { ColorSupport }
+import ./app
+import ./hues { BedColors, Hue }
+import ./night_screen
 import ./plan
 
 fn painted(posture: Posture) -> List<Cell> {
@@ -56,4 +60,136 @@ test "a biscuit doesn't show between the paws of a dog that's lying on it" {
   for row in draw(tonight).runs() {
     expect row.all(run => run.style.color != color and run.style.background != color)
   }
+}
+
+type Column = Int where 0 <= it < grid.columns
+type Row = Int where 0 <= it < grid.rows
+type TurnBeforeMorning = Int where 0 <= it < night.turn_count
+
+// A moment of a night, and where I try to put each thing then.
+data Scene { seed: u32, turn: TurnBeforeMorning, places: [(Column, Row, Bool); 7] }
+
+fn Scene.night(self) -> Night {
+  var tonight = Night.new(plan.Plan.draw(@seed, 1))
+  for _ in 0..@turn { tonight.pass_turn() }
+  for thing in Thing.all {
+    (x, y, is_turned) = @places[Int(thing)]
+    tonight.place(thing, bedding.Placement { middle: Cell { x, y }, is_turned }) catch _ {}
+  }
+
+  tonight
+}
+
+// What's left of a screen once it has been sent to this kind of terminal.
+fn sent_to(terminal: ColorSupport, screen: Frame) -> Frame {
+  var display = tui.Display.new(tui.Modes { palette: terminal }), pane = tui.Pane.new(80, 24, 0)
+  _ = pane.push(display.draw(screen))
+  pane.frame(0)
+}
+
+fn shown_on(terminal: ColorSupport, tonight: Night) -> Frame {
+  var screen = Frame.new((80, 24))
+  night_screen.draw(edit screen, app.with_night(tonight), night_screen.look_for(terminal))
+  sent_to(terminal, screen)
+}
+
+fn letters_at(screen: Frame, cell: Cell) -> List<Char> {
+  screen.text()
+    .lines()[2 + 2 * cell.y..4 + 2 * cell.y]
+    .flat_map(line => copy line.pad_end(80).char_list()[1 + 4 * cell.x..5 + 4 * cell.x])
+}
+
+// The cells that have nothing on them, or only blankets.
+data Surfaces { warm: List<Cell>, cold: List<Cell>, blanket: List<Cell> }
+
+fn Surfaces.new(tonight: Night) -> Surfaces {
+  (covers, letters) = (tonight.bed.bedding, shown_on(:no_color, tonight))
+  clear = grid.bed_cells.filter(cell => {
+    tonight.bed.bodies.occupant(cell) is none
+      and Thing.all.all(thing => thing.kind is :blanket or not covers.covers(thing, cell))
+  })
+
+  bare = clear.filter(cell => covers.count_at(:blanket, cell) == 0)
+  Surfaces {
+    warm: bare.filter(cell => letters_at(letters, cell).has('~')),
+    cold: bare.filter(cell => tonight.bed.mattress.glow(cell, covers) == 0),
+    blanket: clear.filter(cell => not bare.has(cell)),
+  }
+}
+
+fn are_alike(one: tui.Color, other: tui.Color) -> Bool {
+  [0, 1, 2].all(at => (hues.channels(one)[at] - hues.channels(other)[at]).abs() < 16)
+}
+
+fn colors_in(bed: BedColors, cells: [Cell]) -> List<tui.Color> {
+  Set.of(cells.flat_map(cell => copy bed.at(cell))).keys()
+}
+
+test "on every terminal, warm bare mattress is unlike cold mattress and unlike a blanket" (
+  scene: Scene,
+) {
+  tonight = scene.night()
+  surfaces = Surfaces.new(tonight)
+  others = surfaces.cold + surfaces.blanket
+  for terminal in ColorSupport.all {
+    screen = shown_on(terminal, tonight)
+    if terminal is :ansi256 | :true_color {
+      bed = BedColors.new(screen)
+      theirs = colors_in(bed, others)
+      for warm in colors_in(bed, surfaces.warm) {
+        expect not theirs.any(other => are_alike(warm, other))
+      }
+    } else {
+      theirs = others.map(cell => letters_at(screen, cell))
+      for cell in surfaces.warm { expect not theirs.has(letters_at(screen, cell)) }
+    }
+  }
+}
+
+test "with 256 colors, bare mattress is orange where the letters have ~~, and not where it's cold" (
+  scene: Scene,
+) {
+  tonight = scene.night()
+  (bed, surfaces) = (BedColors.new(shown_on(:ansi256, tonight)), Surfaces.new(tonight))
+  expect surfaces.warm.all(cell => bed.is_all(cell, :orange))
+  expect surfaces.cold.all(cell => bed.is_all(cell, :grey))
+}
+
+// No sleeper has this color, and it's one of the 256.
+const backdrop = Rgb { red: 255, green: 0, blue: 255 }
+
+fn sleepers_alone(tonight: Night) -> Frame {
+  var picture = Picture { pixels: List.filled(width * height, backdrop) }
+  for posture in Sleeper.all.filter_map(who => tonight.posture(who)) { picture.paint_body(posture) }
+  var bed = picture.frame(), screen = Frame.new((80, 24))
+  for who in Sleeper.all { draw_eyes(edit bed, tonight, who) }
+  screen.put_frame(1, 2, bed)
+  screen
+}
+
+test "with 256 colors, a blanket is red or blue all over, and sleepers keep their hues under it" (
+  scene: Scene,
+) {
+  tonight = scene.night()
+  covers = tonight.bed.bedding
+  bed = BedColors.new(shown_on(:ansi256, tonight))
+  alone = BedColors.new(sent_to(:ansi256, sleepers_alone(tonight)))
+  for cell in grid.bed_cells {
+    if covers.count_at(:blanket, cell) == 0 { continue }
+    for at, color in bed.at(cell) {
+      (seen, own) = (hues.hue(color), alone.at(cell)[at])
+      if are_alike(own, backdrop.color()) {
+        expect thing_with(seen) is some(thing) and covers.covers(thing, cell)
+      } else {
+        expect seen == hues.hue(own)
+      }
+    }
+  }
+}
+
+table thing_with(hue: Hue) -> Thing? {
+  :red    => :red_blanket
+  :blue   => :blue_blanket
+  :yellow => :biscuit
+  else    => none
 }
