@@ -39,7 +39,7 @@ None.
 - Each warning has its own row in that person's part of the panel. At 80 by 24, with or without color, all of them can be read in full, along with the stage of sleep, pose and complaints.
 - Alt with a letter, digit or other character counts as esc and then that key. Alt with an arrow does nothing.
 - In the night, the help and the morning, q replaces the keys at the bottom with a question. Then y quits, and esc or n only takes the question away. Other keys do nothing, q included, and the clock waits. Ctrl-C ends the game at once, and so does q when the terminal is too small.
-- With 256 colors, bare mattress is orange or brown just where it has `~~` in letters. Each blanket is red or blue all over, and sleepers keep their own colors under one.
+- With 256 colors, bare mattress is orange or brown just where it has `~~` in letters. Each blanket is red or blue all over, and sleepers keep their own colors under one. A pillow or the bottle shows through as a paler patch, but warmth doesn't. Where both blankets lie, they make a fine check of red and blue.
 - The news has two rows, and drops whole sentences that don't fit: rolls first, then dragged blankets, then other upsets to the bedding. It never drops a biscuit's being eaten or knocked off. If that leaves no room for a noise or for someone who comes or goes, the words for a job that I've just done give way. A refusal doesn't, since that turn's news has already been shown.
 - People climb back in at the head of their own side if there's any room there, however uncomfortable. Otherwise they climb in at the head of the other side in that same turn, in the most comfortable of their own poses, with their head wherever their partner's could land. Their own side stays the same. They wait only if neither side has room. After two hours in all of waiting or lying awake, they go to the sofa, even if a place has just come free.
 - Calling someone back from the sofa is a job, and whatever I'm holding stays in my hand. At their chance to move in that turn they climb in as after an errand, or are shut out. The call itself stirs nobody else.

@@ -36,8 +36,8 @@ pub fn hue(color: Color) -> Hue {
 }
 
 table hue_at(degrees: Int) -> Hue {
-  15..=45   => :orange
-  46..=59   => :yellow
+  15..=44   => :orange
+  45..=59   => :yellow
   60..=194  => :green
   195..=250 => :blue
   251..=339 => :purple

@@ -28,10 +28,11 @@ const dim = Style { dim: true }
 const warning = Style { color: :yellow, bold: true }
 
 // How the bed is drawn.
-pub type Look = painted | lettered
+pub type Look = painted | painted_flat | lettered
 
 pub table look_for(terminal: ColorSupport) -> Look {
-  :true_color or :ansi256        => :painted
+  :true_color                    => :painted
+  :ansi256                       => :painted_flat
   :ansi16 or :no_color or :plain => :lettered
 }
 
@@ -40,6 +41,7 @@ pub fn draw(edit frame: Frame, state: App, look: Look) {
   draw_bedstead(edit frame)
   frame.put_frame(1, 2, match look {
     :painted => picture.draw(state.night, outline(state))
+    :painted_flat => picture.draw(state.night, outline(state), :flat)
     :lettered => sketch.draw(state.night, outline(state))
   })
 

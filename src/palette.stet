@@ -63,4 +63,31 @@ pub table fabric(thing: Thing) -> Rgb {
   :biscuit      => hex(0xffe066)
 }
 
+// Letters and flat paint mark a cell as warm from this much glow.
+pub const warm_from = 15
+
+// Flat paint is for a terminal with 256 colors, so each shade has to be exactly one of those.
+pub table flat_mattress(glow: Int) -> Rgb {
+  30..        => hex(0xd75f00)
+  warm_from.. => hex(0x875f00)
+  else        => hex(0x3a3a3a)
+}
+
+// A part of a blanket. A lump is where it lies over a pillow or the bottle.
+pub type Patch = hem | light | dark | lump
+
+pub table flat_red(patch: Patch) -> Rgb {
+  :hem   => hex(0xd70000)
+  :light => hex(0xaf0000)
+  :dark  => hex(0x870000)
+  :lump  => hex(0xd78787)
+}
+
+pub table flat_blue(patch: Patch) -> Rgb {
+  :hem   => hex(0x5f87d7)
+  :light => hex(0x005fd7)
+  :dark  => hex(0x005faf)
+  :lump  => hex(0x87afff)
+}
+
 expect black.mix(white, 0) == black and black.mix(white, 100) == white

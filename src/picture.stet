@@ -1,10 +1,10 @@
 // Paints the bed from above. A cell is four pixels square, and a character holds two pixels, one
 // above the other.
 import extra/tui { Frame, Style }
-import ./bedding { Thing }
+import ./bedding { Bedding, Thing }
 import ./grid { Area, Cell }
 import ./night { Night }
-import ./palette { Rgb }
+import ./palette { Patch, Rgb }
 import ./poses { Part, Posture, Sleeper }
 import ./sleep
 
@@ -16,8 +16,15 @@ const scale = 4
 const width = grid.columns * scale
 const height = grid.rows * scale
 
+const blankets: List<Thing> = Thing.all.filter(thing => thing.kind is :blanket)
+const cushions: List<Thing> = Thing.all.filter(thing => thing.kind is :pillow | :bottle)
+
 // Where the thing in the player's hand would go, and whether it can.
 pub data Outline { area: Area, fits: Bool }
+
+// Warmth and blankets are `mixed` with what's under them. A terminal with 256 colors would round
+// those dull mixtures to grey or to another hue, so it gets `flat` shades that are chosen for it.
+pub type Paint = mixed | flat
 
 type Picture { pixels: List<Rgb> }
 
@@ -43,25 +50,24 @@ fn edges(area: Area, pixel: Cell) -> List<Cell> {
 }
 
 // Draws the mattress and all that's on it. `outline` marks an area with a dashed line.
-pub fn draw(night: Night, outline: Outline? = none) -> Frame {
+pub fn draw(night: Night, outline: Outline? = none, paint: Paint = :mixed) -> Frame {
   var picture = Picture { pixels: List.filled(width * height, palette.sheet) }
-  picture.paint_glow(night)
-  for thing in Thing.all.filter(each => each.kind is :pillow | :bottle) {
+  picture.paint_glow(night, paint)
+  for thing in cushions {
     if night.bed.bedding.area(thing) is some(area) { picture.paint_cushion(thing, area) }
   }
 
-  for thing in Thing.all.filter(each => each.kind is :blanket) {
-    if night.bed.bedding.area(thing) is some(area) { picture.paint_blanket(thing, area, 55) }
+  match paint {
+    :mixed => picture.paint_blankets(night.bed.bedding, 55)
+    :flat => picture.paint_flat_blankets(night.bed.bedding)
   }
 
-  // Blankets are see-through, so bodies go on top of them, and then get a thinner coat.
+  // Blankets are see-through, so bodies go on top of them. Mixed paint then adds a thinner coat.
   for who in Sleeper.all {
     if night.posture(who) is some(posture) { picture.paint_body(posture) }
   }
 
-  for thing in Thing.all.filter(each => each.kind is :blanket) {
-    if night.bed.bedding.area(thing) is some(area) { picture.paint_blanket(thing, area, 20) }
-  }
+  if paint is :mixed { picture.paint_blankets(night.bed.bedding, 20) }
 
   if visible_biscuit(night) is some(cell) { picture.paint_biscuit(cell) }
   if outline is some(marked) { picture.paint_outline(marked) }
@@ -70,10 +76,15 @@ pub fn draw(night: Night, outline: Outline? = none) -> Frame {
   frame
 }
 
-fn Picture.paint_glow(edit self, night: Night) {
+fn Picture.paint_glow(edit self, night: Night, paint: Paint) {
   for cell in grid.bed_cells {
-    glow = min(night.bed.mattress.glow(cell, night.bed.bedding), 70)
-    for pixel in pixels_of(square(cell)).cells() { @tint(pixel, palette.ember, glow) }
+    glow = night.bed.mattress.glow(cell, night.bed.bedding)
+    color = match paint {
+      :mixed => palette.sheet.mix(palette.ember, min(glow, 70))
+      :flat => palette.flat_mattress(glow)
+    }
+
+    for pixel in pixels_of(square(cell)).cells() { @tint(pixel, color) }
   }
 }
 
@@ -105,6 +116,12 @@ fn Picture.paint_biscuit(edit self, cell: Cell) {
   }
 }
 
+fn Picture.paint_blankets(edit self, covers: Bedding, share: palette.Percent) {
+  for thing in blankets {
+    if covers.area(thing) is some(area) { @paint_blanket(thing, area, share) }
+  }
+}
+
 // A plaid, with a stronger hem.
 fn Picture.paint_blanket(edit self, thing: Thing, area: Area, share: palette.Percent) {
   pixels = pixels_of(area)
@@ -119,6 +136,33 @@ fn Picture.paint_blanket(edit self, thing: Thing, area: Area, share: palette.Per
       share,
     )
   }
+}
+
+// Where both blankets lie they take alternate pixels, so that neither hides the other.
+fn Picture.paint_flat_blankets(edit self, covers: Bedding) {
+  for cell in grid.bed_cells {
+    layers = blankets.filter(thing => covers.covers(thing, cell))
+    if layers.is_empty() { continue }
+    for pixel in pixels_of(square(cell)).cells() {
+      blanket = layers[(pixel.x + pixel.y) % layers.size]
+      patch = patch_at(pixel, blanket, covers)
+      @tint(
+        pixel,
+        if blanket is :red_blanket { palette.flat_red(patch) } else { palette.flat_blue(patch) },
+      )
+    }
+  }
+}
+
+fn patch_at(pixel: Cell, blanket: Thing, covers: Bedding) -> Patch {
+  pixels = pixels_of(covers.area(blanket) else panic("it's on the bed"))
+  if not edges(pixels, pixel).is_empty() { return :hem }
+
+  lumps = cushions.filter_map(thing => covers.area(thing)).map(area => pixels_of(area))
+  if lumps.any(lump => lump.has(pixel) and edges(lump, pixel).size < 2) { return :lump }
+
+  within = pixel.minus(pixels.corner)
+  if (within.x / scale + within.y / scale) % 2 == 0 { :light } else { :dark }
 }
 
 fn Picture.paint_outline(edit self, outline: Outline) {

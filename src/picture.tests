@@ -193,3 +193,12 @@ table thing_with(hue: Hue) -> Thing? {
   :yellow => :biscuit
   else    => none
 }
+
+test "with 256 colors, a blanket doesn't hide a pillow, the bottle or the other blanket" {
+  (thing, x) = each((Thing.green_pillow, 0), (Thing.bottle, 10), (Thing.red_blanket, 10))
+  cell = Cell { x, y: 4 }
+  var tonight = Night.new(plan.Plan { weather: :mild })
+  before = BedColors.new(shown_on(:ansi256, tonight))
+  tonight.place(thing, bedding.Placement { middle: cell })
+  expect BedColors.new(shown_on(:ansi256, tonight)).at(cell) != before.at(cell)
+}

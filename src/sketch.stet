@@ -6,9 +6,6 @@ import ./palette
 import ./picture { Outline }
 import ./poses { Sleeper }
 
-// A cell is marked as warm from this much glow.
-const warm_from = 15
-
 // The two rows of characters that stand for one cell.
 data Tile { top: Text, bottom: Text, style: Style }
 
@@ -49,7 +46,7 @@ fn bedding_tile(night: Night, cell: Cell) -> Tile {
   }
 
   top = weave(covers.covers(:red_blanket, cell), covers.covers(:blue_blanket, cell))
-  is_warm = night.bed.mattress.glow(cell, covers) >= warm_from
+  is_warm = night.bed.mattress.glow(cell, covers) >= palette.warm_from
   if covers.covers(:biscuit, cell) {
     return Tile { top, bottom: if is_warm { "o~~o" } else { "o==o" }, style: Style { bold: true } }
   }
