@@ -903,3 +903,37 @@ test "the busiest news has room for a call, and for all that I mustn't miss" {
   expect shown.starts_with("You call Ben back to bed.")
   expect vital.all(event => shown.contains(words.event(event)))
 }
+
+fn expect_climbs_in(edit player: Player, time: Str, who: Sleeper, pose: Str, head: (Int, Int)) {
+  screen = wait_until(edit player, time)
+  expect news_of(screen).contains("{who.title} climbs back in.")
+  expect not news_of(screen).contains("{who.title} can't get back in!")
+  expect panel_of(screen, who)[1] == pose and head_of(player, who) == head
+}
+
+test "Ada climbs in on Ben's side when he has taken hers" {
+  var player = first_night(199)
+  expect panel_of(wait_until(edit player, "01:20"), :ben) == ["Ben     no room to get in!"]
+  expect news_of(wait_until(edit player, "01:30")).contains("Ben climbs back in.")
+  expect head_of(player, :ben) == (7, 0)
+  expect_climbs_in(edit player, "04:20", :ada, "the yearner", (10, 0))
+  expect panel_of(wait_until(edit player, "05:50"), :ben) == ["Ben     on the sofa"]
+  expect rests(wait_until(edit player, "07:00")) == [73, 40, 80]
+}
+
+test "someone who is called back can climb in on the other side" {
+  var player = first_night(199)
+  _ = wait_until(edit player, "05:50")
+  _ = player.press("b")
+  expect_climbs_in(edit player, "06:00", :ben, "the boulder", (3, 0))
+  expect rests(wait_until(edit player, "07:00")) == [73, 49, 80]
+}
+
+test "a couple who swap sides both stay off the sofa" {
+  var player = first_night(15)
+  expect_climbs_in(edit player, "01:10", :ada, "the yearner", (7, 0))
+  expect panel_of(wait_until(edit player, "04:00"), :ben)[0] == "Ben     no room to get in!"
+  expect_climbs_in(edit player, "04:10", :ben, "the boulder", (3, 0))
+  expect rests(wait_until(edit player, "07:00")) == [72, 63, 80]
+  expect not player.state.night.events.any(((_, event)) => event is :left(_, :sofa))
+}
