@@ -584,6 +584,15 @@ fn Night.act(edit self, who: Sleeper) {
     (old self).is_best_move(who, to)
   }
 
+  // Nobody is left waiting who had room at the head of either side.
+  claim if @absence(who) == :shut_out {
+    every posture: Posture {
+      if posture.head.y <= 1 and (posture.head.x <= 3 or posture.head.x >= 7) {
+        not (old @bed.bodies).has_room(who, posture)
+      }
+    }
+  }
+
   // However someone comes to lie in a new way, they aren't stiff from it yet. Lying still is no
   // relief.
   claim if @posture(who) is some(to) {
