@@ -89,24 +89,31 @@ pub fn Bodies.get_up(edit self, who: Sleeper) {
   @postures[Int(who)] = none
 }
 
-// Where a sleeper's head can land when they climb into bed.
+// Where a sleeper's head can land when they climb into bed on their own side.
 table way_in(who: Sleeper) -> Area {
   :ada => Area { corner: Cell { x: 0, y: 0 }, width: 4, height: 2 }
   :ben => Area { corner: Cell { x: 7, y: 0 }, width: 4, height: 2 }
   :dog => Area { corner: Cell { x: 0, y: 7 }, width: 11, height: 2 }
 }
 
-// Where the head can be after one move.
-fn Bodies.reach(self, who: Sleeper) -> Area {
-  posture = @posture(who) else return way_in(who)
-  Area { corner: posture.head.minus(Cell { x: 1, y: 1 }), width: 3, height: 3 }
+// Where it can land if there's no room there. The dog never gets up, and has no other side.
+table other_way_in(who: Sleeper) -> Area {
+  :ada => way_in(:ben)
+  :ben => way_in(:ada)
+  :dog => way_in(:dog)
+}
+
+spec fn Bodies.is_own_side_full(self, who: Sleeper) -> Bool {
+  every posture: Posture {
+    if way_in(who).has(posture.head) { not @has_room(who, posture) }
+  }
 }
 
 // In one move the head goes at most one cell, and the body takes any pose that there's room for.
 pub spec fn Bodies.is_one_move(self, who: Sleeper, to: Posture) -> Bool {
   @has_room(who, to) and match @posture(who) {
     some(from) => -1 <= to.head.x - from.head.x <= 1 and -1 <= to.head.y - from.head.y <= 1
-    none => way_in(who).has(to.head)
+    none => way_in(who).has(to.head) or (@is_own_side_full(who) and other_way_in(who).has(to.head))
   }
 }
 
@@ -114,8 +121,22 @@ pub spec fn Bodies.is_one_move(self, who: Sleeper, to: Posture) -> Bool {
 pub fn Bodies.moves(self, who: Sleeper) -> List<Posture> {
   claim every posture: Posture { result.has(posture) == @is_one_move(who, posture) }
 
-  nearby = postures_in(@reach(who))
-  nearby.filter(posture => @has_room(who, posture))
+  if @posture(who) is some(from) {
+    reach = Area { corner: from.head.minus(Cell { x: 1, y: 1 }), width: 3, height: 3 }
+    return @places_in(who, reach)
+  }
+
+  own_side = @places_in(who, way_in(who))
+  if own_side.is_empty() { @places_in(who, other_way_in(who)) } else { own_side }
+}
+
+// The postures that there's room for, with the head in this area.
+fn Bodies.places_in(self, who: Sleeper, heads: Area) -> List<Posture> {
+  claim every posture: Posture {
+    result.has(posture) == (heads.has(posture.head) and @has_room(who, posture))
+  }
+
+  postures_in(heads).filter(posture => @has_room(who, posture))
 }
 
 fn postures_in(heads: Area) -> List<Posture> {

@@ -132,7 +132,13 @@ test "the dog wakes for the place that someone leaves, and moves into it" {
   expect left.count(cell => night.bed.bodies.covers(:dog, cell)) >= 3
 }
 
-// Ben has just gone for water, and the dog is lying across his way back in.
+// Ada could leave room on her side if she rolled.
+fn Night.pass_turn_with_ada_and_dog_still(edit self) {
+  @sleeps[Int(Sleeper.ada)] = Sleep.new(:dog)  // It begins the night deep asleep.
+  @pass_turn_with_dog_still()
+}
+
+// Ben has just gone for water. The dog is lying across his side, and Ada fills hers.
 fn with_ben_displaced() -> Night {
   var night = with_errand(:water, 0)
   night.pass_turn()
@@ -145,33 +151,33 @@ fn with_ben_displaced() -> Night {
 test "someone who is shut out takes a place that comes free, unless they've waited two hours" {
   (turns_waited, absence) = each((11, none), (12, some(Absence.sofa)))
   var night = with_ben_displaced()
-  night.pass_turn_with_dog_still()  // He's still fetching the water.
+  night.pass_turn_with_ada_and_dog_still()  // He's still fetching the water.
   for _ in 0..turns_waited {
-    night.pass_turn_with_dog_still()
+    night.pass_turn_with_ada_and_dog_still()
     expect night.absence(:ben) == :shut_out
   }
 
   night.bed.bodies.lay(:dog, bodies.bedtime_posture(:dog))
-  night.pass_turn_with_dog_still()
+  night.pass_turn_with_ada_and_dog_still()
   expect night.absence(:ben) == absence
 }
 
 test "someone who climbs in after a long wait doesn't roll straight out of that pose" {
   var night = with_ben_displaced()
   night.bed.weather = :chilly  // So he has no reason to uncurl.
-  for _ in 0..9 { night.pass_turn_with_dog_still() }
+  for _ in 0..9 { night.pass_turn_with_ada_and_dog_still() }
   expect night.absence(:ben) == :shut_out
   night.bed.bodies.lay(:dog, bodies.bedtime_posture(:dog))
-  night.pass_turn_with_dog_still()
+  night.pass_turn_with_ada_and_dog_still()
   climbed_into = night.posture(:ben) else panic("there's room now")
-  night.pass_turn_with_dog_still()
+  night.pass_turn_with_ada_and_dog_still()
   expect night.posture(:ben) == climbed_into
 }
 
 test "someone who is shut out waits, and then goes to the sofa" {
   var night = with_ben_displaced(), absences = List<Absence?>()
   for _ in 0..16 {
-    night.pass_turn_with_dog_still()
+    night.pass_turn_with_ada_and_dog_still()
     absences.push(night.absence(:ben))
   }
 
@@ -306,10 +312,11 @@ fn fingerprint(seed: u32) -> Int {
   digest
 }
 
-// These were recorded from the program as it was before it had biscuits.
-test "nights without a biscuit play as they always have" {
+// These were recorded from the program as it was before it had biscuits, with just the rule for
+// climbing in on the other side added.
+test "nights without a biscuit play as they would with no tin" {
   expect [0, 1, 2, 3, 7, 139].map(seed => fingerprint(u32(seed)))
-    == [73603201, 349088767, 40582581, 940486699, 2200051, 658664579]
+    == [935681359, 427419078, 143361840, 940486699, 746742828, 699201057]
 }
 
 fn Night.put_biscuit(edit self, x: Column, y: Row) {
@@ -445,7 +452,7 @@ test "whatever I do, every biscuit is accounted for, and a fed dog lies still fo
 // Ben has been shut out for two hours, and the dog still lies across his way back in.
 fn with_ben_on_the_sofa() -> Night {
   var night = with_ben_displaced()
-  while night.absence(:ben) != :sofa { night.pass_turn_with_dog_still() }
+  while night.absence(:ben) != :sofa { night.pass_turn_with_ada_and_dog_still() }
   night
 }
 
@@ -467,7 +474,7 @@ test "someone who is called back and shut out waits an hour, and then stays on t
   called_in = night.turn
   night.call_back(:ben)
   while not night.is_over() {
-    night.pass_turn_with_dog_still()
+    night.pass_turn_with_ada_and_dog_still()
     expect night.absence(:ben) == if night.turn <= called_in + 6 { :shut_out } else { :sofa }
   }
 
@@ -480,7 +487,7 @@ test "a call only works on someone who is on the sofa for the first time" {
   night.call_back(:ben)
   while night.absence(:ben) != :sofa {
     expect night.call_back(:ben) fails :not_on_sofa
-    night.pass_turn_with_dog_still()
+    night.pass_turn_with_ada_and_dog_still()
   }
 
   expect night.call_back(:ben) fails :called_before

@@ -77,14 +77,14 @@ test "the longest warning isn't cut short by the sofa warning" {
 }
 
 test "the sofa warning can go, and come back with an errand's" {
-  var player = second_night(203)
+  var player = second_night(139)
   expect warnings_of(wait_until(edit player, "04:00"), :ada) == [sofa]
   expect warnings_of(wait_until(edit player, "04:10"), :ada).is_empty()
   for time in ["04:20", "04:30", "04:40", "04:50"] {
-    expect warnings_of(wait_until(edit player, time), :ada) == [sofa, bathroom]
+    expect warnings_of(wait_until(edit player, time), :ada) == [sofa, toast]
   }
 
-  expect panel_of(wait_until(edit player, "05:00"), :ada) == ["Ada     in the bathroom", sofa]
+  expect panel_of(wait_until(edit player, "05:00"), :ada) == ["Ada     making toast", sofa]
 }
 
 test "an errand's warning stays while the sofa warning comes and goes" {
@@ -96,23 +96,24 @@ test "an errand's warning stays while the sofa warning comes and goes" {
 }
 
 test "someone who is shut out still warns of their next errand" {
-  var planned = Plan.draw(2, 0)
-  planned.errands.push(Errand { who: :ada, chore: :back_door, due: 40 })  // That's 05:40.
-  var player = playing(Night.new(planned), each(Look.all))
+  var planned = Plan.draw(1018, 1)
+  planned.errands.push(Errand { who: :ada, chore: :back_door, due: 36 })  // That's 05:00.
+  var player = second_night(1018)
+  player.state = app.with_night(Night.new(planned, player.state.night.bed.memory))
   shut_out = "Ada     no room to get in!"
-  expect panel_of(wait_until(edit player, "05:10"), :ada) == [shut_out, door]
-  expect panel_of(wait_until(edit player, "05:20"), :ada) == [shut_out, sofa, door]
+  expect panel_of(wait_until(edit player, "04:30"), :ada) == [shut_out, door]
+  expect panel_of(wait_until(edit player, "04:40"), :ada) == [shut_out, sofa, door]
 }
 
 test "someone who is shut out eyes the sofa before they go to it" {
-  var player = playing(Diary.new(2).next_night(), each(Look.all))
+  var player = second_night(1018)
   shut_out = "Ada     no room to get in!"
-  expect panel_of(wait_until(edit player, "05:10"), :ada) == [shut_out]
-  for time in ["05:20", "05:30", "05:40", "05:50"] {
+  expect panel_of(wait_until(edit player, "04:30"), :ada) == [shut_out]
+  for time in ["04:40", "04:50", "05:00", "05:10"] {
     expect panel_of(wait_until(edit player, time), :ada) == [shut_out, sofa]
   }
 
-  expect panel_of(wait_until(edit player, "06:00"), :ada) == ["Ada     on the sofa"]
+  expect panel_of(wait_until(edit player, "05:20"), :ada) == ["Ada     on the sofa"]
 }
 
 test "someone who is eyeing the sofa goes on eyeing it during their errand" {
@@ -176,10 +177,10 @@ test "someone on the sofa has no warning" {
 }
 
 test "someone whose two hours are up goes to the sofa, even if a place has just come free" {
-  var player = playing(Diary.new(2).next_night(), :lettered)
-  expect panel_of(wait_until(edit player, "05:50"), :ada) == ["Ada     no room to get in!", sofa]
+  var player = second_night(1018)
+  expect panel_of(wait_until(edit player, "05:10"), :ada) == ["Ada     no room to get in!", sofa]
   expect not player.state.night.bed.bodies.moves(:ada).is_empty()
-  expect panel_of(wait_until(edit player, "06:00"), :ada) == ["Ada     on the sofa"]
+  expect panel_of(wait_until(edit player, "05:20"), :ada) == ["Ada     on the sofa"]
 }
 
 // In turns.
@@ -422,8 +423,8 @@ test "a fight over the blankets doesn't crowd out the noise that stirred everyon
 }
 
 test "the news doesn't stop in the middle of a sentence" {
-  var player = second_night(103)
-  told = news_of(wait_until(edit player, "03:20"))
+  var player = second_night(175)
+  told = news_of(wait_until(edit player, "05:10"))
   expect not left_out_of(told, player.state.night).is_empty()
   expect told.ends_with(".")
 }
@@ -806,8 +807,8 @@ test "a call in the last turn comes too late to help" {
 }
 
 test "a and b do nothing in the help or in the morning" {
-  (time, keys) = each(("05:50", "?"), ("07:00", ""))
-  var player = first_night(15)
+  (time, keys) = each(("06:10", "?"), ("07:00", ""))
+  var player = second_night(738)
   _ = wait_until(edit player, time)
   _ = player.press(keys)
   before = copy player.state
@@ -835,26 +836,26 @@ test "someone who is called back to no room gives it an hour, and won't be calle
 }
 
 test "each of them has to be called" {
-  var player = first_night(15)
-  expect wait_until(edit player, "05:50").count("on the sofa") == 2
+  var player = second_night(738)
+  expect wait_until(edit player, "06:10").count("on the sofa") == 2
   screen = player.press("b")
-  expect_news(screen, "06:00", "You call Ben back to bed. Ben climbs back in.")
-  expect head_of(player, :ben) == (7, 0) and panel_of(screen, :ada) == ["Ada     on the sofa"]
-  expect_news(player.press("a"), "06:10", "You call Ada back to bed. Ada climbs back in.")
-  expect head_of(player, :ada) == (1, 0)
-  expect rests(wait_until(edit player, "07:00")) == [38, 56, 80]
+  expect_news(screen, "06:20", "You call Ben back to bed. Ben climbs back in.")
+  expect head_of(player, :ben) == (8, 0) and panel_of(screen, :ada) == ["Ada     on the sofa"]
+  expect_news(player.press("a"), "06:30", "You call Ada back to bed. Ada climbs back in.")
+  expect head_of(player, :ada) == (2, 0)
+  expect rests(wait_until(edit player, "07:00")) == [36, 50, 75]
 }
 
 test "someone who is called back still has their later errands" {
-  var player = second_night(9)
+  var player = second_night(61)
   _ = wait_until(edit player, "02:40")
   expect_news(player.press("a"), "02:50", "You call Ada back to bed. Ada climbs back in.")
-  screen = wait_until(edit player, "03:50")
+  screen = wait_until(edit player, "04:00")
   expect news_of(screen).contains("Ada gets up.")
   expect panel_of(screen, :ada)[0] == "Ada     checking the back door"
-  expect news_of(wait_until(edit player, "04:20")).contains("Ada climbs back in.")
-  expect news_of(wait_until(edit player, "05:20")).contains("Ada gives up, and goes to the sofa.")
-  expect rests(wait_until(edit player, "07:00")) == [21, 70, 72]
+  expect news_of(wait_until(edit player, "04:30")).contains("Ada climbs back in.")
+  expect news_of(wait_until(edit player, "06:30")).contains("Ada gives up, and goes to the sofa.")
+  expect rests(wait_until(edit player, "07:00")) == [32, 73, 72]
 }
 
 test "someone who is called back has forgotten an errand that fell due on the sofa" {
@@ -875,13 +876,13 @@ test "someone who is called back has forgotten an errand that fell due on the so
 }
 
 test "someone who was called back last night can be called back again tonight" {
-  var player = first_night(9)
-  _ = wait_until(edit player, "06:20")
-  expect_news(player.press("a"), "06:30", "You call Ada back to bed. Ada can't get back in!")
+  var player = first_night(510)
+  _ = wait_until(edit player, "06:00")
+  expect_news(player.press("b"), "06:10", "You call Ben back to bed. Ben can't get back in!")
   _ = wait_until(edit player, "07:00")
   _ = player.press("n")
-  expect panel_of(wait_until(edit player, "02:40"), :ada) == ["Ada     on the sofa"]
-  expect_news(player.press("a"), "02:50", "You call Ada back to bed. Ada climbs back in.")
+  expect panel_of(wait_until(edit player, "04:30"), :ben) == ["Ben     on the sofa"]
+  expect_news(player.press("b"), "04:40", "You call Ben back to bed. Ben climbs back in.")
 }
 
 test "whatever I'm holding stays in my hand, whether or not the call is refused" {

@@ -258,8 +258,9 @@ fn fingerprint(seed: u32) -> Int {
   digest
 }
 
-// These were recorded from the program as it was before anyone could be called back.
-test "nights on which nobody is called back look as they always have" {
+// These were recorded from the program as it was before anyone could be called back, with just the
+// rule for climbing in on the other side added.
+test "nights on which nobody is called back look as they would with no calling" {
   expect [5, 7, 9, 15].map(seed => fingerprint(u32(seed)))
-    == [180037226, 890556864, 811851219, 344754789]
+    == [667545678, 353301283, 811851219, 358386783]
 }
