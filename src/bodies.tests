@@ -26,6 +26,15 @@ test "people climb in within four columns of their own side, and two rows of the
   expect Set.of(heads) == Set.of(Area { corner: Cell { x, y: 0 }, width: 4, height: 2 }.cells())
 }
 
+test "someone whose side is full can climb in wherever their partner's head could land" {
+  (who, dog_x, x) = each((Sleeper.ada, 1, 7), (Sleeper.ben, 6, 0))
+  var bodies = Bodies.empty()
+  bodies.lay(:dog, Posture { pose: :trestle, head: Cell { x: dog_x, y: 1 } })
+  heads = bodies.moves(who).map(posture => posture.head)
+  expect Set.of(heads) == Set.of(Area { corner: Cell { x, y: 0 }, width: 4, height: 2 }.cells())
+  expect bodies.moves(who).all(posture => posture.pose.sleeper == who)
+}
+
 test "a dog in the right place leaves no way back into bed" {
   var bodies = Bodies.at_bedtime()
   bodies.get_up(:ada)

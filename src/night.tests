@@ -517,3 +517,63 @@ test "a call leaves the other person's errands alone" {
   night.call_back(:ben)
   expect night.plan.errands == [hers]
 }
+
+// The ways that someone could lie among these others, with their head at the top of these columns.
+fn ways_to_lie(who: Sleeper, columns: [Int], others: [Posture?]) -> List<Posture> {
+  taken = others.flat_map(other => other?.cells() else [])
+  var found = List<Posture>()
+  for head in grid.bed_cells.filter(cell => cell.y <= 1 and columns.has(cell.x)) {
+    for pose in Pose.all.filter(each => each.sleeper == who) {
+      for facing in [poses.Facing.as_drawn, :mirrored] {
+        found.push(Posture { pose, facing, head })
+      }
+    }
+  }
+
+  found.filter(posture => posture.cells().all(cell => cell.is_on_bed() and not taken.has(cell)))
+}
+
+// Plays a night, calling anyone who is on the sofa, and checks each try at getting into bed.
+// Returns how many ended on their own side, on the other and out of bed.
+fn watch_comebacks(planned: Plan, actions: [Action]) -> [Int; 3] {
+  var night = Night.new(planned), counts = [0, 0, 0]
+  sides = [[0, 1, 2, 3], [7, 8, 9, 10]]
+  while not night.is_over() {
+    night.try_action(actions.get(night.turn) else :wait)
+    for who in [Sleeper.ada, :ben] {
+      night.call_back(who) catch _ {}
+    }
+
+    before = copy night
+    night.pass_turn()
+    for index, who in [Sleeper.ada, :ben] {
+      if before.absence(who) is not some(:errand(_, 1) | :shut_out | :called) { continue }
+      if night.absence(who) == :sofa { continue }
+
+      // Ada moves before Ben, and both before the dog.
+      partner = if who is :ada { before.posture(:ben) } else { night.posture(:ada) }
+      own = ways_to_lie(who, sides[index], [partner, before.posture(:dog)])
+      other = ways_to_lie(who, sides[1 - index], [partner, before.posture(:dog)])
+      if night.posture(who) is some(posture) {
+        expect own.has(posture) or (own.is_empty() and other.has(posture))
+        counts[if own.has(posture) { 0 } else { 1 }] += 1
+      } else {
+        expect own.is_empty() and other.is_empty() and night.absence(who) == :shut_out
+        counts[2] += 1
+      }
+    }
+  }
+
+  counts
+}
+
+test "people take their own side if they can, or else the other, and only wait if both are full" (
+  seed: u32,
+  nights_slept: u8,
+  actions: List<Action>,
+) {
+  _ = watch_comebacks(Plan.draw(seed, nights_slept), actions)
+}
+
+// On generated nights everyone may get straight back in, so here's one that has all three endings.
+expect watch_comebacks(Plan.draw(199, 0), []) == [1, 2, 1]

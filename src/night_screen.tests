@@ -938,3 +938,11 @@ test "a couple who swap sides both stay off the sofa" {
   expect rests(wait_until(edit player, "07:00")) == [72, 63, 80]
   expect not player.state.night.events.any(((_, event)) => event is :left(_, :sofa))
 }
+
+test "someone who has slept on the other side still comes back to their own" {
+  var player = second_night(96)
+  for (time, x) in [("01:10", 7), ("05:30", 3)] {
+    expect news_of(wait_until(edit player, time)).contains("Ada climbs back in.")
+    expect head_of(player, :ada) == (x, 0)
+  }
+}

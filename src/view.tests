@@ -239,8 +239,15 @@ fn job_or_wait(edit rng: random.Rng) -> Text {
   "{1 + rng.below(7)}{across}{along}\r"
 }
 
-// Boils down the screens of two nights of random jobs, all but the row of keys at the bottom.
-// Before each job, it tries to call whoever isn't on the sofa.
+// This leaves out the row of keys at the bottom.
+fn add_screen(edit digest: Int, screen: Str) {
+  for byte in screen.lines()[..rows - 1].join("\n").bytes {
+    digest = (digest * 257 + byte) % 1_000_000_007
+  }
+}
+
+// Boils down the screens of two nights of random jobs. Before each job, it tries to call whoever
+// isn't on the sofa.
 fn fingerprint(seed: u32) -> Int {
   var player = Player { ..Player.new(), state: App.new(Diary.new(seed)), look: :lettered }
   var rng = random.new(seed), digest = 0
@@ -250,9 +257,7 @@ fn fingerprint(seed: u32) -> Int {
     }
 
     screen = player.press(if player.state.night.is_over() { "n" } else { job_or_wait(edit rng) })
-    for byte in screen.lines()[..rows - 1].join("\n").bytes {
-      digest = (digest * 257 + byte) % 1_000_000_007
-    }
+    add_screen(edit digest, screen)
   }
 
   digest
@@ -263,4 +268,37 @@ fn fingerprint(seed: u32) -> Int {
 test "nights on which nobody is called back look as they would with no calling" {
   expect [5, 7, 9, 15].map(seed => fingerprint(u32(seed)))
     == [667545678, 353301283, 811851219, 358386783]
+}
+
+// Counts and boils down the screens of a sitting of random jobs and calls, until someone first
+// climbs in on the other side.
+fn until_first_swap(seed: u32) -> (Int, Int) {
+  var player = Player { ..Player.new(), state: App.new(Diary.new(seed)), look: :lettered }
+  var rng = random.new(seed), count = 0, digest = 0
+  loop {
+    up = [Sleeper.ada, :ben].filter(who => player.state.night.posture(who) is none)
+    keys: Text = if rng.below(4) == 0 { ["a", "b"][rng.below(2)] } else { job_or_wait(edit rng) }
+    is_morning = player.state.night.is_over()
+    screen = player.press(if is_morning { "n" } else { keys })
+    for who in up {
+      posture = player.state.night.posture(who) else continue
+      if (posture.head.x > 5) == (who is :ada) { return (count, digest) }
+    }
+
+    add_screen(edit digest, screen)
+    count += 1
+  }
+}
+
+// The digests were recorded from that many screens of the program in which people only used their
+// own side.
+test "until someone climbs in on the other side, a sitting looks as it would if nobody could" {
+  expect [0, 3, 5, 7, 9, 17].map(seed => until_first_swap(u32(seed))) == [
+    (179, 768370286),
+    (18, 614414283),
+    (100, 155610561),
+    (52, 818607614),
+    (162, 456545001),
+    (88, 766308359),
+  ]
 }
