@@ -23,7 +23,7 @@ It needs a terminal of 80 by 24 or more. With fewer than 256 colors, or with NO_
 | p | run or stop the clock |
 | n | start the next night, in the morning |
 | ? | help |
-| q | quit |
+| q, then y | quit, or esc or n to stay |
 
 Jobs are free before lights out, and take ten minutes after. Start by putting the bottle at the foot of the bed, to keep Noodle there. The panel warns of each errand half an hour ahead. If you haven't lured Noodle away, a pillow turned along the inner side of their place makes it likelier that they get back in.
 

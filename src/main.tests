@@ -14,18 +14,18 @@ with Env = FakeEnv.new(),
   Stdout, Console = FakeStdout.new(),
   Terminal = FakeTerminal.new()
 
-test "q quits, and the terminal is put back" {
-  // If the q were lost, the program would rightly keep running.
+test "q and y quit, and the terminal is put back" {
+  // If a key were lost, the program would rightly keep running.
   run_as_written()
   Stdin.after(1s, " ")
-  Stdin.after(2s, "q")
+  Stdin.after(2s, "qy")
   expect main() == 0 and Terminal.mode is :normal
   expect Stdout.out.contains("Noodle")
 }
 
-test "Ctrl-C isn't a success" {
+test "Ctrl-C isn't a success, and asks no question" {
   run_as_written()
-  Stdin.after(1s, "\x03")
+  Stdin.after(1s, each("\x03", "q\x03"))
   expect main() == 130
 }
 
@@ -33,8 +33,15 @@ test "esc and a key straight after it both count" {
   run_as_written()
   Stdin.after(1s, "1\x1b")
   Stdin.after(each(1s, 1020ms, 1500ms), "2\r")
-  Stdin.after(2s, "q")
+  Stdin.after(2s, "qy")
   expect main() == 0 and Stdout.out.contains("You tuck in the blue blanket.")
+}
+
+test "Alt with an arrow does nothing" {
+  run_as_written()
+  Stdin.after(1s, "3j\x1b[1;3B\r")  // One cell further down, the dog would be in the way.
+  Stdin.after(2s, "qy")
+  expect main() == 0 and Stdout.out.contains("You put down the hot water bottle.")
 }
 
 test "the terminal is put back after SIGTERM" {
@@ -55,7 +62,7 @@ test "the bed is painted where there are colors enough, and lettered elsewhere" 
     each(("xterm-256color", "", false), ("xterm-256color", "1", true), ("linux", "", true))
   Env.vars["TERM"] = term
   Env.vars["NO_COLOR"] = no_color
-  Stdin.after(1s, "q")
+  Stdin.after(1s, "qy")
   expect main() == 0 and Stdout.out.contains("NNNN") == is_lettered
 }
 
@@ -64,7 +71,7 @@ test "the seed chooses the nights" {
   seed: u32 = each(1, 2, 3, 4294967295)
   Env.arguments = ["--seed", "{seed}"]
   Stdin.after(1s, " ".repeat(48) + "n")
-  Stdin.after(2s, "q")
+  Stdin.after(2s, "qy")
   expect main() == 0 and Stdout.out.contains(plan.Plan.draw(seed, 1).weather.title)
 }
 

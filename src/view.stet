@@ -34,6 +34,7 @@ const hand_keys = [
 
 const morning_keys = [("n", "next night"), ("?", "help"), ("q", "quit")]
 const help_keys = [("esc", "back"), ("q", "quit")]
+const quit_keys = [("y", "quit"), ("esc", "stay")]
 
 const directions: [(Key, Char, Cell); 4] = [
   (:left, 'h', Cell { x: -1, y: 0 }),
@@ -44,10 +45,10 @@ const directions: [(Key, Char, Cell); 4] = [
 
 // This runs again after every key or timer, so change the state only inside a handler.
 pub fn show(edit state: App, look: Look = :painted) {
-  if ui.is_pressed(:char('q')) { ui.quit() }
   ui.with_size((width, height) => {
     if width < columns or height < rows {
       ui.text("The bed needs a terminal of {columns} by {rows}. Enlarge it, or press q to quit.")
+      if ui.is_pressed(:char('q')) { ui.quit() }
     } else {
       handle_keys(edit state)
       ui.canvas((edit frame) => {
@@ -63,6 +64,9 @@ pub fn show(edit state: App, look: Look = :painted) {
 
 // The morning ignores the night's keys, so that holding one down can't skip the report.
 fn handle_keys(edit state: App) {
+  if state.is_asking_to_quit { return handle_quit_keys(edit state) }
+
+  if ui.is_pressed(:char('q')) { state.ask_to_quit() }
   if ui.is_pressed(:char('?')) { state.toggle_help() }
   if state.is_help_open {
     if ui.is_pressed(:escape) { state.toggle_help() }
@@ -71,6 +75,11 @@ fn handle_keys(edit state: App) {
   } else if ui.is_pressed(:char('n')) {
     state.start_next_night()
   }
+}
+
+fn handle_quit_keys(edit state: App) {
+  if ui.is_pressed(:char('y')) { ui.quit() }
+  if ui.is_pressed(:escape) or ui.is_pressed(:char('n')) { state.stay() }
 }
 
 fn handle_night_keys(edit state: App) {
@@ -98,21 +107,27 @@ fn page(state: App, look: Look) -> Frame {
   var frame = Frame.new((columns, rows))
   if state.is_help_open {
     help_screen.draw(edit frame)
-    draw_keys(edit frame, help_keys)
   } else if state.report is some(report) {
     morning_screen.draw(edit frame, state, report)
-    draw_keys(edit frame, morning_keys)
   } else {
     night_screen.draw(edit frame, state, look)
-    draw_keys(edit frame, if state.hand is none { night_keys[..] } else { hand_keys[..] })
   }
 
+  draw_keys(edit frame, state)
   frame
 }
 
-fn draw_keys(edit frame: Frame, keys: [(Str, Str)]) {
-  frame.put(0, rows - 1, "", Style {})
-  for (key, action) in keys {
+fn keys_on_offer(state: App) -> [(Str, Str)] {
+  if state.is_asking_to_quit { return quit_keys }
+  if state.is_help_open { return help_keys }
+  if state.report is not none { return morning_keys }
+  if state.hand is none { night_keys } else { hand_keys }
+}
+
+fn draw_keys(edit frame: Frame, state: App) {
+  question = if state.is_asking_to_quit { "Quit? Noodle will forget everything.  " } else { "" }
+  frame.put(0, rows - 1, question, Style { color: :yellow, bold: true })
+  for (key, action) in keys_on_offer(state) {
     frame.append(key, Style { bold: true })
     frame.append(" {action}  ", Style { dim: true })
   }

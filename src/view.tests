@@ -302,3 +302,70 @@ test "until someone climbs in on the other side, a sitting looks as it would if 
     (88, 766308359),
   ]
 }
+
+const quit_question = "Quit? Noodle will forget everything.  y quit  esc stay"
+
+test "q asks first, and only y quits" {
+  var player = Player { ..Player.new(), state: App.new(Diary.new(7)) }
+  before = player.press(" ".repeat(48) + "n  1")
+  asking = player.press("q")
+  expect asking.lines()[23].trim() == quit_question
+  for key in ["q", " ", "\r"] { expect player.press(key) == asking }
+  expect player.press("\x1b") == before and before.contains("23:20")
+  expect player.state.hand?.thing == :red_blanket
+  expect player.press("y") == before and not player.session.has_quit()
+  _ = player.press("qy")
+  expect player.session.has_quit()
+}
+
+test "the clock waits for my answer, and then runs on" {
+  var player = Player.new()
+  _ = player.press("p")
+  _ = player.watch(beat / 2)
+  asking = player.press("q")
+  expect player.watch(1m) == asking
+  expect player.press(each("\x1b", "n")).contains("23:00")
+  expect player.watch(beat).contains("23:10")
+}
+
+test "q quits at once if the terminal shrinks while the question is up" {
+  var player = Player.new()
+  _ = player.press("q")
+  player.session.resize((79, 24))
+  expect player.press("").contains("press q to quit") and not player.session.has_quit()
+  _ = player.press("q")
+  expect player.session.has_quit()
+}
+
+// Asks to quit, tries every other key and stays. Then it asks again, and quits.
+fn expect_staying_changes_nothing(edit player: Player, answer: Str) {
+  screen = player.press("")
+  before = copy player.state
+  asking = player.press("q")
+  expect asking.lines()[..23] == screen.lines()[..23]
+  expect asking.lines()[23].trim() == quit_question
+  others = any_keys.filter(key => key != "\x1b" and key != "n")
+  expect player.press(others.join("") + "q{down}") == asking and player.watch(5s) == asking
+  expect player.press(answer) == screen and player.state == before
+  expect not player.session.has_quit()
+  _ = player.press("qy")
+  expect player.session.has_quit()
+}
+
+test "q asks in the night, the help and the morning, and staying leaves each as it was" {
+  (turns, keys) = each((2, ""), (2, "p"), (2, "6rh"), (2, "a"), (2, "?"), (48, ""), (48, "?"))
+  var player = Player { ..Player.new(), state: after_waiting(turns) }
+  _ = player.press(keys)
+  expect_staying_changes_nothing(edit player, each("\x1b", "n"))
+}
+
+test "whatever I was doing, asking to quit and then staying changes nothing" (
+  presses: [u8; 8],
+  is_late: Bool,
+  uses_esc: Bool,
+) {
+  var player = Player { ..Player.new(), look: :lettered }
+  if is_late { player.state = after_waiting(47) }
+  for press in presses { _ = player.press(any_keys[press % any_keys.size]) }
+  expect_staying_changes_nothing(edit player, if uses_esc { "\x1b" } else { "n" })
+}

@@ -45,6 +45,8 @@ fn main() {
   }
 
   terminal.add("q".bytes)
+  wait_for(terminal, edit screen, "Quit? Noodle will forget everything.")
+  terminal.add("y".bytes)
 
   // Read to the end, since it can't end while the terminal's buffer is full.
   while tasks.limit_waits(10s, () => terminal.next()) is not none {}
