@@ -27,7 +27,7 @@ It needs a terminal of 80 by 24 or more. With fewer than 256 colors, or with NO_
 
 Jobs are free before lights out, and take ten minutes after. Start by putting the bottle at the foot of the bed, to keep Noodle there. The panel warns of each errand half an hour ahead. If you haven't lured Noodle away, a pillow turned along the inner side of their place makes it likelier that they get back in.
 
-Nobody can move Noodle, but a biscuit can draw it away from someone. Noodle stirs, goes for the biscuit, eats it and then sleeps it off for an hour, which only a noise cuts short. You lose a biscuit if a person rolls or climbs onto it, if you put down another, or if it's still there at 07:00. The tin, above the bed, starts with two, and each night adds two more, up to four. On the bed a biscuit is a yellow bone, or `o==o` in letters (`o~~o` where it's warm).
+Nobody can move Noodle, but a biscuit can draw it away from someone. Noodle stirs, goes for the biscuit, eats it and then sleeps it off for an hour, which only a noise cuts short. People can block its way. Noodle doesn't look for a way round, and doesn't give up, so it may doze behind them until morning. You lose a biscuit if a person rolls or climbs onto it, if you put down another, or if it's still there at 07:00. The tin, above the bed, starts with two, and each night adds two more, up to four. On the bed a biscuit is a yellow bone, or `o==o` in letters (`o~~o` where it's warm).
 
 Anyone who spends two hours in all waiting or lying awake goes to the sofa. You can call each of them back once a night, and that's a job like any other. Clear their place first, since they're only half won over: after another hour of waiting or lying awake, they go back for the rest of the night. They forget any errand that's already due, and keep their later ones. So that you get the usual warning, none of those is due until 40 minutes after the call.
 

@@ -23,7 +23,7 @@ table advice(topic: Topic) -> Str {
   :blankets => "Put one down to tuck it in. It holds for four rolls, and after that it can be shrugged off or stolen."
   :pillows  => "Each head wants one. Noodle hates climbing over them, so use them to save the place of someone who has got up."
   :bottle   => "It warms a cold person, or lures the dog away from one. Once Noodle is lying on it, you can't move it or refill it."
-  :biscuits => "Bribe Noodle away from someone. Noodle stirs, goes to eat it, and sleeps it off for an hour unless there's a noise. You lose it if a person rolls onto it, if you put down another, or at 07:00. The tin gains two a night, up to four."
+  :biscuits => "Bribe Noodle away from someone. Noodle stirs, goes to eat it, and sleeps it off for an hour unless there's a noise. You lose it if a person rolls onto it, if you put down another, or at 07:00. The tin gains two a night, up to four. People can block Noodle's way to one."
   :keys     => "1 to 7 or tab picks a thing, the arrows or h j k l aim it, r turns it and enter puts it down. Space waits, and p runs the clock."
 }
 

@@ -946,3 +946,17 @@ test "someone who has slept on the other side still comes back to their own" {
     expect head_of(player, :ada) == (x, 0)
   }
 }
+
+test "people can block the dog's way to a biscuit until morning, as the help warns" {
+  var player = first_night(4)
+  _ = wait_until(edit player, "03:00")
+  _ = put_biscuit(edit player, 0, 0)
+  _ = wait_until(edit player, "03:30")
+  while not player.state.night.is_over() {
+    _ = player.press(" ")
+    expect dogs_head(player) == (6, 0)
+  }
+
+  expect player.press("").contains("Biscuits: 0 eaten, 3 for tonight")
+  expect player.press("?").contains("People can block Noodle's way to one.")
+}
