@@ -6,7 +6,7 @@ A game for the terminal. Ada and Ben would like to sleep, and Noodle the greyhou
     tmp/main             # new nights each time
     tmp/main --seed 7    # the same nights each time
 
-It needs a terminal of 80 by 24 or more. With fewer than 256 colors, or with NO_COLOR set, the bed is drawn in letters. It saves nothing, so Noodle's memory lasts until you quit.
+It needs a terminal of 80 by 24 or more. With 256 colors the bed is painted in fewer shades than with true color. With fewer still, or with NO_COLOR set, it's drawn in letters. It saves nothing, so Noodle's memory lasts until you quit.
 
 | Key | What it does |
 |-|-|
@@ -23,11 +23,13 @@ It needs a terminal of 80 by 24 or more. With fewer than 256 colors, or with NO_
 | p | run or stop the clock |
 | n | start the next night, in the morning |
 | ? | help |
-| q, then y | quit, or esc or n to stay |
+| q | ask to quit: y quits, and esc or n stays |
 
 Jobs are free before lights out, and take ten minutes after. Start by putting the bottle at the foot of the bed, to keep Noodle there. The panel warns of each errand half an hour ahead. If you haven't lured Noodle away, a pillow turned along the inner side of their place makes it likelier that they get back in.
 
 Nobody can move Noodle, but a biscuit can draw it away from someone. Noodle stirs, goes for the biscuit, eats it and then sleeps it off for an hour, which only a noise cuts short. People can block its way. Noodle doesn't look for a way round, and doesn't give up, so it may doze behind them until morning. You lose a biscuit if a person rolls or climbs onto it, if you put down another, or if it's still there at 07:00. The tin, above the bed, starts with two, and each night adds two more, up to four. On the bed a biscuit is a yellow bone, or `o==o` in letters (`o~~o` where it's warm).
+
+People climb back in at the head of their own side, or at the head of the other if there's no room there. If neither side has room, they wait.
 
 Anyone who spends two hours in all waiting or lying awake goes to the sofa. You can call each of them back once a night, and that's a job like any other. Clear their place first, since they're only half won over: after another hour of waiting or lying awake, they go back for the rest of the night. They forget any errand that's already due, and keep their later ones. So that you get the usual warning, none of those is due until 40 minutes after the call.
 
@@ -42,6 +44,7 @@ A turn is ten minutes of the night, and a cell is one square of the bed.
 - **Cold and cramped.** A sleeper is cold when the average warmth under them, plus what their pose saves or loses, is below 60, where 0 is freezing and 100 is toasty. A person is cramped when they touch others in four places or more, and touching the dog counts double. The dog is never cramped. Each cell's warmth is only tested.
 - **Comfort.** Other things being equal, a person prefers to be less cold, hot or crowded, to have a pillow and fewer lumps, to be nearer the headboard, to change a stiff pose, and to spread out when warm. With a biscuit on the bed, the dog prefers its head nearer to that, whatever else is true. Otherwise it prefers better spots (warm or remembered ones), a shape that suits it, more company, fewer pillows underfoot, and to be nearer the best free spot. How each of those is measured, and how they weigh against each other, is only tested.
 - **Errands.** Nobody gets up for one before it's due, or until its warning has applied for a whole half hour, even if they've just been called back. The warning lasts until they get up for it or go to the sofa. Once it's due, only deep sleep keeps them in bed. How long an errand takes is only tested.
+- **Getting back into bed.** Nobody is left waiting who, at their chance to move, had room with their head in the top two rows and within four columns of either side. Someone who climbs in takes the most comfortable place on their own side, or on the other if their own has none. Which side is whose, that a head lands nowhere else, and that people try as soon as an errand ends, are only tested.
 - **The sofa.** A person goes there as soon as they've spent two hours in all waiting or lying awake, and never sooner. A call sets that count to one hour. From an hour and a half on, the warning applies unless they're sound or deep asleep, or already on the sofa. Nobody goes there unless it applied as the turn began.
 - **Calling.** Nobody leaves the sofa unless they're called, and nobody leaves it twice in a night. A call works if they're on the sofa and haven't yet been called back that night, and is refused otherwise. At their next chance to move they climb in or are shut out. They forget the errands that are already due. The rest are due when they were or 40 minutes after the call, whichever is later. The call itself changes nothing on the bed, and nobody else's sleep or errands. That their coming back doesn't stir the dog, and that only a and b call anyone, are only tested.
 - **Memory.** The dog remembers each spot where it was sound or deep asleep and not cold, and no others. The next night starts with that memory. A spot fades by a quarter a night at most, and is never quite forgotten. How much a nap adds, and that the dog gets back there, are only tested.
@@ -52,17 +55,18 @@ A turn is ten minutes of the night, and a cell is one square of the bed.
 - **Sleeping it off.** Once it has eaten, the dog is as deep asleep as anyone can be, and lies still for an hour, whatever you or the people do. Only a noise cuts that short. It does so at once, and leaves the dog no more than dozing. How its sleep lightens afterward is only tested.
 - **The morning.** The report is worked out from everyone's real position and stage of sleep at the end of every turn. Rest is from 0 to 100, and the stars start where both people's reaches 40, 55 and 65. On the map, a cell goes to whoever held it longest, if that was an hour or more, and to the dog in a tie. Finding who held it in each turn, and what light and sound sleep are worth, are only tested.
 
-Two things that several of these rules rely on are only tested:
-- **Getting back into bed.** That someone climbs in as soon as there's room at the head of their own side, whether after an errand, a wait or a call.
-- **The screen.** That it shows the warnings, times, stars, chart and maps that the game has worked out.
+Several of these rules rely on the screen. That it shows the warnings, times, stars, chart and maps that the game has worked out is only tested.
 
 The proofs don't rule out a crash. Indexes and arithmetic that aren't proved safe are checked at run time.
 
 ## What else is only tested
 - How sleep deepens, what noises do, where pillows, the bottle and biscuits can go, and what sleepers and time do to them.
 - That each person gets up at least once a night, and that the dog only dozes during an errand, unless it's sleeping off a biscuit.
-- That nights without a biscuit play as they did before there were any. The test compares 18 nights of random jobs with a record of the earlier program.
-- That nights on which nobody is called back play as they did before calling. The test compares the screens of 8 nights of random jobs, biscuits and refused calls with a record of the earlier program.
+- That nights without a biscuit play as they would with no tin. The test compares 18 nights of random jobs with a record of a program that has none.
+- That nights on which nobody is called back play as they would with no calling. The test compares the screens of 8 nights of random jobs, biscuits and refused calls with a record of a program that has none.
+- That the other side of the bed changes nothing until someone climbs in there. The test compares the screens of 6 sittings with a record of a program in which nobody can.
+- That warm bare mattress is unlike cold mattress and blankets on every kind of terminal, and that with 256 colors the warmth, blankets and sleepers have the right hues. The tests read what the terminal is sent.
+- That asking to quit and then staying changes nothing.
 - That the panel shows every warning in full, for just as long as it applies. The test counts the time lost from the screens, and doesn't ask the game.
 - That the news is in whole sentences, and tells of every noise, of everyone who comes or goes, and of every biscuit that's eaten or knocked off.
 - All other drawing, and the keys.
