@@ -1,7 +1,7 @@
+import ./testing/places { at, lay }
+
 const sleepers = Bodies.at_bedtime()
 const ada_rolled = Posture { pose: :prawn, head: Cell { x: 2, y: 0 } }
-
-fn at(x: Int, y: Int) -> Placement { Placement { middle: Cell { x, y } } }
 
 test "a pillow goes on clear mattress or under a head, and nowhere else" {
   var bedding = Bedding.at_bedtime()
@@ -9,15 +9,14 @@ test "a pillow goes on clear mattress or under a head, and nowhere else" {
   expect bedding.place(:green_pillow, at(4, 0), sleepers) fails :thing_in_the_way(:white_pillow)
   expect bedding == Bedding.at_bedtime()
   bedding.place(:white_pillow, at(3, 0), sleepers)
-  bedding.place(:green_pillow, Placement { ..at(5, 2), is_turned: true }, sleepers)
+  bedding.place(:green_pillow, at(5, 2, is_turned: true), sleepers)
   expect bedding.area(:green_pillow) == Area { corner: Cell { x: 5, y: 1 }, width: 1, height: 3 }
 }
 
 test "a pillow can go under a head in every pose, whatever the arms are doing" {
   posture = Posture { pose: each(poses.Pose.all), head: Cell { x: 3, y: 2 } }
   var alone = Bodies.empty(), bedding = Bedding.at_bedtime()
-  if not alone.has_room(posture.pose.sleeper, posture) { panic("the bed is empty") }
-  alone.lay(posture.pose.sleeper, posture)
+  lay(edit alone, posture)
   bedding.place(:green_pillow, at(3, 2), alone)
   expect bedding.covers(:green_pillow, posture.head)
 }
@@ -48,9 +47,9 @@ test "a person shrugs a loose blanket toward its nearer edge, if they're under i
 
 test "a turned blanket over the middle column goes to the left edge, which is nearer" {
   var bedding = Bedding.at_bedtime()
-  bedding.placements[Int(Thing.red_blanket)] = Placement { ..at(5, 4), is_turned: true }
+  bedding.placements[Int(Thing.red_blanket)] = at(5, 4, is_turned: true)
   _ = bedding.disturb(Posture { pose: each(:log, :soldier), head: Cell { x: 5, y: 0 } })
-  expect bedding.placement(:red_blanket) == Placement { ..at(4, 4), is_turned: true }
+  expect bedding.placement(:red_blanket) == at(4, 4, is_turned: true)
 }
 
 test "a blanket in the very middle goes to the side of whoever shrugs it" {
@@ -132,7 +131,7 @@ test "the bottle can't be moved or refilled while the dog is lying on it" {
   bedding.place(:bottle, at(7, 7), moved)
   posture = moved.moves(:dog).first_where(move => move.cells().has(Cell { x: 7, y: 7 }))
     else panic("the bottle is within reach")
-  moved.lay(:dog, posture)
+  lay(edit moved, posture)
   expect not bedding.disturb(posture).has(:kicked_off(:bottle))
   expect bedding.place(:bottle, at(0, 0), moved) fails :dog_on_bottle
   expect bedding.refill_bottle(moved) fails :dog_on_bottle

@@ -1,4 +1,5 @@
 import ./grid
+import ./testing/places { lay }
 
 fn covered(bodies: Bodies) -> Int {
   grid.bed_cells.count(cell => bodies.occupant(cell) is not none)
@@ -29,7 +30,7 @@ test "people climb in within four columns of their own side, and two rows of the
 test "someone whose side is full can climb in wherever their partner's head could land" {
   (who, dog_x, x) = each((Sleeper.ada, 1, 7), (Sleeper.ben, 6, 0))
   var bodies = Bodies.empty()
-  bodies.lay(:dog, Posture { pose: :trestle, head: Cell { x: dog_x, y: 1 } })
+  lay(edit bodies, Posture { pose: :trestle, head: Cell { x: dog_x, y: 1 } })
   heads = bodies.moves(who).map(posture => posture.head)
   expect Set.of(heads) == Set.of(Area { corner: Cell { x, y: 0 }, width: 4, height: 2 }.cells())
   expect bodies.moves(who).all(posture => posture.pose.sleeper == who)
@@ -39,7 +40,7 @@ test "a dog in the right place leaves no way back into bed" {
   var bodies = Bodies.at_bedtime()
   bodies.get_up(:ada)
   expect not bodies.moves(:ada).is_empty()
-  bodies.lay(:dog, Posture { pose: :trestle, head: Cell { x: 1, y: 1 } })
+  lay(edit bodies, Posture { pose: :trestle, head: Cell { x: 1, y: 1 } })
   expect bodies.moves(:ada).is_empty()
 }
 
@@ -49,7 +50,7 @@ test "however they move, each body keeps all of its cells to itself" (steps: Lis
     moves = bodies.moves(who)
     from = bodies.posture(who) else panic("nobody gets up")
     expect moves.has(from) and moves.all(to => to.head.steps_to(from.head) <= 1)
-    bodies.lay(who, moves[choice % moves.size])
+    lay(edit bodies, moves[choice % moves.size])
     expect covered(bodies) == 32
   }
 }

@@ -1,4 +1,5 @@
 import ./bedding { Placement }
+import ./testing/places { at, lay }
 
 fn bedtime(weather: Weather) -> Surroundings {
   sleepers = Bodies.at_bedtime()
@@ -9,11 +10,6 @@ fn bedtime(weather: Weather) -> Surroundings {
     weather,
     memory: Memory.blank(),
   }
-}
-
-fn Surroundings.lay(edit self, posture: Posture) {
-  if not @bodies.has_room(posture.pose.sleeper, posture) { panic("the test left no room") }
-  @bodies.lay(posture.pose.sleeper, posture)
 }
 
 fn Surroundings.best(self, who: Sleeper, stiffness: Int = 0) -> Posture {
@@ -37,14 +33,15 @@ test "someone with warmth to spare spreads out" {
 
 test "someone with no blanket is cold, and curls up" {
   var around = bedtime(:frosty)
-  around.bedding.place(:red_blanket, Placement { middle: Cell { x: 8, y: 4 } }, around.bodies)
+  around.bedding.place(:red_blanket, at(8, 4), around.bodies)
   expect around.feeling(bodies.bedtime_posture(:ada)).is_cold()
   expect around.best(:ada).pose is :prawn
 }
 
 test "someone with a dog along their back is cramped, and edges away" {
   var around = bedtime(:mild)
-  around.lay(Posture { pose: :excluder, facing: :transposed, head: Cell { x: 4, y: 1 } })
+  dog = Posture { pose: :excluder, facing: :transposed, head: Cell { x: 4, y: 1 } }
+  lay(edit around.bodies, dog)
   expect around.feeling(bodies.bedtime_posture(:ada)).is_cramped()
   expect not around.feeling(around.best(:ada)).is_cramped()
 }
@@ -52,11 +49,13 @@ test "someone with a dog along their back is cramped, and edges away" {
 test "touching a partner counts once and the dog twice, and the dog is never cramped" {
   var around = bedtime(:mild)
   ada = Posture { pose: :log, head: Cell { x: 5, y: 0 } }
-  around.lay(ada)  // Her arm lies along Ben's, for two cells, and her foot is on the dog's back.
+
+  // Her arm lies along Ben's, for two cells, and her foot is on the dog's back.
+  lay(edit around.bodies, ada)
   expect around.feeling(ada).crowding == 2 + 2 and around.feeling(ada).is_cramped()
 
   dog = Posture { pose: :excluder, facing: :clockwise, head: Cell { x: 3, y: 1 } }
-  around.lay(dog)  // It leaves her foot, and lies along her other arm.
+  lay(edit around.bodies, dog)  // It leaves her foot, and lies along her other arm.
   expect around.feeling(ada).crowding == 2 + 4 and around.feeling(ada).is_cramped()
   expect around.feeling(dog).crowding == 0
 }
@@ -65,7 +64,7 @@ test "the dog is in a warm place within three moves of its being left" {
   var around = bedtime(:chilly)
   left = bodies.bedtime_posture(:ben).cells()
   around.bodies.get_up(:ben)
-  for _ in 0..3 { around.lay(around.best(:dog)) }
+  for _ in 0..3 { lay(edit around.bodies, around.best(:dog)) }
   expect left.count(cell => around.bodies.covers(:dog, cell)) >= 4
 }
 
@@ -74,12 +73,12 @@ test "the dog sprawls on a warm bed, and curls up on a cold one" {
   around.bodies.get_up(:ada)
   around.bodies.get_up(:ben)
   var warm = copy around
-  for _ in 0..4 { warm.lay(warm.best(:dog)) }
+  for _ in 0..4 { lay(edit warm.bodies, warm.best(:dog)) }
   expect warm.best(:dog).span().cells().size == 18
 
   around.mattress = Mattress.under(around.bodies)
   for blanket in [bedding.Thing.red_blanket, :blue_blanket] {
-    around.bedding.place(blanket, Placement { middle: Cell { x: 0, y: 0 } }, around.bodies)
+    around.bedding.place(blanket, at(0, 0), around.bodies)
   }
 
   expect around.best(:dog).pose is :doughnut
@@ -108,11 +107,9 @@ test "the dog goes to the side of the bed that it remembers" {
   around.mattress = Mattress.under(Bodies.empty())
   good_spot = Posture { pose: :doughnut, head: Cell { x: side, y: 2 } }
   around.memory = around.memory.after_night(List.filled(12, good_spot))
-  for _ in 0..8 { around.lay(around.best(:dog)) }
+  for _ in 0..8 { lay(edit around.bodies, around.best(:dog)) }
   expect good_spot.cells().count(cell => around.bodies.covers(:dog, cell)) >= 5
 }
-
-fn at(x: Int, y: Int) -> Placement { Placement { middle: Cell { x, y } } }
 
 test "the bottle is a lump, and so is a pillow under anything but the head" {
   var around = bedtime(:mild)
@@ -159,7 +156,7 @@ test "stiffness counts against just the ways of lying that cover the same cells 
       .map(head => Posture { pose, facing, head })
       .first_where(posture => around.bodies.has_room(who, posture))
     else panic("the bed is empty")
-  around.lay(held)
+  lay(edit around.bodies, held)
   (stiff, fresh) = (Senses.new(who, 9, around), Senses.new(who, 0, around))
   for move in around.bodies.moves(who) {
     is_held = around_head(move) == around_head(held)

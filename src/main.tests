@@ -4,7 +4,7 @@ import system { FakeEnv, FakeLog, FakeStdin, FakeStdout }
 import unix { FakeTerminal }
 import extra/tui
 import ./grid { Area, Cell }
-import ./hues { BedColors }
+import ./testing/hues { BedColors }
 import ./plan
 
 with Env = FakeEnv.new(),

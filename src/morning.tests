@@ -1,4 +1,5 @@
 import ./poses { Posture }
+import ./testing/places { lay }
 
 fn still(turns: Size, stage: Stage, sleepers: Bodies = Bodies.at_bedtime()) -> List<Snapshot> {
   List.filled(turns, Snapshot { bodies: sleepers, stages: [stage; 3] })
@@ -9,8 +10,7 @@ fn usurped() -> Bodies {
   var sleepers = Bodies.at_bedtime()
   sleepers.get_up(:ben)
   posture = Posture { pose: :trestle, head: Cell { x: 6, y: 1 } }
-  if not sleepers.has_room(:dog, posture) { panic("Ben's side is free") }
-  sleepers.lay(:dog, posture)
+  lay(edit sleepers, posture)
   sleepers
 }
 
@@ -47,8 +47,7 @@ test "one person's good night doesn't make up for the other's" {
 test "the dog holds a free cell that it and a person both block, but not one that they lie on" {
   var sleepers = Bodies.at_bedtime()
   along_ada = Posture { pose: :excluder, facing: :clockwise, head: Cell { x: 4, y: 2 } }
-  if not sleepers.has_room(:dog, along_ada) { panic("the middle is free") }
-  sleepers.lay(:dog, along_ada)
+  lay(edit sleepers, along_ada)
   expect [0, 1, 4].map(y => holder(sleepers, Cell { x: 3, y })) == [:ada, :ada, :dog]
 }
 

@@ -1,17 +1,13 @@
 import random
 import ./diary
+import ./testing/places { Column, Row, at, lay }
 
 type Action = wait | place(Thing, x: Column, y: Row, is_turned: Bool) | refill
-type Column = Int where 0 <= it < grid.columns
-type Row = Int where 0 <= it < grid.rows
 
 fn Night.try_action(edit self, action: Action) {
   match action {
     :wait => {}
-    :place(thing, x, y, is_turned) => @place(thing, Placement {
-      middle: Cell { x, y },
-      is_turned,
-    }) catch _ {}
+    :place(thing, x, y, is_turned) => @place(thing, at(x, y, is_turned)) catch _ {}
     :refill => @refill_bottle() catch _ {}
   }
 }
@@ -33,9 +29,7 @@ test "a cold deep sleeper stays put, and curls up once the cold has lightened th
   var night = Night.new(Plan { weather: :frosty })
   while night.stage(:ben) is not :deep { night.pass_turn() }
   before = night.posture(:ben)
-  for blanket in [Thing.red_blanket, :blue_blanket] {
-    night.place(blanket, Placement { middle: Cell { x: 0, y: 8 } })
-  }
+  for blanket in [Thing.red_blanket, :blue_blanket] { night.place(blanket, at(0, 8)) }
 
   expect night.feeling(:ben) is some(feeling) and feeling.is_cold()
   while night.stage(:ben) is :deep {
@@ -143,8 +137,7 @@ fn with_ben_displaced() -> Night {
   var night = with_errand(:water, 0)
   night.pass_turn()
   sprawled = Posture { pose: :trestle, head: Cell { x: 6, y: 1 } }
-  if not night.bed.bodies.has_room(:dog, sprawled) { panic("Ben's side is free") }
-  night.bed.bodies.lay(:dog, sprawled)
+  lay(edit night.bed.bodies, sprawled)
   night
 }
 
@@ -157,7 +150,7 @@ test "someone who is shut out takes a place that comes free, unless they've wait
     expect night.absence(:ben) == :shut_out
   }
 
-  night.bed.bodies.lay(:dog, bodies.bedtime_posture(:dog))
+  lay(edit night.bed.bodies, bodies.bedtime_posture(:dog))
   night.pass_turn_with_ada_and_dog_still()
   expect night.absence(:ben) == absence
 }
@@ -167,7 +160,7 @@ test "someone who climbs in after a long wait doesn't roll straight out of that 
   night.bed.weather = :chilly  // So he has no reason to uncurl.
   for _ in 0..9 { night.pass_turn_with_ada_and_dog_still() }
   expect night.absence(:ben) == :shut_out
-  night.bed.bodies.lay(:dog, bodies.bedtime_posture(:dog))
+  lay(edit night.bed.bodies, bodies.bedtime_posture(:dog))
   night.pass_turn_with_ada_and_dog_still()
   climbed_into = night.posture(:ben) else panic("there's room now")
   night.pass_turn_with_ada_and_dog_still()
@@ -186,9 +179,7 @@ test "someone who is shut out waits, and then goes to the sofa" {
 
 test "someone who lies awake for two hours goes to the sofa, and stays there" {
   var night = Night.new(Plan { weather: :frosty })
-  for blanket in [Thing.red_blanket, :blue_blanket] {
-    night.place(blanket, Placement { middle: Cell { x: 10, y: 8 } })
-  }
+  for blanket in [Thing.red_blanket, :blue_blanket] { night.place(blanket, at(10, 8)) }
 
   while not night.is_over() { night.pass_turn() }
   expect night.absence(:ada) == :sofa
@@ -224,9 +215,7 @@ pub fn with_events(events: [Event]) -> Night {
 
 test "the bottle goes cold after five hours of the night, on the bed or off it" {
   var night = Night.new(Plan { weather: :mild })
-  if each(true, false) {
-    night.place(:bottle, Placement { middle: Cell { x: 0, y: 8 } })
-  }
+  if each(true, false) { night.place(:bottle, at(0, 8)) }
 
   while night.bed.bedding.bottle_heat > 0 { night.pass_turn() }
   expect night.turn == 30
@@ -268,9 +257,7 @@ test "a nap is a good one if the dog was sound or deep asleep, and not cold" {
 
 test "under blankets, each turn of the dog's first doze is a nap" {
   var night = Night.new(Plan { weather: :frosty })
-  for blanket in [Thing.red_blanket, :blue_blanket] {
-    night.place(blanket, Placement { middle: Cell { x: 5, y: 7 } })
-  }
+  for blanket in [Thing.red_blanket, :blue_blanket] { night.place(blanket, at(5, 7)) }
 
   for _ in 0..2 { night.pass_turn() }
   expect night.naps() == List.filled(2, bodies.bedtime_posture(:dog))
@@ -319,9 +306,7 @@ test "nights without a biscuit play as they would with no tin" {
     == [935681359, 427419078, 143361840, 940486699, 746742828, 699201057]
 }
 
-fn Night.put_biscuit(edit self, x: Column, y: Row) {
-  @place(:biscuit, Placement { middle: Cell { x, y } })
-}
+fn Night.put_biscuit(edit self, x: Column, y: Row) { @place(:biscuit, at(x, y)) }
 
 test "someone who climbs onto a biscuit knocks it off" {
   var night = with_errand(:water, 0)
@@ -350,8 +335,7 @@ pub fn with_dog_on_biscuit() -> Night {
   var night = Night.new(Plan { weather: :mild })
   night.put_biscuit(2, 8)
   sprawled = Posture { pose: :sphinx, head: Cell { x: 2, y: 7 } }
-  if not night.bed.bodies.has_room(:dog, sprawled) { panic("the foot of the bed is free") }
-  night.bed.bodies.lay(:dog, sprawled)
+  lay(edit night.bed.bodies, sprawled)
   night
 }
 
@@ -359,9 +343,7 @@ test "a dog that lies still eats a biscuit beside its head, unless it began the 
   (depth, is_eaten) = each((74, true), (75, false))
   (x, y, is_beside) = each((3, 6, true), (3, 8, true), (2, 7, false), (4, 5, false))
   var night = Night.new(Plan { weather: :mild })
-  for blanket in [Thing.red_blanket, :blue_blanket] {
-    night.place(blanket, Placement { middle: Cell { x: 5, y: 7 } })
-  }
+  for blanket in [Thing.red_blanket, :blue_blanket] { night.place(blanket, at(5, 7)) }
 
   night.sleeps[Int(Sleeper.dog)].drift(depth)
   night.put_biscuit(x, y)
@@ -397,9 +379,7 @@ test "another biscuit doesn't stir a full dog even in the night's last turn" {
 
 test "sleeping it off in a warm spot teaches the dog that spot" {
   var night = with_dog_about_to_eat(Night.new(Plan { weather: :mild }), 0)
-  for blanket in [Thing.red_blanket, :blue_blanket] {
-    night.place(blanket, Placement { middle: Cell { x: 4, y: 7 } })
-  }
+  for blanket in [Thing.red_blanket, :blue_blanket] { night.place(blanket, at(4, 7)) }
 
   for _ in 0..6 { night.pass_turn() }
   expect night.biscuits_eaten() == 1
@@ -458,7 +438,7 @@ fn with_ben_on_the_sofa() -> Night {
 
 test "someone who is called back climbs in, and doesn't stir the dog" {
   var night = with_ben_on_the_sofa()
-  night.bed.bodies.lay(:dog, bodies.bedtime_posture(:dog))
+  lay(edit night.bed.bodies, bodies.bedtime_posture(:dog))
   var without = copy night
   without.pass_turn_with_dog_still()
   expect without.absence(:ben) == :sofa
@@ -497,7 +477,7 @@ test "a call forgets an errand that's due, and leaves half an hour to warn of a 
   (due_in, gets_up_in) =
     each((-5, none), (0, none), (1, some(4)), (3, some(4)), (4, some(4)), (5, some(5)))
   var night = with_ben_on_the_sofa()
-  night.bed.bodies.lay(:dog, bodies.bedtime_posture(:dog))
+  lay(edit night.bed.bodies, bodies.bedtime_posture(:dog))
   called_in = night.turn
   night.plan.errands.push(plan.Errand { who: :ben, chore: :toast, due: called_in + due_in })
   night.call_back(:ben)

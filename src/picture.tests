@@ -1,8 +1,9 @@
 import colors { ColorSupport }
 import ./app
-import ./hues { BedColors, Hue }
+import ./testing/hues { BedColors, Hue }
 import ./night_screen
 import ./plan
+import ./testing/places { Column, Row, at }
 
 fn painted(posture: Posture) -> List<Cell> {
   var picture = Picture { pixels: List.filled(width * height, palette.sheet) }
@@ -30,7 +31,7 @@ test "at lights out the couple's eyes are open, and the dog's are shut" {
 
 test "the picture has every body, pillow and bottle that's on the bed" {
   var tonight = Night.new(plan.Plan { weather: :mild })
-  tonight.place(:bottle, bedding.Placement { middle: Cell { x: 0, y: 8 } })
+  tonight.place(:bottle, at(0, 8))
   (cell, color) = each(
     (Cell { x: 2, y: 0 }, palette.hair(:ada)),
     (Cell { x: 8, y: 0 }, palette.hair(:ben)),
@@ -46,7 +47,7 @@ test "the picture has every body, pillow and bottle that's on the bed" {
 
 test "a biscuit is painted in its own color, even under both blankets" {
   var tonight = Night.new(plan.Plan { weather: :mild })
-  placement = bedding.Placement { middle: Cell { x: 5, y: 3 } }
+  placement = at(5, 3)
   tonight.place(:biscuit, placement)
   for blanket in Thing.all[..each(0, 1, 2)] { tonight.place(blanket, placement) }
   styles = draw(tonight).runs()[6].flat_map(run => List.filled(run.text.char_count(), run.style))
@@ -62,8 +63,6 @@ test "a biscuit doesn't show between the paws of a dog that's lying on it" {
   }
 }
 
-type Column = Int where 0 <= it < grid.columns
-type Row = Int where 0 <= it < grid.rows
 type TurnBeforeMorning = Int where 0 <= it < night.turn_count
 
 // A moment of a night, and where I try to put each thing then.
@@ -74,7 +73,7 @@ fn Scene.night(self) -> Night {
   for _ in 0..@turn { tonight.pass_turn() }
   for thing in Thing.all {
     (x, y, is_turned) = @places[Int(thing)]
-    tonight.place(thing, bedding.Placement { middle: Cell { x, y }, is_turned }) catch _ {}
+    tonight.place(thing, at(x, y, is_turned)) catch _ {}
   }
 
   tonight

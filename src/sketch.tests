@@ -1,5 +1,5 @@
-import ./bedding
 import ./plan { Plan }
+import ./testing/places { at }
 
 test "each body is lettered on exactly the cells that it covers, all night" {
   var tonight = Night.new(Plan.draw(1, 1))
@@ -24,7 +24,7 @@ test "the outline marks its cells, and says whether the thing fits" {
 
 test "the bedding is lettered where it lies" {
   var tonight = Night.new(Plan { weather: :mild })
-  tonight.place(:bottle, bedding.Placement { middle: Cell { x: 0, y: 8 } })
+  tonight.place(:bottle, at(0, 8))
   (x, y, tile) =
     each((1, 0, "===="), (0, 8, " __ "), (0, 1, "/ / "), (6, 1, `\ \ `), (5, 1, "    "))
   expect draw(tonight).text().lines()[2 * y].pad_end(44)[4 * x..4 * x + 4] == tile
@@ -33,7 +33,7 @@ test "the bedding is lettered where it lies" {
 test "a biscuit is lettered without hiding a blanket or the warmth" {
   var tonight = Night.new(Plan { weather: :mild })
   (x, y, top, bottom) = each((0, 8, "    ", "o==o"), (0, 6, "/ / ", "o==o"), (6, 1, `\ \ `, "o~~o"))
-  tonight.place(:biscuit, bedding.Placement { middle: Cell { x, y } })
+  tonight.place(:biscuit, at(x, y))
   rows = draw(tonight).text().lines().map(line => line.pad_end(44))
   expect rows[2 * y][4 * x..4 * x + 4] == top and rows[2 * y + 1][4 * x..4 * x + 4] == bottom
 }

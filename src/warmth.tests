@@ -1,4 +1,5 @@
 import ./bedding { Placement }
+import ./testing/places { at }
 
 const bens_chest = Cell { x: 8, y: 1 }
 
@@ -24,7 +25,7 @@ test "a body warms a cold place, up to its own heat" {
 
 test "the bottle warms two cells around it" {
   var covers = Bedding.at_bedtime()
-  covers.place(:bottle, Placement { middle: Cell { x: 0, y: 8 } }, Bodies.empty())
+  covers.place(:bottle, at(0, 8), Bodies.empty())
   mattress = Mattress.under(Bodies.empty())
   expect [0, 1, 2, 3].map(x => mattress.warmth(Cell { x, y: 8 }, covers, :frosty))
     == [72, 52, 32, 12]

@@ -1,6 +1,6 @@
 // Helps tests to say what the colors on a terminal look like. It knows nothing of the palette.
 import extra/tui { Color, Frame }
-import ./grid { Cell }
+import ../grid { Cell }
 
 // `orange` takes in rust, brown and tan.
 pub type Hue = grey | red | orange | yellow | green | blue | purple
