@@ -1,9 +1,7 @@
 // These tests read the warnings off a screen of 80 by 24.
-import extra/term_ui as ui
-import ./diary { Diary }
 import ./plan { Errand, Plan }
-import ./view { Player }
 import ./bodies
+import ./testing/player { Player, keys_to }
 
 const sofa = "is eyeing the sofa"
 const toast = "is dreaming of toast"
@@ -35,113 +33,91 @@ fn warnings_of(screen: Str, who: Sleeper) -> List<Text> {
   panel_of(screen, who).filter(line => [sofa, toast, door, thirst, bathroom].has(line))
 }
 
-// Waits through the first night, and starts the second. A test runs with and without color.
-fn second_night(seed: u32) -> Player {
-  var player = Player {
-    state: App.new(Diary.new(seed)),
-    session: ui.Session.new((80, 24)),
-    look: each(Look.all),
-  }
-
-  _ = player.press(" ".repeat(48) + "n")
-  player
-}
-
-fn wait_until(edit player: Player, time: Str) -> Text {
-  while words.clock(player.state.night.turn) != time {
-    if player.state.night.is_over() { panic("{time} has gone by") }
-    _ = player.press(" ")
-  }
-
-  player.press("")
-}
-
 test "someone who is eyeing the sofa still warns of their errand" {
-  var player = second_night(139)
-  expect warnings_of(wait_until(edit player, "04:10"), :ada).is_empty()
+  var player = Player.with_seed(139, each(Look.all), nights_slept: 1)
+  expect warnings_of(player.wait_until("04:10"), :ada).is_empty()
   for time in ["04:20", "04:30", "04:40", "04:50"] {
-    expect warnings_of(wait_until(edit player, time), :ada) == [sofa, toast]
+    expect warnings_of(player.wait_until(time), :ada) == [sofa, toast]
   }
 
-  expect panel_of(wait_until(edit player, "05:00"), :ada) == ["Ada     making toast", sofa]
+  expect panel_of(player.wait_until("05:00"), :ada) == ["Ada     making toast", sofa]
 }
 
 test "the longest warning isn't cut short by the sofa warning" {
-  var player = second_night(81)
+  var player = Player.with_seed(81, each(Look.all), nights_slept: 1)
   for time in ["02:20", "02:30", "02:40", "02:50"] {
-    expect warnings_of(wait_until(edit player, time), :ada) == [sofa, door]
+    expect warnings_of(player.wait_until(time), :ada) == [sofa, door]
   }
 
-  expect panel_of(wait_until(edit player, "03:00"), :ada)
-    == ["Ada     checking the back door", sofa]
+  expect panel_of(player.wait_until("03:00"), :ada) == ["Ada     checking the back door", sofa]
 }
 
 test "the sofa warning can go, and come back with an errand's" {
-  var player = second_night(139)
-  expect warnings_of(wait_until(edit player, "04:00"), :ada) == [sofa]
-  expect warnings_of(wait_until(edit player, "04:10"), :ada).is_empty()
+  var player = Player.with_seed(139, each(Look.all), nights_slept: 1)
+  expect warnings_of(player.wait_until("04:00"), :ada) == [sofa]
+  expect warnings_of(player.wait_until("04:10"), :ada).is_empty()
   for time in ["04:20", "04:30", "04:40", "04:50"] {
-    expect warnings_of(wait_until(edit player, time), :ada) == [sofa, toast]
+    expect warnings_of(player.wait_until(time), :ada) == [sofa, toast]
   }
 
-  expect panel_of(wait_until(edit player, "05:00"), :ada) == ["Ada     making toast", sofa]
+  expect panel_of(player.wait_until("05:00"), :ada) == ["Ada     making toast", sofa]
 }
 
 test "an errand's warning stays while the sofa warning comes and goes" {
-  var player = second_night(56)
-  expect warnings_of(wait_until(edit player, "04:00"), :ada) == [sofa, thirst]
-  expect warnings_of(wait_until(edit player, "04:10"), :ada) == [thirst]
-  expect warnings_of(wait_until(edit player, "04:20"), :ada) == [thirst]
-  expect warnings_of(wait_until(edit player, "04:30"), :ada) == [sofa, thirst]
+  var player = Player.with_seed(56, each(Look.all), nights_slept: 1)
+  expect warnings_of(player.wait_until("04:00"), :ada) == [sofa, thirst]
+  expect warnings_of(player.wait_until("04:10"), :ada) == [thirst]
+  expect warnings_of(player.wait_until("04:20"), :ada) == [thirst]
+  expect warnings_of(player.wait_until("04:30"), :ada) == [sofa, thirst]
 }
 
 test "someone who is shut out still warns of their next errand" {
   var planned = Plan.draw(1018, 1)
   planned.errands.push(Errand { who: :ada, chore: :back_door, due: 36 })  // That's 05:00.
-  var player = second_night(1018)
-  player.state = app.with_night(Night.new(planned, player.state.night.bed.memory))
+  remembered = Player.with_seed(1018, :lettered, nights_slept: 1).night().bed.memory
+  var player = Player.with_night(Night.new(planned, remembered), each(Look.all))
   shut_out = "Ada     no room to get in!"
-  expect panel_of(wait_until(edit player, "04:30"), :ada) == [shut_out, door]
-  expect panel_of(wait_until(edit player, "04:40"), :ada) == [shut_out, sofa, door]
+  expect panel_of(player.wait_until("04:30"), :ada) == [shut_out, door]
+  expect panel_of(player.wait_until("04:40"), :ada) == [shut_out, sofa, door]
 }
 
 test "someone who is shut out eyes the sofa before they go to it" {
-  var player = second_night(1018)
+  var player = Player.with_seed(1018, each(Look.all), nights_slept: 1)
   shut_out = "Ada     no room to get in!"
-  expect panel_of(wait_until(edit player, "04:30"), :ada) == [shut_out]
+  expect panel_of(player.wait_until("04:30"), :ada) == [shut_out]
   for time in ["04:40", "04:50", "05:00", "05:10"] {
-    expect panel_of(wait_until(edit player, time), :ada) == [shut_out, sofa]
+    expect panel_of(player.wait_until(time), :ada) == [shut_out, sofa]
   }
 
-  expect panel_of(wait_until(edit player, "05:20"), :ada) == ["Ada     on the sofa"]
+  expect panel_of(player.wait_until("05:20"), :ada) == ["Ada     on the sofa"]
 }
 
 test "someone who is eyeing the sofa goes on eyeing it during their errand" {
-  var player = playing(Diary.new(7).next_night(), each(Look.all))
+  var player = Player.with_seed(7, each(Look.all))
   for time in ["03:30", "03:40", "03:50"] {
-    expect warnings_of(wait_until(edit player, time), :ben) == [sofa, toast]
+    expect warnings_of(player.wait_until(time), :ben) == [sofa, toast]
   }
 
   for time in ["04:00", "04:10", "04:20", "04:30"] {
-    expect panel_of(wait_until(edit player, time), :ben) == ["Ben     making toast", sofa]
+    expect panel_of(player.wait_until(time), :ben) == ["Ben     making toast", sofa]
   }
 
-  expect panel_of(wait_until(edit player, "04:50"), :ben) == ["Ben     on the sofa"]
+  expect panel_of(player.wait_until("04:50"), :ben) == ["Ben     on the sofa"]
 }
 
 test "someone who was shut out stays a while in the pose that they climb into" {
-  var player = second_night(6)
-  expect panel_of(wait_until(edit player, "01:00"), :ben) == ["Ben     no room to get in!"]
-  expect news_of(wait_until(edit player, "01:10")).contains("Ben climbs back in.")
+  var player = Player.with_seed(6, each(Look.all), nights_slept: 1)
+  expect panel_of(player.wait_until("01:00"), :ben) == ["Ben     no room to get in!"]
+  expect news_of(player.wait_until("01:10")).contains("Ben climbs back in.")
   for time in ["01:10", "01:20", "01:30", "01:40"] {
-    expect panel_of(wait_until(edit player, time), :ben)[1] == "the boulder"
+    expect panel_of(player.wait_until(time), :ben)[1] == "the boulder"
   }
 
-  expect news_of(wait_until(edit player, "01:50")).contains("Ben rolls into the sleepwalker.")
+  expect news_of(player.wait_until("01:50")).contains("Ben rolls into the sleepwalker.")
 }
 
 test "the same seed and keys give the same first morning" {
-  var player = Player { state: App.new(Diary.new(7)), session: ui.Session.new((80, 24)) }
+  var player = Player.with_seed(7, :painted)
   chart = player.press(" ".repeat(48)).lines()
   expect chart[3].starts_with("Ada") and chart[3].contains("7h20 asleep, rest 76")
   expect chart[5].starts_with("Ben") and chart[5].contains("3h00 asleep, rest 26")
@@ -149,15 +125,11 @@ test "the same seed and keys give the same first morning" {
 }
 
 test "the same seed and keys give the same second morning" {
-  var player = second_night(7)
+  var player = Player.with_seed(7, each(Look.all), nights_slept: 1)
   chart = player.press(" ".repeat(48)).lines()
   expect chart[3].starts_with("Ada") and chart[3].contains("2h10 asleep, rest 20")
   expect chart[5].starts_with("Ben") and chart[5].contains("7h20 asleep, rest 78")
   expect chart[7].starts_with("Noodle") and chart[7].contains("7h40 asleep, rest 73")
-}
-
-fn playing(tonight: Night, look: Look) -> Player {
-  Player { state: app.with_night(tonight), session: ui.Session.new((80, 24)), look }
 }
 
 test "a second errand is warned of beside the first, and during it" {
@@ -165,22 +137,22 @@ test "a second errand is warned of beside the first, and during it" {
     Errand { who: :ada, chore: :toast, due: 3 },
     Errand { who: :ada, chore: :water, due: 6 },
   ]
-  var player = playing(Night.new(Plan { weather: :mild, errands }), each(Look.all))
-  expect warnings_of(wait_until(edit player, "23:30"), :ada) == [toast, thirst]
-  expect panel_of(wait_until(edit player, "23:40"), :ada) == ["Ada     making toast", thirst]
+  var player = Player.with_night(Night.new(Plan { weather: :mild, errands }), each(Look.all))
+  expect warnings_of(player.wait_until("23:30"), :ada) == [toast, thirst]
+  expect panel_of(player.wait_until("23:40"), :ada) == ["Ada     making toast", thirst]
 }
 
 test "someone on the sofa has no warning" {
   errands: List<Errand> = [Errand { who: :ada, chore: :toast, due: 47 }]
-  var player = playing(Night.new(Plan { weather: :frosty, errands }), each(Look.all))
-  expect panel_of(wait_until(edit player, "06:40"), :ada) == ["Ada     on the sofa"]
+  var player = Player.with_night(Night.new(Plan { weather: :frosty, errands }), each(Look.all))
+  expect panel_of(player.wait_until("06:40"), :ada) == ["Ada     on the sofa"]
 }
 
 test "someone whose two hours are up goes to the sofa, even if a place has just come free" {
-  var player = second_night(1018)
-  expect panel_of(wait_until(edit player, "05:10"), :ada) == ["Ada     no room to get in!", sofa]
-  expect not player.state.night.bed.bodies.moves(:ada).is_empty()
-  expect panel_of(wait_until(edit player, "05:20"), :ada) == ["Ada     on the sofa"]
+  var player = Player.with_seed(1018, each(Look.all), nights_slept: 1)
+  expect panel_of(player.wait_until("05:10"), :ada) == ["Ada     no room to get in!", sofa]
+  expect not player.night().bed.bodies.moves(:ada).is_empty()
+  expect panel_of(player.wait_until("05:20"), :ada) == ["Ada     on the sofa"]
 }
 
 // In turns.
@@ -259,11 +231,12 @@ fn expect_panel(screen: Str, tonight: Night, tally: Tally) {
 // Waits through a night, and checks the whole panel at every turn. `calls` says whom I try to call
 // back in each turn.
 fn watch_night(planned: Plan, look: Look, calls: [Sleeper?] = []) -> Tally {
-  var player = playing(Night.new(planned), look), tally = Tally { waiting: planned.errands }
+  var player = Player.with_night(Night.new(planned), look)
+  var tally = Tally { waiting: planned.errands }
   var screens: List<Text> = [player.press("")]
   for turn in 0..night.turn_count {
     if turn > 0 { tally.read(screens[turn]) }
-    expect_panel(screens[turn], player.state.night, tally)
+    expect_panel(screens[turn], player.night(), tally)
     var keys = " "
     if calls.get(turn) is some(some(who)) and who is not :dog {
       keys = if who is :ada { "a" } else { "b" }
@@ -271,8 +244,8 @@ fn watch_night(planned: Plan, look: Look, calls: [Sleeper?] = []) -> Tally {
     }
 
     screens.push(player.press(keys))
-    expect player.state.night.turn == turn + 1
-    for (when, event) in player.state.night.events {
+    expect player.night().turn == turn + 1
+    for (when, event) in player.night().events {
       if when == turn and event is :left(who, :sofa) {
         // Wherever they were, the screen just before warned of it.
         expect panel_of(screens[turn], who).has(sofa)
@@ -345,16 +318,16 @@ test "the panel has room for both sofa warnings and all of a night's errands at 
   seed: u32 = each(1, 2)  // Ben has two errands with the first, and Ada with the second.
   errands = Plan.draw(seed, 1).errands.map(errand => Errand { ..errand, due: half_hour })
   tonight = night.with_both_eyeing_the_sofa(Plan { weather: :frosty, errands })
-  var player = playing(tonight, each(Look.all))
+  var player = Player.with_night(tonight, each(Look.all))
   screen = player.press("")
   expect screen.count(sofa) == 2
   expect_panel(screen, tonight, Tally { waiting: errands, turns_lost: [9, 9, 0] })
 }
 
 test "the dog remembers just the cells where the panel showed it sleeping well and comfortable" {
-  var player = playing(Diary.new(3).next_night(), :lettered), good = Set<grid.Cell>()
+  var player = Player.with_seed(3, :lettered), good = Set<grid.Cell>()
   for _ in 0..2 {
-    while not player.state.night.is_over() {
+    while not player.night().is_over() {
       _ = player.press(" ")
 
       // The morning hides the last turn's panel, so this draws its own.
@@ -362,21 +335,22 @@ test "the dog remembers just the cells where the panel showed it sleeping well a
       draw(edit frame, player.state, :lettered)
       panel = panel_of(frame.text(), :dog)
       if panel[0].contains("zZ") and panel[2] == "comfortable" {
-        good.extend((player.state.night.posture(:dog) else panic("it's in bed")).cells())
+        good.extend((player.night().posture(:dog) else panic("it's in bed")).cells())
       }
     }
 
     _ = player.press("n")
-    remembered = grid.bed_cells.filter(cell => player.state.night.bed.memory.fondness(cell) > 0)
+    remembered = grid.bed_cells.filter(cell => player.night().bed.memory.fondness(cell) > 0)
     expect Set.of(remembered) == good and not good.is_empty()
   }
 }
 
 test "the news tells of the turn that has just passed, and no other" {
   errands: List<Errand> = [Errand { who: :ada, chore: :water, due: 3 }]
-  var player = playing(Night.new(Plan { weather: :mild, errands, noise: (3, :fox) }), :lettered)
+  var player =
+    Player.with_night(Night.new(Plan { weather: :mild, errands, noise: (3, :fox) }), :lettered)
   for (time, is_news) in [("23:30", false), ("23:40", true), ("23:50", false)] {
-    screen = wait_until(edit player, time)
+    screen = player.wait_until(time)
     expect screen.contains("Ada gets up.") == is_news and screen.contains("A fox") == is_news
   }
 }
@@ -394,11 +368,11 @@ fn left_out_of(told: Str, tonight: Night) -> List<Event> {
 }
 
 test "someone who only turns over on the spot hasn't rolled" {
-  var player = playing(Diary.new(0).next_night(), each(Look.all))
+  var player = Player.with_seed(0, each(Look.all))
   for time in ["23:10", "23:20", "23:30", "23:40"] {
-    screen = wait_until(edit player, time)
+    screen = player.wait_until(time)
     expect panel_of(screen, :ben)[1] == "the starfish"
-    expect player.state.night.posture(:ben)?.head == grid.Cell { x: 8, y: 0 }
+    expect player.night().posture(:ben)?.head == grid.Cell { x: 8, y: 0 }
     if time == "23:20" {
       expect news_of(screen) == "Ada shrugs the red blanket aside. Ada shuffles over."
     }
@@ -406,26 +380,26 @@ test "someone who only turns over on the spot hasn't rolled" {
 }
 
 test "turning over on the spot doesn't wear out a tuck" {
-  var player = playing(Diary.new(0).next_night(), each(Look.all))
+  var player = Player.with_seed(0, each(Look.all))
   _ = player.press("1\r2\r")
   for time in ["23:10", "23:20", "23:30", "23:40"] {
-    screen = wait_until(edit player, time)
+    screen = player.wait_until(time)
     expect screen.contains("blue blanket     tucked ●●●·")
     if time == "23:30" { expect screen.contains("red blanket      tucked ●···") }
   }
 }
 
 test "a fight over the blankets doesn't crowd out the noise that stirred everyone" {
-  var player = second_night(8746)
-  told = news_of(wait_until(edit player, "06:10"))
-  expect left_out_of(told, player.state.night).any(event => event is :upset(_, :dragged(_)))
+  var player = Player.with_seed(8746, each(Look.all), nights_slept: 1)
+  told = news_of(player.wait_until("06:10"))
+  expect left_out_of(told, player.night()).any(event => event is :upset(_, :dragged(_)))
   expect plan.Noise.all.any(noise => told.contains(noise.title))
 }
 
 test "the news doesn't stop in the middle of a sentence" {
-  var player = second_night(175)
-  told = news_of(wait_until(edit player, "05:10"))
-  expect not left_out_of(told, player.state.night).is_empty()
+  var player = Player.with_seed(175, each(Look.all), nights_slept: 1)
+  told = news_of(player.wait_until("05:10"))
+  expect not left_out_of(told, player.night()).is_empty()
   expect told.ends_with(".")
 }
 
@@ -440,22 +414,22 @@ fn dog_under_blue_blanket(tonight: Night) -> Int {
 }
 
 test "the dog hogs a blanket to the left, when down and left would cover no more" {
-  var player = playing(Diary.new(0).next_night(), :lettered)
-  _ = wait_until(edit player, "23:40")
-  expect player.state.night.bed.bedding.area(:blue_blanket) == blanket_from(7)
-  expect news_of(wait_until(edit player, "23:50"))
+  var player = Player.with_seed(0, :lettered)
+  _ = player.wait_until("23:40")
+  expect player.night().bed.bedding.area(:blue_blanket) == blanket_from(7)
+  expect news_of(player.wait_until("23:50"))
     == "Noodle hogs the blue blanket. Noodle tries the trestle table."
-  expect player.state.night.bed.bedding.area(:blue_blanket) == blanket_from(6)
-  expect dog_under_blue_blanket(player.state.night) == 8
+  expect player.night().bed.bedding.area(:blue_blanket) == blanket_from(6)
+  expect dog_under_blue_blanket(player.night()) == 8
 }
 
 test "a dog that's wholly under a blanket leaves it alone" {
-  var player = playing(Diary.new(0).next_night(), :lettered)
-  told = news_of(wait_until(edit player, "01:00"))
+  var player = Player.with_seed(0, :lettered)
+  told = news_of(player.wait_until("01:00"))
   expect told.contains("Ben shrugs the blue blanket aside.") and not told.contains("hogs")
   expect told.contains("Noodle tries the trestle table.")
-  expect player.state.night.bed.bedding.area(:blue_blanket) == blanket_from(7)
-  expect dog_under_blue_blanket(player.state.night) == Sleeper.dog.cell_count
+  expect player.night().bed.bedding.area(:blue_blanket) == blanket_from(7)
+  expect dog_under_blue_blanket(player.night()) == Sleeper.dog.cell_count
 }
 
 test "however busy the turn, the news is whole sentences, and has what I most need to know" (
@@ -477,7 +451,7 @@ test "however busy the turn, the news is whole sentences, and has what I most ne
   events = rolls.map(((who, to)) => night.Event.rolled(who, :log, to))
     + bedding_upsets.map(((who, what)) => night.Event.upset(who, what))
     + vital
-  var player = playing(night.with_events(events), :lettered)
+  var player = Player.with_night(night.with_events(events), :lettered)
   shown = news_of(player.press(if has_notice { "\r" } else { "" }))
   told = events.filter(event => shown.contains(words.event(event)))
   untold = events.filter(event => not told.has(event))
@@ -523,13 +497,12 @@ test "the news never drops a biscuit, and a biscuit never makes me miss a noise 
 }
 
 fn news_with(tonight: Night, notice: app.Notice?) -> Text {
-  var player = playing(tonight, :lettered)
-  player.state = app.with_notice(tonight, notice)
+  var player = Player.with_night(tonight, :lettered, notice)
   news_of(player.press(""))
 }
 
 test "the list of things says what state each is in" {
-  var player = playing(Night.new(Plan { weather: :mild }), :lettered)
+  var player = Player.with_night(Night.new(Plan { weather: :mild }), :lettered)
   (keys, row) = each(
     ("", "red blanket      loose"),
     ("1\r", "red blanket      tucked ●●●●"),
@@ -543,71 +516,49 @@ test "the list of things says what state each is in" {
 }
 
 test "the outline shows whether the thing in my hand would be refused" {
-  var player = playing(Night.new(Plan { weather: :mild }), :lettered)
+  var player = Player.with_night(Night.new(Plan { weather: :mild }), :lettered)
   expect player.press("3").contains("++")
   expect player.press("jj").contains("!!") and player.press("\r").contains("is in the way")
 }
 
 test "a refill that the dog refuses takes no time" {
-  var player = playing(Night.new(Plan { weather: :mild }), :lettered)
+  var player = Player.with_night(Night.new(Plan { weather: :mild }), :lettered)
   _ = player.press("3j\r")
-  while not player.state.night.bed.bodies.covers(:dog, grid.Cell { x: 5, y: 5 }) {
-    if player.state.night.is_over() { panic("the bottle lures the dog") }
+  while not player.night().bed.bodies.covers(:dog, grid.Cell { x: 5, y: 5 }) {
+    if player.night().is_over() { panic("the bottle lures the dog") }
     _ = player.press(" ")
   }
 
-  before = copy player.state.night
-  expect player.press("f").contains("is not giving it back") and player.state.night == before
+  before = copy player.night()
+  expect player.press("f").contains("is not giving it back") and player.night() == before
 }
-
-fn first_night(seed: u32) -> Player {
-  Player {
-    state: App.new(Diary.new(seed)),
-    session: ui.Session.new((80, 24)),
-    look: each(Look.all),
-  }
-}
-
-// The keys that take the thing in my hand from the middle of the bed to this cell, and put it down.
-fn keys_to(x: Int, y: Int) -> Text {
-  across = if x < 5 { "h".repeat(5 - x) } else { "l".repeat(x - 5) }
-  down = if y < 4 { "k".repeat(4 - y) } else { "j".repeat(y - 4) }
-  "{across}{down}\r"
-}
-
-fn put_biscuit(edit player: Player, x: Int, y: Int) -> Text { player.press("7{keys_to(x, y)}") }
 
 fn shows_tin(screen: Str, count: Int) -> Bool {
   screen.lines()[0].contains("  7 ■ biscuit tin: {count}  ")
 }
 
 test "a biscuit is refused like anything else, and leaves the tin only when it's put down" {
-  var player = first_night(0)
-  expect put_biscuit(edit player, 5, 8).contains("Noodle is in the way.")
-  screen = put_biscuit(edit player, 1, 0)
+  var player = Player.with_seed(0, each(Look.all))
+  expect player.put_biscuit(5, 8).contains("Noodle is in the way.")
+  screen = player.put_biscuit(1, 0)
   expect screen.contains("The white pillow is in the way.") and shows_tin(screen, 2)
 
-  placed = put_biscuit(edit player, 0, 8)
+  placed = player.put_biscuit(0, 8)
   expect placed.contains("You put down a biscuit.") and shows_tin(placed, 1)
   expect player.press("{each("3", "7")}{keys_to(0, 8)}").contains("The biscuit is in the way.")
 
-  expect shows_tin(put_biscuit(edit player, 10, 8), 0)
-  expect player.state.night.bed.bedding.biscuit() == grid.Cell { x: 10, y: 8 }
-  expect put_biscuit(edit player, 2, 2).contains("The biscuit tin is empty.")
-  expect player.state.night.turn == 0
+  expect shows_tin(player.put_biscuit(10, 8), 0)
+  expect player.night().bed.bedding.biscuit() == grid.Cell { x: 10, y: 8 }
+  expect player.put_biscuit(2, 2).contains("The biscuit tin is empty.")
+  expect player.night().turn == 0
 }
 
 test "tab reaches the biscuit after the green pillow, and then goes round" {
-  var player = first_night(0)
+  var player = Player.with_seed(0, each(Look.all))
   _ = player.press("6\t")
   expect player.state.hand?.thing == :biscuit
   _ = player.press("\t")
   expect player.state.hand?.thing == :red_blanket
-}
-
-fn dogs_head(player: Player) -> (Int, Int) {
-  dog = player.state.night.posture(:dog) else panic("it's in bed")
-  (dog.head.x, dog.head.y)
 }
 
 fn dogs_sleep(screen: Str) -> Stage? {
@@ -616,8 +567,8 @@ fn dogs_sleep(screen: Str) -> Stage? {
 
 // Ben is cramped, so I put a biscuit at the foot of the bed.
 fn luring_the_dog_from_ben() -> Player {
-  var player = first_night(7)
-  expect panel_of(wait_until(edit player, "01:20"), :ben)[2].contains("cramped")
+  var player = Player.with_seed(7, each(Look.all))
+  expect panel_of(player.wait_until("01:20"), :ben)[2].contains("cramped")
   _ = player.press("7jjjj\r")
   player
 }
@@ -626,11 +577,11 @@ test "a biscuit stirs the dog, which then goes for it" {
   var player = luring_the_dog_from_ben()
   screen = player.press("")
   expect screen.lines()[0].contains("01:30") and shows_tin(screen, 1)
-  expect dogs_sleep(screen) == :light and dogs_head(player) == (7, 5)
-  _ = wait_until(edit player, "01:40")
-  expect dogs_head(player) == (6, 6)
-  expect news_of(wait_until(edit player, "01:50")).contains("Noodle tries the dead cockroach.")
-  expect dogs_head(player) == (5, 7)
+  expect dogs_sleep(screen) == :light and player.head_of(:dog) == (7, 5)
+  _ = player.wait_until("01:40")
+  expect player.head_of(:dog) == (6, 6)
+  expect news_of(player.wait_until("01:50")).contains("Noodle tries the dead cockroach.")
+  expect player.head_of(:dog) == (5, 7)
 }
 
 // What the morning's chart says of each sleeper's rest.
@@ -639,82 +590,82 @@ fn rests(screen: Str) -> List<Int> {
 }
 
 test "a biscuit that's knocked off straight away changes nothing" {
-  var player = first_night(0), without = playing(Diary.new(0).next_night(), :lettered)
-  _ = put_biscuit(edit player, 6, 1)
-  screen = wait_until(edit player, "23:10")
+  var player = Player.with_seed(0, each(Look.all)), without = Player.with_seed(0, :lettered)
+  _ = player.put_biscuit(6, 1)
+  screen = player.wait_until("23:10")
   expect news_of(screen).contains("Ben knocks the biscuit off the bed.")
   expect panel_of(screen, :ben)[1] == "the starfish" and dogs_sleep(screen) == :deep
-  expect rests(wait_until(edit player, "07:00")) == [73, 37, 78]
+  expect rests(player.wait_until("07:00")) == [73, 37, 78]
   expect player.press("").contains("Biscuits: 0 eaten, 3 for tonight")
-  _ = wait_until(edit without, "07:00")
-  expect player.state.night.log == without.state.night.log
+  _ = without.wait_until("07:00")
+  expect player.night().log == without.night().log
 }
 
 test "a deep sleeper has to be stirred before it eats, even a biscuit beside its head" {
-  var player = first_night(0)
+  var player = Player.with_seed(0, each(Look.all))
   expect dogs_sleep(player.press("")) == :deep
-  expect put_biscuit(edit player, 3, 8).lines()[0].contains("23:00")
-  stirred = wait_until(edit player, "23:10")
+  expect player.put_biscuit(3, 8).lines()[0].contains("23:00")
+  stirred = player.wait_until("23:10")
   expect dogs_sleep(stirred) == :light and not news_of(stirred).contains("Noodle")
-  expect player.state.night.posture(:dog) == bodies.bedtime_posture(:dog)
+  expect player.night().posture(:dog) == bodies.bedtime_posture(:dog)
 
-  told = news_of(wait_until(edit player, "23:20"))
-  expect told.contains("Noodle tries the full gallop.") and dogs_head(player) == (3, 8)
+  told = news_of(player.wait_until("23:20"))
+  expect told.contains("Noodle tries the full gallop.") and player.head_of(:dog) == (3, 8)
   expect told.contains("Noodle eats the biscuit.")
 }
 
 test "the dog sleeps a biscuit off for an hour, though someone is up" {
   var player = luring_the_dog_from_ben()
-  expect not wait_until(edit player, "01:40").contains("sleeping it off")
-  expect news_of(wait_until(edit player, "01:50")).contains("Noodle eats the biscuit.")
-  expect player.state.night.absence(:ada) is some(:errand(_, _))
-  lying = player.state.night.posture(:dog)
+  expect not player.wait_until("01:40").contains("sleeping it off")
+  expect news_of(player.wait_until("01:50")).contains("Noodle eats the biscuit.")
+  expect player.night().absence(:ada) is some(:errand(_, _))
+  lying = player.night().posture(:dog)
   for time in ["01:50", "02:00", "02:10", "02:20", "02:30", "02:40"] {
-    screen = wait_until(edit player, time)
+    screen = player.wait_until(time)
     expect dogs_sleep(screen) == :deep
       and panel_of(screen, :dog)[3] == "sleeping it off until 02:50"
   }
 
   for (time, stage) in [("02:50", Stage.deep), ("03:00", :sound)] {
-    screen = wait_until(edit player, time)
+    screen = player.wait_until(time)
     expect dogs_sleep(screen) == stage and not screen.contains("sleeping it off")
-    expect player.state.night.posture(:dog) == lying
+    expect player.night().posture(:dog) == lying
   }
 
-  _ = wait_until(edit player, "03:10")
-  expect player.state.night.posture(:dog) != lying
+  _ = player.wait_until("03:10")
+  expect player.night().posture(:dog) != lying
 }
 
 test "a second biscuit waits until the first is slept off" {
-  var player = first_night(0)
-  _ = put_biscuit(edit player, 3, 8)
-  _ = wait_until(edit player, "23:30")
-  lying = player.state.night.posture(:dog)
-  _ = put_biscuit(edit player, 10, 8)
+  var player = Player.with_seed(0, each(Look.all))
+  _ = player.put_biscuit(3, 8)
+  _ = player.wait_until("23:30")
+  lying = player.night().posture(:dog)
+  _ = player.put_biscuit(10, 8)
   for time in ["23:40", "23:50", "00:00", "00:10"] {
-    expect dogs_sleep(wait_until(edit player, time)) == :deep
+    expect dogs_sleep(player.wait_until(time)) == :deep
   }
 
-  expect dogs_sleep(wait_until(edit player, "00:20")) == :light
-  expect player.state.night.posture(:dog) == lying
+  expect dogs_sleep(player.wait_until("00:20")) == :light
+  expect player.night().posture(:dog) == lying
   for index, time in ["00:30", "00:40", "00:50", "01:00", "01:10", "01:20"] {
-    has_eaten = news_of(wait_until(edit player, time)).contains("Noodle eats the biscuit.")
-    expect dogs_head(player) == (4 + index, 8) and has_eaten == (time == "01:20")
+    has_eaten = news_of(player.wait_until(time)).contains("Noodle eats the biscuit.")
+    expect player.head_of(:dog) == (4 + index, 8) and has_eaten == (time == "01:20")
   }
 
-  before = copy player.state.night
+  before = copy player.night()
   ada = before.posture(:ada) else panic("she's in bed")
-  expect put_biscuit(edit player, ada.head.x, ada.head.y).contains("The biscuit tin is empty.")
-  expect player.state.night == before
+  expect player.put_biscuit(ada.head.x, ada.head.y).contains("The biscuit tin is empty.")
+  expect player.night() == before
 }
 
 test "a full dog doesn't open one eye when someone gets up" {
-  var player = first_night(0)
-  for x in [0, 10] { _ = put_biscuit(edit player, x, 8) }
-  expect news_of(wait_until(edit player, "00:00")).contains("Noodle eats the biscuit.")
-  expect dogs_head(player) == (9, 8)
-  expect news_of(wait_until(edit player, "00:30")) == "Ada gets up."
-  expect rests(wait_until(edit player, "07:00")) == [73, 67, 80]
+  var player = Player.with_seed(0, each(Look.all))
+  for x in [0, 10] { _ = player.put_biscuit(x, 8) }
+  expect news_of(player.wait_until("00:00")).contains("Noodle eats the biscuit.")
+  expect player.head_of(:dog) == (9, 8)
+  expect news_of(player.wait_until("00:30")) == "Ada gets up."
+  expect rests(player.wait_until("07:00")) == [73, 67, 80]
   expect player.press("").contains("Biscuits: 1 eaten, 2 for tonight")
 }
 
@@ -722,9 +673,9 @@ test "the dog opens one eye just when an errand stirs it" {
   (eats_in, is_stirred) = each((2, true), (3, false), (8, false))
   errands: List<Errand> = [Errand { who: :ada, chore: :water, due: 8 }]
   tonight = night.with_dog_about_to_eat(Night.new(Plan { weather: :frosty, errands }), eats_in)
-  var player = playing(tonight, :lettered)
-  screen = wait_until(edit player, "00:30")
-  expect player.state.night.biscuits_eaten() == 1 and screen.contains("Ada gets up.")
+  var player = Player.with_night(tonight, :lettered)
+  screen = player.wait_until("00:30")
+  expect player.night().biscuits_eaten() == 1 and screen.contains("Ada gets up.")
   expect news_of(screen).contains("opens one eye") == is_stirred
   expect dogs_sleep(screen) == if is_stirred { :light } else { :deep }
 }
@@ -732,7 +683,7 @@ test "the dog opens one eye just when an errand stirs it" {
 test "sleeping it off is never said to go on past 07:00" {
   (eats_in, until) = each((40, "06:50"), (41, "07:00"), (42, "07:00"), (46, "07:00"))
   tonight = night.with_dog_about_to_eat(Night.new(Plan { weather: :mild }), eats_in)
-  var player = playing(tonight, :lettered)
+  var player = Player.with_night(tonight, :lettered)
   expect player.press(" ").contains("sleeping it off until {until}")
 }
 
@@ -740,15 +691,15 @@ test "sleeping it off hides nothing, even with every warning showing at once" {
   seed: u32 = each(1, 2)
   errands = Plan.draw(seed, 1).errands.map(errand => Errand { ..errand, due: half_hour })
   eyeing = night.with_both_eyeing_the_sofa(Plan { weather: :frosty, errands })
-  var player = playing(night.with_dog_about_to_eat(eyeing, 0), each(Look.all))
+  var player = Player.with_night(night.with_dog_about_to_eat(eyeing, 0), each(Look.all))
   screen = player.press(" ")
   expect screen.count(sofa) == 2 and screen.contains("sleeping it off until 00:10")
-  expect_panel(screen, player.state.night, Tally { waiting: errands, turns_lost: [10, 10, 0] })
+  expect_panel(screen, player.night(), Tally { waiting: errands, turns_lost: [10, 10, 0] })
 }
 
 test "the morning counts the biscuits, and the next night begins with that many" {
   var player = luring_the_dog_from_ben()
-  chart = wait_until(edit player, "07:00").lines()
+  chart = player.wait_until("07:00").lines()
   expect chart[3].starts_with("Ada") and chart[3].contains("7h20 asleep, rest 75")
   expect chart[5].starts_with("Ben") and chart[5].contains("6h20 asleep, rest 59")
   expect chart[7].starts_with("Noodle") and chart[7].contains("8h00 asleep, rest 80")
@@ -757,25 +708,20 @@ test "the morning counts the biscuits, and the next night begins with that many"
 }
 
 test "the bin lorry ends the sleeping off, and the tin fills up to four" {
-  var player = second_night(7)
-  expect shows_tin(wait_until(edit player, "02:30"), 4)
-  _ = put_biscuit(edit player, 3, 8)
-  eating = wait_until(edit player, "03:00")
-  expect news_of(eating).contains("Noodle eats the biscuit.") and dogs_head(player) == (3, 7)
+  var player = Player.with_seed(7, each(Look.all), nights_slept: 1)
+  expect shows_tin(player.wait_until("02:30"), 4)
+  _ = player.put_biscuit(3, 8)
+  eating = player.wait_until("03:00")
+  expect news_of(eating).contains("Noodle eats the biscuit.") and player.head_of(:dog) == (3, 7)
   expect eating.contains("sleeping it off until 04:00")
 
-  lying = player.state.night.posture(:dog)
-  woken = wait_until(edit player, "03:30")
+  lying = player.night().posture(:dog)
+  woken = player.wait_until("03:30")
   expect news_of(woken).contains("The bin lorry reverses") and not woken.contains("sleeping it off")
-  expect dogs_sleep(woken) == :light and player.state.night.posture(:dog) == lying
-  _ = wait_until(edit player, "03:40")
-  expect player.state.night.posture(:dog) != lying
-  expect wait_until(edit player, "07:00").contains("Biscuits: 1 eaten, 4 for tonight")
-}
-
-fn head_of(player: Player, who: Sleeper) -> (Int, Int)? {
-  posture = try player.state.night.posture(who)
-  (posture.head.x, posture.head.y)
+  expect dogs_sleep(woken) == :light and player.night().posture(:dog) == lying
+  _ = player.wait_until("03:40")
+  expect player.night().posture(:dog) != lying
+  expect player.wait_until("07:00").contains("Biscuits: 1 eaten, 4 for tonight")
 }
 
 fn shows_time(screen: Str, time: Str) -> Bool { screen.lines()[0].contains(time) }
@@ -786,21 +732,21 @@ fn expect_news(screen: Str, time: Str, beginning: Str) {
 }
 
 test "b brings Ben back from the sofa, and calling anyone who isn't on it takes no time" {
-  var player = first_night(7)
+  var player = Player.with_seed(7, each(Look.all))
   expect_news(player.press("b"), "23:00", "Ben isn't on the sofa.")
-  expect panel_of(wait_until(edit player, "04:50"), :ben) == ["Ben     on the sofa"]
+  expect panel_of(player.wait_until("04:50"), :ben) == ["Ben     on the sofa"]
   expect_news(player.press("a"), "04:50", "Ada isn't on the sofa.")
 
   screen = player.press("b")
   expect_news(screen, "05:00", "You call Ben back to bed. Ben climbs back in.")
   expect panel_of(screen, :ben)[..2] == ["Ben     awake", "the boulder"]
-  expect head_of(player, :ben) == (7, 0) and dogs_sleep(screen) == :sound
-  expect wait_until(edit player, "07:00").lines()[5].contains("4h50 asleep, rest 42")
+  expect player.head_of(:ben) == (7, 0) and dogs_sleep(screen) == :sound
+  expect player.wait_until("07:00").lines()[5].contains("4h50 asleep, rest 42")
 }
 
 test "a call in the last turn comes too late to help" {
-  var player = first_night(7)
-  _ = wait_until(edit player, "06:50")
+  var player = Player.with_seed(7, each(Look.all))
+  _ = player.wait_until("06:50")
   report = player.press("b")
   expect report.starts_with("Morning 1") and report.lines()[5].contains("3h00 asleep, rest 26")
   expect player.press("ab") == report
@@ -808,8 +754,8 @@ test "a call in the last turn comes too late to help" {
 
 test "a and b do nothing in the help or in the morning" {
   (time, keys) = each(("06:10", "?"), ("07:00", ""))
-  var player = second_night(738)
-  _ = wait_until(edit player, time)
+  var player = Player.with_seed(738, each(Look.all), nights_slept: 1)
+  _ = player.wait_until(time)
   _ = player.press(keys)
   before = copy player.state
   expect before.night.absence(:ada) == :sofa and before.night.absence(:ben) == :sofa
@@ -818,76 +764,74 @@ test "a and b do nothing in the help or in the morning" {
 }
 
 test "someone who is called back to no room gives it an hour, and won't be called again" {
-  var player = first_night(17)
-  _ = wait_until(edit player, "05:40")
+  var player = Player.with_seed(17, each(Look.all))
+  _ = player.wait_until("05:40")
   expect_news(player.press("b"), "05:50", "You call Ben back to bed. Ben can't get back in!")
   shut_out = "Ben     no room to get in!"
-  for time in ["05:50", "06:00"] {
-    expect panel_of(wait_until(edit player, time), :ben) == [shut_out]
-  }
+  for time in ["05:50", "06:00"] { expect panel_of(player.wait_until(time), :ben) == [shut_out] }
 
   for time in ["06:10", "06:20", "06:30", "06:40"] {
-    expect panel_of(wait_until(edit player, time), :ben) == [shut_out, sofa]
+    expect panel_of(player.wait_until(time), :ben) == [shut_out, sofa]
   }
 
-  expect panel_of(wait_until(edit player, "06:50"), :ben) == ["Ben     on the sofa"]
+  expect panel_of(player.wait_until("06:50"), :ben) == ["Ben     on the sofa"]
   expect_news(player.press("b"), "06:50", "Ben isn't falling for that again.")
-  expect rests(wait_until(edit player, "07:00")) == [74, 33, 77]
+  expect rests(player.wait_until("07:00")) == [74, 33, 77]
 }
 
 test "each of them has to be called" {
-  var player = second_night(738)
-  expect wait_until(edit player, "06:10").count("on the sofa") == 2
+  var player = Player.with_seed(738, each(Look.all), nights_slept: 1)
+  expect player.wait_until("06:10").count("on the sofa") == 2
   screen = player.press("b")
   expect_news(screen, "06:20", "You call Ben back to bed. Ben climbs back in.")
-  expect head_of(player, :ben) == (8, 0) and panel_of(screen, :ada) == ["Ada     on the sofa"]
+  expect player.head_of(:ben) == (8, 0) and panel_of(screen, :ada) == ["Ada     on the sofa"]
   expect_news(player.press("a"), "06:30", "You call Ada back to bed. Ada climbs back in.")
-  expect head_of(player, :ada) == (2, 0)
-  expect rests(wait_until(edit player, "07:00")) == [36, 50, 75]
+  expect player.head_of(:ada) == (2, 0)
+  expect rests(player.wait_until("07:00")) == [36, 50, 75]
 }
 
 test "someone who is called back still has their later errands" {
-  var player = second_night(61)
-  _ = wait_until(edit player, "02:40")
+  var player = Player.with_seed(61, each(Look.all), nights_slept: 1)
+  _ = player.wait_until("02:40")
   expect_news(player.press("a"), "02:50", "You call Ada back to bed. Ada climbs back in.")
-  screen = wait_until(edit player, "04:00")
+  screen = player.wait_until("04:00")
   expect news_of(screen).contains("Ada gets up.")
   expect panel_of(screen, :ada)[0] == "Ada     checking the back door"
-  expect news_of(wait_until(edit player, "04:30")).contains("Ada climbs back in.")
-  expect news_of(wait_until(edit player, "06:30")).contains("Ada gives up, and goes to the sofa.")
-  expect rests(wait_until(edit player, "07:00")) == [32, 73, 72]
+  expect news_of(player.wait_until("04:30")).contains("Ada climbs back in.")
+  expect news_of(player.wait_until("06:30")).contains("Ada gives up, and goes to the sofa.")
+  expect rests(player.wait_until("07:00")) == [32, 73, 72]
 }
 
 test "someone who is called back has forgotten an errand that fell due on the sofa" {
-  var player = second_night(5)
+  var player = Player.with_seed(5, each(Look.all), nights_slept: 1)
   for time in ["02:40", "06:00"] {
-    expect panel_of(wait_until(edit player, time), :ada) == ["Ada     on the sofa"]
+    expect panel_of(player.wait_until(time), :ada) == ["Ada     on the sofa"]
   }
 
   expect_news(player.press("a"), "06:10", "You call Ada back to bed. Ada climbs back in.")
-  expect head_of(player, :ada) == (3, 0)
-  while not player.state.night.is_over() {
+  expect player.head_of(:ada) == (3, 0)
+  while not player.night().is_over() {
     expect not panel_of(player.press(""), :ada).has(door)
     _ = player.press(" ")
-    expect player.state.night.absence(:ada) is none
+    expect player.night().absence(:ada) is none
   }
 
   expect rests(player.press("")) == [18, 68, 73]
 }
 
 test "someone who was called back last night can be called back again tonight" {
-  var player = first_night(510)
-  _ = wait_until(edit player, "06:00")
+  var player = Player.with_seed(510, each(Look.all))
+  _ = player.wait_until("06:00")
   expect_news(player.press("b"), "06:10", "You call Ben back to bed. Ben can't get back in!")
-  _ = wait_until(edit player, "07:00")
+  _ = player.wait_until("07:00")
   _ = player.press("n")
-  expect panel_of(wait_until(edit player, "04:30"), :ben) == ["Ben     on the sofa"]
+  expect panel_of(player.wait_until("04:30"), :ben) == ["Ben     on the sofa"]
   expect_news(player.press("b"), "04:40", "You call Ben back to bed. Ben climbs back in.")
 }
 
 test "whatever I'm holding stays in my hand, whether or not the call is refused" {
-  var player = first_night(7)
-  _ = wait_until(edit player, "04:50")
+  var player = Player.with_seed(7, each(Look.all))
+  _ = player.wait_until("04:50")
   _ = player.press("6rh")
   held = player.state.hand else panic("I've picked the pillow")
   (key, time) = each(("a", "04:50"), ("b", "05:00"))
@@ -906,55 +850,55 @@ test "the busiest news has room for a call, and for all that I mustn't miss" {
 }
 
 fn expect_climbs_in(edit player: Player, time: Str, who: Sleeper, pose: Str, head: (Int, Int)) {
-  screen = wait_until(edit player, time)
+  screen = player.wait_until(time)
   expect news_of(screen).contains("{who.title} climbs back in.")
   expect not news_of(screen).contains("{who.title} can't get back in!")
-  expect panel_of(screen, who)[1] == pose and head_of(player, who) == head
+  expect panel_of(screen, who)[1] == pose and player.head_of(who) == head
 }
 
 test "Ada climbs in on Ben's side when he has taken hers" {
-  var player = first_night(199)
-  expect panel_of(wait_until(edit player, "01:20"), :ben) == ["Ben     no room to get in!"]
-  expect news_of(wait_until(edit player, "01:30")).contains("Ben climbs back in.")
-  expect head_of(player, :ben) == (7, 0)
+  var player = Player.with_seed(199, each(Look.all))
+  expect panel_of(player.wait_until("01:20"), :ben) == ["Ben     no room to get in!"]
+  expect news_of(player.wait_until("01:30")).contains("Ben climbs back in.")
+  expect player.head_of(:ben) == (7, 0)
   expect_climbs_in(edit player, "04:20", :ada, "the yearner", (10, 0))
-  expect panel_of(wait_until(edit player, "05:50"), :ben) == ["Ben     on the sofa"]
-  expect rests(wait_until(edit player, "07:00")) == [73, 40, 80]
+  expect panel_of(player.wait_until("05:50"), :ben) == ["Ben     on the sofa"]
+  expect rests(player.wait_until("07:00")) == [73, 40, 80]
 }
 
 test "someone who is called back can climb in on the other side" {
-  var player = first_night(199)
-  _ = wait_until(edit player, "05:50")
+  var player = Player.with_seed(199, each(Look.all))
+  _ = player.wait_until("05:50")
   _ = player.press("b")
   expect_climbs_in(edit player, "06:00", :ben, "the boulder", (3, 0))
-  expect rests(wait_until(edit player, "07:00")) == [73, 49, 80]
+  expect rests(player.wait_until("07:00")) == [73, 49, 80]
 }
 
 test "a couple who swap sides both stay off the sofa" {
-  var player = first_night(15)
+  var player = Player.with_seed(15, each(Look.all))
   expect_climbs_in(edit player, "01:10", :ada, "the yearner", (7, 0))
-  expect panel_of(wait_until(edit player, "04:00"), :ben)[0] == "Ben     no room to get in!"
+  expect panel_of(player.wait_until("04:00"), :ben)[0] == "Ben     no room to get in!"
   expect_climbs_in(edit player, "04:10", :ben, "the boulder", (3, 0))
-  expect rests(wait_until(edit player, "07:00")) == [72, 63, 80]
-  expect not player.state.night.events.any(((_, event)) => event is :left(_, :sofa))
+  expect rests(player.wait_until("07:00")) == [72, 63, 80]
+  expect not player.night().events.any(((_, event)) => event is :left(_, :sofa))
 }
 
 test "someone who has slept on the other side still comes back to their own" {
-  var player = second_night(96)
+  var player = Player.with_seed(96, each(Look.all), nights_slept: 1)
   for (time, x) in [("01:10", 7), ("05:30", 3)] {
-    expect news_of(wait_until(edit player, time)).contains("Ada climbs back in.")
-    expect head_of(player, :ada) == (x, 0)
+    expect news_of(player.wait_until(time)).contains("Ada climbs back in.")
+    expect player.head_of(:ada) == (x, 0)
   }
 }
 
 test "people can block the dog's way to a biscuit until morning, as the help warns" {
-  var player = first_night(4)
-  _ = wait_until(edit player, "03:00")
-  _ = put_biscuit(edit player, 0, 0)
-  _ = wait_until(edit player, "03:30")
-  while not player.state.night.is_over() {
+  var player = Player.with_seed(4, each(Look.all))
+  _ = player.wait_until("03:00")
+  _ = player.put_biscuit(0, 0)
+  _ = player.wait_until("03:30")
+  while not player.night().is_over() {
     _ = player.press(" ")
-    expect dogs_head(player) == (6, 0)
+    expect player.head_of(:dog) == (6, 0)
   }
 
   expect player.press("").contains("Biscuits: 0 eaten, 3 for tonight")

@@ -1,32 +1,13 @@
-// A Session runs the view with no terminal.
 import random
 import ./diary { Diary }
 import ./poses { Posture, Sleeper }
+import ./testing/player { Player }
 
 const down = "\x1b[B"
 const right = "\x1b[C"
 
-pub data Player { state: App, session: ui.Session, look: Look = :painted }
-
-fn Player.new(size: (Int, Int) = (80, 24)) -> Player {
-  Player { state: App.new(Diary.new(1)), session: ui.Session.new(size) }
-}
-
-// Returns the text on the screen after these keys are typed.
-pub fn Player.press(edit self, keys: Str) -> Text {
-  @session.send_keys(keys)
-  @session
-    .render((edit provider) => with ui.View = edit provider { show(edit @state, @look) })
-    .text()
-}
-
-fn Player.watch(edit self, time: Duration) -> Text {
-  @session.advance(time)
-  @press("")
-}
-
 fn screen_after(keys: Str) -> Text {
-  var player = Player.new()
+  var player = Player.with_seed(1, :painted)
   player.press(keys)
 }
 
@@ -38,7 +19,7 @@ test "the night begins with everyone neatly arranged" {
 test "each space is ten minutes" { expect screen_after("       ").contains("00:10") }
 
 test "the clock runs by itself only while playing" {
-  var player = Player.new()
+  var player = Player.with_seed(1, :painted)
   expect player.watch(5s).contains("23:00")
   _ = player.press("p")
   expect player.watch(beat).contains("23:10")
@@ -47,43 +28,43 @@ test "the clock runs by itself only while playing" {
 }
 
 test "a small terminal is asked to grow, and no time passes unseen" {
-  var player = Player.new(each((79, 24), (80, 23)))
-  expect player.press("  ").contains("needs a terminal of 80 by 24")
-    and player.state.night.turn == 0
+  var player = Player.with_seed(1, :painted)
+  player.resize(each((79, 24), (80, 23)))
+  expect player.press("  ").contains("needs a terminal of 80 by 24") and player.night().turn == 0
   _ = player.press("q")
-  expect player.session.has_quit()
+  expect player.has_quit()
 }
 
 test "jobs are free before lights out, and take ten minutes after" {
-  var player = Player.new()
+  var player = Player.with_seed(1, :painted)
   screen = player.press("1{right}\r")
   expect screen.contains("23:00") and screen.contains("You tuck in the red blanket.")
-  expect player.state.night.bed.bedding.placement(:red_blanket)?.middle == Cell { x: 3, y: 4 }
+  expect player.night().bed.bedding.placement(:red_blanket)?.middle == Cell { x: 3, y: 4 }
   expect player.press(" 2\r").contains("23:20") and player.press("f").contains("23:30")
 }
 
 test "a refused job takes no time, and leaves the thing in my hand" {
-  var player = Player.new()
+  var player = Player.with_seed(1, :painted)
   screen = player.press(" 3{down}{down}\r")
   expect screen.contains("Noodle is in the way.") and screen.contains("23:10")
   expect player.press("kk\r").contains("You put down the hot water bottle.")
 }
 
 test "f makes the bottle hot again" {
-  var player = Player.new()
+  var player = Player.with_seed(1, :painted)
   _ = player.press(" ".repeat(5) + "f")
-  expect player.state.night.bed.bedding.bottle_heat == 58  // It has cooled for the job's turn.
+  expect player.night().bed.bedding.bottle_heat == 58  // It has cooled for the job's turn.
 }
 
 test "a pillow can be turned to make a wall" {
-  var player = Player.new()
+  var player = Player.with_seed(1, :painted)
   _ = player.press("6rk\r")
-  expect player.state.night.bed.bedding.area(:green_pillow)
+  expect player.night().bed.bedding.area(:green_pillow)
     == grid.Area { corner: Cell { x: 5, y: 2 }, width: 1, height: 3 }
 }
 
 test "letting go changes nothing" {
-  var player = Player.new()
+  var player = Player.with_seed(1, :painted)
   _ = player.press("\t\thhr")
   expect player.state.hand?.thing == :blue_blanket
   _ = player.press("\x1b")
@@ -95,13 +76,13 @@ test "aiming with an empty hand says what to do" {
 }
 
 test "the clock waits while I aim" {
-  var player = Player.new()
+  var player = Player.with_seed(1, :painted)
   _ = player.press("p1")
   expect player.watch(5s).contains("23:00")
 }
 
 test "the help fits on the screen, and the night waits behind it" {
-  var player = Player.new()
+  var player = Player.with_seed(1, :painted)
   expect player.press("p?").lines()[21].contains("runs the clock.")
   _ = player.press(" f1")
   _ = player.watch(5s)
@@ -118,7 +99,7 @@ fn bar_for(panel_line: Str) -> (Char, Char) {
 
 // A test that uses this runs on the first night, and on a second one with a pillow for a wall.
 fn at_lights_out() -> Player {
-  var player = Player.new()
+  var player = Player.with_seed(1, :painted)
   _ = player.press(each("", " ".repeat(48) + "n6rk\r"))
   player
 }
@@ -172,7 +153,7 @@ test "the morning's map gives each cell to whoever held it longest in the night 
   var player = at_lights_out()
   turns = List.filled_by(48, _ => {
     _ = player.press(" ")
-    [Sleeper.dog, :ada, :ben].filter_map(who => player.state.night.posture(who))
+    [Sleeper.dog, :ada, :ben].filter_map(who => player.night().posture(who))
   })
 
   maps = player.press("").lines()[12..21].map(line => line.pad_end(80).char_list())
@@ -185,18 +166,18 @@ test "the morning's map gives each cell to whoever held it longest in the night 
 }
 
 test "the report stays until n starts the next night" {
-  var player = Player.new()
+  var player = Player.with_seed(1, :painted)
   expect player.press(" ".repeat(60) + "1\rf").contains("Morning 1")
   screen = player.press("n")
   expect screen.contains("Night 2") and screen.contains("23:00") and screen.contains("the log")
 }
 
 test "the dog takes the spots on the morning's map into the next night" {
-  var player = Player.new()
+  var player = Player.with_seed(1, :painted)
   expect player.press(" ".repeat(48)).contains("♥")
   remembered = player.state.diary.memory
   _ = player.press("n")
-  expect player.state.night.bed.memory == remembered
+  expect player.night().bed.memory == remembered
 }
 
 const any_keys: List<Text> = [
@@ -205,18 +186,11 @@ const any_keys: List<Text> = [
 ]
 
 test "no keys upset the game, even as the alarm goes off" (presses: [u8; 24], is_late: Bool) {
-  var player = Player.new()
-  if is_late { player.state = after_waiting(46) }
+  var player = Player.with_seed(1, :painted, turns: if is_late { 46 } else { 0 })
   for press in presses {
     expect not player.press(any_keys[press % any_keys.size]).is_blank()
-    expect (player.state.report is not none) == player.state.night.is_over()
+    expect (player.state.report is not none) == player.night().is_over()
   }
-}
-
-fn after_waiting(turns: Size) -> App {
-  var state = App.new(Diary.new(1))
-  for _ in 0..turns { state.wait() }
-  state
 }
 
 test "the help and the keys explain biscuits" {
@@ -249,14 +223,14 @@ fn add_screen(edit digest: Int, screen: Str) {
 // Boils down the screens of two nights of random jobs. Before each job, it tries to call whoever
 // isn't on the sofa.
 fn fingerprint(seed: u32) -> Int {
-  var player = Player { ..Player.new(), state: App.new(Diary.new(seed)), look: :lettered }
+  var player = Player.with_seed(seed, :lettered)
   var rng = random.new(seed), digest = 0
   while player.state.diary.nights_slept < 2 {
     for (who, key) in [(Sleeper.ada, "a"), (:ben, "b")] {
-      if player.state.night.absence(who) != :sofa { _ = player.press(key) }
+      if player.night().absence(who) != :sofa { _ = player.press(key) }
     }
 
-    screen = player.press(if player.state.night.is_over() { "n" } else { job_or_wait(edit rng) })
+    screen = player.press(if player.night().is_over() { "n" } else { job_or_wait(edit rng) })
     add_screen(edit digest, screen)
   }
 
@@ -273,15 +247,15 @@ test "nights on which nobody is called back look as they would with no calling" 
 // Counts and boils down the screens of a sitting of random jobs and calls, until someone first
 // climbs in on the other side.
 fn until_first_swap(seed: u32) -> (Int, Int) {
-  var player = Player { ..Player.new(), state: App.new(Diary.new(seed)), look: :lettered }
+  var player = Player.with_seed(seed, :lettered)
   var rng = random.new(seed), count = 0, digest = 0
   loop {
-    up = [Sleeper.ada, :ben].filter(who => player.state.night.posture(who) is none)
+    up = [Sleeper.ada, :ben].filter(who => player.night().posture(who) is none)
     keys: Text = if rng.below(4) == 0 { ["a", "b"][rng.below(2)] } else { job_or_wait(edit rng) }
-    is_morning = player.state.night.is_over()
+    is_morning = player.night().is_over()
     screen = player.press(if is_morning { "n" } else { keys })
     for who in up {
-      posture = player.state.night.posture(who) else continue
+      posture = player.night().posture(who) else continue
       if (posture.head.x > 5) == (who is :ada) { return (count, digest) }
     }
 
@@ -306,20 +280,20 @@ test "until someone climbs in on the other side, a sitting looks as it would if 
 const quit_question = "Quit? Noodle will forget everything.  y quit  esc stay"
 
 test "q asks first, and only y quits" {
-  var player = Player { ..Player.new(), state: App.new(Diary.new(7)) }
+  var player = Player.with_seed(7, :painted)
   before = player.press(" ".repeat(48) + "n  1")
   asking = player.press("q")
   expect asking.lines()[23].trim() == quit_question
   for key in ["q", " ", "\r"] { expect player.press(key) == asking }
   expect player.press("\x1b") == before and before.contains("23:20")
   expect player.state.hand?.thing == :red_blanket
-  expect player.press("y") == before and not player.session.has_quit()
+  expect player.press("y") == before and not player.has_quit()
   _ = player.press("qy")
-  expect player.session.has_quit()
+  expect player.has_quit()
 }
 
 test "the clock waits for my answer, and then runs on" {
-  var player = Player.new()
+  var player = Player.with_seed(1, :painted)
   _ = player.press("p")
   _ = player.watch(beat / 2)
   asking = player.press("q")
@@ -329,12 +303,12 @@ test "the clock waits for my answer, and then runs on" {
 }
 
 test "q quits at once if the terminal shrinks while the question is up" {
-  var player = Player.new()
+  var player = Player.with_seed(1, :painted)
   _ = player.press("q")
-  player.session.resize((79, 24))
-  expect player.press("").contains("press q to quit") and not player.session.has_quit()
+  player.resize((79, 24))
+  expect player.press("").contains("press q to quit") and not player.has_quit()
   _ = player.press("q")
-  expect player.session.has_quit()
+  expect player.has_quit()
 }
 
 // Asks to quit, tries every other key and stays. Then it asks again, and quits.
@@ -347,14 +321,14 @@ fn expect_staying_changes_nothing(edit player: Player, answer: Str) {
   others = any_keys.filter(key => key != "\x1b" and key != "n")
   expect player.press(others.join("") + "q{down}") == asking and player.watch(5s) == asking
   expect player.press(answer) == screen and player.state == before
-  expect not player.session.has_quit()
+  expect not player.has_quit()
   _ = player.press("qy")
-  expect player.session.has_quit()
+  expect player.has_quit()
 }
 
 test "q asks in the night, the help and the morning, and staying leaves each as it was" {
   (turns, keys) = each((2, ""), (2, "p"), (2, "6rh"), (2, "a"), (2, "?"), (48, ""), (48, "?"))
-  var player = Player { ..Player.new(), state: after_waiting(turns) }
+  var player = Player.with_seed(1, :painted, turns: turns)
   _ = player.press(keys)
   expect_staying_changes_nothing(edit player, each("\x1b", "n"))
 }
@@ -364,8 +338,7 @@ test "whatever I was doing, asking to quit and then staying changes nothing" (
   is_late: Bool,
   uses_esc: Bool,
 ) {
-  var player = Player { ..Player.new(), look: :lettered }
-  if is_late { player.state = after_waiting(47) }
+  var player = Player.with_seed(1, :lettered, turns: if is_late { 47 } else { 0 })
   for press in presses { _ = player.press(any_keys[press % any_keys.size]) }
   expect_staying_changes_nothing(edit player, if uses_esc { "\x1b" } else { "n" })
 }

@@ -1,0 +1,77 @@
+// Plays the game by its keys, with no terminal. A test always says how the bed is drawn, and passes
+// `each(Look.all)` to run in every look.
+import extra/term_ui as ui
+import ../app { App, Notice }
+import ../diary { Diary }
+import ../night { Night }
+import ../night_screen { Look }
+import ../poses { Sleeper }
+import ../view
+import ../words
+
+pub type Player { pub readonly state: App, session: ui.Session, look: Look }
+
+fn Player.new(take state: App, look: Look) -> Player {
+  Player { state, session: ui.Session.new((80, 24)), look }
+}
+
+// Starts a sitting, and lets these nights and then these turns pass with no jobs.
+pub fn Player.with_seed(seed: u32, look: Look, nights_slept: Size = 0, turns: Size = 0) -> Player {
+  var state = App.new(Diary.new(seed))
+  for _ in 0..nights_slept {
+    while not state.night.is_over() { state.wait() }
+    state.start_next_night()
+  }
+
+  for _ in 0..turns { state.wait() }
+  Player.new(state, look)
+}
+
+// Starts on a night that a test has set up, as if the last key had led to `notice`.
+pub fn Player.with_night(tonight: Night, look: Look, notice: Notice? = none) -> Player {
+  Player.new(app.with_night(tonight, notice), look)
+}
+
+// Returns the text on the screen after these keys are typed.
+pub fn Player.press(edit self, keys: Str) -> Text {
+  @session.send_keys(keys)
+  @session
+    .render((edit provider) => with ui.View = edit provider { view.show(edit @state, @look) })
+    .text()
+}
+
+// Lets real time pass with no key pressed.
+pub fn Player.watch(edit self, time: Duration) -> Text {
+  @session.advance(time)
+  @press("")
+}
+
+// Presses space until the night's clock says this time.
+pub fn Player.wait_until(edit self, time: Str) -> Text {
+  while words.clock(@night().turn) != time {
+    if @night().is_over() { panic("{time} has gone by") }
+    _ = @press(" ")
+  }
+
+  @press("")
+}
+
+// The keys that take the thing in my hand from the middle of the bed to this cell, and put it down.
+pub fn keys_to(x: Int, y: Int) -> Text {
+  across = if x < 5 { "h".repeat(5 - x) } else { "l".repeat(x - 5) }
+  down = if y < 4 { "k".repeat(4 - y) } else { "j".repeat(y - 4) }
+  "{across}{down}\r"
+}
+
+pub fn Player.put_biscuit(edit self, x: Int, y: Int) -> Text { @press("7{keys_to(x, y)}") }
+
+pub fn Player.resize(edit self, size: (Int, Int)) { @session.resize(size) }
+
+pub fn Player.has_quit(self) -> Bool { @session.has_quit() }
+
+pub fn Player.night(self) -> read Night { @state.night }
+
+pub fn Player.head_of(self, who: Sleeper) -> (Int, Int)? {
+  posture = try @night().posture(who)
+  (posture.head.x, posture.head.y)
+}
