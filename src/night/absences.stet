@@ -1,0 +1,43 @@
+// Being out of bed, and climbing back in.
+part of night
+
+// Why someone is out of bed. They're `called` from the sofa only until their next chance to move.
+pub type Absence = errand(Chore, turns_left: Size) | shut_out | sofa | called
+
+pub fn Night.absence(self, who: Sleeper) -> Absence? { @absences[Int(who)] }
+
+fn Night.leave(edit self, who: Sleeper, why: Absence) {
+  proved require who is not :dog, why is not :called
+  proved require (why is :sofa) == @has_given_up(who)
+
+  @bed.bodies.get_up(who)
+  @sleeps[Int(who)].get_up()
+  @absences[Int(who)] = why
+  @events.push((@turn, :left(who, why)))
+}
+
+fn Night.come_back(edit self, who: Sleeper) {
+  claim if @posture(who) is not none { @sleeps[Int(who)].stiffness == 0 }
+  claim (@absence(who) == :sofa) == (old self).has_given_up(who)
+
+  match @absence(who) else panic("whoever is out of bed has a reason") {
+    :sofa => return
+    :errand(chore, turns_left) if turns_left > 1 => {
+      @absences[Int(who)] = :errand(chore, turns_left - 1)
+      return
+    }
+    :errand(_, _) | :shut_out | :called => {}
+  }
+
+  if @is_out_of_patience(who) {
+    @leave(who, :sofa)
+  } else if @senses(who).best_move(@bed.bodies, who) is some(to) {
+    @bed.bodies.lay(who, to)
+    @sleeps[Int(who)].roll_over()
+    @absences[Int(who)] = none
+    @events.push((@turn, :came_back(who)))
+    @upset_bedding(who, to)
+  } else if @absence(who) != :shut_out {
+    @leave(who, :shut_out)
+  }
+}
