@@ -1,6 +1,7 @@
 import random
 import ./diary
 import ./testing/places { Column, Row, at, lay }
+import ./testing/digests { add_text }
 
 type Action = wait | place(Thing, x: Column, y: Row, is_turned: Bool) | refill
 
@@ -265,7 +266,7 @@ test "under blankets, each turn of the dog's first doze is a nap" {
 
 // Boils down all that happened in a sitting of three nights, with a random job in about a third of
 // the turns. None of the jobs is a biscuit.
-fn fingerprint(seed: u32) -> Int {
+fn digest_without_biscuits(seed: u32) -> Int {
   things: List<Thing> = [
     :red_blanket,
     :blue_blanket,
@@ -288,9 +289,7 @@ fn fingerprint(seed: u32) -> Int {
       postures = Sleeper.all.filter_map(who => night.posture(who))
       depths = Sleeper.all.map(who => night.sleeps[Int(who)].depth)
       placements = things.filter_map(thing => night.bed.bedding.placement(thing))
-      for byte in "{postures} {depths} {placements} {night.events.size}".bytes {
-        digest = (digest * 257 + byte) % 1_000_000_007
-      }
+      add_text(edit digest, "{postures} {depths} {placements} {night.events.size}")
     }
 
     kept.record(night)
@@ -302,7 +301,7 @@ fn fingerprint(seed: u32) -> Int {
 // These were recorded from the program as it was before it had biscuits, with just the rule for
 // climbing in on the other side added.
 test "nights without a biscuit play as they would with no tin" {
-  expect [0, 1, 2, 3, 7, 139].map(seed => fingerprint(u32(seed)))
+  expect [0, 1, 2, 3, 7, 139].map(seed => digest_without_biscuits(u32(seed)))
     == [935681359, 427419078, 143361840, 940486699, 746742828, 699201057]
 }
 

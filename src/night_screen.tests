@@ -2,35 +2,9 @@
 import ./plan { Errand, Plan }
 import ./bodies
 import ./testing/player { Player, keys_to }
-
-const sofa = "is eyeing the sofa"
-const toast = "is dreaming of toast"
-const door = "wonders if the door is locked"
-const thirst = "is getting thirsty"
-const bathroom = "needs the bathroom"
-
-fn right_of_bed(line: Str) -> Text {
-  var rest = "", column = 0
-  for mark in line.chars {
-    if column >= panel_column { rest.push_char(mark) }
-    column += 1
-  }
-
-  rest
-}
-
-// The lines of the panel from a sleeper's name down to the next name or the list of things, without
-// the blank ones.
-fn panel_of(screen: Str, who: Sleeper) -> List<Text> {
-  lines = screen.lines().map(line => right_of_bed(line))
-  first = lines.find_where(line => line.starts_with(who.title)) else panic("they're named")
-  var end = first + 1
-  while lines[end].is_empty() or lines[end].starts_with(" ") { end += 1 }
-  lines[first..end].filter(line => not line.is_blank()).map(line => "{line.trim()}")
-}
-
-fn warnings_of(screen: Str, who: Sleeper) -> List<Text> {
-  panel_of(screen, who).filter(line => [sofa, toast, door, thirst, bathroom].has(line))
+import ./testing/screens {
+  sofa, toast, door, thirst, panel_of, warnings_of, dogs_sleep, shows_time, shows_tin, news_of,
+  expect_news, rests,
 }
 
 test "someone who is eyeing the sofa still warns of their errand" {
@@ -355,12 +329,6 @@ test "the news tells of the turn that has just passed, and no other" {
   }
 }
 
-// The two rows under the bed, as one line.
-fn news_of(screen: Str) -> Text {
-  rows = screen.lines()[21..23].map(line => line.trim())
-  rows.filter(row => not row.is_empty()).join(" ")
-}
-
 // What happened in the last turn, and isn't in this news.
 fn left_out_of(told: Str, tonight: Night) -> List<Event> {
   latest = tonight.events.filter(((turn, _)) => turn + 1 == tonight.turn)
@@ -533,10 +501,6 @@ test "a refill that the dog refuses takes no time" {
   expect player.press("f").contains("is not giving it back") and player.night() == before
 }
 
-fn shows_tin(screen: Str, count: Int) -> Bool {
-  screen.lines()[0].contains("  7 ■ biscuit tin: {count}  ")
-}
-
 test "a biscuit is refused like anything else, and leaves the tin only when it's put down" {
   var player = Player.with_seed(0, each(Look.all))
   expect player.put_biscuit(5, 8).contains("Noodle is in the way.")
@@ -561,10 +525,6 @@ test "tab reaches the biscuit after the green pillow, and then goes round" {
   expect player.state.hand?.thing == :red_blanket
 }
 
-fn dogs_sleep(screen: Str) -> Stage? {
-  Stage.all.filter(stage => panel_of(screen, :dog)[0].contains(stage.title)).get(0)
-}
-
 // Ben is cramped, so I put a biscuit at the foot of the bed.
 fn luring_the_dog_from_ben() -> Player {
   var player = Player.with_seed(7, each(Look.all))
@@ -582,11 +542,6 @@ test "a biscuit stirs the dog, which then goes for it" {
   expect player.head_of(:dog) == (6, 6)
   expect news_of(player.wait_until("01:50")).contains("Noodle tries the dead cockroach.")
   expect player.head_of(:dog) == (5, 7)
-}
-
-// What the morning's chart says of each sleeper's rest.
-fn rests(screen: Str) -> List<Int> {
-  [3, 5, 7].filter_map(row => screen.lines()[row].trim().cut_last(' ').1?.to_int())
 }
 
 test "a biscuit that's knocked off straight away changes nothing" {
@@ -722,13 +677,6 @@ test "the bin lorry ends the sleeping off, and the tin fills up to four" {
   _ = player.wait_until("03:40")
   expect player.night().posture(:dog) != lying
   expect player.wait_until("07:00").contains("Biscuits: 1 eaten, 4 for tonight")
-}
-
-fn shows_time(screen: Str, time: Str) -> Bool { screen.lines()[0].contains(time) }
-
-fn expect_news(screen: Str, time: Str, beginning: Str) {
-  expect shows_time(screen, time)
-  expect news_of(screen).starts_with(beginning)
 }
 
 test "b brings Ben back from the sofa, and calling anyone who isn't on it takes no time" {

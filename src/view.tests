@@ -2,6 +2,7 @@ import random
 import ./diary { Diary }
 import ./poses { Posture, Sleeper }
 import ./testing/player { Player }
+import ./testing/digests { add_screen, job_or_wait }
 
 const down = "\x1b[B"
 const right = "\x1b[C"
@@ -204,25 +205,9 @@ test "the help and the keys explain calling" {
   expect screen_after("?").contains(each("a calls Ada back", "b calls Ben", "once a night each"))
 }
 
-// The keys for a random job in about a third of the draws, and otherwise a space.
-fn job_or_wait(edit rng: random.Rng) -> Text {
-  if rng.below(3) > 0 { return " " }
-  if rng.below(8) == 0 { return "f" }
-  across = ["h", "l"][rng.below(2)].repeat(rng.below(6))
-  along = ["j", "k"][rng.below(2)].repeat(rng.below(5))
-  "{1 + rng.below(7)}{across}{along}\r"
-}
-
-// This leaves out the row of keys at the bottom.
-fn add_screen(edit digest: Int, screen: Str) {
-  for byte in screen.lines()[..rows - 1].join("\n").bytes {
-    digest = (digest * 257 + byte) % 1_000_000_007
-  }
-}
-
 // Boils down the screens of two nights of random jobs. Before each job, it tries to call whoever
 // isn't on the sofa.
-fn fingerprint(seed: u32) -> Int {
+fn digest_without_calls(seed: u32) -> Int {
   var player = Player.with_seed(seed, :lettered)
   var rng = random.new(seed), digest = 0
   while player.state.diary.nights_slept < 2 {
@@ -240,7 +225,7 @@ fn fingerprint(seed: u32) -> Int {
 // These were recorded from the program as it was before anyone could be called back, with just the
 // rule for climbing in on the other side added.
 test "nights on which nobody is called back look as they would with no calling" {
-  expect [5, 7, 9, 15].map(seed => fingerprint(u32(seed)))
+  expect [5, 7, 9, 15].map(seed => digest_without_calls(u32(seed)))
     == [667545678, 353301283, 811851219, 358386783]
 }
 
