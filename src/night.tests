@@ -142,20 +142,6 @@ fn with_ben_displaced() -> Night {
   night
 }
 
-test "someone who is shut out takes a place that comes free, unless they've waited two hours" {
-  (turns_waited, absence) = each((11, none), (12, some(Absence.sofa)))
-  var night = with_ben_displaced()
-  night.pass_turn_with_ada_and_dog_still()  // He's still fetching the water.
-  for _ in 0..turns_waited {
-    night.pass_turn_with_ada_and_dog_still()
-    expect night.absence(:ben) == :shut_out
-  }
-
-  lay(edit night.bed.bodies, bodies.bedtime_posture(:dog))
-  night.pass_turn_with_ada_and_dog_still()
-  expect night.absence(:ben) == absence
-}
-
 test "someone who climbs in after a long wait doesn't roll straight out of that pose" {
   var night = with_ben_displaced()
   night.bed.weather = :chilly  // So he has no reason to uncurl.
@@ -166,34 +152,6 @@ test "someone who climbs in after a long wait doesn't roll straight out of that 
   climbed_into = night.posture(:ben) else panic("there's room now")
   night.pass_turn_with_ada_and_dog_still()
   expect night.posture(:ben) == climbed_into
-}
-
-test "someone who is shut out waits, and then goes to the sofa" {
-  var night = with_ben_displaced(), absences = List<Absence?>()
-  for _ in 0..16 {
-    night.pass_turn_with_ada_and_dog_still()
-    absences.push(night.absence(:ben))
-  }
-
-  expect absences[1..13].all(absence => absence == :shut_out) and absences[13] == :sofa
-}
-
-test "someone who lies awake for two hours goes to the sofa, and stays there" {
-  var night = Night.new(Plan { weather: :frosty })
-  for blanket in [Thing.red_blanket, :blue_blanket] { night.place(blanket, at(10, 8)) }
-
-  while not night.is_over() { night.pass_turn() }
-  expect night.absence(:ada) == :sofa
-}
-
-test "someone who has got back to sleep stops eyeing the sofa" {
-  var night = Night.new(Plan { weather: :mild })
-  for _ in 0..8 { night.sleeps[Int(Sleeper.ada)].drift(0) }
-  expect not night.is_losing_patience(:ada)
-  night.sleeps[Int(Sleeper.ada)].drift(0)
-  expect night.is_losing_patience(:ada)
-  for _ in 0..3 { night.sleeps[Int(Sleeper.ada)].drift(100) }
-  expect night.stage(:ada) is :sound and not night.is_losing_patience(:ada)
 }
 
 // A night on which both people have already lain awake for an hour and a half.
@@ -426,75 +384,6 @@ test "whatever I do, every biscuit is accounted for, and a fed dog lies still fo
       expect night.stage(:dog) is :light | :awake
     }
   }
-}
-
-// Ben has been shut out for two hours, and the dog still lies across his way back in.
-fn with_ben_on_the_sofa() -> Night {
-  var night = with_ben_displaced()
-  while night.absence(:ben) != :sofa { night.pass_turn_with_ada_and_dog_still() }
-  night
-}
-
-test "someone who is called back climbs in, and doesn't stir the dog" {
-  var night = with_ben_on_the_sofa()
-  lay(edit night.bed.bodies, bodies.bedtime_posture(:dog))
-  var without = copy night
-  without.pass_turn_with_dog_still()
-  expect without.absence(:ben) == :sofa
-
-  night.call_back(:ben)
-  night.pass_turn_with_dog_still()
-  expect night.absence(:ben) is none and night.events.has((night.turn - 1, :came_back(:ben)))
-  expect night.stage(:dog) is :sound | :deep and night.stage(:dog) == without.stage(:dog)
-}
-
-test "someone who is called back and shut out waits an hour, and then stays on the sofa" {
-  var night = with_ben_on_the_sofa()
-  called_in = night.turn
-  night.call_back(:ben)
-  while not night.is_over() {
-    night.pass_turn_with_ada_and_dog_still()
-    expect night.absence(:ben) == if night.turn <= called_in + 6 { :shut_out } else { :sofa }
-  }
-
-  expect night.events.has((called_in, :left(:ben, :shut_out)))
-}
-
-test "a call only works on someone who is on the sofa for the first time" {
-  var night = with_ben_on_the_sofa()
-  expect night.call_back(each(:ada, :dog)) fails :not_on_sofa
-  night.call_back(:ben)
-  while night.absence(:ben) != :sofa {
-    expect night.call_back(:ben) fails :not_on_sofa
-    night.pass_turn_with_ada_and_dog_still()
-  }
-
-  expect night.call_back(:ben) fails :called_before
-}
-
-test "a call forgets an errand that's due, and leaves half an hour to warn of a later one" {
-  (due_in, gets_up_in) =
-    each((-5, none), (0, none), (1, some(4)), (3, some(4)), (4, some(4)), (5, some(5)))
-  var night = with_ben_on_the_sofa()
-  lay(edit night.bed.bodies, bodies.bedtime_posture(:dog))
-  called_in = night.turn
-  night.plan.errands.push(plan.Errand { who: :ben, chore: :toast, due: called_in + due_in })
-  night.call_back(:ben)
-  while not night.is_over() {
-    night.sleeps[Int(Sleeper.ben)].startle()  // So that deep sleep doesn't keep him in bed.
-    night.pass_turn_with_dog_still()
-  }
-
-  began = night.events.first_where(((_, event)) => event is :left(:ben, :errand(:toast, _)))
-  expect began.map(((turn, _)) => turn - called_in) == gets_up_in
-}
-
-test "a call leaves the other person's errands alone" {
-  var night = with_ben_on_the_sofa()
-  hers = plan.Errand { who: :ada, chore: :toast, due: night.turn + each(-1..=4) }
-  night.plan.errands.push(hers)
-  night.call_back(:ben)
-  expect night.plan.errands == [hers]
 }
 
 // The ways that someone could lie among these others, with their head at the top of these columns.

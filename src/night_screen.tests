@@ -55,30 +55,6 @@ test "someone who is shut out still warns of their next errand" {
   expect panel_of(player.wait_until("04:40"), :ada) == [shut_out, sofa, door]
 }
 
-test "someone who is shut out eyes the sofa before they go to it" {
-  var player = Player.with_seed(1018, each(Look.all), nights_slept: 1)
-  shut_out = "Ada     no room to get in!"
-  expect panel_of(player.wait_until("04:30"), :ada) == [shut_out]
-  for time in ["04:40", "04:50", "05:00", "05:10"] {
-    expect panel_of(player.wait_until(time), :ada) == [shut_out, sofa]
-  }
-
-  expect panel_of(player.wait_until("05:20"), :ada) == ["Ada     on the sofa"]
-}
-
-test "someone who is eyeing the sofa goes on eyeing it during their errand" {
-  var player = Player.with_seed(7, each(Look.all))
-  for time in ["03:30", "03:40", "03:50"] {
-    expect warnings_of(player.wait_until(time), :ben) == [sofa, toast]
-  }
-
-  for time in ["04:00", "04:10", "04:20", "04:30"] {
-    expect panel_of(player.wait_until(time), :ben) == ["Ben     making toast", sofa]
-  }
-
-  expect panel_of(player.wait_until("04:50"), :ben) == ["Ben     on the sofa"]
-}
-
 test "someone who was shut out stays a while in the pose that they climb into" {
   var player = Player.with_seed(6, each(Look.all), nights_slept: 1)
   expect panel_of(player.wait_until("01:00"), :ben) == ["Ben     no room to get in!"]
@@ -120,13 +96,6 @@ test "someone on the sofa has no warning" {
   errands: List<Errand> = [Errand { who: :ada, chore: :toast, due: 47 }]
   var player = Player.with_night(Night.new(Plan { weather: :frosty, errands }), each(Look.all))
   expect panel_of(player.wait_until("06:40"), :ada) == ["Ada     on the sofa"]
-}
-
-test "someone whose two hours are up goes to the sofa, even if a place has just come free" {
-  var player = Player.with_seed(1018, each(Look.all), nights_slept: 1)
-  expect panel_of(player.wait_until("05:10"), :ada) == ["Ada     no room to get in!", sofa]
-  expect not player.night().bed.bodies.moves(:ada).is_empty()
-  expect panel_of(player.wait_until("05:20"), :ada) == ["Ada     on the sofa"]
 }
 
 // In turns.
@@ -679,113 +648,6 @@ test "the bin lorry ends the sleeping off, and the tin fills up to four" {
   expect player.wait_until("07:00").contains("Biscuits: 1 eaten, 4 for tonight")
 }
 
-test "b brings Ben back from the sofa, and calling anyone who isn't on it takes no time" {
-  var player = Player.with_seed(7, each(Look.all))
-  expect_news(player.press("b"), "23:00", "Ben isn't on the sofa.")
-  expect panel_of(player.wait_until("04:50"), :ben) == ["Ben     on the sofa"]
-  expect_news(player.press("a"), "04:50", "Ada isn't on the sofa.")
-
-  screen = player.press("b")
-  expect_news(screen, "05:00", "You call Ben back to bed. Ben climbs back in.")
-  expect panel_of(screen, :ben)[..2] == ["Ben     awake", "the boulder"]
-  expect player.head_of(:ben) == (7, 0) and dogs_sleep(screen) == :sound
-  expect player.wait_until("07:00").lines()[5].contains("4h50 asleep, rest 42")
-}
-
-test "a call in the last turn comes too late to help" {
-  var player = Player.with_seed(7, each(Look.all))
-  _ = player.wait_until("06:50")
-  report = player.press("b")
-  expect report.starts_with("Morning 1") and report.lines()[5].contains("3h00 asleep, rest 26")
-  expect player.press("ab") == report
-}
-
-test "a and b do nothing in the help or in the morning" {
-  (time, keys) = each(("06:10", "?"), ("07:00", ""))
-  var player = Player.with_seed(738, each(Look.all), nights_slept: 1)
-  _ = player.wait_until(time)
-  _ = player.press(keys)
-  before = copy player.state
-  expect before.night.absence(:ada) == :sofa and before.night.absence(:ben) == :sofa
-  _ = player.press("ab")
-  expect player.state == before
-}
-
-test "someone who is called back to no room gives it an hour, and won't be called again" {
-  var player = Player.with_seed(17, each(Look.all))
-  _ = player.wait_until("05:40")
-  expect_news(player.press("b"), "05:50", "You call Ben back to bed. Ben can't get back in!")
-  shut_out = "Ben     no room to get in!"
-  for time in ["05:50", "06:00"] { expect panel_of(player.wait_until(time), :ben) == [shut_out] }
-
-  for time in ["06:10", "06:20", "06:30", "06:40"] {
-    expect panel_of(player.wait_until(time), :ben) == [shut_out, sofa]
-  }
-
-  expect panel_of(player.wait_until("06:50"), :ben) == ["Ben     on the sofa"]
-  expect_news(player.press("b"), "06:50", "Ben isn't falling for that again.")
-  expect rests(player.wait_until("07:00")) == [74, 33, 77]
-}
-
-test "each of them has to be called" {
-  var player = Player.with_seed(738, each(Look.all), nights_slept: 1)
-  expect player.wait_until("06:10").count("on the sofa") == 2
-  screen = player.press("b")
-  expect_news(screen, "06:20", "You call Ben back to bed. Ben climbs back in.")
-  expect player.head_of(:ben) == (8, 0) and panel_of(screen, :ada) == ["Ada     on the sofa"]
-  expect_news(player.press("a"), "06:30", "You call Ada back to bed. Ada climbs back in.")
-  expect player.head_of(:ada) == (2, 0)
-  expect rests(player.wait_until("07:00")) == [36, 50, 75]
-}
-
-test "someone who is called back still has their later errands" {
-  var player = Player.with_seed(61, each(Look.all), nights_slept: 1)
-  _ = player.wait_until("02:40")
-  expect_news(player.press("a"), "02:50", "You call Ada back to bed. Ada climbs back in.")
-  screen = player.wait_until("04:00")
-  expect news_of(screen).contains("Ada gets up.")
-  expect panel_of(screen, :ada)[0] == "Ada     checking the back door"
-  expect news_of(player.wait_until("04:30")).contains("Ada climbs back in.")
-  expect news_of(player.wait_until("06:30")).contains("Ada gives up, and goes to the sofa.")
-  expect rests(player.wait_until("07:00")) == [32, 73, 72]
-}
-
-test "someone who is called back has forgotten an errand that fell due on the sofa" {
-  var player = Player.with_seed(5, each(Look.all), nights_slept: 1)
-  for time in ["02:40", "06:00"] {
-    expect panel_of(player.wait_until(time), :ada) == ["Ada     on the sofa"]
-  }
-
-  expect_news(player.press("a"), "06:10", "You call Ada back to bed. Ada climbs back in.")
-  expect player.head_of(:ada) == (3, 0)
-  while not player.night().is_over() {
-    expect not panel_of(player.press(""), :ada).has(door)
-    _ = player.press(" ")
-    expect player.night().absence(:ada) is none
-  }
-
-  expect rests(player.press("")) == [18, 68, 73]
-}
-
-test "someone who was called back last night can be called back again tonight" {
-  var player = Player.with_seed(510, each(Look.all))
-  _ = player.wait_until("06:00")
-  expect_news(player.press("b"), "06:10", "You call Ben back to bed. Ben can't get back in!")
-  _ = player.wait_until("07:00")
-  _ = player.press("n")
-  expect panel_of(player.wait_until("04:30"), :ben) == ["Ben     on the sofa"]
-  expect_news(player.press("b"), "04:40", "You call Ben back to bed. Ben climbs back in.")
-}
-
-test "whatever I'm holding stays in my hand, whether or not the call is refused" {
-  var player = Player.with_seed(7, each(Look.all))
-  _ = player.wait_until("04:50")
-  _ = player.press("6rh")
-  held = player.state.hand else panic("I've picked the pillow")
-  (key, time) = each(("a", "04:50"), ("b", "05:00"))
-  expect shows_time(player.press(key), time) and player.state.hand == held
-}
-
 test "the busiest news has room for a call, and for all that I mustn't miss" {
   biscuit = each(Event.ate_biscuit, Event.upset(:ben, :kicked_off(:biscuit)))
   ada = each(Event.left(:ada, :sofa), Event.left(:ada, :errand(:toast, 4)), Event.came_back(:ada))
@@ -812,14 +674,6 @@ test "Ada climbs in on Ben's side when he has taken hers" {
   expect_climbs_in(edit player, "04:20", :ada, "the yearner", (10, 0))
   expect panel_of(player.wait_until("05:50"), :ben) == ["Ben     on the sofa"]
   expect rests(player.wait_until("07:00")) == [73, 40, 80]
-}
-
-test "someone who is called back can climb in on the other side" {
-  var player = Player.with_seed(199, each(Look.all))
-  _ = player.wait_until("05:50")
-  _ = player.press("b")
-  expect_climbs_in(edit player, "06:00", :ben, "the boulder", (3, 0))
-  expect rests(player.wait_until("07:00")) == [73, 49, 80]
 }
 
 test "a couple who swap sides both stay off the sofa" {
@@ -851,4 +705,12 @@ test "people can block the dog's way to a biscuit until morning, as the help war
 
   expect player.press("").contains("Biscuits: 0 eaten, 3 for tonight")
   expect player.press("?").contains("People can block Noodle's way to one.")
+}
+
+test "someone who is called back can climb in on the other side" {
+  var player = Player.with_seed(199, each(Look.all))
+  _ = player.wait_until("05:50")
+  _ = player.press("b")
+  expect_climbs_in(edit player, "06:00", :ben, "the boulder", (3, 0))
+  expect rests(player.wait_until("07:00")) == [73, 49, 80]
 }

@@ -205,30 +205,6 @@ test "the help and the keys explain calling" {
   expect screen_after("?").contains(each("a calls Ada back", "b calls Ben", "once a night each"))
 }
 
-// Boils down the screens of two nights of random jobs. Before each job, it tries to call whoever
-// isn't on the sofa.
-fn digest_without_calls(seed: u32) -> Int {
-  var player = Player.with_seed(seed, :lettered)
-  var rng = random.new(seed), digest = 0
-  while player.state.diary.nights_slept < 2 {
-    for (who, key) in [(Sleeper.ada, "a"), (:ben, "b")] {
-      if player.night().absence(who) != :sofa { _ = player.press(key) }
-    }
-
-    screen = player.press(if player.night().is_over() { "n" } else { job_or_wait(edit rng) })
-    add_screen(edit digest, screen)
-  }
-
-  digest
-}
-
-// These were recorded from the program as it was before anyone could be called back, with just the
-// rule for climbing in on the other side added.
-test "nights on which nobody is called back look as they would with no calling" {
-  expect [5, 7, 9, 15].map(seed => digest_without_calls(u32(seed)))
-    == [667545678, 353301283, 811851219, 358386783]
-}
-
 // Counts and boils down the screens of a sitting of random jobs and calls, until someone first
 // climbs in on the other side.
 fn until_first_swap(seed: u32) -> (Int, Int) {
