@@ -1,9 +1,8 @@
+// warnings.tests reads the sofa's warning off the screen.
 import ../night_screen { Look }
 import ../testing/places { at, lay }
 import ../testing/player { Player }
-import ../testing/screens { panel_of, sofa, toast, warnings_of }
-
-// ## Giving up
+import ../testing/screens { panel_of, sofa }
 
 test "someone who lies awake for two hours goes to the sofa, and stays there" {
   var night = Night.new(Plan { weather: :frosty })
@@ -44,8 +43,6 @@ test "someone whose two hours are up goes to the sofa, even if a place has just 
   expect panel_of(player.wait_until("05:20"), :ada) == ["Ada     on the sofa"]
 }
 
-// ## The warning
-
 test "someone who has got back to sleep stops eyeing the sofa" {
   var night = Night.new(Plan { weather: :mild })
   for _ in 0..8 { night.sleeps[Int(Sleeper.ada)].drift(0) }
@@ -54,28 +51,4 @@ test "someone who has got back to sleep stops eyeing the sofa" {
   expect night.is_losing_patience(:ada)
   for _ in 0..3 { night.sleeps[Int(Sleeper.ada)].drift(100) }
   expect night.stage(:ada) is :sound and not night.is_losing_patience(:ada)
-}
-
-test "someone who is shut out eyes the sofa before they go to it" {
-  var player = Player.with_seed(1018, each(Look.all), nights_slept: 1)
-  shut_out = "Ada     no room to get in!"
-  expect panel_of(player.wait_until("04:30"), :ada) == [shut_out]
-  for time in ["04:40", "04:50", "05:00", "05:10"] {
-    expect panel_of(player.wait_until(time), :ada) == [shut_out, sofa]
-  }
-
-  expect panel_of(player.wait_until("05:20"), :ada) == ["Ada     on the sofa"]
-}
-
-test "someone who is eyeing the sofa goes on eyeing it during their errand" {
-  var player = Player.with_seed(7, each(Look.all))
-  for time in ["03:30", "03:40", "03:50"] {
-    expect warnings_of(player.wait_until(time), :ben) == [sofa, toast]
-  }
-
-  for time in ["04:00", "04:10", "04:20", "04:30"] {
-    expect panel_of(player.wait_until(time), :ben) == ["Ben     making toast", sofa]
-  }
-
-  expect panel_of(player.wait_until("04:50"), :ben) == ["Ben     on the sofa"]
 }
