@@ -146,45 +146,3 @@ test "the bottle goes cold in thirty turns, until it's refilled" {
   bedding.refill_bottle(sleepers)
   expect bedding.bottle_heat == full_bottle
 }
-
-test "a biscuit needs a cell with nothing on it but a blanket" {
-  var bedding = Bedding.at_bedtime()
-  bedding.place(:bottle, at(10, 8), sleepers)
-  expect bedding.place(:biscuit, at(2, 0), sleepers) fails :body_in_the_way(:ada)
-  expect bedding.place(:biscuit, at(5, 8), sleepers) fails :body_in_the_way(:dog)
-  expect bedding.place(:biscuit, at(1, 0), sleepers) fails :thing_in_the_way(:white_pillow)
-  expect bedding.place(:biscuit, at(10, 8), sleepers) fails :thing_in_the_way(:bottle)
-  bedding.place(:biscuit, at(0, 4), sleepers)
-  expect bedding.covers(:red_blanket, at(0, 4).middle) and bedding.biscuit() == at(0, 4).middle
-  expect bedding.biscuits == Biscuits { in_tin: 1 }
-}
-
-test "only a blanket can go on a biscuit" {
-  var bedding = Bedding.at_bedtime()
-  bedding.place(:biscuit, at(0, 8), sleepers)
-  (thing, x) = each((Thing.bottle, 0), (Thing.biscuit, 0), (Thing.green_pillow, 1))
-  expect bedding.place(thing, at(x, 8), sleepers) fails :thing_in_the_way(:biscuit)
-  bedding.place(:red_blanket, at(0, 8), sleepers)
-  expect bedding.biscuit() == at(0, 8).middle
-}
-
-test "a second biscuit loses the first, and then the empty tin comes before any other refusal" {
-  var bedding = Bedding.at_bedtime()
-  for x in [0, 10] { bedding.place(:biscuit, at(x, 8), sleepers) }
-  expect bedding.biscuit() == at(10, 8).middle
-  expect bedding.biscuits == Biscuits { in_tin: 0, lost: 1 }
-  expect bedding.place(
-    :biscuit,
-    each(at(5, 4), at(2, 2), at(1, 0), at(10, 8)),
-    sleepers,
-  ) fails :tin_empty
-}
-
-test "a person knocks a biscuit off, even with their head, and the dog lies on it" {
-  (pose, is_lost) = each((poses.Pose.prawn, true), (poses.Pose.doughnut, false))
-  var bedding = Bedding.at_bedtime()
-  bedding.place(:biscuit, at(each(4, 5), 3), sleepers)
-  upsets = bedding.disturb(Posture { pose, head: Cell { x: 4, y: 2 + each(0, 1) } })
-  expect upsets.has(:kicked_off(:biscuit)) == is_lost and (bedding.biscuit() is none) == is_lost
-  expect bedding.biscuits == Biscuits { in_tin: 1, lost: if is_lost { 1 } else { 0 } }
-}

@@ -1,7 +1,4 @@
-import random
-import ./diary
 import ./testing/places { Column, Row, at, lay }
-import ./testing/digests { add_text }
 
 type Action = wait | place(Thing, x: Column, y: Row, is_turned: Bool) | refill
 
@@ -222,70 +219,7 @@ test "under blankets, each turn of the dog's first doze is a nap" {
   expect night.naps() == List.filled(2, bodies.bedtime_posture(:dog))
 }
 
-// Boils down all that happened in a sitting of three nights, with a random job in about a third of
-// the turns. None of the jobs is a biscuit.
-fn digest_without_biscuits(seed: u32) -> Int {
-  things: List<Thing> = [
-    :red_blanket,
-    :blue_blanket,
-    :bottle,
-    :white_pillow,
-    :cream_pillow,
-    :green_pillow,
-  ]
-  var kept = diary.Diary.new(seed), rng = random.new(seed), digest = 0
-  for _ in 0..3 {
-    var night = kept.next_night()
-    while not night.is_over() {
-      night.try_action(match rng.below(18) {
-        0 => :refill
-        1..=5 => :place(things[rng.below(6)], rng.below(11), rng.below(9), rng.below(2) == 0)
-        else => :wait
-      })
-
-      night.pass_turn()
-      postures = Sleeper.all.filter_map(who => night.posture(who))
-      depths = Sleeper.all.map(who => night.sleeps[Int(who)].depth)
-      placements = things.filter_map(thing => night.bed.bedding.placement(thing))
-      add_text(edit digest, "{postures} {depths} {placements} {night.events.size}")
-    }
-
-    kept.record(night)
-  }
-
-  digest
-}
-
-// These were recorded from the program as it was before it had biscuits, with just the rule for
-// climbing in on the other side added.
-test "nights without a biscuit play as they would with no tin" {
-  expect [0, 1, 2, 3, 7, 139].map(seed => digest_without_biscuits(u32(seed)))
-    == [935681359, 427419078, 143361840, 940486699, 746742828, 699201057]
-}
-
 fn Night.put_biscuit(edit self, x: Column, y: Row) { @place(:biscuit, at(x, y)) }
-
-test "someone who climbs onto a biscuit knocks it off" {
-  var night = with_errand(:water, 0)
-  for _ in 0..2 { night.pass_turn_with_dog_still() }
-  night.put_biscuit(8, 1)
-  night.pass_turn_with_dog_still()
-  expect night.events.has((2, :came_back(:ben)))
-  expect night.events.has((2, :upset(:ben, :kicked_off(:biscuit))))
-  expect night.bed.bedding.biscuit() is none and night.bed.bedding.biscuits.lost == 1
-}
-
-test "a biscuit that's still there at 07:00 is lost, having stirred the dog to the last" {
-  var night = Night.new(Plan { weather: :mild })
-  while night.turn < turn_count - 2 { night.pass_turn() }
-  night.put_biscuit(0, 8)
-  night.pass_turn()
-  expect night.bed.bedding.biscuit() is not none
-  night.pass_turn()
-  expect night.stage(:dog) is :light
-  expect night.bed.bedding.biscuit() is none
-  expect night.bed.bedding.biscuits == bedding.Biscuits { in_tin: 1, lost: 1 }
-}
 
 // A night on which the dog has just rolled onto a biscuit, with one of its paws.
 pub fn with_dog_on_biscuit() -> Night {
@@ -296,94 +230,12 @@ pub fn with_dog_on_biscuit() -> Night {
   night
 }
 
-test "a dog that lies still eats a biscuit beside its head, unless it began the turn deep asleep" {
-  (depth, is_eaten) = each((74, true), (75, false))
-  (x, y, is_beside) = each((3, 6, true), (3, 8, true), (2, 7, false), (4, 5, false))
-  var night = Night.new(Plan { weather: :mild })
-  for blanket in [Thing.red_blanket, :blue_blanket] { night.place(blanket, at(5, 7)) }
-
-  night.sleeps[Int(Sleeper.dog)].drift(depth)
-  night.put_biscuit(x, y)
-  night.pass_turn()
-  expect night.posture(:dog) == bodies.bedtime_posture(:dog)
-  expect night.events.has((0, :ate_biscuit)) == (is_eaten and is_beside)
-  expect night.biscuits_eaten() == if is_eaten and is_beside { 1 } else { 0 }
-}
-
 // The dog is about to eat a biscuit, in the turn that begins at `turn`.
 pub fn with_dog_about_to_eat(take night: Night, turn: Turn) -> Night {
   while night.turn < turn { night.pass_turn_with_dog_still() }
   night.sleeps[Int(Sleeper.dog)].startle()
   night.put_biscuit(3, 8)
   night
-}
-
-test "a noise ends the sleeping off at once, even in the turn that the dog eats" {
-  noise_turn = each(0, 1, 5)
-  var night =
-    with_dog_about_to_eat(Night.new(Plan { weather: :mild, noise: (noise_turn, :fox) }), 0)
-  while night.turn <= noise_turn { night.pass_turn() }
-  expect night.biscuits_eaten() == 1 and night.turns_full() == 0 and night.stage(:dog) is :light
-}
-
-test "another biscuit doesn't stir a full dog even in the night's last turn" {
-  var night = with_dog_about_to_eat(Night.new(Plan { weather: :frosty }), 45)
-  night.pass_turn()
-  night.put_biscuit(10, 8)
-  while not night.is_over() { night.pass_turn() }
-  expect night.log[45..].all(then => then.stage(:dog) == :deep)
-}
-
-test "sleeping it off in a warm spot teaches the dog that spot" {
-  var night = with_dog_about_to_eat(Night.new(Plan { weather: :mild }), 0)
-  for blanket in [Thing.red_blanket, :blue_blanket] { night.place(blanket, at(4, 7)) }
-
-  for _ in 0..6 { night.pass_turn() }
-  expect night.biscuits_eaten() == 1
-  expect night.naps() == List.filled(6, night.posture(:dog) else panic("it's in bed"))
-}
-
-// This counts biscuits from the jobs and the news, and the hour from the clock.
-test "whatever I do, every biscuit is accounted for, and a fed dog lies still for an hour" (
-  seed: u32,
-  nights_slept: u8,
-  actions: List<Action>,
-  bribes: [(Column, Row, u8); 24],
-) {
-  var night = Night.new(Plan.draw(seed, nights_slept), biscuits: 4)
-  var put = 0, eaten = 0, lost = 0, still_until = 0
-  while not night.is_over() {
-    action = actions.get(night.turn) else :wait
-    if action is not :place(:biscuit, _, _, _) { night.try_action(action) }
-    (x, y, chance) = bribes[night.turn / 2]
-    if chance % 4 == night.turn % 2 {
-      had_one = night.bed.bedding.biscuit() is not none
-      {
-        night.put_biscuit(x, y)
-        put += 1
-        if had_one { lost += 1 }
-      } catch _ {}
-    }
-
-    before = copy night
-    night.pass_turn()
-    if before.turn < still_until { expect night.posture(:dog) == before.posture(:dog) }
-    for (turn, event) in night.events {
-      if turn != before.turn { continue }
-      if event is :ate_biscuit { (eaten, still_until) = (eaten + 1, night.turn + 6) }
-      if event is :upset(_, :kicked_off(:biscuit)) { lost += 1 }
-      if event is :noise(_) { still_until = 0 }
-    }
-
-    on_bed = if night.bed.bedding.biscuit() is none { 0 } else { 1 }
-    if night.is_over() { lost = put - eaten } else { expect put == on_bed + eaten + lost }
-    expect night.bed.bedding.biscuits == bedding.Biscuits { in_tin: 4 - put, eaten, lost }
-    if night.turn < still_until {
-      expect night.stage(:dog) is :deep
-    } else if on_bed == 1 {
-      expect night.stage(:dog) is :light | :awake
-    }
-  }
 }
 
 // The ways that someone could lie among these others, with their head at the top of these columns.

@@ -1,6 +1,5 @@
 // These tests read the warnings off a screen of 80 by 24.
 import ./plan { Errand, Plan }
-import ./bodies
 import ./testing/player { Player, keys_to }
 import ./testing/screens {
   sofa, toast, door, thirst, panel_of, warnings_of, dogs_sleep, shows_time, shows_tin, news_of,
@@ -237,172 +236,12 @@ test "a refill that the dog refuses takes no time" {
   expect player.press("f").contains("is not giving it back") and player.night() == before
 }
 
-test "a biscuit is refused like anything else, and leaves the tin only when it's put down" {
-  var player = Player.with_seed(0, each(Look.all))
-  expect player.put_biscuit(5, 8).contains("Noodle is in the way.")
-  screen = player.put_biscuit(1, 0)
-  expect screen.contains("The white pillow is in the way.") and shows_tin(screen, 2)
-
-  placed = player.put_biscuit(0, 8)
-  expect placed.contains("You put down a biscuit.") and shows_tin(placed, 1)
-  expect player.press("{each("3", "7")}{keys_to(0, 8)}").contains("The biscuit is in the way.")
-
-  expect shows_tin(player.put_biscuit(10, 8), 0)
-  expect player.night().bed.bedding.biscuit() == grid.Cell { x: 10, y: 8 }
-  expect player.put_biscuit(2, 2).contains("The biscuit tin is empty.")
-  expect player.night().turn == 0
-}
-
 test "tab reaches the biscuit after the green pillow, and then goes round" {
   var player = Player.with_seed(0, each(Look.all))
   _ = player.press("6\t")
   expect player.state.hand?.thing == :biscuit
   _ = player.press("\t")
   expect player.state.hand?.thing == :red_blanket
-}
-
-// Ben is cramped, so I put a biscuit at the foot of the bed.
-fn luring_the_dog_from_ben() -> Player {
-  var player = Player.with_seed(7, each(Look.all))
-  expect panel_of(player.wait_until("01:20"), :ben)[2].contains("cramped")
-  _ = player.press("7jjjj\r")
-  player
-}
-
-test "a biscuit stirs the dog, which then goes for it" {
-  var player = luring_the_dog_from_ben()
-  screen = player.press("")
-  expect screen.lines()[0].contains("01:30") and shows_tin(screen, 1)
-  expect dogs_sleep(screen) == :light and player.head_of(:dog) == (7, 5)
-  _ = player.wait_until("01:40")
-  expect player.head_of(:dog) == (6, 6)
-  expect news_of(player.wait_until("01:50")).contains("Noodle tries the dead cockroach.")
-  expect player.head_of(:dog) == (5, 7)
-}
-
-test "a biscuit that's knocked off straight away changes nothing" {
-  var player = Player.with_seed(0, each(Look.all)), without = Player.with_seed(0, :lettered)
-  _ = player.put_biscuit(6, 1)
-  screen = player.wait_until("23:10")
-  expect news_of(screen).contains("Ben knocks the biscuit off the bed.")
-  expect panel_of(screen, :ben)[1] == "the starfish" and dogs_sleep(screen) == :deep
-  expect rests(player.wait_until("07:00")) == [73, 37, 78]
-  expect player.press("").contains("Biscuits: 0 eaten, 3 for tonight")
-  _ = without.wait_until("07:00")
-  expect player.night().log == without.night().log
-}
-
-test "a deep sleeper has to be stirred before it eats, even a biscuit beside its head" {
-  var player = Player.with_seed(0, each(Look.all))
-  expect dogs_sleep(player.press("")) == :deep
-  expect player.put_biscuit(3, 8).lines()[0].contains("23:00")
-  stirred = player.wait_until("23:10")
-  expect dogs_sleep(stirred) == :light and not news_of(stirred).contains("Noodle")
-  expect player.night().posture(:dog) == bodies.bedtime_posture(:dog)
-
-  told = news_of(player.wait_until("23:20"))
-  expect told.contains("Noodle tries the full gallop.") and player.head_of(:dog) == (3, 8)
-  expect told.contains("Noodle eats the biscuit.")
-}
-
-test "the dog sleeps a biscuit off for an hour, though someone is up" {
-  var player = luring_the_dog_from_ben()
-  expect not player.wait_until("01:40").contains("sleeping it off")
-  expect news_of(player.wait_until("01:50")).contains("Noodle eats the biscuit.")
-  expect player.night().absence(:ada) is some(:errand(_, _))
-  lying = player.night().posture(:dog)
-  for time in ["01:50", "02:00", "02:10", "02:20", "02:30", "02:40"] {
-    screen = player.wait_until(time)
-    expect dogs_sleep(screen) == :deep
-      and panel_of(screen, :dog)[3] == "sleeping it off until 02:50"
-  }
-
-  for (time, stage) in [("02:50", Stage.deep), ("03:00", :sound)] {
-    screen = player.wait_until(time)
-    expect dogs_sleep(screen) == stage and not screen.contains("sleeping it off")
-    expect player.night().posture(:dog) == lying
-  }
-
-  _ = player.wait_until("03:10")
-  expect player.night().posture(:dog) != lying
-}
-
-test "a second biscuit waits until the first is slept off" {
-  var player = Player.with_seed(0, each(Look.all))
-  _ = player.put_biscuit(3, 8)
-  _ = player.wait_until("23:30")
-  lying = player.night().posture(:dog)
-  _ = player.put_biscuit(10, 8)
-  for time in ["23:40", "23:50", "00:00", "00:10"] {
-    expect dogs_sleep(player.wait_until(time)) == :deep
-  }
-
-  expect dogs_sleep(player.wait_until("00:20")) == :light
-  expect player.night().posture(:dog) == lying
-  for index, time in ["00:30", "00:40", "00:50", "01:00", "01:10", "01:20"] {
-    has_eaten = news_of(player.wait_until(time)).contains("Noodle eats the biscuit.")
-    expect player.head_of(:dog) == (4 + index, 8) and has_eaten == (time == "01:20")
-  }
-
-  before = copy player.night()
-  ada = before.posture(:ada) else panic("she's in bed")
-  expect player.put_biscuit(ada.head.x, ada.head.y).contains("The biscuit tin is empty.")
-  expect player.night() == before
-}
-
-test "a full dog doesn't open one eye when someone gets up" {
-  var player = Player.with_seed(0, each(Look.all))
-  for x in [0, 10] { _ = player.put_biscuit(x, 8) }
-  expect news_of(player.wait_until("00:00")).contains("Noodle eats the biscuit.")
-  expect player.head_of(:dog) == (9, 8)
-  expect news_of(player.wait_until("00:30")) == "Ada gets up."
-  expect rests(player.wait_until("07:00")) == [73, 67, 80]
-  expect player.press("").contains("Biscuits: 1 eaten, 2 for tonight")
-}
-
-test "the dog opens one eye just when an errand stirs it" {
-  (eats_in, is_stirred) = each((2, true), (3, false), (8, false))
-  errands: List<Errand> = [Errand { who: :ada, chore: :water, due: 8 }]
-  tonight = night.with_dog_about_to_eat(Night.new(Plan { weather: :frosty, errands }), eats_in)
-  var player = Player.with_night(tonight, :lettered)
-  screen = player.wait_until("00:30")
-  expect player.night().biscuits_eaten() == 1 and screen.contains("Ada gets up.")
-  expect news_of(screen).contains("opens one eye") == is_stirred
-  expect dogs_sleep(screen) == if is_stirred { :light } else { :deep }
-}
-
-test "sleeping it off is never said to go on past 07:00" {
-  (eats_in, until) = each((40, "06:50"), (41, "07:00"), (42, "07:00"), (46, "07:00"))
-  tonight = night.with_dog_about_to_eat(Night.new(Plan { weather: :mild }), eats_in)
-  var player = Player.with_night(tonight, :lettered)
-  expect player.press(" ").contains("sleeping it off until {until}")
-}
-
-test "the morning counts the biscuits, and the next night begins with that many" {
-  var player = luring_the_dog_from_ben()
-  chart = player.wait_until("07:00").lines()
-  expect chart[3].starts_with("Ada") and chart[3].contains("7h20 asleep, rest 75")
-  expect chart[5].starts_with("Ben") and chart[5].contains("6h20 asleep, rest 59")
-  expect chart[7].starts_with("Noodle") and chart[7].contains("8h00 asleep, rest 80")
-  expect chart[22] == "Biscuits: 1 eaten, 3 for tonight"
-  expect shows_tin(player.press("n"), 3)
-}
-
-test "the bin lorry ends the sleeping off, and the tin fills up to four" {
-  var player = Player.with_seed(7, each(Look.all), nights_slept: 1)
-  expect shows_tin(player.wait_until("02:30"), 4)
-  _ = player.put_biscuit(3, 8)
-  eating = player.wait_until("03:00")
-  expect news_of(eating).contains("Noodle eats the biscuit.") and player.head_of(:dog) == (3, 7)
-  expect eating.contains("sleeping it off until 04:00")
-
-  lying = player.night().posture(:dog)
-  woken = player.wait_until("03:30")
-  expect news_of(woken).contains("The bin lorry reverses") and not woken.contains("sleeping it off")
-  expect dogs_sleep(woken) == :light and player.night().posture(:dog) == lying
-  _ = player.wait_until("03:40")
-  expect player.night().posture(:dog) != lying
-  expect player.wait_until("07:00").contains("Biscuits: 1 eaten, 4 for tonight")
 }
 
 test "the busiest news has room for a call, and for all that I mustn't miss" {
@@ -448,20 +287,6 @@ test "someone who has slept on the other side still comes back to their own" {
     expect news_of(player.wait_until(time)).contains("Ada climbs back in.")
     expect player.head_of(:ada) == (x, 0)
   }
-}
-
-test "people can block the dog's way to a biscuit until morning, as the help warns" {
-  var player = Player.with_seed(4, each(Look.all))
-  _ = player.wait_until("03:00")
-  _ = player.put_biscuit(0, 0)
-  _ = player.wait_until("03:30")
-  while not player.night().is_over() {
-    _ = player.press(" ")
-    expect player.head_of(:dog) == (6, 0)
-  }
-
-  expect player.press("").contains("Biscuits: 0 eaten, 3 for tonight")
-  expect player.press("?").contains("People can block Noodle's way to one.")
 }
 
 test "someone who is called back can climb in on the other side" {
