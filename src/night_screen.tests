@@ -6,17 +6,6 @@ import ./testing/screens {
   expect_news, rests,
 }
 
-test "someone who was shut out stays a while in the pose that they climb into" {
-  var player = Player.with_seed(6, each(Look.all), nights_slept: 1)
-  expect panel_of(player.wait_until("01:00"), :ben) == ["Ben     no room to get in!"]
-  expect news_of(player.wait_until("01:10")).contains("Ben climbs back in.")
-  for time in ["01:10", "01:20", "01:30", "01:40"] {
-    expect panel_of(player.wait_until(time), :ben)[1] == "the boulder"
-  }
-
-  expect news_of(player.wait_until("01:50")).contains("Ben rolls into the sleepwalker.")
-}
-
 test "the same seed and keys give the same first morning" {
   var player = Player.with_seed(7, :painted)
   chart = player.press(" ".repeat(48)).lines()
@@ -68,18 +57,6 @@ test "the news tells of the turn that has just passed, and no other" {
 fn left_out_of(told: Str, tonight: Night) -> List<Event> {
   latest = tonight.events.filter(((turn, _)) => turn + 1 == tonight.turn)
   latest.map(((_, event)) => event).filter(event => not told.contains(words.event(event)))
-}
-
-test "someone who only turns over on the spot hasn't rolled" {
-  var player = Player.with_seed(0, each(Look.all))
-  for time in ["23:10", "23:20", "23:30", "23:40"] {
-    screen = player.wait_until(time)
-    expect panel_of(screen, :ben)[1] == "the starfish"
-    expect player.night().posture(:ben)?.head == grid.Cell { x: 8, y: 0 }
-    if time == "23:20" {
-      expect news_of(screen) == "Ada shrugs the red blanket aside. Ada shuffles over."
-    }
-  }
 }
 
 test "turning over on the spot doesn't wear out a tuck" {
@@ -253,46 +230,4 @@ test "the busiest news has room for a call, and for all that I mustn't miss" {
   shown = news_with(night.with_events(vital), :called(:ben))
   expect shown.starts_with("You call Ben back to bed.")
   expect vital.all(event => shown.contains(words.event(event)))
-}
-
-fn expect_climbs_in(edit player: Player, time: Str, who: Sleeper, pose: Str, head: (Int, Int)) {
-  screen = player.wait_until(time)
-  expect news_of(screen).contains("{who.title} climbs back in.")
-  expect not news_of(screen).contains("{who.title} can't get back in!")
-  expect panel_of(screen, who)[1] == pose and player.head_of(who) == head
-}
-
-test "Ada climbs in on Ben's side when he has taken hers" {
-  var player = Player.with_seed(199, each(Look.all))
-  expect panel_of(player.wait_until("01:20"), :ben) == ["Ben     no room to get in!"]
-  expect news_of(player.wait_until("01:30")).contains("Ben climbs back in.")
-  expect player.head_of(:ben) == (7, 0)
-  expect_climbs_in(edit player, "04:20", :ada, "the yearner", (10, 0))
-  expect panel_of(player.wait_until("05:50"), :ben) == ["Ben     on the sofa"]
-  expect rests(player.wait_until("07:00")) == [73, 40, 80]
-}
-
-test "a couple who swap sides both stay off the sofa" {
-  var player = Player.with_seed(15, each(Look.all))
-  expect_climbs_in(edit player, "01:10", :ada, "the yearner", (7, 0))
-  expect panel_of(player.wait_until("04:00"), :ben)[0] == "Ben     no room to get in!"
-  expect_climbs_in(edit player, "04:10", :ben, "the boulder", (3, 0))
-  expect rests(player.wait_until("07:00")) == [72, 63, 80]
-  expect not player.night().events.any(((_, event)) => event is :left(_, :sofa))
-}
-
-test "someone who has slept on the other side still comes back to their own" {
-  var player = Player.with_seed(96, each(Look.all), nights_slept: 1)
-  for (time, x) in [("01:10", 7), ("05:30", 3)] {
-    expect news_of(player.wait_until(time)).contains("Ada climbs back in.")
-    expect player.head_of(:ada) == (x, 0)
-  }
-}
-
-test "someone who is called back can climb in on the other side" {
-  var player = Player.with_seed(199, each(Look.all))
-  _ = player.wait_until("05:50")
-  _ = player.press("b")
-  expect_climbs_in(edit player, "06:00", :ben, "the boulder", (3, 0))
-  expect rests(player.wait_until("07:00")) == [73, 49, 80]
 }

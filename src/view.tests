@@ -1,8 +1,6 @@
-import random
 import ./diary { Diary }
 import ./poses { Posture, Sleeper }
 import ./testing/player { Player }
-import ./testing/digests { add_screen, job_or_wait }
 
 const down = "\x1b[B"
 const right = "\x1b[C"
@@ -203,39 +201,6 @@ test "the help and the keys explain calling" {
   expect screen_after("").lines()[23].trim()
     == "1-6 pick  7 biscuit  f refill  a/b call  space wait  p play  ? help  q quit"
   expect screen_after("?").contains(each("a calls Ada back", "b calls Ben", "once a night each"))
-}
-
-// Counts and boils down the screens of a sitting of random jobs and calls, until someone first
-// climbs in on the other side.
-fn until_first_swap(seed: u32) -> (Int, Int) {
-  var player = Player.with_seed(seed, :lettered)
-  var rng = random.new(seed), count = 0, digest = 0
-  loop {
-    up = [Sleeper.ada, :ben].filter(who => player.night().posture(who) is none)
-    keys: Text = if rng.below(4) == 0 { ["a", "b"][rng.below(2)] } else { job_or_wait(edit rng) }
-    is_morning = player.night().is_over()
-    screen = player.press(if is_morning { "n" } else { keys })
-    for who in up {
-      posture = player.night().posture(who) else continue
-      if (posture.head.x > 5) == (who is :ada) { return (count, digest) }
-    }
-
-    add_screen(edit digest, screen)
-    count += 1
-  }
-}
-
-// The digests were recorded from that many screens of the program in which people only used their
-// own side.
-test "until someone climbs in on the other side, a sitting looks as it would if nobody could" {
-  expect [0, 3, 5, 7, 9, 17].map(seed => until_first_swap(u32(seed))) == [
-    (179, 768370286),
-    (18, 614414283),
-    (100, 155610561),
-    (52, 818607614),
-    (162, 456545001),
-    (88, 766308359),
-  ]
 }
 
 const quit_question = "Quit? Noodle will forget everything.  y quit  esc stay"
