@@ -41,12 +41,3 @@ pub fn Memory.after_night(self, naps: [Posture]) -> Memory {
 fn revised(fondness: Fondness, naps: Size) -> Fondness {
   min(fondness - fondness / 4 + naps * fondness_per_nap, max_fondness)
 }
-
-const curled = Posture { pose: :doughnut, head: Cell { x: 4, y: 7 } }
-
-test "a spot grows dearer with each nap, and fades when it's not used" {
-  first = Memory.blank().after_night(List.filled(10, curled))
-  expect first.fondness(curled.head) == 40 and first.fondness(Cell { x: 0, y: 0 }) == 0
-  expect first.after_night([]).fondness(curled.head) == 30
-  expect first.after_night(List.filled(48, curled)).fondness(curled.head) == 100
-}

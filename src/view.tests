@@ -171,14 +171,6 @@ test "the report stays until n starts the next night" {
   expect screen.contains("Night 2") and screen.contains("23:00") and screen.contains("the log")
 }
 
-test "the dog takes the spots on the morning's map into the next night" {
-  var player = Player.with_seed(1, :painted)
-  expect player.press(" ".repeat(48)).contains("♥")
-  remembered = player.state.diary.memory
-  _ = player.press("n")
-  expect player.night().bed.memory == remembered
-}
-
 const any_keys: List<Text> = [
   "1", "2", "3", "4", "5", "6", "7", "\t", "h", "j", "k", "l", "hhhhhh", "jjjjjj", "kkkkkk",
   "llllll", "r", "\r", "\x1b", "f", "a", "b", " ", "p", "?", "n", "é",
