@@ -1,7 +1,15 @@
+// night/biscuits.tests has the tests of biscuits.
+import ./night { Night }
+import ./night_screen { Look }
+import ./plan { Plan }
 import ./testing/places { at, lay }
+import ./testing/player { Player }
+import ./testing/screens { news_of }
 
 const sleepers = Bodies.at_bedtime()
 const ada_rolled = Posture { pose: :prawn, head: Cell { x: 2, y: 0 } }
+
+// ## Pillows
 
 test "a pillow goes on clear mattress or under a head, and nowhere else" {
   var bedding = Bedding.at_bedtime()
@@ -21,6 +29,23 @@ test "a pillow can go under a head in every pose, whatever the arms are doing" {
   expect bedding.covers(:green_pillow, posture.head)
 }
 
+test "a pillow can be turned to make a wall" {
+  var player = Player.with_seed(1, :painted)
+  _ = player.press("6rk\r")
+  expect player.night().bed.bedding.area(:green_pillow)
+    == grid.Area { corner: Cell { x: 5, y: 2 }, width: 1, height: 3 }
+}
+
+test "a pillow that's rolled on goes to the floor, unless it's under that sleeper's head" {
+  var bedding = Bedding.at_bedtime()
+  bedding.place(:green_pillow, at(4, 3), sleepers)
+  upsets = bedding.disturb(ada_rolled)
+  expect upsets.has(:kicked_off(:green_pillow)) and bedding.placement(:green_pillow) is none
+  expect bedding.placement(:white_pillow) == at(2, 0)
+}
+
+// ## Tucking and shrugging blankets
+
 test "a tucked blanket holds for four rolls, and then slides toward the edge" {
   var bedding = Bedding.at_bedtime()
   bedding.place(:red_blanket, at(2, 4), sleepers)
@@ -29,6 +54,16 @@ test "a tucked blanket holds for four rolls, and then slides toward the edge" {
   expect bedding.placement(:red_blanket) == at(2, 4)
   expect bedding.disturb(ada_rolled) == [:dragged(:red_blanket)]
   expect bedding.placement(:red_blanket) == at(1, 4)
+}
+
+test "turning over on the spot doesn't wear out a tuck" {
+  var player = Player.with_seed(0, each(Look.all))
+  _ = player.press("1\r2\r")
+  for time in ["23:10", "23:20", "23:30", "23:40"] {
+    screen = player.wait_until(time)
+    expect screen.contains("blue blanket     tucked ●●●·")
+    if time == "23:30" { expect screen.contains("red blanket      tucked ●···") }
+  }
 }
 
 test "a person shrugs a loose blanket toward its nearer edge, if they're under it" {
@@ -59,6 +94,8 @@ test "a blanket in the very middle goes to the side of whoever shrugs it" {
   _ = bedding.disturb(Posture { pose, head: Cell { x: 5, y: 0 } })
   expect bedding.placement(:red_blanket) == to
 }
+
+// ## Hogging blankets
 
 test "the dog hauls a loose blanket toward itself" {
   var bedding = Bedding.at_bedtime()
@@ -109,13 +146,36 @@ test "the dog takes the first pull that covers most of it, wherever the blanket 
   }
 }
 
-test "a pillow that's rolled on goes to the floor, unless it's under that sleeper's head" {
-  var bedding = Bedding.at_bedtime()
-  bedding.place(:green_pillow, at(4, 3), sleepers)
-  upsets = bedding.disturb(ada_rolled)
-  expect upsets.has(:kicked_off(:green_pillow)) and bedding.placement(:green_pillow) is none
-  expect bedding.placement(:white_pillow) == at(2, 0)
+// A blanket that isn't turned, and covers rows 1 to 6 from this column on.
+fn blanket_from(column: Int) -> grid.Area {
+  grid.Area { corner: grid.Cell { x: column, y: 1 }, width: 5, height: 6 }
 }
+
+fn dog_under_blue_blanket(tonight: Night) -> Int {
+  dog = tonight.posture(:dog) else panic("it's in bed")
+  dog.cells().count(cell => tonight.bed.bedding.covers(:blue_blanket, cell))
+}
+
+test "the dog hogs a blanket to the left, when down and left would cover no more" {
+  var player = Player.with_seed(0, :lettered)
+  _ = player.wait_until("23:40")
+  expect player.night().bed.bedding.area(:blue_blanket) == blanket_from(7)
+  expect news_of(player.wait_until("23:50"))
+    == "Noodle hogs the blue blanket. Noodle tries the trestle table."
+  expect player.night().bed.bedding.area(:blue_blanket) == blanket_from(6)
+  expect dog_under_blue_blanket(player.night()) == 8
+}
+
+test "a dog that's wholly under a blanket leaves it alone" {
+  var player = Player.with_seed(0, :lettered)
+  told = news_of(player.wait_until("01:00"))
+  expect told.contains("Ben shrugs the blue blanket aside.") and not told.contains("hogs")
+  expect told.contains("Noodle tries the trestle table.")
+  expect player.night().bed.bedding.area(:blue_blanket) == blanket_from(7)
+  expect dog_under_blue_blanket(player.night()) == Sleeper.dog.cell_count
+}
+
+// ## The bottle
 
 test "the bottle needs clear mattress, and a person kicks it off even with their head" {
   var bedding = Bedding.at_bedtime()
@@ -145,4 +205,18 @@ test "the bottle goes cold in thirty turns, until it's refilled" {
   expect bedding.bottle_heat == 0
   bedding.refill_bottle(sleepers)
   expect bedding.bottle_heat == full_bottle
+}
+
+test "the bottle goes cold after five hours of the night, on the bed or off it" {
+  var night = Night.new(Plan { weather: :mild })
+  if each(true, false) { night.place(:bottle, at(0, 8)) }
+
+  while night.bed.bedding.bottle_heat > 0 { night.pass_turn() }
+  expect night.turn == 30
+}
+
+test "f makes the bottle hot again" {
+  var player = Player.with_seed(1, :painted)
+  _ = player.press(" ".repeat(5) + "f")
+  expect player.night().bed.bedding.bottle_heat == 58  // It has cooled for the job's turn.
 }

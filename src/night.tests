@@ -52,14 +52,6 @@ pub fn with_events(events: [Event]) -> Night {
   night
 }
 
-test "the bottle goes cold after five hours of the night, on the bed or off it" {
-  var night = Night.new(Plan { weather: :mild })
-  if each(true, false) { night.place(:bottle, at(0, 8)) }
-
-  while night.bed.bedding.bottle_heat > 0 { night.pass_turn() }
-  expect night.turn == 30
-}
-
 fn Night.put_biscuit(edit self, x: Column, y: Row) { @place(:biscuit, at(x, y)) }
 
 // A night on which the dog has just rolled onto a biscuit, with one of its paws.

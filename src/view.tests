@@ -49,19 +49,6 @@ test "a refused job takes no time, and leaves the thing in my hand" {
   expect player.press("kk\r").contains("You put down the hot water bottle.")
 }
 
-test "f makes the bottle hot again" {
-  var player = Player.with_seed(1, :painted)
-  _ = player.press(" ".repeat(5) + "f")
-  expect player.night().bed.bedding.bottle_heat == 58  // It has cooled for the job's turn.
-}
-
-test "a pillow can be turned to make a wall" {
-  var player = Player.with_seed(1, :painted)
-  _ = player.press("6rk\r")
-  expect player.night().bed.bedding.area(:green_pillow)
-    == grid.Area { corner: Cell { x: 5, y: 2 }, width: 1, height: 3 }
-}
-
 test "letting go changes nothing" {
   var player = Player.with_seed(1, :painted)
   _ = player.press("\t\thhr")
