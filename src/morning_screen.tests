@@ -1,6 +1,11 @@
-// These tests draw the morning after a made-up night, and read the screen.
+// These tests read the morning's report off the screen.
 import ./bodies { Bodies }
 import ./diary { Diary }
+import ./night_screen { Look }
+import ./poses { Posture }
+import ./testing/player { Player, screen_after }
+
+// ## After a made-up night
 
 // One sleeper has this much deep and light sleep, and then lies awake. The others sleep deeply.
 fn night_for(who: Sleeper, deep_turns: Int, light_turns: Int) -> List<Snapshot> {
@@ -69,4 +74,98 @@ test "someone who is out of bed all night loses every cell" {
   screen = morning_after(log)
   expect screen[5].trim() == "Ben     {"×".repeat(48)}  0h00 asleep, rest 0"
   expect screen[21].contains(each("Ada 18 → 18 cells (+0)", "Ben 21 → 0 cells (-21)"))
+}
+
+// ## After a night that was played
+
+test "the same seed and keys give the same first morning" {
+  var player = Player.with_seed(7, :painted)
+  chart = player.press(" ".repeat(48)).lines()
+  expect chart[3].starts_with("Ada") and chart[3].contains("7h20 asleep, rest 76")
+  expect chart[5].starts_with("Ben") and chart[5].contains("3h00 asleep, rest 26")
+  expect chart[7].starts_with("Noodle") and chart[7].contains("8h00 asleep, rest 78")
+}
+
+test "the same seed and keys give the same second morning" {
+  var player = Player.with_seed(7, each(Look.all), nights_slept: 1)
+  chart = player.press(" ".repeat(48)).lines()
+  expect chart[3].starts_with("Ada") and chart[3].contains("2h10 asleep, rest 20")
+  expect chart[5].starts_with("Ben") and chart[5].contains("7h20 asleep, rest 78")
+  expect chart[7].starts_with("Noodle") and chart[7].contains("7h40 asleep, rest 73")
+}
+
+// A test that uses this runs on the first night, and on a second one with a pillow for a wall.
+fn at_lights_out() -> Player {
+  var player = Player.with_seed(1, :painted)
+  _ = player.press(each("", " ".repeat(48) + "n6rk\r"))
+  player
+}
+
+// The two rows of the chart that these words in the night's panel should lead to.
+fn bar_for(panel_line: Str) -> (Char, Char) {
+  if panel_line.contains("deep asleep") { return ('▆', '█') }
+  if panel_line.contains("sound asleep") { return ('▂', '█') }
+  if panel_line.contains("lightly asleep") { return (' ', '▅') }
+  if panel_line.contains("awake") { (' ', '▁') } else { (' ', '×') }
+}
+
+test "the morning's chart shows each turn as the night's panel did" {
+  var player = at_lights_out()
+  panels = List.filled_by(47, _ => player.press(" ").lines().map(line => "{line}"))
+  chart = player.press(" ").lines().map(line => line.pad_end(80).char_list())
+  for turn, panel in panels {
+    for who in 0..3 {
+      expect (chart[2 + 2 * who][8 + turn], chart[3 + 2 * who][8 + turn])
+        == bar_for(panel[1 + 5 * who])
+    }
+  }
+}
+
+test "the morning's map has a letter for each cell that's counted below it" {
+  screen = screen_after(1, :painted, " ".repeat(48))
+  map = screen.lines()[12..21]
+    .flat_map(line => line.pad_end(80).char_list()[27..49].map(mark => mark))
+  expect screen.contains("Ada 18 → {map.count(mark => mark == 'A')} cells")
+  expect screen.contains("Ben 21 → {map.count(mark => mark == 'B')} cells")
+  expect screen.contains("Noodle 12 → {map.count(mark => mark == 'N')} cells (+")
+}
+
+// Whether a body reaches at least as far as `cell` in all four directions.
+fn surrounds(body: [Cell], cell: Cell) -> Bool {
+  grid.sides.all(
+    side => body.any(part => (part.x - cell.x) * side.x + (part.y - cell.y) * side.y >= 0)
+  )
+}
+
+// The letter that the map should have, given the postures in each turn with the dog's first.
+fn letter_for(cell: Cell, turns: [List<Posture>]) -> Char {
+  holders = turns.filter_map(postures => {
+    holder = postures.first_where(posture => posture.cells().has(cell))
+      else postures.first_where(posture => surrounds(posture.cells(), cell))
+    holder.map(posture => posture.pose.sleeper)
+  })
+
+  var letter = '·', longest = 5
+  for (who, initial) in [(Sleeper.dog, 'N'), (:ada, 'A'), (:ben, 'B')] {
+    held = holders.count(holder => holder == who)
+    if held > longest { (letter, longest) = (Char(initial), held) }
+  }
+
+  letter
+}
+
+test "the morning's map gives each cell to whoever held it longest in the night that I played" {
+  var player = at_lights_out()
+  turns = List.filled_by(48, _ => {
+    _ = player.press(" ")
+    [Sleeper.dog, :ada, :ben].filter_map(who => player.night().posture(who))
+  })
+
+  maps = player.press("").lines()[12..21].map(line => line.pad_end(80).char_list())
+  for cell in grid.bed_cells {
+    (row, at) = (maps[cell.y], 2 * cell.x)
+    letter = letter_for(cell, turns)
+    expect row[27 + at] == letter
+    expect (row[28 + at] == '+') == (letter != '·' and letter != row[at])
+  }
 }

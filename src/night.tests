@@ -1,3 +1,4 @@
+// Sets up nights for tests. The tests of each rule are beside it, in night/.
 import ./testing/places { Column, Row, at, lay }
 
 type Action = wait | place(Thing, x: Column, y: Row, is_turned: Bool) | refill

@@ -1,21 +1,10 @@
-import ./diary { Diary }
-import ./poses { Posture, Sleeper }
-import ./testing/player { Player }
+import ./testing/player { Player, any_keys, down, screen_after }
 
-const down = "\x1b[B"
-const right = "\x1b[C"
+// ## The clock
 
-fn screen_after(keys: Str) -> Text {
-  var player = Player.with_seed(1, :painted)
-  player.press(keys)
+test "each space is ten minutes" {
+  expect screen_after(1, :painted, "       ").contains("00:10")
 }
-
-test "the night begins with everyone neatly arranged" {
-  screen = screen_after("")
-  expect screen.contains(each("23:00", "the log", "the soldier", "the doughnut", "deep asleep"))
-}
-
-test "each space is ten minutes" { expect screen_after("       ").contains("00:10") }
 
 test "the clock runs by itself only while playing" {
   var player = Player.with_seed(1, :painted)
@@ -26,6 +15,14 @@ test "the clock runs by itself only while playing" {
   expect player.watch(5s).contains("23:10")
 }
 
+test "the clock waits while I aim" {
+  var player = Player.with_seed(1, :painted)
+  _ = player.press("p1")
+  expect player.watch(5s).contains("23:00")
+}
+
+// ## Which screen is shown
+
 test "a small terminal is asked to grow, and no time passes unseen" {
   var player = Player.with_seed(1, :painted)
   player.resize(each((79, 24), (80, 23)))
@@ -34,121 +31,12 @@ test "a small terminal is asked to grow, and no time passes unseen" {
   expect player.has_quit()
 }
 
-test "jobs are free before lights out, and take ten minutes after" {
-  var player = Player.with_seed(1, :painted)
-  screen = player.press("1{right}\r")
-  expect screen.contains("23:00") and screen.contains("You tuck in the red blanket.")
-  expect player.night().bed.bedding.placement(:red_blanket)?.middle == Cell { x: 3, y: 4 }
-  expect player.press(" 2\r").contains("23:20") and player.press("f").contains("23:30")
-}
-
-test "a refused job takes no time, and leaves the thing in my hand" {
-  var player = Player.with_seed(1, :painted)
-  screen = player.press(" 3{down}{down}\r")
-  expect screen.contains("Noodle is in the way.") and screen.contains("23:10")
-  expect player.press("kk\r").contains("You put down the hot water bottle.")
-}
-
-test "letting go changes nothing" {
-  var player = Player.with_seed(1, :painted)
-  _ = player.press("\t\thhr")
-  expect player.state.hand?.thing == :blue_blanket
-  _ = player.press("\x1b")
-  expect player.state == App.new(Diary.new(1))
-}
-
-test "aiming with an empty hand says what to do" {
-  expect screen_after(each(down, "r", "\r")).contains("First pick something")
-}
-
-test "the clock waits while I aim" {
-  var player = Player.with_seed(1, :painted)
-  _ = player.press("p1")
-  expect player.watch(5s).contains("23:00")
-}
-
 test "the help fits on the screen, and the night waits behind it" {
   var player = Player.with_seed(1, :painted)
   expect player.press("p?").lines()[21].contains("runs the clock.")
   _ = player.press(" f1")
   _ = player.watch(5s)
-  expect player.press(each("?", "\x1b")) == screen_after("p")
-}
-
-// The two rows of the chart that these words in the night's panel should lead to.
-fn bar_for(panel_line: Str) -> (Char, Char) {
-  if panel_line.contains("deep asleep") { return ('▆', '█') }
-  if panel_line.contains("sound asleep") { return ('▂', '█') }
-  if panel_line.contains("lightly asleep") { return (' ', '▅') }
-  if panel_line.contains("awake") { (' ', '▁') } else { (' ', '×') }
-}
-
-// A test that uses this runs on the first night, and on a second one with a pillow for a wall.
-fn at_lights_out() -> Player {
-  var player = Player.with_seed(1, :painted)
-  _ = player.press(each("", " ".repeat(48) + "n6rk\r"))
-  player
-}
-
-test "the morning's chart shows each turn as the night's panel did" {
-  var player = at_lights_out()
-  panels = List.filled_by(47, _ => player.press(" ").lines().map(line => "{line}"))
-  chart = player.press(" ").lines().map(line => line.pad_end(80).char_list())
-  for turn, panel in panels {
-    for who in 0..3 {
-      expect (chart[2 + 2 * who][8 + turn], chart[3 + 2 * who][8 + turn])
-        == bar_for(panel[1 + 5 * who])
-    }
-  }
-}
-
-test "the morning's map has a letter for each cell that's counted below it" {
-  screen = screen_after(" ".repeat(48))
-  map = screen.lines()[12..21]
-    .flat_map(line => line.pad_end(80).char_list()[27..49].map(mark => mark))
-  expect screen.contains("Ada 18 → {map.count(mark => mark == 'A')} cells")
-  expect screen.contains("Ben 21 → {map.count(mark => mark == 'B')} cells")
-  expect screen.contains("Noodle 12 → {map.count(mark => mark == 'N')} cells (+")
-}
-
-// Whether a body reaches at least as far as `cell` in all four directions.
-fn surrounds(body: [Cell], cell: Cell) -> Bool {
-  grid.sides.all(
-    side => body.any(part => (part.x - cell.x) * side.x + (part.y - cell.y) * side.y >= 0)
-  )
-}
-
-// The letter that the map should have, given the postures in each turn with the dog's first.
-fn letter_for(cell: Cell, turns: [List<Posture>]) -> Char {
-  holders = turns.filter_map(postures => {
-    holder = postures.first_where(posture => posture.cells().has(cell))
-      else postures.first_where(posture => surrounds(posture.cells(), cell))
-    holder.map(posture => posture.pose.sleeper)
-  })
-
-  var letter = '·', longest = 5
-  for (who, initial) in [(Sleeper.dog, 'N'), (:ada, 'A'), (:ben, 'B')] {
-    held = holders.count(holder => holder == who)
-    if held > longest { (letter, longest) = (Char(initial), held) }
-  }
-
-  letter
-}
-
-test "the morning's map gives each cell to whoever held it longest in the night that I played" {
-  var player = at_lights_out()
-  turns = List.filled_by(48, _ => {
-    _ = player.press(" ")
-    [Sleeper.dog, :ada, :ben].filter_map(who => player.night().posture(who))
-  })
-
-  maps = player.press("").lines()[12..21].map(line => line.pad_end(80).char_list())
-  for cell in grid.bed_cells {
-    (row, at) = (maps[cell.y], 2 * cell.x)
-    letter = letter_for(cell, turns)
-    expect row[27 + at] == letter
-    expect (row[28 + at] == '+') == (letter != '·' and letter != row[at])
-  }
+  expect player.press(each("?", "\x1b")) == screen_after(1, :painted, "p")
 }
 
 test "the report stays until n starts the next night" {
@@ -158,11 +46,6 @@ test "the report stays until n starts the next night" {
   expect screen.contains("Night 2") and screen.contains("23:00") and screen.contains("the log")
 }
 
-const any_keys: List<Text> = [
-  "1", "2", "3", "4", "5", "6", "7", "\t", "h", "j", "k", "l", "hhhhhh", "jjjjjj", "kkkkkk",
-  "llllll", "r", "\r", "\x1b", "f", "a", "b", " ", "p", "?", "n", "é",
-]
-
 test "no keys upset the game, even as the alarm goes off" (presses: [u8; 24], is_late: Bool) {
   var player = Player.with_seed(1, :painted, turns: if is_late { 46 } else { 0 })
   for press in presses {
@@ -171,16 +54,7 @@ test "no keys upset the game, even as the alarm goes off" (presses: [u8; 24], is
   }
 }
 
-test "the help and the keys explain biscuits" {
-  expect screen_after("").lines()[23].contains("7 biscuit")
-  expect screen_after("?").contains(each("Biscuits   Bribe Noodle away", "up to four.", "1 to 7"))
-}
-
-test "the help and the keys explain calling" {
-  expect screen_after("").lines()[23].trim()
-    == "1-6 pick  7 biscuit  f refill  a/b call  space wait  p play  ? help  q quit"
-  expect screen_after("?").contains(each("a calls Ada back", "b calls Ben", "once a night each"))
-}
+// ## Quitting
 
 const quit_question = "Quit? Noodle will forget everything.  y quit  esc stay"
 

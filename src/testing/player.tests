@@ -9,6 +9,16 @@ import ../poses { Sleeper }
 import ../view
 import ../words
 
+// What two of the arrow keys send.
+pub const down = "\x1b[B"
+pub const right = "\x1b[C"
+
+// Keys for a test to choose from at random. They leave out q.
+pub const any_keys: List<Text> = [
+  "1", "2", "3", "4", "5", "6", "7", "\t", "h", "j", "k", "l", "hhhhhh", "jjjjjj", "kkkkkk",
+  "llllll", "r", "\r", "\x1b", "f", "a", "b", " ", "p", "?", "n", "é",
+]
+
 pub type Player { pub readonly state: App, session: ui.Session, look: Look }
 
 fn Player.new(take state: App, look: Look) -> Player {
@@ -59,8 +69,8 @@ pub fn Player.wait_until(edit self, time: Str) -> Text {
 // The keys that take the thing in my hand from the middle of the bed to this cell, and put it down.
 pub fn keys_to(x: Int, y: Int) -> Text {
   across = if x < 5 { "h".repeat(5 - x) } else { "l".repeat(x - 5) }
-  down = if y < 4 { "k".repeat(4 - y) } else { "j".repeat(y - 4) }
-  "{across}{down}\r"
+  along = if y < 4 { "k".repeat(4 - y) } else { "j".repeat(y - 4) }
+  "{across}{along}\r"
 }
 
 pub fn Player.put_biscuit(edit self, x: Int, y: Int) -> Text { @press("7{keys_to(x, y)}") }
@@ -74,4 +84,9 @@ pub fn Player.night(self) -> read Night { @state.night }
 pub fn Player.head_of(self, who: Sleeper) -> (Int, Int)? {
   posture = try @night().posture(who)
   (posture.head.x, posture.head.y)
+}
+
+pub fn screen_after(seed: u32, look: Look, keys: Str) -> Text {
+  var player = Player.with_seed(seed, look)
+  player.press(keys)
 }
