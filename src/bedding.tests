@@ -4,7 +4,7 @@ import ./night_screen { Look }
 import ./plan { Plan }
 import ./testing/places { at, lay }
 import ./testing/player { Player }
-import ./testing/screens { news_of }
+import ./testing/screens { cells_showing, news_of, panel_of, rests, shows_time }
 
 const sleepers = Bodies.at_bedtime()
 const ada_rolled = Posture { pose: :prawn, head: Cell { x: 2, y: 0 } }
@@ -44,7 +44,25 @@ test "a pillow that's rolled on goes to the floor, unless it's under that sleepe
   expect bedding.placement(:white_pillow) == at(2, 0)
 }
 
+test "a pillow is picked up where it lies, still turned" {
+  var player = Player.with_seed(7, :lettered)
+  _ = player.press("1\r6rkkkl\r")
+  screen = player.wait_until("23:50")
+  expect news_of(screen) == "Noodle untucks the red blanket. Noodle tries the trestle table."
+  expect screen.contains("red blanket      loose")
+  expect cells_showing(player.press("6"), "++") == [(6, 0), (6, 1), (6, 2)]
+}
+
 // ## Tucking and shrugging blankets
+
+test "a turned blanket can lie across the other, and makes Ben hot" {
+  var player = Player.with_seed(7, :lettered)
+  screen = player.press("1rllll\r")
+  expect cells_showing(screen, "x x")
+    == [(6, 2), (6, 3), (6, 4), (6, 5), (7, 3), (7, 4), (7, 5), (7, 6)]
+  expect panel_of(screen, :ben)[2] == "hot"
+  expect rests(player.wait_until("07:00")) == [75, 50, 78]
+}
 
 test "a tucked blanket holds for four rolls, and then slides toward the edge" {
   var bedding = Bedding.at_bedtime()
@@ -219,4 +237,34 @@ test "f makes the bottle hot again" {
   var player = Player.with_seed(1, :painted)
   _ = player.press(" ".repeat(5) + "f")
   expect player.night().bed.bedding.bottle_heat == 58  // It has cooled for the job's turn.
+}
+
+test "the bottle's gauge runs down through the night, and a refill restores it" {
+  var player = Player.with_seed(0, :lettered)
+  expect cells_showing(player.press("3{"h".repeat(9)}{"j".repeat(9)}\r"), "[~~]") == [(0, 8)]
+  gauges = [
+    ("00:10", "warm   ●●●●"),
+    ("00:20", "warm   ●●●·"),
+    ("01:20", "warm   ●●●·"),
+    ("01:30", "warm   ●●··"),
+    ("02:40", "warm   ●●··"),
+    ("02:50", "warm   ●···"),
+    ("03:50", "warm   ●···"),
+    ("04:00", "gone cold"),
+  ]
+  for (time, gauge) in gauges {
+    expect player.wait_until(time).contains("hot water bottle {gauge}")
+  }
+
+  screen = player.press("f")
+  expect shows_time(screen, "04:10") and screen.contains("hot water bottle warm   ●●●●")
+  expect news_of(screen) == "You refill the hot water bottle."
+}
+
+test "the news and the panel both say that the bottle has been kicked off" {
+  var player = Player.with_seed(7, :lettered)
+  _ = player.press("3kk\r")
+  screen = player.wait_until("00:10")
+  told = "Ben kicks the hot water bottle off the bed. Ben shrugs the blue blanket aside."
+  expect news_of(screen).starts_with(told) and screen.contains("hot water bottle on floor")
 }

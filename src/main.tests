@@ -4,8 +4,8 @@ import system { FakeEnv, FakeLog, FakeStdin, FakeStdout }
 import unix { FakeTerminal }
 import extra/tui
 import ./grid { Area, Cell }
-import ./testing/hues { BedColors }
 import ./plan
+import ./testing/hues { BedColors }
 
 with Env = FakeEnv.new(),
   Log = FakeLog.new(),

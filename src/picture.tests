@@ -1,9 +1,10 @@
 import colors { ColorSupport }
 import ./app
-import ./testing/hues { BedColors, Hue }
 import ./night_screen
 import ./plan
+import ./testing/hues { BedColors, Hue }
 import ./testing/places { Column, Row, at }
+import ./testing/screens { letters_at }
 
 fn painted(posture: Posture) -> List<Cell> {
   var picture = Picture { pixels: List.filled(width * height, palette.sheet) }
@@ -92,17 +93,11 @@ fn shown_on(terminal: ColorSupport, tonight: Night) -> Frame {
   sent_to(terminal, screen)
 }
 
-fn letters_at(screen: Frame, cell: Cell) -> List<Char> {
-  screen.text()
-    .lines()[2 + 2 * cell.y..4 + 2 * cell.y]
-    .flat_map(line => copy line.pad_end(80).char_list()[1 + 4 * cell.x..5 + 4 * cell.x])
-}
-
 // The cells that have nothing on them, or only blankets.
 data Surfaces { warm: List<Cell>, cold: List<Cell>, blanket: List<Cell> }
 
 fn Surfaces.new(tonight: Night) -> Surfaces {
-  (covers, letters) = (tonight.bed.bedding, shown_on(:no_color, tonight))
+  (covers, letters) = (tonight.bed.bedding, shown_on(:no_color, tonight).text())
   clear = grid.bed_cells.filter(cell => {
     tonight.bed.bodies.occupant(cell) is none
       and Thing.all.all(thing => thing.kind is :blanket or not covers.covers(thing, cell))
@@ -139,8 +134,9 @@ test "on every terminal, warm bare mattress is unlike cold mattress and unlike a
         expect not theirs.any(other => are_alike(warm, other))
       }
     } else {
-      theirs = others.map(cell => letters_at(screen, cell))
-      for cell in surfaces.warm { expect not theirs.has(letters_at(screen, cell)) }
+      letters = screen.text()
+      theirs = others.map(cell => letters_at(letters, cell))
+      for cell in surfaces.warm { expect not theirs.has(letters_at(letters, cell)) }
     }
   }
 }

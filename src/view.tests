@@ -1,4 +1,5 @@
 import ./testing/player { Player, any_keys, down, screen_after }
+import ./testing/screens { cells_showing, shows_time }
 
 // ## The clock
 
@@ -21,7 +22,36 @@ test "the clock waits while I aim" {
   expect player.watch(5s).contains("23:00")
 }
 
+test "the heading says whether the clock is playing or paused, and a new night stops it" {
+  var player = Player.with_seed(7, :lettered)
+  paused = player.press("1p")
+  expect paused.lines()[0].ends_with("paused") and shows_time(paused, "23:00")
+  expect player.watch(5s) == paused
+  expect player.press("\x1b").lines()[0].ends_with("playing")
+
+  _ = player.wait_until("07:00")
+  heading = player.press("n").lines()[0]
+  expect heading.starts_with("Night 2, chilly")
+  expect not heading.contains("paused") and not heading.contains("playing")
+  expect shows_time(player.watch(5s), "23:00")
+}
+
 // ## Which screen is shown
+
+test "a large terminal has the screen in its middle, and shrinking it for a while loses nothing" {
+  usual = screen_after(7, :lettered, "  6r")
+  var player = Player.with_seed(7, :lettered)
+  player.resize((100, 30))
+  margin = List.filled(3, " ".repeat(100))
+  middle = usual.lines().map(line => " ".repeat(10) + line.pad_end(90))
+  expect player.press("  6r").split('\n').map(line => line.pad_end(100)) == margin + middle + margin
+
+  player.resize((79, 24))
+  _ = player.press(" \r")
+  player.resize((80, 24))
+  expect player.press("") == usual and shows_time(usual, "23:20")
+  expect cells_showing(usual, "++") + cells_showing(usual, "!!") == [(5, 3), (5, 4), (5, 5)]
+}
 
 test "a small terminal is asked to grow, and no time passes unseen" {
   var player = Player.with_seed(1, :painted)

@@ -5,7 +5,7 @@ import ../night_screen { Look }
 import ../testing/digests { add_text }
 import ../testing/places { Column, Row, at }
 import ../testing/player { Player, keys_to }
-import ../testing/screens { dogs_sleep, news_of, panel_of, rests, shows_tin }
+import ../testing/screens { dogs_sleep, expect_news, news_of, panel_of, rests, shows_tin }
 
 const sleepers = Bodies.at_bedtime()
 
@@ -294,6 +294,14 @@ test "the morning counts the biscuits, and the next night begins with that many"
   expect chart[7].starts_with("Noodle") and chart[7].contains("8h00 asleep, rest 80")
   expect chart[22] == "Biscuits: 1 eaten, 3 for tonight"
   expect shows_tin(player.press("n"), 3)
+}
+
+test "a biscuit that's put down in the last turn is lost, and one that's only held is kept" {
+  (keys, left) = each(("7hhhhhjjjj\r", 3), ("7 ", 4))
+  var player = Player.with_seed(7, :lettered)
+  _ = player.wait_until("06:50")
+  expect player.press(keys).contains("Biscuits: 0 eaten, {left} for tonight")
+  expect_news(player.press("n\r"), "23:00", "First pick something, with 1 to 7.")
 }
 
 // This counts biscuits from the jobs and the news, and the hour from the clock.

@@ -189,6 +189,19 @@ test "someone who is called back has forgotten an errand that fell due on the so
   expect rests(player.press("")) == [18, 68, 73]
 }
 
+test "someone who is called back just before an errand stays in bed for its whole warning" {
+  var player = Player.with_seed(5, :lettered)
+  _ = player.press(" ".repeat(48) + "n")
+  _ = player.wait_until("02:40")
+  _ = player.press("a")
+  for time in ["02:50", "03:00", "03:10", "03:20"] {
+    expect panel_of(player.wait_until(time), :ada).has(door) and player.head_of(:ada) is not none
+  }
+
+  expect_news(player.press(" "), "03:30", "Ada gets up.")
+  expect rests(player.wait_until("07:00")) == [41, 68, 72]
+}
+
 // ## Nights with no call
 
 // Boils down the screens of two nights of random jobs. Before each job, it tries to call whoever

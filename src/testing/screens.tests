@@ -1,4 +1,5 @@
 // Helps tests to read the text of a screen of 80 by 24.
+import ../grid { Cell }
 import ../poses { Sleeper }
 import ../sleep { Stage }
 
@@ -43,6 +44,23 @@ pub fn shows_time(screen: Str, time: Str) -> Bool { screen.lines()[0].contains(t
 
 pub fn shows_tin(screen: Str, count: Int) -> Bool {
   screen.lines()[0].contains("  7 ■ biscuit tin: {count}  ")
+}
+
+// The two rows of letters that stand for a cell of the bed.
+pub fn letters_at(screen: Str, cell: Cell) -> Text {
+  (x, y) = (1 + 4 * cell.x, 2 + 2 * cell.y)
+  var letters = ""
+  for line in screen.lines()[y..y + 2] {
+    for mark in line.pad_end(80).char_list()[x..x + 4] { letters.push_char(mark) }
+    letters.add("\n")
+  }
+
+  letters
+}
+
+pub fn cells_showing(screen: Str, letters: Str) -> List<(Int, Int)> {
+  cells = grid.bed_cells.filter(cell => letters_at(screen, cell).contains(letters))
+  cells.map(cell => (cell.x, cell.y)).sorted()
 }
 
 // The two rows under the bed, as one line.
