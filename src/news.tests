@@ -53,7 +53,9 @@ test "however busy the turn, the news is whole sentences, and has what I most ne
 ) {
   var vital = List<night.Event>()
   for index, who in [Sleeper.ada, :ben] {
-    vital.push(if absences[index] is some(why) { :left(who, why) } else { :came_back(who) })
+    vital.push(
+      if absences[index] is some(why) { :began_absence(who, why) } else { :came_back(who) }
+    )
   }
 
   if noise is some(heard) { vital.push(:noise(heard)) }
@@ -85,8 +87,12 @@ test "however busy the turn, the news is whole sentences, and has what I most ne
 
 test "the news never drops a biscuit, and a biscuit never makes me miss a noise or an absence" {
   biscuit = each(Event.ate_biscuit, Event.upset(:ben, :kicked_off(:biscuit)))
-  ben = each(Event.left(:ben, :sofa), Event.left(:ben, :errand(:toast, 4)), Event.came_back(:ben))
-  vital: List<Event> = [:left(:ada, :sofa), ben, :noise(each(plan.Noise.all))]
+  ben = each(
+    Event.began_absence(:ben, :sofa),
+    Event.began_absence(:ben, :errand(:toast, 4)),
+    Event.came_back(:ben),
+  )
+  vital: List<Event> = [:began_absence(:ada, :sofa), ben, :noise(each(plan.Noise.all))]
   lesser: List<Event> = [:upset(:dog, :kicked_off(:white_pillow)), :rolled(:dog, :sphinx, :gallop)]
   tonight = night.with_events(lesser + vital + [biscuit])
   var notices: List<app.Notice?> = [none, :refilled]
@@ -110,8 +116,12 @@ test "the news never drops a biscuit, and a biscuit never makes me miss a noise 
 
 test "the busiest news has room for a call, and for all that I mustn't miss" {
   biscuit = each(Event.ate_biscuit, Event.upset(:ben, :kicked_off(:biscuit)))
-  ada = each(Event.left(:ada, :sofa), Event.left(:ada, :errand(:toast, 4)), Event.came_back(:ada))
-  ben = each(Event.came_back(:ben), Event.left(:ben, :shut_out))
+  ada = each(
+    Event.began_absence(:ada, :sofa),
+    Event.began_absence(:ada, :errand(:toast, 4)),
+    Event.came_back(:ada),
+  )
+  ben = each(Event.came_back(:ben), Event.began_absence(:ben, :shut_out))
   people: List<Event> = if each(true, false) { [ada, ben] } else { [ben, ada] }
   vital = people + [biscuit, :noise(each(plan.Noise.all))]
   shown = news_with(night.with_events(vital), :called(:ben))

@@ -21,7 +21,7 @@ pub type Turn = Int where 0 <= it <= turn_count
 pub type Event =
   | rolled(Sleeper, from: Pose, to: Pose)
   | upset(Sleeper, Upset)
-  | left(Sleeper, Absence)
+  | began_absence(Sleeper, Absence)
   | came_back(Sleeper)
   | noise(Noise)
   | ate_biscuit
@@ -274,7 +274,8 @@ pub fn Night.pass_turn(edit self) {
   @drift(:ada)
   @drift(:ben)
   @drift(:dog)
-  @startle()
+  @make_noise()
+  @tempt_dog()
   if @turn + 1 == turn_count { @bed.bedding.lose_biscuit() }
   @log.push(@snapshot())
   @turn += 1

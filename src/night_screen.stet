@@ -192,7 +192,7 @@ fn wrap_news(take sentences: List<Run>, columns: Size) -> List<List<Run>> {
 // What matters least goes last, as there may not be room for it.
 table place_in_news(event: Event) -> Int {
   :ate_biscuit or :upset(_, :kicked_off(:biscuit))     => 0
-  :noise(_) or :left(_, _) or :came_back(_)            => 1
+  :noise(_) or :began_absence(_, _) or :came_back(_)   => 1
   :upset(_, :kicked_off(_)) or :upset(_, :loosened(_)) => 2
   :upset(_, :dragged(_))                               => 3
   :rolled(_, _, _)                                     => 4

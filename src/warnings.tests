@@ -179,12 +179,12 @@ fn watch_night(planned: Plan, look: Look, calls: [Sleeper?] = []) -> Tally {
     screens.push(player.press(keys))
     expect player.night().turn == turn + 1
     for (when, event) in player.night().events {
-      if when == turn and event is :left(who, :sofa) {
+      if when == turn and event is :began_absence(who, :sofa) {
         // Wherever they were, the screen just before warned of it.
         expect panel_of(screens[turn], who).has(sofa)
       }
 
-      if when == turn and event is :left(who, :errand(chore, _)) {
+      if when == turn and event is :began_absence(who, :errand(chore, _)) {
         // Whatever the plan said, nobody gets up without half an hour's warning.
         expect screens[turn - half_hour..=turn].all(seen => panel_of(seen, who).has(chore.wish))
         begun = tally.waiting.find_where(errand => errand.who == who and errand.due <= turn)

@@ -39,11 +39,11 @@ pub fn event(happened: Event, is_dog_full: Bool = false) -> Text {
     :rolled(who, _, to) if who is :dog => "{who.title} tries {to.title}."
     :rolled(who, _, to) => "{who.title} rolls into {to.title}."
     :upset(who, what) => upset(who, what)
-    :left(who, :errand(_, _)) if is_dog_full => "{who.title} gets up."
-    :left(who, :errand(_, _)) => "{who.title} gets up. Noodle opens one eye."
-    :left(who, :shut_out) => "{who.title} can't get back in!"
-    :left(who, :sofa) => "{who.title} gives up, and goes to the sofa."
-    :left(who, :called) => "{who.title} leaves the sofa."
+    :began_absence(who, :errand(_, _)) if is_dog_full => "{who.title} gets up."
+    :began_absence(who, :errand(_, _)) => "{who.title} gets up. Noodle opens one eye."
+    :began_absence(who, :shut_out) => "{who.title} can't get back in!"
+    :began_absence(who, :sofa) => "{who.title} gives up, and goes to the sofa."
+    :began_absence(who, :called) => "{who.title} leaves the sofa."
     :came_back(who) => "{who.title} climbs back in."
     :noise(noise) => noise.title
     :ate_biscuit => "Noodle eats the biscuit."

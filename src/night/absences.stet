@@ -6,14 +6,15 @@ pub type Absence = errand(Chore, turns_left: Size) | shut_out | sofa | called
 
 pub fn Night.absence(self, who: Sleeper) -> Absence? { @absences[Int(who)] }
 
-fn Night.leave(edit self, who: Sleeper, why: Absence) {
+// Gets someone out of bed, or gives someone who is already up a new reason to stay out.
+fn Night.begin_absence(edit self, who: Sleeper, why: Absence) {
   proved require who is not :dog, why is not :called
   proved require (why is :sofa) == @has_given_up(who)
 
   @bed.bodies.get_up(who)
   @sleeps[Int(who)].get_up()
   @absences[Int(who)] = why
-  @events.push((@turn, :left(who, why)))
+  @events.push((@turn, :began_absence(who, why)))
 }
 
 fn Night.come_back(edit self, who: Sleeper) {
@@ -30,7 +31,7 @@ fn Night.come_back(edit self, who: Sleeper) {
   }
 
   if @is_out_of_patience(who) {
-    @leave(who, :sofa)
+    @begin_absence(who, :sofa)
   } else if @senses(who).best_move(@bed.bodies, who) is some(to) {
     @bed.bodies.lay(who, to)
     @sleeps[Int(who)].roll_over()
@@ -38,6 +39,6 @@ fn Night.come_back(edit self, who: Sleeper) {
     @events.push((@turn, :came_back(who)))
     @upset_bedding(who, to)
   } else if @absence(who) != :shut_out {
-    @leave(who, :shut_out)
+    @begin_absence(who, :shut_out)
   }
 }

@@ -63,7 +63,7 @@ test "a couple who swap sides both stay off the sofa" {
   expect panel_of(player.wait_until("04:00"), :ben)[0] == "Ben     no room to get in!"
   expect_climbs_in(edit player, "04:10", :ben, "the boulder", (3, 0))
   expect rests(player.wait_until("07:00")) == [72, 63, 80]
-  expect not player.night().events.any(((_, event)) => event is :left(_, :sofa))
+  expect not player.night().events.any(((_, event)) => event is :began_absence(_, :sofa))
 }
 
 test "someone who has slept on the other side still comes back to their own" {

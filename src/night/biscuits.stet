@@ -13,12 +13,13 @@ spec fn Night.is_dogs_head_beside(self, cell: Cell) -> Bool {
 
 // The dog eats a biscuit that it can reach. Nothing has changed its sleep since the turn began.
 fn Night.eat_biscuit(edit self) {
+  // It's then full for this turn, which `drift` has yet to count off, and for the six of an hour.
   claim if (old @bed.bedding).biscuit() is some(cell)
       and (old self).stage(:dog) is not :deep
       and @is_dogs_head_beside(cell) {
     @biscuits_eaten() == (old self).biscuits_eaten() + 1
       and @bed.bedding.biscuit() is none
-      and @turns_full() == 7
+      and @turns_full() == 1 + 6
   } else {
     self == old self
   }

@@ -114,7 +114,7 @@ test "someone who is called back and shut out waits an hour, and then stays on t
     expect night.absence(:ben) == if night.turn <= called_in + 6 { :shut_out } else { :sofa }
   }
 
-  expect night.events.has((called_in, :left(:ben, :shut_out)))
+  expect night.events.has((called_in, :began_absence(:ben, :shut_out)))
 }
 
 test "someone who is called back to no room gives it an hour, and won't be called again" {
@@ -148,7 +148,8 @@ test "a call forgets an errand that's due, and leaves half an hour to warn of a 
     night.pass_turn_with_dog_still()
   }
 
-  began = night.events.first_where(((_, event)) => event is :left(:ben, :errand(:toast, _)))
+  began =
+    night.events.first_where(((_, event)) => event is :began_absence(:ben, :errand(:toast, _)))
   expect began.map(((turn, _)) => turn - called_in) == gets_up_in
 }
 

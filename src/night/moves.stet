@@ -96,11 +96,11 @@ fn Night.act(edit self, who: Sleeper) {
   if who is :dog or @stage(who) is :deep { return @stir(who, from) }
 
   if @is_out_of_patience(who) {
-    @leave(who, :sofa)
+    @begin_absence(who, :sofa)
   } else if @plan.errands.find_where(errand => errand.who == who and errand.due <= @turn)
       is some(at) {
     chore = @plan.errands.remove(at).chore
-    @leave(who, :errand(chore, chore.turns))
+    @begin_absence(who, :errand(chore, chore.turns))
   } else {
     @stir(who, from)
   }

@@ -27,25 +27,33 @@ fn Night.drift(edit self, who: Sleeper) {
 
 spec fn Night.has_noise_in(self, turn: Int) -> Bool { @plan.noise is some((at, _)) and at == turn }
 
-// A noise reaches everyone, and the dog can tell in its sleep when a place has come free or
-// there's a biscuit on the bed.
-fn Night.startle(edit self) {
-  // It wakes nobody fully.
-  claim every who: Sleeper {
-    @minutes_lost(who) == (old self).minutes_lost(who)
-      and @is_losing_sleep(who) == (old self).is_losing_sleep(who)
-  }
-
+// The night's noise reaches everyone, if it falls in this turn.
+fn Night.make_noise(edit self) {
+  claim @has_woken_nobody_since(old self)
   claim @turns_full() == if @has_noise_in(@turn) { 0 } else { (old self).turns_full() }
-  claim if @has_noise_in(@turn) or (@bed.bedding.biscuit() is not none and @turns_full() == 0) {
-    @stage(:dog) is :light | :awake
-  }
+  claim if @has_noise_in(@turn) { @stage(:dog) is :light | :awake }
 
   if @plan.noise is some((turn, noise)) and turn == @turn {
     @events.push((@turn, :noise(noise)))
     for edit sleeper in @sleeps { sleeper.startle() }
   }
+}
+
+// The dog can tell in its sleep when a place has come free, or there's a biscuit on the bed.
+fn Night.tempt_dog(edit self) {
+  claim @has_woken_nobody_since(old self) and @turns_full() == (old self).turns_full()
+  claim if (old self).stage(:dog) is :light | :awake
+      or (@bed.bedding.biscuit() is not none and @turns_full() == 0) {
+    @stage(:dog) is :light | :awake
+  }
 
   is_place_free = @absences.any(absence => absence is some(:errand(_, _)))
   if is_place_free or @bed.bedding.biscuit() is not none { @sleeps[Int(Sleeper.dog)].tempt() }
+}
+
+spec fn Night.has_woken_nobody_since(self, earlier: Night) -> Bool {
+  every who: Sleeper {
+    @minutes_lost(who) == earlier.minutes_lost(who)
+      and @is_losing_sleep(who) == earlier.is_losing_sleep(who)
+  }
 }
