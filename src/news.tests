@@ -121,7 +121,7 @@ test "the busiest news has room for a call, and for all that I mustn't miss" {
     Event.began_absence(:ada, :errand(:toast, 4)),
     Event.came_back(:ada),
   )
-  ben = each(Event.came_back(:ben), Event.began_absence(:ben, :shut_out))
+  ben = each(Event.came_back(:ben), Event.began_absence(:ben, :waiting))
   people: List<Event> = if each(true, false) { [ada, ben] } else { [ben, ada] }
   vital = people + [biscuit, :noise(each(plan.Noise.all))]
   shown = news_with(night.with_events(vital), :called(:ben))

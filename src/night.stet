@@ -32,7 +32,7 @@ pub type Night {
   plan: Plan,  // An errand is removed when it's begun or forgotten.
   sleeps: [Sleep; 3],
   absences: [Absence?; 3] = [none; 3],
-  was_called: [Bool; 3] = [false; 3],
+  calls: [Call; 3] = [Call.unused; 3],
   pub readonly events: List<(Turn, Event)> = [],
   pub readonly log: List<Snapshot> = [],
 }
@@ -52,9 +52,9 @@ pub type Night {
       @minutes_lost(who) == 120 and @is_losing_sleep(who)
     }
   }
-  // Whoever has just been called has an hour's patience left.
+  // Whoever has just been called is waiting, and has an hour's patience left.
   claim every who: Sleeper {
-    if @absences[Int(who)] == :called { @minutes_lost(who) == 60 }
+    if @is_just_called(who) { @absence(who) == :waiting and @minutes_lost(who) == 60 }
   }
   // The log has an entry for each turn that has passed.
   claim @log.size == @turn
@@ -75,9 +75,7 @@ pub fn Night.new(
   claim result.bed.bedding.biscuits.in_tin == biscuits
   claim result.bed.bedding.biscuit_total() == biscuits
   claim every who: Sleeper {
-    result.absence(who) is none
-      and result.minutes_lost(who) == 0
-      and not result.was_called[Int(who)]
+    result.absence(who) is none and result.minutes_lost(who) == 0 and not result.was_called(who)
   }
 
   sleepers = Bodies.at_bedtime()
@@ -120,8 +118,8 @@ pub fn Night.feeling(self, who: Sleeper) -> Feeling? {
 
 spec fn Night.differs_only_in_bedding(self, other: Night) -> Bool {
   @bed == Surroundings { ..other.bed, bedding: @bed.bedding }
-    and (@turn, @plan, @sleeps, @absences, @was_called, @log)
-      == (other.turn, other.plan, other.sleeps, other.absences, other.was_called, other.log)
+    and (@turn, @plan, @sleeps, @absences, @calls, @log)
+      == (other.turn, other.plan, other.sleeps, other.absences, other.calls, other.log)
 }
 
 // Puts a thing down, and tucks it in if it's a blanket.
@@ -211,10 +209,12 @@ pub fn Night.pass_turn(edit self) {
 
   // Whoever has been called climbs in or is shut out, and a turn calls nobody.
   claim every who: Sleeper {
-    if (old self).absence(who) == :called { @absence(who) is none | some(:shut_out) }
+    if (old self).is_just_called(who) {
+      @calls[Int(who)] is :answered and @absence(who) is none | some(:waiting)
+    } else {
+      @calls[Int(who)] == (old @calls)[Int(who)]
+    }
   }
-
-  claim @was_called == old @was_called
 
   claim @turn == old @turn + 1
 

@@ -41,9 +41,8 @@ pub fn event(happened: Event, is_dog_full: Bool = false) -> Text {
     :upset(who, what) => upset(who, what)
     :began_absence(who, :errand(_, _)) if is_dog_full => "{who.title} gets up."
     :began_absence(who, :errand(_, _)) => "{who.title} gets up. Noodle opens one eye."
-    :began_absence(who, :shut_out) => "{who.title} can't get back in!"
+    :began_absence(who, :waiting) => "{who.title} can't get back in!"
     :began_absence(who, :sofa) => "{who.title} gives up, and goes to the sofa."
-    :began_absence(who, :called) => "{who.title} leaves the sofa."
     :came_back(who) => "{who.title} climbs back in."
     :noise(noise) => noise.title
     :ate_biscuit => "Noodle eats the biscuit."
@@ -52,9 +51,8 @@ pub fn event(happened: Event, is_dog_full: Bool = false) -> Text {
 
 pub table absence(why: Absence) -> Str {
   :errand(chore, _) => chore.doing
-  :shut_out         => "no room to get in!"
+  :waiting          => "no room to get in!"
   :sofa             => "on the sofa"
-  :called           => "coming back to bed"
 }
 
 fn upset(who: Sleeper, what: Upset) -> Text {

@@ -1,14 +1,15 @@
 // Being out of bed, and climbing back in.
 part of night
 
-// Why someone is out of bed. They're `called` from the sofa only until their next chance to move.
-pub type Absence = errand(Chore, turns_left: Size) | shut_out | sofa | called
+// Why someone is out of bed. They're `waiting` to climb in once they've been shut out, or called
+// from the sofa.
+pub type Absence = errand(Chore, turns_left: Size) | waiting | sofa
 
 pub fn Night.absence(self, who: Sleeper) -> Absence? { @absences[Int(who)] }
 
 // Gets someone out of bed, or gives someone who is already up a new reason to stay out.
 fn Night.begin_absence(edit self, who: Sleeper, why: Absence) {
-  proved require who is not :dog, why is not :called
+  proved require who is not :dog, not @is_just_called(who)
   proved require (why is :sofa) == @has_given_up(who)
 
   @bed.bodies.get_up(who)
@@ -27,8 +28,11 @@ fn Night.come_back(edit self, who: Sleeper) {
       @absences[Int(who)] = :errand(chore, turns_left - 1)
       return
     }
-    :errand(_, _) | :shut_out | :called => {}
+    :errand(_, _) | :waiting => {}
   }
+
+  was_shut_out = @absence(who) == :waiting and not @is_just_called(who)
+  if @is_just_called(who) { @calls[Int(who)] = :answered }
 
   if @is_out_of_patience(who) {
     @begin_absence(who, :sofa)
@@ -38,7 +42,7 @@ fn Night.come_back(edit self, who: Sleeper) {
     @absences[Int(who)] = none
     @events.push((@turn, :came_back(who)))
     @upset_bedding(who, to)
-  } else if @absence(who) != :shut_out {
-    @begin_absence(who, :shut_out)
+  } else if not was_shut_out {
+    @begin_absence(who, :waiting)
   }
 }

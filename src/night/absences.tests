@@ -11,7 +11,7 @@ test "someone who climbs in after a long wait doesn't roll straight out of that 
   var night = with_ben_displaced()
   night.bed.weather = :chilly  // So he has no reason to uncurl.
   for _ in 0..9 { night.pass_turn_with_ada_and_dog_still() }
-  expect night.absence(:ben) == :shut_out
+  expect night.absence(:ben) == :waiting
   lay(edit night.bed.bodies, bodies.bedtime_posture(:dog))
   night.pass_turn_with_ada_and_dog_still()
   climbed_into = night.posture(:ben) else panic("there's room now")
@@ -103,7 +103,7 @@ fn watch_comebacks(planned: Plan, actions: [Action]) -> [Int; 3] {
     before = copy night
     night.pass_turn()
     for index, who in [Sleeper.ada, :ben] {
-      if before.absence(who) is not some(:errand(_, 1) | :shut_out | :called) { continue }
+      if before.absence(who) is not some(:errand(_, 1) | :waiting) { continue }
       if night.absence(who) == :sofa { continue }
 
       // Ada moves before Ben, and both before the dog.
@@ -114,7 +114,7 @@ fn watch_comebacks(planned: Plan, actions: [Action]) -> [Int; 3] {
         expect own.has(posture) or (own.is_empty() and other.has(posture))
         counts[if own.has(posture) { 0 } else { 1 }] += 1
       } else {
-        expect own.is_empty() and other.is_empty() and night.absence(who) == :shut_out
+        expect own.is_empty() and other.is_empty() and night.absence(who) == :waiting
         counts[2] += 1
       }
     }

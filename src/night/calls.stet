@@ -4,17 +4,24 @@ part of night
 // Someone who is called back from the sofa is only half won over, and counts an hour as lost.
 const grudge = 6
 
+// Each person's one call of the night. It's `just_made` until their next chance to move.
+type Call = unused | just_made | answered
+
 pub type CallRefusal = not_on_sofa | called_before
+
+fn Night.was_called(self, who: Sleeper) -> Bool { @calls[Int(who)] is not :unused }
+
+fn Night.is_just_called(self, who: Sleeper) -> Bool { @calls[Int(who)] is :just_made }
 
 // Gets someone off the sofa. They'll try to climb in at their next chance to move.
 pub fn Night.call_back(edit self, who: Sleeper) {
   // It works just once a night, and only on the sofa. A refused call changes nothing.
-  claim succeeds == ((old self).absence(who) == :sofa and not (old @was_called)[Int(who)])
+  claim succeeds == ((old self).absence(who) == :sofa and not (old self).was_called(who))
   claim if fails { self == old self }
 
   // They're only half won over.
   claim if succeeds {
-    @absence(who) == :called and @was_called[Int(who)] and @minutes_lost(who) == 60
+    @absence(who) == :waiting and @is_just_called(who) and @minutes_lost(who) == 60
   }
 
   // They forget just the errands that are due. The rest are only put off for a full warning.
@@ -40,7 +47,7 @@ pub fn Night.call_back(edit self, who: Sleeper) {
     if other != who {
       @sleeps[Int(other)] == (old @sleeps)[Int(other)]
         and @absence(other) == (old self).absence(other)
-        and not @was_called_since(old self, other)
+        and @calls[Int(other)] == (old @calls)[Int(other)]
     }
   }
 
@@ -49,10 +56,10 @@ pub fn Night.call_back(edit self, who: Sleeper) {
   }
 
   if @absence(who) != :sofa { fail CallRefusal.not_on_sofa }
-  if @was_called[Int(who)] { fail CallRefusal.called_before }
+  if @was_called(who) { fail CallRefusal.called_before }
 
-  @was_called[Int(who)] = true
-  @absences[Int(who)] = :called
+  @calls[Int(who)] = :just_made
+  @absences[Int(who)] = :waiting
   @sleeps[Int(who)].set_turns_awake(grudge)
   @plan.forget_due(who, @turn)
 
@@ -77,7 +84,7 @@ spec fn Night.follows(self, earlier: Night) -> Bool {
       }
     })
     and (every who: Sleeper {
-      if earlier.was_called[Int(who)] { @was_called[Int(who)] }
+      if earlier.was_called(who) { @was_called(who) }
     })
     and every who: Sleeper {
       if earlier.absence(who) == :sofa { @absence(who) == :sofa or @was_called_since(earlier, who) }
@@ -85,7 +92,7 @@ spec fn Night.follows(self, earlier: Night) -> Bool {
 }
 
 spec fn Night.was_called_since(self, earlier: Night, who: Sleeper) -> Bool {
-  @was_called[Int(who)] and not earlier.was_called[Int(who)]
+  @was_called(who) and not earlier.was_called(who)
 }
 
 proof fn follows_all_earlier(states: [Night], now: Size) {

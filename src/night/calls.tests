@@ -111,10 +111,10 @@ test "someone who is called back and shut out waits an hour, and then stays on t
   night.call_back(:ben)
   while not night.is_over() {
     night.pass_turn_with_ada_and_dog_still()
-    expect night.absence(:ben) == if night.turn <= called_in + 6 { :shut_out } else { :sofa }
+    expect night.absence(:ben) == if night.turn <= called_in + 6 { :waiting } else { :sofa }
   }
 
-  expect night.events.has((called_in, :began_absence(:ben, :shut_out)))
+  expect night.events.has((called_in, :began_absence(:ben, :waiting)))
 }
 
 test "someone who is called back to no room gives it an hour, and won't be called again" {

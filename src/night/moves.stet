@@ -38,7 +38,7 @@ fn Night.act(edit self, who: Sleeper) {
   }
 
   // Nobody is left waiting who had room at the head of either side.
-  claim if @absence(who) == :shut_out {
+  claim if @absence(who) == :waiting {
     every posture: Posture {
       if posture.head.y <= 1 and (posture.head.x <= 3 or posture.head.x >= 7) {
         not (old @bed.bodies).has_room(who, posture)
@@ -54,7 +54,7 @@ fn Night.act(edit self, who: Sleeper) {
   }
 
   claim (@absence(who) == :sofa) == (old self).has_given_up(who)
-  claim @absence(who) != :called
+  claim @calls[Int(who)] == if (old self).was_called(who) { :answered } else { :unused }
   claim @minutes_lost(who) == (old self).minutes_lost(who)
 
   // Someone only begins an errand from bed, and only one of their own that's due.
@@ -89,6 +89,7 @@ fn Night.act(edit self, who: Sleeper) {
       @posture(other) == (old self).posture(other)
         and @sleeps[Int(other)] == (old @sleeps)[Int(other)]
         and @absence(other) == (old self).absence(other)
+        and @calls[Int(other)] == (old @calls)[Int(other)]
     }
   }
 

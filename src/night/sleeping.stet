@@ -3,7 +3,7 @@ part of night
 
 fn Night.drift(edit self, who: Sleeper) {
   proved require if @has_given_up(who) { @absence(who) == :sofa }
-  proved require @absence(who) != :called
+  proved require not @is_just_called(who)
 
   claim if @absence(who) != :sofa {
     @minutes_lost(who)

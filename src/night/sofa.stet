@@ -7,7 +7,7 @@ const patience = 12
 // Whether someone is waiting for room, or lying awake.
 spec fn Night.is_losing_sleep(self, who: Sleeper) -> Bool {
   match @absences[Int(who)] {
-    some(why) => why is :shut_out
+    some(why) => why is :waiting
     none => @sleeps[Int(who)].stage() is :awake
   }
 }

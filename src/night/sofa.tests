@@ -19,7 +19,7 @@ test "someone who is shut out waits, and then goes to the sofa" {
     absences.push(night.absence(:ben))
   }
 
-  expect absences[1..13].all(absence => absence == :shut_out) and absences[13] == :sofa
+  expect absences[1..13].all(absence => absence == :waiting) and absences[13] == :sofa
 }
 
 test "someone who is shut out takes a place that comes free, unless they've waited two hours" {
@@ -28,7 +28,7 @@ test "someone who is shut out takes a place that comes free, unless they've wait
   night.pass_turn_with_ada_and_dog_still()  // He's still fetching the water.
   for _ in 0..turns_waited {
     night.pass_turn_with_ada_and_dog_still()
-    expect night.absence(:ben) == :shut_out
+    expect night.absence(:ben) == :waiting
   }
 
   lay(edit night.bed.bodies, bodies.bedtime_posture(:dog))
