@@ -64,6 +64,7 @@ pub type Night {
   claim every method {
     @bed.bedding.biscuit_total() == (old @bed.bedding).biscuit_total()
   }
+  // Only a call gets anyone off the sofa, or changes when an errand is due.
   claim every method { @follows(old self) }
 
 pub fn Night.new(
@@ -136,23 +137,18 @@ pub fn Night.refill_bottle(edit self) {
 }
 
 // Lets ten minutes pass. The sleepers move one after another, so each sees where the last one went.
+// Each rule that it claims by name is spelled out in that rule's file in night/.
 pub fn Night.pass_turn(edit self) {
   require not @is_over()
 
-  // Deep sleepers stay put.
-  claim every who: Sleeper {
-    if (old self).posture(who) is some(from) and (old self).stage(who) is :deep {
-      @posture(who) == from
-    }
-  }
+  claim @turn == old @turn + 1
+  claim @logged_turn(old self)
 
-  // Everyone gets one chance to move.
+  // Everyone gets one chance to move, and moves at no other time: Ada, then Ben, then the dog.
   claim Night.act.calls.size == 3
     and Night.act(_, :ada) returned _
     and Night.act(_, :ben) returned _
     and Night.act(_, :dog) returned _
-
-  // Ada moves first, then Ben, then the dog.
   claim before Night.act(_, who) {
     match who {
       :ada => true
@@ -161,101 +157,32 @@ pub fn Night.pass_turn(edit self) {
     }
   }
 
-  // Nobody moves except at their own chance.
   claim never uses Bodies.lay except [Night.act]
   claim never uses Bodies.get_up except [Night.act]
 
-  // Nobody leaps across the bed.
-  claim every who: Sleeper {
-    if (old self).posture(who) is some(from) and @posture(who) is some(to) {
-      from.head.steps_to(to.head) <= 1
-    }
-  }
-
-  // The dog never leaves the bed.
+  // Moves
+  claim @kept_deep_sleepers_still(old self)
+  claim @moved_heads_a_cell_at_most(old self)
   claim @posture(:dog) is not none
 
-  // Nobody gets up for an errand that wasn't coming, or before it's due.
-  claim every who: Sleeper {
-    if (old self).absence(who) is none and @absence(who) is some(:errand(chore, _)) {
-      (old self).coming_chores(who).has(chore) and (old self).is_due(who, chore)
-    }
-  }
+  // Errands
+  claim @began_only_due_errands(old self)
+  claim @kept_errands_coming(old self)
 
-  // An errand goes on coming until they get up for it, or go to the sofa.
-  claim every who: Sleeper, chore: Chore {
-    if (old self).coming_chores(who).has(chore) and not @coming_chores(who).has(chore) {
-      @absence(who) == :errand(chore, chore.turns) or @absence(who) == :sofa
-    }
-  }
+  // The sofa, and calls
+  claim @counted_time_lost(old self)
+  claim @sent_to_sofa_after_two_hours(old self)
+  claim @sent_to_sofa_only_after_warning(old self)
+  claim @answered_calls(old self)
 
-  // A turn that ends with someone waiting or lying awake costs them ten minutes. No other does.
-  claim every who: Sleeper {
-    if @absence(who) != :sofa {
-      @minutes_lost(who)
-        == (old self).minutes_lost(who) + (if @is_losing_sleep(who) { 10 } else { 0 })
-    }
-  }
-
-  // A person goes to the sofa as soon as they've lost two hours, and never before. They stay there.
-  claim every who: Sleeper { (@absence(who) == :sofa) == (old self).has_given_up(who) }
-
-  // Nobody goes to the sofa unless the sofa warning applies, whether they were in bed or not.
-  claim every who: Sleeper {
-    if (old self).absence(who) != :sofa and @absence(who) == :sofa {
-      (old self).is_losing_patience(who)
-    }
-  }
-
-  // Whoever has been called climbs in or is shut out, and a turn calls nobody.
-  claim every who: Sleeper {
-    if (old self).is_just_called(who) {
-      @calls[Int(who)] is :answered and @absence(who) is none | some(:waiting)
-    } else {
-      @calls[Int(who)] == (old @calls)[Int(who)]
-    }
-  }
-
-  claim @turn == old @turn + 1
-
-  // The dog eats a biscuit only if it ends its move beside one, and didn't begin the turn deep
-  // asleep. Then it never leaves one on the bed.
-  claim if @biscuits_eaten() != (old self).biscuits_eaten() {
-    @biscuits_eaten() == (old self).biscuits_eaten() + 1
-      and (old self).stage(:dog) is not :deep
-      and (old @bed.bedding).biscuit() is some(cell)
-      and @is_dogs_head_beside(cell)
-  }
-
-  claim if @bed.bedding.biscuit() is some(cell) {
-    (old @bed.bedding).biscuit() == cell
-      and ((old self).stage(:dog) is :deep or not @is_dogs_head_beside(cell))
-  }
-
-  // Eating starts an hour of sleeping it off, which only a noise cuts short.
-  claim @turns_full()
-    == if @has_noise_in(old @turn) {
-      0
-    } else if @biscuits_eaten() > (old self).biscuits_eaten() {
-      6
-    } else {
-      max((old self).turns_full() - 1, 0)
-    }
-
+  // Biscuits
+  claim @fed_dog_only_within_reach(old self)
+  claim @left_no_biscuit_within_reach(old self)
+  claim @timed_sleeping_it_off(old self)
   claim @sleeps_on_from(old self)
-
-  // A noise leaves the dog no more than dozing. So does a biscuit on the bed, unless it's full.
-  claim if @has_noise_in(old @turn) or (@bed.bedding.biscuit() is not none and @turns_full() == 0) {
-    @stage(:dog) is :light | :awake
-  }
-
-  // A biscuit that's still there at 07:00 is lost, and the tin is never touched.
+  claim @stirred_dog_for_noise_or_biscuit(old self)
   claim if @is_over() { @bed.bedding.biscuit() is none }
   claim @bed.bedding.biscuits.in_tin == old @bed.bedding.biscuits.in_tin
-
-  // The log gains just this turn, as it really ended.
-  claim @log.size == old @log.size + 1 and @log[..old @log.size] == old @log
-  claim @log.last() is some(last) and @is_shown_by(last)
 
   prove every who: Sleeper {
     if @absence(who) != :sofa and @has_given_up(who) { @is_losing_patience(who) }
@@ -271,11 +198,13 @@ pub fn Night.pass_turn(edit self) {
 
   @bed.mattress.settle(@bed.bodies, @bed.bedding)
   @bed.bedding.cool_bottle()
+
   @drift(:ada)
   @drift(:ben)
   @drift(:dog)
   @make_noise()
   @tempt_dog()
+
   if @turn + 1 == turn_count { @bed.bedding.lose_biscuit() }
   @log.push(@snapshot())
   @turn += 1

@@ -62,3 +62,36 @@ pub proof fn fed_dog_lies_still(states: [Night], now: Size) {
 
   if now > 0 { fed_dog_lies_still(states, now - 1) }
 }
+
+// ## What `pass_turn` claims, where `earlier` is the night before the turn
+
+// The dog eats a biscuit only if it ends its move beside one, and didn't begin the turn deep
+// asleep.
+spec fn Night.fed_dog_only_within_reach(self, earlier: Night) -> Bool {
+  if @biscuits_eaten() != earlier.biscuits_eaten() {
+    @biscuits_eaten() == earlier.biscuits_eaten() + 1
+      and earlier.stage(:dog) is not :deep
+      and earlier.bed.bedding.biscuit() is some(cell)
+      and @is_dogs_head_beside(cell)
+  }
+}
+
+// A biscuit that's left on the bed hasn't moved, and is one that the dog couldn't eat.
+spec fn Night.left_no_biscuit_within_reach(self, earlier: Night) -> Bool {
+  if @bed.bedding.biscuit() is some(cell) {
+    earlier.bed.bedding.biscuit() == cell
+      and (earlier.stage(:dog) is :deep or not @is_dogs_head_beside(cell))
+  }
+}
+
+// Eating starts an hour of sleeping it off, which only a noise cuts short.
+spec fn Night.timed_sleeping_it_off(self, earlier: Night) -> Bool {
+  @turns_full()
+    == if @has_noise_in(earlier.turn) {
+      0
+    } else if @biscuits_eaten() > earlier.biscuits_eaten() {
+      6
+    } else {
+      max(earlier.turns_full() - 1, 0)
+    }
+}

@@ -104,7 +104,8 @@ proof fn follows_all_earlier(states: [Night], now: Size) {
   if now > 0 { follows_all_earlier(states, now - 1) }
 }
 
-// Someone who has left the sofa and gone back to it stays there. `states` is as above.
+// Someone who has left the sofa and gone back to it stays there. `states` has the night as it
+// began, and as it was after each turn or job.
 pub proof fn nobody_leaves_the_sofa_twice(
   states: [Night],
   who: Sleeper,
@@ -123,4 +124,17 @@ pub proof fn nobody_leaves_the_sofa_twice(
   follows_all_earlier(states, away)
   follows_all_earlier(states, second)
   follows_all_earlier(states, now)
+}
+
+// ## What `pass_turn` claims, where `earlier` is the night before the turn
+
+// Whoever has been called climbs in or is shut out, and a turn calls nobody.
+spec fn Night.answered_calls(self, earlier: Night) -> Bool {
+  every who: Sleeper {
+    if earlier.is_just_called(who) {
+      @calls[Int(who)] is :answered and @absence(who) is none | some(:waiting)
+    } else {
+      @calls[Int(who)] == earlier.calls[Int(who)]
+    }
+  }
 }

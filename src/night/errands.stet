@@ -10,6 +10,11 @@ spec fn Night.is_due(self, who: Sleeper, chore: Chore) -> Bool {
   }
 }
 
+// Where the plan has the first errand of theirs that's due.
+fn Night.find_due_errand(self, who: Sleeper) -> Int? {
+  @plan.errands.find_where(errand => errand.who == who and errand.due <= @turn)
+}
+
 // All that someone will soon have to get up for. Someone on the sofa runs no errands.
 pub fn Night.coming_chores(self, who: Sleeper) -> List<Chore> {
   claim every chore: Chore {
@@ -44,4 +49,24 @@ pub proof fn due_errand_was_listed(states: [Night], now: Size, who: Sleeper, cho
   }
 
   follows_all_earlier(states, now)
+}
+
+// ## What `pass_turn` claims, where `earlier` is the night before the turn
+
+// Nobody gets up for an errand that wasn't coming, or before it's due.
+spec fn Night.began_only_due_errands(self, earlier: Night) -> Bool {
+  every who: Sleeper {
+    if earlier.absence(who) is none and @absence(who) is some(:errand(chore, _)) {
+      earlier.coming_chores(who).has(chore) and earlier.is_due(who, chore)
+    }
+  }
+}
+
+// An errand goes on coming until they get up for it, or go to the sofa.
+spec fn Night.kept_errands_coming(self, earlier: Night) -> Bool {
+  every who: Sleeper, chore: Chore {
+    if earlier.coming_chores(who).has(chore) and not @coming_chores(who).has(chore) {
+      @absence(who) == :errand(chore, chore.turns) or @absence(who) == :sofa
+    }
+  }
 }

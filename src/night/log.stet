@@ -38,3 +38,13 @@ pub fn Night.naps(self) -> List<Posture> {
   good = @log.filter(then => then.stage(:dog) is some(:sound | :deep) and not then.is_dog_cold)
   good.filter_map(then => then.bodies.posture(:dog))
 }
+
+// ## What `pass_turn` claims, where `earlier` is the night before the turn
+
+// The log gains just this turn, as it really ended.
+spec fn Night.logged_turn(self, earlier: Night) -> Bool {
+  @log.size == earlier.log.size + 1
+    and @log[..earlier.log.size] == earlier.log
+    and @log.last() is some(last)
+    and @is_shown_by(last)
+}

@@ -53,6 +53,7 @@ fn Night.act(edit self, who: Sleeper) {
       == if (old self).posture(who) == to { (old @sleeps)[Int(who)].stiffness } else { 0 }
   }
 
+  // This is when they go to the sofa or answer a call. Lost time is counted later, by `drift`.
   claim (@absence(who) == :sofa) == (old self).has_given_up(who)
   claim @calls[Int(who)] == if (old self).was_called(who) { :answered } else { :unused }
   claim @minutes_lost(who) == (old self).minutes_lost(who)
@@ -73,17 +74,18 @@ fn Night.act(edit self, who: Sleeper) {
     }
   }
 
-  // Moving may knock the biscuit off, but nothing else happens to the biscuits or the full dog.
-  claim @bed.bedding.biscuit() is none or @bed.bedding.biscuit() == (old @bed.bedding).biscuit()
-  claim @biscuits_eaten() == (old self).biscuits_eaten()
-  claim @turns_full() == (old self).turns_full() and @stage(:dog) == (old self).stage(:dog)
-
   // The plan loses only the errand that's begun.
   claim every errand in old @plan.errands {
     @plan.errands.has(errand)
       or (errand.who == who and @absence(who) == :errand(errand.chore, errand.chore.turns))
   }
 
+  // Moving may knock the biscuit off, but nothing else happens to the biscuits or the full dog.
+  claim @bed.bedding.biscuit() is none or @bed.bedding.biscuit() == (old @bed.bedding).biscuit()
+  claim @biscuits_eaten() == (old self).biscuits_eaten()
+  claim @turns_full() == (old self).turns_full() and @stage(:dog) == (old self).stage(:dog)
+
+  // The others are left as they were.
   claim every other: Sleeper {
     if other != who {
       @posture(other) == (old self).posture(other)
@@ -98,8 +100,7 @@ fn Night.act(edit self, who: Sleeper) {
 
   if @is_out_of_patience(who) {
     @begin_absence(who, :sofa)
-  } else if @plan.errands.find_where(errand => errand.who == who and errand.due <= @turn)
-      is some(at) {
+  } else if @find_due_errand(who) is some(at) {
     chore = @plan.errands.remove(at).chore
     @begin_absence(who, :errand(chore, chore.turns))
   } else {
@@ -131,4 +132,22 @@ fn Night.upset_bedding(edit self, who: Sleeper, to: Posture) {
   claim @bed.bedding.biscuit() is none or @bed.bedding.biscuit() == (old @bed.bedding).biscuit()
 
   for upset in @bed.bedding.disturb(to) { @events.push((@turn, :upset(who, upset))) }
+}
+
+// ## What `pass_turn` claims, where `earlier` is the night before the turn
+
+// Deep sleepers stay put.
+spec fn Night.kept_deep_sleepers_still(self, earlier: Night) -> Bool {
+  every who: Sleeper {
+    if earlier.posture(who) is some(from) and earlier.stage(who) is :deep { @posture(who) == from }
+  }
+}
+
+// Nobody leaps across the bed.
+spec fn Night.moved_heads_a_cell_at_most(self, earlier: Night) -> Bool {
+  every who: Sleeper {
+    if earlier.posture(who) is some(from) and @posture(who) is some(to) {
+      from.head.steps_to(to.head) <= 1
+    }
+  }
 }

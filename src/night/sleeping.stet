@@ -57,3 +57,12 @@ spec fn Night.has_woken_nobody_since(self, earlier: Night) -> Bool {
       and @is_losing_sleep(who) == earlier.is_losing_sleep(who)
   }
 }
+
+// ## What `pass_turn` claims, where `earlier` is the night before the turn
+
+// A noise leaves the dog no more than dozing. So does a biscuit on the bed, unless it's full.
+spec fn Night.stirred_dog_for_noise_or_biscuit(self, earlier: Night) -> Bool {
+  if @has_noise_in(earlier.turn) or (@bed.bedding.biscuit() is not none and @turns_full() == 0) {
+    @stage(:dog) is :light | :awake
+  }
+}

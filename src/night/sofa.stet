@@ -37,3 +37,26 @@ pub fn Night.is_losing_patience(self, who: Sleeper) -> Bool {
   is_nearly_out = @sleeps[Int(who)].turns_awake + fair_warning >= patience
   @stage(who) is :light | :awake and is_nearly_out
 }
+
+// ## What `pass_turn` claims, where `earlier` is the night before the turn
+
+// A turn that ends with someone waiting or lying awake costs them ten minutes. No other does.
+spec fn Night.counted_time_lost(self, earlier: Night) -> Bool {
+  every who: Sleeper {
+    if @absence(who) != :sofa {
+      @minutes_lost(who) == earlier.minutes_lost(who) + (if @is_losing_sleep(who) { 10 } else { 0 })
+    }
+  }
+}
+
+// A person goes to the sofa as soon as they've lost two hours, and never before. They stay there.
+spec fn Night.sent_to_sofa_after_two_hours(self, earlier: Night) -> Bool {
+  every who: Sleeper { (@absence(who) == :sofa) == earlier.has_given_up(who) }
+}
+
+// Nobody goes to the sofa unless the sofa warning applies, whether they were in bed or not.
+spec fn Night.sent_to_sofa_only_after_warning(self, earlier: Night) -> Bool {
+  every who: Sleeper {
+    if earlier.absence(who) != :sofa and @absence(who) == :sofa { earlier.is_losing_patience(who) }
+  }
+}
