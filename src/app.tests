@@ -1,4 +1,4 @@
-import ./night_screen { Look }
+import ./looks { Look }
 import ./plan { Plan }
 import ./testing/player { Player, down, right, screen_after }
 

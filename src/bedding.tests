@@ -1,6 +1,6 @@
 // night/biscuits.tests has the tests of biscuits.
+import ./looks { Look }
 import ./night { Night }
-import ./night_screen { Look }
 import ./plan { Plan }
 import ./testing/places { at, lay }
 import ./testing/player { Player }

@@ -8,7 +8,7 @@ import terminal
 import extra/term_ui as ui
 import ./app { App }
 import ./diary { Diary }
-import ./night_screen
+import ./looks
 import ./view
 
 // Keep a sleeping couple comfortable while their greyhound takes over the bed.
@@ -21,7 +21,7 @@ const time_to_stop = 5s
 
 // Takes over the terminal, runs the view until it ends, and then puts the terminal back.
 fn run_on_screen(edit app: App) -> ui.Ending {
-  look = night_screen.look_for(terminal.palette(:output))
+  look = looks.look_for(terminal.palette(:output))
 
   // Otherwise esc and a quick second key would be read as Alt, and both would be lost.
   options = ui.Options { uses_alt: false }

@@ -1,7 +1,7 @@
 // These tests read the morning's report off the screen.
 import ./bodies { Bodies }
 import ./diary { Diary }
-import ./night_screen { Look }
+import ./looks { Look }
 import ./poses { Posture }
 import ./testing/player { Player, screen_after }
 

@@ -1,8 +1,8 @@
 // These tests read the news off a screen of 80 by 24.
 import ./app
 import ./bedding { Thing }
+import ./looks { Look }
 import ./night { Event, Night }
-import ./night_screen { Look }
 import ./plan { Errand, Plan }
 import ./poses { Sleeper }
 import ./words

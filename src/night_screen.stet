@@ -1,19 +1,16 @@
 // Draws the night: the bed, how everyone is sleeping, and what has just happened.
-import colors { ColorSupport }
 import extra/tui { Frame, Run, Style }
 import ./app { App }
 import ./bedding { Bedding, Thing }
-import ./grid
+import ./looks { Look, Outline, bed_columns, bed_rows }
 import ./night { Event, Night }
 import ./palette
-import ./picture { Outline }
+import ./picture
 import ./poses { Sleeper }
 import ./sketch
 import ./sleep { Stage }
 import ./words
 
-const bed_columns = grid.columns * picture.cell_columns
-const bed_rows = grid.rows * picture.cell_rows
 const panel_column = bed_columns + 4
 const things_row = 15
 const tin_column = bed_columns - 16
@@ -27,24 +24,10 @@ const detail_rows = 4
 const dim = Style { dim: true }
 const warning = Style { color: :yellow, bold: true }
 
-// How the bed is drawn.
-pub type Look = painted | painted_flat | lettered
-
-pub table look_for(terminal: ColorSupport) -> Look {
-  :true_color                    => :painted
-  :ansi256                       => :painted_flat
-  :ansi16 or :no_color or :plain => :lettered
-}
-
 pub fn draw(edit frame: Frame, state: App, look: Look) {
   draw_heading(edit frame, state)
   draw_bedstead(edit frame)
-  frame.put_frame(1, 2, match look {
-    :painted => picture.draw(state.night, outline(state))
-    :painted_flat => picture.draw(state.night, outline(state), :flat)
-    :lettered => sketch.draw(state.night, outline(state))
-  })
-
+  draw_bed(edit frame, state, look)
   draw_sleepers(edit frame, state.night)
   for index, thing in Thing.all.filter(each => each is not :biscuit) {
     draw_label(edit frame, panel_column, things_row + index, state, thing)
@@ -77,6 +60,14 @@ fn draw_bedstead(edit frame: Frame) {
   frame.put(0, 1, "█".repeat(bed_columns + 2), wood)
   for row in 2..2 + bed_rows { frame.put(0, row, "█{" ".repeat(bed_columns)}█", wood) }
   frame.put(0, 2 + bed_rows, "▀".repeat(bed_columns + 2), wood)
+}
+
+fn draw_bed(edit frame: Frame, state: App, look: Look) {
+  frame.put_frame(1, 2, match look {
+    :painted => picture.draw(state.night, outline(state))
+    :painted_flat => picture.draw_flat(state.night, outline(state))
+    :lettered => sketch.draw(state.night, outline(state))
+  })
 }
 
 fn outline(state: App) -> Outline? {

@@ -63,6 +63,9 @@ pub table fabric(thing: Thing) -> Rgb {
   :biscuit      => hex(0xffe066)
 }
 
+// The mattress glows more like an ember the warmer it is.
+pub fn mattress(glow: Int) -> Rgb { sheet.mix(ember, min(glow, 70)) }
+
 // Letters and flat paint mark a cell as warm from this much glow.
 pub const warm_from = 15
 

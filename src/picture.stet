@@ -3,14 +3,10 @@
 import extra/tui { Frame, Style }
 import ./bedding { Bedding, Thing }
 import ./grid { Area, Cell }
+import ./looks { Outline, cell_columns, cell_rows }
 import ./night { Night }
 import ./palette { Patch, Rgb }
 import ./poses { Part, Posture, Sleeper }
-import ./sleep
-
-// The characters that one cell takes.
-pub const cell_columns = 4
-pub const cell_rows = 2
 
 const scale = 4
 const width = grid.columns * scale
@@ -18,13 +14,6 @@ const height = grid.rows * scale
 
 const blankets: List<Thing> = Thing.all.filter(thing => thing.kind is :blanket)
 const cushions: List<Thing> = Thing.all.filter(thing => thing.kind is :pillow | :bottle)
-
-// Where the thing in the player's hand would go, and whether it can.
-pub data Outline { area: Area, fits: Bool }
-
-// Warmth and blankets are `mixed` with what's under them. A terminal with 256 colors would round
-// those dull mixtures to grey or to another hue, so it gets `flat` shades that are chosen for it.
-pub type Paint = mixed | flat
 
 type Picture { pixels: List<Rgb> }
 
@@ -50,42 +39,46 @@ fn edges(area: Area, pixel: Cell) -> List<Cell> {
 }
 
 // Draws the mattress and all that's on it. `outline` marks an area with a dashed line.
-pub fn draw(night: Night, outline: Outline? = none, paint: Paint = :mixed) -> Frame {
+pub fn draw(night: Night, outline: Outline? = none) -> Frame {
+  var picture = Picture.begin(night, glow => palette.mattress(glow))
+
+  // Blankets are see-through, so the bodies go between a thick coat and a thin one.
+  picture.paint_blankets(night.bed.bedding, 55)
+  picture.paint_bodies(night)
+  picture.paint_blankets(night.bed.bedding, 20)
+  picture.finish(night, outline)
+}
+
+// The same in flat shades, which are never mixed with what's under them.
+pub fn draw_flat(night: Night, outline: Outline?) -> Frame {
+  var picture = Picture.begin(night, glow => palette.flat_mattress(glow))
+  picture.paint_flat_blankets(night.bed.bedding)
+  picture.paint_bodies(night)
+  picture.finish(night, outline)
+}
+
+// Paints what's under the blankets and bodies. `shade` gives the mattress's color for a glow.
+fn Picture.begin(night: Night, shade: fn(Int) -> Rgb) -> Picture {
   var picture = Picture { pixels: List.filled(width * height, palette.sheet) }
-  picture.paint_glow(night, paint)
+  for cell in grid.bed_cells {
+    color = shade(night.bed.mattress.glow(cell, night.bed.bedding))
+    for pixel in pixels_of(square(cell)).cells() { picture.tint(pixel, color) }
+  }
+
   for thing in cushions {
     if night.bed.bedding.area(thing) is some(area) { picture.paint_cushion(thing, area) }
   }
 
-  match paint {
-    :mixed => picture.paint_blankets(night.bed.bedding, 55)
-    :flat => picture.paint_flat_blankets(night.bed.bedding)
-  }
-
-  // Blankets are see-through, so bodies go on top of them. Mixed paint then adds a thinner coat.
-  for who in Sleeper.all {
-    if night.posture(who) is some(posture) { picture.paint_body(posture) }
-  }
-
-  if paint is :mixed { picture.paint_blankets(night.bed.bedding, 20) }
-
-  if visible_biscuit(night) is some(cell) { picture.paint_biscuit(cell) }
-  if outline is some(marked) { picture.paint_outline(marked) }
-  var frame = picture.frame()
-  for who in Sleeper.all { draw_eyes(edit frame, night, who) }
-  frame
+  picture
 }
 
-fn Picture.paint_glow(edit self, night: Night, paint: Paint) {
-  for cell in grid.bed_cells {
-    glow = night.bed.mattress.glow(cell, night.bed.bedding)
-    color = match paint {
-      :mixed => palette.sheet.mix(palette.ember, min(glow, 70))
-      :flat => palette.flat_mattress(glow)
-    }
-
-    for pixel in pixels_of(square(cell)).cells() { @tint(pixel, color) }
-  }
+// Adds what shows on top of them: the biscuit, the outline and the eyes.
+fn Picture.finish(edit self, night: Night, outline: Outline?) -> Frame {
+  if visible_biscuit(night) is some(cell) { @paint_biscuit(cell) }
+  if outline is some(marked) { @paint_outline(marked) }
+  var frame = @frame()
+  for who in Sleeper.all { draw_eyes(edit frame, night, who) }
+  frame
 }
 
 // A pillow or the bottle, with rounded corners.
@@ -174,6 +167,12 @@ fn Picture.paint_outline(edit self, outline: Outline) {
   }
 }
 
+fn Picture.paint_bodies(edit self, night: Night) {
+  for who in Sleeper.all {
+    if night.posture(who) is some(posture) { @paint_body(posture) }
+  }
+}
+
 fn Picture.paint_body(edit self, posture: Posture) {
   parts = posture.parts()
   who = posture.pose.sleeper
@@ -247,11 +246,5 @@ fn draw_eyes(edit frame: Frame, night: Night, who: Sleeper) {
   head = night.posture(who)?.head else return
   face = if who is :dog { palette.coat(who) } else { palette.skin(who) }
   style = Style { color: palette.black.color(), background: face.color(), bold: true }
-  frame.put(head.x * cell_columns + 1, head.y * cell_rows + 1, eyes(night.stage(who)), style)
-}
-
-pub table eyes(stage: sleep.Stage) -> Str {
-  :awake          => "oo"
-  :light          => "--"
-  :sound or :deep => "˘˘"
+  frame.put(head.x * cell_columns + 1, head.y * cell_rows + 1, looks.eyes(night.stage(who)), style)
 }

@@ -89,7 +89,7 @@ fn sent_to(terminal: ColorSupport, screen: Frame) -> Frame {
 
 fn shown_on(terminal: ColorSupport, tonight: Night) -> Frame {
   var screen = Frame.new((80, 24))
-  night_screen.draw(edit screen, app.with_night(tonight), night_screen.look_for(terminal))
+  night_screen.draw(edit screen, app.with_night(tonight), looks.look_for(terminal))
   sent_to(terminal, screen)
 }
 
@@ -155,7 +155,7 @@ const backdrop = Rgb { red: 255, green: 0, blue: 255 }
 
 fn sleepers_alone(tonight: Night) -> Frame {
   var picture = Picture { pixels: List.filled(width * height, backdrop) }
-  for posture in Sleeper.all.filter_map(who => tonight.posture(who)) { picture.paint_body(posture) }
+  picture.paint_bodies(tonight)
   var bed = picture.frame(), screen = Frame.new((80, 24))
   for who in Sleeper.all { draw_eyes(edit bed, tonight, who) }
   screen.put_frame(1, 2, bed)

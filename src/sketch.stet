@@ -1,18 +1,18 @@
 // Draws the bed in letters, for a terminal that has too few colors to show the picture.
 import extra/tui { Frame, Style }
 import ./grid { Cell }
+import ./looks { Outline }
 import ./night { Night }
 import ./palette
-import ./picture { Outline }
 import ./poses { Sleeper }
 
 // The two rows of characters that stand for one cell.
 data Tile { top: Text, bottom: Text, style: Style }
 
 pub fn draw(night: Night, outline: Outline? = none) -> Frame {
-  var frame = Frame.new((grid.columns * picture.cell_columns, grid.rows * picture.cell_rows))
+  var frame = Frame.new((looks.bed_columns, looks.bed_rows))
   for cell in grid.bed_cells {
-    (column, row) = (cell.x * picture.cell_columns, cell.y * picture.cell_rows)
+    (column, row) = (cell.x * looks.cell_columns, cell.y * looks.cell_rows)
     tile = match night.bed.bodies.occupant(cell) {
       some(who) => body_tile(night, who, cell)
       none => bedding_tile(night, cell)
@@ -29,11 +29,11 @@ pub fn draw(night: Night, outline: Outline? = none) -> Frame {
 }
 
 fn body_tile(night: Night, who: Sleeper, cell: Cell) -> Tile {
-  letters = who.title.first_bytes(1).repeat(picture.cell_columns)
+  letters = who.title.first_bytes(1).repeat(looks.cell_columns)
   is_head = night.posture(who)?.head == cell
   Tile {
     top: letters,
-    bottom: if is_head { "({picture.eyes(night.stage(who))})" } else { letters },
+    bottom: if is_head { "({looks.eyes(night.stage(who))})" } else { letters },
     style: Style { ..palette.coat(who).style(), bold: true },
   }
 }

@@ -5,8 +5,9 @@ import ./app { App }
 import ./bedding { Thing }
 import ./grid { Cell }
 import ./help_screen
+import ./looks { Look }
 import ./morning_screen
-import ./night_screen { Look }
+import ./night_screen
 
 const columns = 80
 const rows = 24

@@ -1,7 +1,7 @@
 // These tests read the warnings of errands and of the sofa off a screen of 80 by 24.
 import ./bedding { Thing }
+import ./looks { Look }
 import ./night { Night }
-import ./night_screen { Look }
 import ./plan { Errand, Plan }
 import ./poses { Sleeper }
 import ./words

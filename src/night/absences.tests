@@ -1,5 +1,5 @@
 import random
-import ../night_screen { Look }
+import ../looks { Look }
 import ../testing/digests { add_screen, job_or_wait }
 import ../testing/places { lay }
 import ../testing/player { Player }

@@ -1,7 +1,7 @@
 import random
 import ../bedding { Biscuits }
 import ../diary
-import ../night_screen { Look }
+import ../looks { Look }
 import ../testing/digests { add_text }
 import ../testing/places { Column, Row, at }
 import ../testing/player { Player, keys_to }

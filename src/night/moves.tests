@@ -1,4 +1,4 @@
-import ../night_screen { Look }
+import ../looks { Look }
 import ../testing/places { at }
 import ../testing/player { Player }
 import ../testing/screens { news_of, panel_of }

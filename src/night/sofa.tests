@@ -1,5 +1,5 @@
 // warnings.tests reads the sofa's warning off the screen.
-import ../night_screen { Look }
+import ../looks { Look }
 import ../testing/places { at, lay }
 import ../testing/player { Player }
 import ../testing/screens { panel_of, sofa }

@@ -3,8 +3,8 @@
 import extra/term_ui as ui
 import ../app { App, Notice }
 import ../diary { Diary }
+import ../looks { Look }
 import ../night { Night }
-import ../night_screen { Look }
 import ../poses { Sleeper }
 import ../view
 import ../words
