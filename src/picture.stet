@@ -81,15 +81,27 @@ fn Picture.finish(edit self, night: Night, outline: Outline?) -> Frame {
   frame
 }
 
-// A pillow or the bottle, with rounded corners.
+// A pillow or the bottle has a middle, a rim and rounded corners.
+type CushionPart = middle | rim
+
+// The part that's at `pixel`, of a cushion that takes up these pixels.
+fn cushion_part(cushion: Area, pixel: Cell) -> CushionPart? {
+  if not cushion.has(pixel) { return none }
+  match edges(cushion, pixel).size {
+    0 => :middle
+    1 => :rim
+    else => none  // The corner is rounded off.
+  }
+}
+
 fn Picture.paint_cushion(edit self, thing: Thing, area: Area) {
   pixels = pixels_of(area)
   color = palette.fabric(thing)
   for pixel in pixels.cells() {
-    match edges(pixels, pixel).size {
-      0 => @tint(pixel, color)
-      1 => @tint(pixel, color.mix(palette.black, 18))
-      else => {}
+    match cushion_part(pixels, pixel) {
+      some(:middle) => @tint(pixel, color)
+      some(:rim) => @tint(pixel, color.mix(palette.black, 18))
+      none => {}
     }
   }
 }
@@ -109,36 +121,43 @@ fn Picture.paint_biscuit(edit self, cell: Cell) {
   }
 }
 
+// A blanket is a plaid with a hem. Its stripes run both ways, so up to two cross at a pixel.
+type BlanketPart = hem | plaid(stripes: Int)
+
+// The part that's at `pixel`, of a blanket that takes up these pixels.
+fn blanket_part(blanket: Area, pixel: Cell) -> BlanketPart {
+  if not edges(blanket, pixel).is_empty() { return :hem }
+  within = pixel.minus(blanket.corner)
+  :plaid([within.x, within.y].count(at => at / scale % 2 == 1))
+}
+
 fn Picture.paint_blankets(edit self, covers: Bedding, share: palette.Percent) {
   for thing in blankets {
     if covers.area(thing) is some(area) { @paint_blanket(thing, area, share) }
   }
 }
 
-// A plaid, with a stronger hem.
 fn Picture.paint_blanket(edit self, thing: Thing, area: Area, share: palette.Percent) {
   pixels = pixels_of(area)
+  color = palette.fabric(thing)
   for pixel in pixels.cells() {
-    within = pixel.minus(pixels.corner)
-    stripes = [within.x, within.y].count(at => at / scale % 2 == 1)
-    is_hem = not edges(pixels, pixel).is_empty()
-    color = palette.fabric(thing)
-    @tint(
-      pixel,
-      if is_hem { color.mix(palette.white, 25) } else { color.mix(palette.black, 14 * stripes) },
-      share,
-    )
+    match blanket_part(pixels, pixel) {
+      :hem => @tint(pixel, color.mix(palette.white, 25), share)
+      :plaid(stripes) => @tint(pixel, color.mix(palette.black, 14 * stripes), share)
+    }
   }
 }
 
 // Where both blankets lie they take alternate pixels, so that neither hides the other.
 fn Picture.paint_flat_blankets(edit self, covers: Bedding) {
+  lumps = cushions.filter_map(thing => covers.area(thing)).map(area => pixels_of(area))
   for cell in grid.bed_cells {
     layers = blankets.filter(thing => covers.covers(thing, cell))
     if layers.is_empty() { continue }
     for pixel in pixels_of(square(cell)).cells() {
       blanket = layers[(pixel.x + pixel.y) % layers.size]
-      patch = patch_at(pixel, blanket, covers)
+      area = covers.area(blanket) else panic("it's on the bed")
+      patch = patch_at(pixel, pixels_of(area), lumps)
       @tint(
         pixel,
         if blanket is :red_blanket { palette.flat_red(patch) } else { palette.flat_blue(patch) },
@@ -147,15 +166,11 @@ fn Picture.paint_flat_blankets(edit self, covers: Bedding) {
   }
 }
 
-fn patch_at(pixel: Cell, blanket: Thing, covers: Bedding) -> Patch {
-  pixels = pixels_of(covers.area(blanket) else panic("it's on the bed"))
-  if not edges(pixels, pixel).is_empty() { return :hem }
-
-  lumps = cushions.filter_map(thing => covers.area(thing)).map(area => pixels_of(area))
-  if lumps.any(lump => lump.has(pixel) and edges(lump, pixel).size < 2) { return :lump }
-
-  within = pixel.minus(pixels.corner)
-  if (within.x / scale + within.y / scale) % 2 == 0 { :light } else { :dark }
+// `lumps` has the pixels that each cushion takes up.
+fn patch_at(pixel: Cell, blanket: Area, lumps: [Area]) -> Patch {
+  :plaid(stripes) = blanket_part(blanket, pixel) else return :hem
+  if lumps.any(lump => cushion_part(lump, pixel) is not none) { return :lump }
+  if stripes == 1 { :dark } else { :light }
 }
 
 fn Picture.paint_outline(edit self, outline: Outline) {
@@ -225,7 +240,8 @@ fn Picture.paint_head(edit self, who: Sleeper, cell: Cell, parts: [Part]) {
       palette.coat(who)
     }
 
-    if sides.size < 2 { @tint(pixel, color) }
+    is_corner = sides.size == 2
+    if not is_corner { @tint(pixel, color) }
   }
 }
 
