@@ -5,7 +5,7 @@ import ./grid { Cell }
 import ./memory { Fondness }
 import ./morning { Report, Territory }
 import ./night { Snapshot }
-import ./palette
+import ./palette { bold, dim }
 import ./poses { Sleeper }
 import ./sleep { Stage }
 import ./words
@@ -14,9 +14,6 @@ const chart_column = 8
 const chart_row = 2
 const map_row = 11
 const map_spacing = 27
-
-const dim = Style { dim: true }
-const bold = Style { bold: true }
 
 pub fn draw(edit frame: Frame, state: App, report: Report) {
   verdict = morning.verdict(report.log)

@@ -1,11 +1,8 @@
 // These tests read the news off a screen of 80 by 24.
-import ./app
 import ./bedding { Thing }
 import ./looks { Look }
-import ./night { Event, Night }
 import ./plan { Errand, Plan }
 import ./poses { Sleeper }
-import ./words
 import ./testing/player { Player }
 import ./testing/screens { news_of }
 
@@ -51,7 +48,7 @@ test "however busy the turn, the news is whole sentences, and has what I most ne
   noise: plan.Noise?,
   has_notice: Bool,
 ) {
-  var vital = List<night.Event>()
+  var vital = List<Event>()
   for index, who in [Sleeper.ada, :ben] {
     vital.push(
       if absences[index] is some(why) { :began_absence(who, why) } else { :came_back(who) }
@@ -62,8 +59,8 @@ test "however busy the turn, the news is whole sentences, and has what I most ne
 
   // A turn has one biscuit to tell of at most, and the next test has that.
   bedding_upsets = upsets.filter(((_, what)) => what != :kicked_off(:biscuit))
-  events = rolls.map(((who, to)) => night.Event.rolled(who, :log, to))
-    + bedding_upsets.map(((who, what)) => night.Event.upset(who, what))
+  events = rolls.map(((who, to)) => Event.rolled(who, :log, to))
+    + bedding_upsets.map(((who, what)) => Event.upset(who, what))
     + vital
   var player = Player.with_night(night.with_events(events), :lettered)
   shown = news_of(player.press(if has_notice { "\r" } else { "" }))

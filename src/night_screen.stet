@@ -3,8 +3,9 @@ import extra/tui { Frame, Run, Style }
 import ./app { App }
 import ./bedding { Bedding, Thing }
 import ./looks { Look, Outline, bed_columns, bed_rows }
-import ./night { Event, Night }
-import ./palette
+import ./news
+import ./night { Night }
+import ./palette { dim, warning }
 import ./picture
 import ./poses { Sleeper }
 import ./sketch
@@ -15,14 +16,10 @@ const panel_column = bed_columns + 4
 const things_row = 15
 const tin_column = bed_columns - 16
 const news_row = bed_rows + 3
-const news_rows = 2
 
 // The rows kept under a name: for the pose, the complaints, the sofa warning and an errand's. A
 // second errand's can push the next sleeper down, and there's one spare row for that.
 const detail_rows = 4
-
-const dim = Style { dim: true }
-const warning = Style { color: :yellow, bold: true }
 
 pub fn draw(edit frame: Frame, state: App, look: Look) {
   draw_heading(edit frame, state)
@@ -37,9 +34,7 @@ pub fn draw(edit frame: Frame, state: App, look: Look) {
   }
 
   draw_tin(edit frame, state)
-  for index, line in wrap_news(news(state, frame.columns), frame.columns) {
-    frame.put_row(0, news_row + index, line)
-  }
+  for index, line in news.lines(state, frame.columns) { frame.put_row(0, news_row + index, line) }
 }
 
 fn draw_heading(edit frame: Frame, state: App) {
@@ -169,53 +164,4 @@ fn condition(covers: Bedding, thing: Thing) -> Run {
 fn gauge(title: Str, amount: Int, full: Int) -> Run {
   dots = (4 * amount).ceil_div(full)
   Run { text: "{title.pad_end(7)}{"●".repeat(dots)}{"·".repeat(4 - dots)}", style: dim }
-}
-
-// Leaves out sentences from the end until the rest fit.
-fn wrap_news(take sentences: List<Run>, columns: Size) -> List<List<Run>> {
-  loop {
-    lines = tui.wrap(sentences, columns)
-    if lines.size <= news_rows { return lines }
-    _ = sentences.pop()
-  }
-}
-
-// What matters least goes last, as there may not be room for it.
-table place_in_news(event: Event) -> Int {
-  :ate_biscuit or :upset(_, :kicked_off(:biscuit))     => 0
-  :noise(_) or :began_absence(_, _) or :came_back(_)   => 1
-  :upset(_, :kicked_off(_)) or :upset(_, :loosened(_)) => 2
-  :upset(_, :dragged(_))                               => 3
-  :rolled(_, _, _)                                     => 4
-}
-
-// The player mustn't miss anything up to this place.
-const last_vital_place = 1
-
-// What the player has just done, and what happened in the last turn.
-fn news(state: App, columns: Size) -> List<Run> {
-  latest = state.night.events.filter(((turn, _)) => turn + 1 == state.night.turn)
-  events = latest.map(((_, event)) => event).sorted_by(event => place_in_news(event))
-  told = events.map(event => Run {
-    text: "{words.event(event, is_dog_full: state.night.turns_full() > 0)} ",
-    style: if event is :rolled(_, _, _) { dim } else { warning },
-  })
-
-  var runs = List<Run>()
-  if state.notice is some(notice) {
-    runs.push(Run { text: "{words.notice(notice)} ", style: Style { bold: true } })
-
-    // A job passes a turn, so this is the first sight of its news, and that matters more.
-    vital = told[..events.count(event => place_in_news(event) <= last_vital_place)]
-    is_job = notice is :placed(_) | :refilled | :called(_)
-    if is_job and tui.wrap(runs + vital, columns).size > news_rows { return told }
-  }
-
-  if state.night.turn == 0 {
-    runs.push(Run {
-      text: "Bedtime. Arrange the bed for free, and press space for lights out. After that, each job takes ten minutes.",
-    })
-  }
-
-  runs + told
 }

@@ -35,6 +35,10 @@ pub const collar = hex(0xe03030)
 pub const fits = hex(0xa0ff80)
 pub const blocked = hex(0xff3030)
 
+pub const bold = Style { bold: true }
+pub const dim = Style { dim: true }
+pub const warning = Style { color: :yellow, bold: true }
+
 pub table coat(who: Sleeper) -> Rgb {
   :ada => hex(0xb48cf0)
   :ben => hex(0x50c8a0)

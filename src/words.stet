@@ -33,6 +33,8 @@ test complaints {
   :dog, Feeling { warmth: 59, crowding: 0, has_pillow: false } => ["cold"]
 }
 
+pub const bedtime = "Bedtime. Arrange the bed for free, and press space for lights out. After that, each job takes ten minutes."
+
 pub fn event(happened: Event, is_dog_full: Bool = false) -> Text {
   match happened {
     :rolled(who, from, to) if from == to => "{who.title} shuffles over."
