@@ -5,7 +5,7 @@ import ./bedding { Bedding, Thing }
 import ./looks { Look, Outline, bed_columns, bed_rows }
 import ./news
 import ./night { Night }
-import ./palette { dim, warning }
+import ./palette { bold, dim, warning }
 import ./picture
 import ./poses { Sleeper }
 import ./sketch
@@ -14,8 +14,8 @@ import ./words
 
 const panel_column = bed_columns + 4
 const things_row = 15
-const tin_column = bed_columns - 16
-const news_row = bed_rows + 3
+const footboard_row = 2 + bed_rows
+const news_row = footboard_row + 1
 
 // The rows kept under a name: for the pose, the complaints, the sofa warning and an errand's. A
 // second errand's can push the next sleeper down, and there's one spare row for that.
@@ -25,23 +25,17 @@ pub fn draw(edit frame: Frame, state: App, look: Look) {
   draw_heading(edit frame, state)
   draw_bedstead(edit frame)
   draw_bed(edit frame, state, look)
-  draw_sleepers(edit frame, state.night)
-  for index, thing in Thing.all.filter(each => each is not :biscuit) {
-    draw_label(edit frame, panel_column, things_row + index, state, thing)
-    frame.put_row(panel_column + 21, things_row + index, [
-      condition(state.night.bed.bedding, thing),
-    ])
-  }
-
-  draw_tin(edit frame, state)
+  free_row = draw_sleepers(edit frame, state.night)
+  draw_sleeping_it_off(edit frame, free_row, state.night)
+  for thing in Thing.all { draw_thing(edit frame, state, thing) }
   for index, line in news.lines(state, frame.columns) { frame.put_row(0, news_row + index, line) }
 }
 
 fn draw_heading(edit frame: Frame, state: App) {
-  frame.put(0, 0, "Night {state.diary.nights_slept + 1}", Style { bold: true })
+  frame.put(0, 0, "Night {state.diary.nights_slept + 1}", bold)
   frame.append(", {state.night.bed.weather.title}", dim)
 
-  frame.put(panel_column, 0, words.clock(state.night.turn), Style { bold: true })
+  frame.put(panel_column, 0, words.clock(state.night.turn), bold)
   passed = state.night.turn / 3
   frame.append(" {"━".repeat(passed)}☾", Style { color: :yellow })
   frame.append("─".repeat(night.turn_count / 3 - passed), dim)
@@ -53,8 +47,8 @@ fn draw_heading(edit frame: Frame, state: App) {
 fn draw_bedstead(edit frame: Frame) {
   wood = palette.wood.style()
   frame.put(0, 1, "█".repeat(bed_columns + 2), wood)
-  for row in 2..2 + bed_rows { frame.put(0, row, "█{" ".repeat(bed_columns)}█", wood) }
-  frame.put(0, 2 + bed_rows, "▀".repeat(bed_columns + 2), wood)
+  for row in 2..footboard_row { frame.put(0, row, "█{" ".repeat(bed_columns)}█", wood) }
+  frame.put(0, footboard_row, "▀".repeat(bed_columns + 2), wood)
 }
 
 fn draw_bed(edit frame: Frame, state: App, look: Look) {
@@ -79,26 +73,18 @@ table snore(stage: Stage) -> Str {
   :deep  => "zZZ"
 }
 
-fn draw_sleepers(edit frame: Frame, tonight: Night) {
-  var row = 1
+// Returns the row below the last one that it drew on.
+fn draw_sleepers(edit frame: Frame, tonight: Night) -> Int {
+  var row = 1, free_row = row
   for who in Sleeper.all {
     draw_name_row(edit frame, row, tonight, who)
     details = pose_and_complaints(tonight, who) + warnings(tonight, who)
     for index, detail in details { frame.put_row(panel_column + 2, row + 1 + index, [detail]) }
-    if who is :dog {
-      draw_sleeping_it_off(edit frame, row + 1 + details.size, tonight)
-    }
-
+    free_row = row + 1 + details.size
     row += 1 + max(details.size, detail_rows)
   }
-}
 
-// This takes the spare row, or goes at the foot of the bed if a second errand's warning has that.
-fn draw_sleeping_it_off(edit frame: Frame, row: Int, tonight: Night) {
-  if tonight.turns_full() == 0 { return }
-  until = min(tonight.turn + tonight.turns_full(), night.turn_count)
-  (x, y) = if row < things_row { (panel_column + 2, row) } else { (2, 2 + bed_rows) }
-  frame.put(x, y, "sleeping it off until {words.clock(until)}", palette.fabric(:biscuit).style())
+  free_row
 }
 
 fn draw_name_row(edit frame: Frame, row: Int, tonight: Night, who: Sleeper) {
@@ -137,27 +123,42 @@ fn warnings(tonight: Night, who: Sleeper) -> List<Run> {
   found
 }
 
-fn draw_label(edit frame: Frame, column: Int, row: Int, state: App, thing: Thing) {
-  is_picked = state.hand?.thing == thing
-  frame.put(column, row, "{Int(thing) + 1} ", Style { bold: true })
-  frame.append("■ ", palette.fabric(thing).style())
-  frame.append(thing.title, Style { reverse: is_picked })
+// This goes under the dog's details, or on the footboard if a second errand's warning has taken the
+// panel's spare row.
+fn draw_sleeping_it_off(edit frame: Frame, free_row: Int, tonight: Night) {
+  if tonight.turns_full() == 0 { return }
+  until = min(tonight.turn + tonight.turns_full(), night.turn_count)
+  (x, y) = if free_row < things_row { (panel_column + 2, free_row) } else { (2, footboard_row) }
+  frame.put(x, y, "sleeping it off until {words.clock(until)}", palette.fabric(:biscuit).style())
 }
 
-// The panel has no row left for the tin, so it goes above the bed.
-fn draw_tin(edit frame: Frame, state: App) {
-  draw_label(edit frame, tin_column, 0, state, :biscuit)
-  frame.append(" tin: {state.night.bed.bedding.biscuits.in_tin}", Style {})
+// Where a thing's label goes. Its condition starts `width` columns further on.
+data Slot { column: Int, row: Int, width: Int }
+
+// The panel has no row left for the biscuit tin, so that goes above the bed.
+table slot_for(thing: Thing) -> Slot {
+  :biscuit => Slot { column: bed_columns - 16, row: 0, width: 12 }
+  else     => Slot { column: panel_column, row: things_row + Int(thing), width: 21 }
+}
+
+fn draw_thing(edit frame: Frame, state: App, thing: Thing) {
+  slot = slot_for(thing)
+  is_picked = state.hand?.thing == thing
+  frame.put(slot.column, slot.row, "{Int(thing) + 1} ", bold)
+  frame.append("■ ", palette.fabric(thing).style())
+  frame.append(thing.title, Style { reverse: is_picked })
+  frame.put_row(slot.column + slot.width, slot.row, [condition(state.night.bed.bedding, thing)])
 }
 
 fn condition(covers: Bedding, thing: Thing) -> Run {
-  if covers.placement(thing) is none { return Run { text: "on floor", style: warning } }
   match thing.kind {
+    :biscuit => Run { text: "tin: {covers.biscuits.in_tin}" }
+    _ if covers.placement(thing) is none => Run { text: "on floor", style: warning }
     :blanket if covers.tuck(thing) == 0 => Run { text: "loose", style: warning }
     :blanket => gauge("tucked", covers.tuck(thing), bedding.full_tuck)
     :bottle if covers.bottle_heat == 0 => Run { text: "gone cold", style: warning }
     :bottle => gauge("warm", covers.bottle_heat, bedding.full_bottle)
-    :pillow | :biscuit => Run { text: "on bed", style: dim }
+    :pillow => Run { text: "on bed", style: dim }
   }
 }
 
