@@ -24,9 +24,7 @@ pub type App {
   pub readonly report: Report? = none,  // once the night is over
   pub readonly hand: Hand? = none,
   pub readonly notice: Notice? = none,
-  pub readonly is_playing: Bool = false,  // whether the clock runs by itself
-  pub readonly is_help_open: Bool = false,
-  pub readonly is_asking_to_quit: Bool = false,
+  is_playing: Bool = false,  // whether the player has asked the clock to run by itself
 }
   // There's a report just when the night is over, and it's about that night.
   claim match @report {
@@ -161,11 +159,9 @@ pub fn App.start_next_night(edit self) {
 
 pub fn App.toggle_play(edit self) { @is_playing = not @is_playing }
 
-pub fn App.toggle_help(edit self) { @is_help_open = not @is_help_open }
+// How the player has set the clock. It's `paused` while they decide where to put something.
+pub type ClockSetting = stopped | playing | paused
 
-pub fn App.ask_to_quit(edit self) { @is_asking_to_quit = true }
-
-pub fn App.stay(edit self) { @is_asking_to_quit = false }
-
-// The clock waits while the player decides where to put something.
-pub fn App.is_clock_running(self) -> Bool { @is_playing and @hand is none }
+pub fn App.clock_setting(self) -> ClockSetting {
+  if not @is_playing { :stopped } else if @hand is none { :playing } else { :paused }
+}

@@ -1,5 +1,6 @@
 import ./looks { Look }
 import ./plan { Plan }
+import ./view { ViewState }
 import ./testing/player { Player, down, right, screen_after }
 
 // Starts a game on a night that a test has set up, as if the last key had led to `notice`.
@@ -12,9 +13,9 @@ pub fn with_night(take night: Night, notice: Notice? = none) -> App {
 test "letting go changes nothing" {
   var player = Player.with_seed(1, :painted)
   _ = player.press("\t\thhr")
-  expect player.state.hand?.thing == :blue_blanket
+  expect player.state.app.hand?.thing == :blue_blanket
   _ = player.press("\x1b")
-  expect player.state == App.new(Diary.new(1))
+  expect player.state == ViewState.new(App.new(Diary.new(1)))
 }
 
 test "aiming with an empty hand says what to do" {
@@ -24,9 +25,9 @@ test "aiming with an empty hand says what to do" {
 test "tab reaches the biscuit after the green pillow, and then goes round" {
   var player = Player.with_seed(0, each(Look.all))
   _ = player.press("6\t")
-  expect player.state.hand?.thing == :biscuit
+  expect player.state.app.hand?.thing == :biscuit
   _ = player.press("\t")
-  expect player.state.hand?.thing == :red_blanket
+  expect player.state.app.hand?.thing == :red_blanket
 }
 
 // ## What a job costs

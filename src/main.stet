@@ -9,7 +9,7 @@ import extra/term_ui as ui
 import ./app { App }
 import ./diary { Diary }
 import ./looks
-import ./view
+import ./view { ViewState }
 
 // Keep a sleeping couple comfortable while their greyhound takes over the bed.
 data Options is cli.Cli {
@@ -20,13 +20,13 @@ data Options is cli.Cli {
 const time_to_stop = 5s
 
 // Takes over the terminal, runs the view until it ends, and then puts the terminal back.
-fn run_on_screen(edit app: App) -> ui.Ending {
+fn run_on_screen(edit state: ViewState) -> ui.Ending {
   look = looks.look_for(terminal.palette(:output))
 
   // Otherwise esc and a quick second key would be read as Alt, and both would be lost.
   options = ui.Options { uses_alt: false }
   (ending, received) = terminal.full_screen(time_to_stop, screen => with ScreenIo = screen.io() {
-    ui.run(edit app, options, (edit draft, edit provider) => with ui.View = edit provider {
+    ui.run(edit state, options, (edit draft, edit provider) => with ui.View = edit provider {
       view.show(edit draft, look)
     })
   })
@@ -38,8 +38,9 @@ fn run_on_screen(edit app: App) -> ui.Ending {
 
 fn main() -> u8 {
   options = cli.read<Options>("greyhound") catch e { return cli.report(e) }
-  var app = App.new(Diary.new(options.seed else u32(Random.below(1 << 32))))
-  ending = run_on_screen(edit app) catch e {
+  seed = options.seed else u32(Random.below(1 << 32))
+  var state = ViewState.new(App.new(Diary.new(seed)))
+  ending = run_on_screen(edit state) catch e {
     return io.report(1, "greyhound: can't use the terminal: {e}")
   }
 

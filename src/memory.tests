@@ -21,7 +21,7 @@ test "the dog remembers just the cells where the panel showed it sleeping well a
 
       // The morning hides the last turn's panel, so this draws its own.
       var frame = Frame.new((80, 24))
-      night_screen.draw(edit frame, player.state, :lettered)
+      night_screen.draw(edit frame, player.state.app, :lettered)
       panel = panel_of(frame.text(), :dog)
       if panel[0].contains("zZ") and panel[2] == "comfortable" {
         good.extend((player.night().posture(:dog) else panic("it's in bed")).cells())
@@ -37,7 +37,7 @@ test "the dog remembers just the cells where the panel showed it sleeping well a
 test "the dog takes the spots on the morning's map into the next night" {
   var player = Player.with_seed(1, :painted)
   expect player.press(" ".repeat(48)).contains("♥")
-  remembered = player.state.diary.memory
+  remembered = player.state.app.diary.memory
   _ = player.press("n")
   expect player.night().bed.memory == remembered
 }

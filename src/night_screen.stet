@@ -39,8 +39,10 @@ fn draw_heading(edit frame: Frame, state: App) {
   passed = state.night.turn / 3
   frame.append(" {"━".repeat(passed)}☾", Style { color: :yellow })
   frame.append("─".repeat(night.turn_count / 3 - passed), dim)
-  if state.is_playing {
-    frame.append(if state.is_clock_running() { " playing" } else { " paused" }, dim)
+  match state.clock_setting() {
+    :stopped => {}
+    :playing => frame.append(" playing", dim)
+    :paused => frame.append(" paused", dim)
   }
 }
 

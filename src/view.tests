@@ -80,7 +80,7 @@ test "no keys upset the game, even as the alarm goes off" (presses: [u8; 24], is
   var player = Player.with_seed(1, :painted, turns: if is_late { 46 } else { 0 })
   for press in presses {
     expect not player.press(any_keys[press % any_keys.size]).is_blank()
-    expect (player.state.report is not none) == player.night().is_over()
+    expect (player.state.app.report is not none) == player.night().is_over()
   }
 }
 
@@ -95,7 +95,7 @@ test "q asks first, and only y quits" {
   expect asking.lines()[23].trim() == quit_question
   for key in ["q", " ", "\r"] { expect player.press(key) == asking }
   expect player.press("\x1b") == before and before.contains("23:20")
-  expect player.state.hand?.thing == :red_blanket
+  expect player.state.app.hand?.thing == :red_blanket
   expect player.press("y") == before and not player.has_quit()
   _ = player.press("qy")
   expect player.has_quit()

@@ -76,7 +76,7 @@ test "a and b do nothing in the help or in the morning" {
   _ = player.wait_until(time)
   _ = player.press(keys)
   before = copy player.state
-  expect before.night.absence(:ada) == :sofa and before.night.absence(:ben) == :sofa
+  expect player.night().absence(:ada) == :sofa and player.night().absence(:ben) == :sofa
   _ = player.press("ab")
   expect player.state == before
 }
@@ -85,9 +85,9 @@ test "whatever I'm holding stays in my hand, whether or not the call is refused"
   var player = Player.with_seed(7, each(Look.all))
   _ = player.wait_until("04:50")
   _ = player.press("6rh")
-  held = player.state.hand else panic("I've picked the pillow")
+  held = player.state.app.hand else panic("I've picked the pillow")
   (key, time) = each(("a", "04:50"), ("b", "05:00"))
-  expect shows_time(player.press(key), time) and player.state.hand == held
+  expect shows_time(player.press(key), time) and player.state.app.hand == held
 }
 
 // ## Coming back
@@ -210,7 +210,7 @@ test "someone who is called back just before an errand stays in bed for its whol
 fn digest_without_calls(seed: u32) -> Int {
   var player = Player.with_seed(seed, :lettered)
   var rng = random.new(seed), digest = 0
-  while player.state.diary.nights_slept < 2 {
+  while player.state.app.diary.nights_slept < 2 {
     for (who, key) in [(Sleeper.ada, "a"), (:ben, "b")] {
       if player.night().absence(who) != :sofa { _ = player.press(key) }
     }

@@ -6,7 +6,7 @@ import ../diary { Diary }
 import ../looks { Look }
 import ../night { Night }
 import ../poses { Sleeper }
-import ../view
+import ../view { ViewState }
 import ../words
 
 // What two of the arrow keys send.
@@ -19,22 +19,22 @@ pub const any_keys: List<Text> = [
   "llllll", "r", "\r", "\x1b", "f", "a", "b", " ", "p", "?", "n", "é",
 ]
 
-pub type Player { pub readonly state: App, session: ui.Session, look: Look }
+pub type Player { pub readonly state: ViewState, session: ui.Session, look: Look }
 
-fn Player.new(take state: App, look: Look) -> Player {
-  Player { state, session: ui.Session.new((80, 24)), look }
+fn Player.new(take game: App, look: Look) -> Player {
+  Player { state: ViewState.new(game), session: ui.Session.new((80, 24)), look }
 }
 
 // Starts a sitting, and lets these nights and then these turns pass with no jobs.
 pub fn Player.with_seed(seed: u32, look: Look, nights_slept: Size = 0, turns: Size = 0) -> Player {
-  var state = App.new(Diary.new(seed))
+  var game = App.new(Diary.new(seed))
   for _ in 0..nights_slept {
-    while not state.night.is_over() { state.wait() }
-    state.start_next_night()
+    while not game.night.is_over() { game.wait() }
+    game.start_next_night()
   }
 
-  for _ in 0..turns { state.wait() }
-  Player.new(state, look)
+  for _ in 0..turns { game.wait() }
+  Player.new(game, look)
 }
 
 // Starts on a night that a test has set up, as if the last key had led to `notice`.
@@ -79,7 +79,7 @@ pub fn Player.resize(edit self, size: (Int, Int)) { @session.resize(size) }
 
 pub fn Player.has_quit(self) -> Bool { @session.has_quit() }
 
-pub fn Player.night(self) -> read Night { @state.night }
+pub fn Player.night(self) -> read Night { @state.app.night }
 
 pub fn Player.head_of(self, who: Sleeper) -> (Int, Int)? {
   posture = try @night().posture(who)
