@@ -72,7 +72,7 @@ The tin, above the bed, starts with two biscuits, and each night adds two more, 
 ### Getting up and coming back
 - Nobody gets up for an errand until it's due and its warning has applied for half an hour. After that, only deep sleep keeps them in bed. The warning lasts until they get up for it or go to the sofa.
 - Nobody is left waiting who had room, at their chance to move, with their head in the top two rows and within four columns of either side. They take the most comfortable place on their own side, or on the other if theirs has none.
-- A person goes to the sofa as soon as they've lost two hours, and never sooner or without its warning. That applies from an hour and a half, unless they're sound or deep asleep or already there.
+- A person goes to the sofa as soon as they've lost two hours, and never sooner or without its warning. The warning applies from an hour and a half, unless they're sound or deep asleep or already there.
 - Only a call gets anyone off the sofa, and it works just once a night for each of them. It sets their lost time to an hour, and at their next chance to move they climb in or wait.
 - A call forgets or puts off their errands as described above. It changes nothing on the bed, and nobody else's sleep or errands.
 
@@ -82,7 +82,7 @@ The tin, above the bed, starts with two biscuits, and each night adds two more, 
 - Noodle's pull moves a loose blanket one cell at most, to where it covers most of Noodle. That counts as hogging only if it moves, and then it covers more.
 - The biscuits in the tin, on the bed, eaten and lost always add up to what the tin held at bedtime. Putting one down takes one from the tin, none is on the bed at 07:00, and each night adds two, up to four.
 - A turn that ends with a biscuit on the bed leaves Noodle no more than dozing, unless it's sleeping one off. Noodle eats one only if its head ends the turn within a cell of it, and it didn't begin the turn deep asleep.
-- Once it has eaten, Noodle is deep asleep and lies still for an hour. Only a noise cuts that short, which it does at once.
+- Once it has eaten, Noodle is deep asleep and lies still for an hour. Only a noise cuts that short, and at once leaves it no more than dozing.
 
 ### The morning
 - The report is worked out from everyone's real position and stage of sleep at the end of every turn. Rest is from 0 to 100, and the stars start at 40, 55 and 65.
